@@ -1,0 +1,67 @@
+// Sets prose in lines and pages, as a printer would. Only its white space changes.
+import unicode
+
+// The most columns that a line of clean text takes.
+const measure = 64
+const indent = "   "
+const lines_per_page = 13
+
+// Fewer lines than this are too few to hide errors in, so they join the page before them.
+const shortest_last_page = 4
+
+// Returns the text of each page. There are none if the prose is blank.
+pub fn pages(prose: Str) -> List<Text> {
+  lines = set_lines(prose)
+  var result = List<Text>(), start = 0
+  while start < lines.size {
+    is_last = lines.size - start < lines_per_page + shortest_last_page
+    end = if is_last { lines.size } else { start + lines_per_page }
+    result.push(lines[start..end].join("\n"))
+    start = end
+  }
+
+  result
+}
+
+// A blank line in the prose ends a paragraph, and the next one begins with an indent.
+fn set_lines(prose: Str) -> List<Text> {
+  var setter = Setter {}, starts_paragraph = true
+  for line in prose.trim_prefix("\u{feff}").lines() {
+    if line.is_blank() { starts_paragraph = true }
+    for word in line.words() {
+      if starts_paragraph { setter.start_line(indent) }
+      setter.add_word(word, space: if starts_paragraph { "" } else { " " })
+      starts_paragraph = false
+    }
+  }
+
+  setter.lines
+}
+
+// `width` is that of the last line, in columns.
+type Setter { lines: List<Text> = [], width: Int = 0 }
+
+fn Setter.start_line(edit self, margin: Str) {
+  @lines.push(margin)
+  @width = margin.size
+}
+
+fn Setter.add_word(edit self, word: Str, space: Str) {
+  if unicode.display_width(word) <= measure - indent.size { return @add_unbroken(word, space) }
+
+  // This is wider than a line, as a clause is in a script that has no spaces.
+  for index, grapheme in unicode.graphemes(word).list() {
+    @add_unbroken(grapheme, if index == 0 { space } else { "" })
+  }
+}
+
+fn Setter.add_unbroken(edit self, text: Str, space: Str) {
+  width = unicode.display_width(text)
+  if @width + space.size + width > measure {
+    @lines.push(text)
+    @width = width
+  } else {
+    @lines[@lines.size - 1].add("{space}{text}")
+    @width += space.size + width
+  }
+}

@@ -1,0 +1,29 @@
+fn without_white_space(text: Str) -> Text { text.words().list().join("") }
+
+test "a paragraph is filled and indented, whatever its lines were" {
+  expect pages("\u{feff}One\r\ntwo  three.\r\n \r\n\r\n\tFour.\n")
+    == ["   One two three.\n   Four."]
+}
+
+test "a line takes as many words as fit" {
+  expect set_lines("word ".repeat(26))
+    == ["  " + " word".repeat(12), "word" + " word".repeat(12), "word"]
+}
+
+test "a script without spaces is broken where the line is full" {
+  expect set_lines("字".repeat(40)) == ["   " + "字".repeat(30), "字".repeat(10)]
+}
+
+test "blank prose has no pages" { expect pages(each("", " \n\n\t")).is_empty() }
+
+test "a few lines that are left over join the last page" {
+  expect pages("Yes.\n\n".repeat(16)).map(page => page.lines().size) == [16]
+  expect pages("Yes.\n\n".repeat(17)).map(page => page.lines().size) == [13, 4]
+}
+
+test "only white space changes, and no line is too wide" (parts: List<Text>, copies: u8) {
+  prose = "Start " + parts.join(" ").repeat(copies % 20)
+  set = pages(prose).join("\n")
+  expect without_white_space(set) == without_white_space(prose)
+  expect set.lines().all(line => unicode.display_width(line) <= 64)
+}
