@@ -1,0 +1,13 @@
+// A stretch of a text, in bytes.
+pub data Span { start: Size, end: Size } where start <= end
+
+pub fn Span.overlaps(self, other: Span) -> Bool { @start < other.end and other.start < @end }
+
+pub fn Span.in_text(self, text: Str) -> Str {
+  from text
+
+  text[@start..@end]
+}
+
+expect Span { start: 0, end: 2 }.overlaps(Span { start: 1, end: 3 })
+expect not Span { start: 0, end: 2 }.overlaps(Span { start: 2, end: 3 })
