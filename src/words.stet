@@ -1,0 +1,82 @@
+// Finds the words in a text, and says which of them look alike.
+import unicode
+import ./span { Span }
+
+pub data Word {
+  text: Text,
+  span: Span,
+  // Words are compared by this, so that nobody has to type capitals, accents or curly apostrophes.
+  key: Text,
+  // The white space and punctuation since the word before.
+  gap: Text,
+}
+
+// A word is a run of letters and digits, which may have apostrophes inside it.
+pub fn split(text: Str) -> List<Word> {
+  var words = List<Word>(), rest = text
+  loop {
+    (gap, from_word) = unicode.split_prefix_where(rest, char => not is_letter_or_digit(char))
+    if from_word.is_empty() { return words }
+
+    (run, _) = unicode.split_prefix_where(from_word, continues_word)
+    (word, _) = unicode.split_suffix_where(run, is_apostrophe)
+    start = text.size - from_word.size
+    words.push(Word {
+      text: word,
+      span: Span { start, end: start + word.size },
+      key: key_of(word),
+      gap,
+    })
+
+    rest = from_word[word.size..]
+  }
+}
+
+pub fn keys(text: Str) -> List<Text> { split(text).map(word => word.key) }
+
+pub fn key_of(word: Str) -> Text {
+  var key = ""
+  for char in unicode.nfd(unicode.fold_full(word)).chars {
+    if is_apostrophe(char) {
+      key.push('\'')
+    } else if not is_accent(char) and not unicode.is_default_ignorable(char) {
+      key.push_char(char)
+    }
+  }
+
+  key
+}
+
+fn is_letter_or_digit(char: Char) -> Bool { unicode.is_letter(char) or unicode.is_digit(char) }
+
+pub fn is_apostrophe(char: Char) -> Bool { char is '\'' | '’' }
+
+fn is_accent(char: Char) -> Bool { unicode.category(char) is :nonspacing_mark }
+
+fn continues_word(char: Char) -> Bool {
+  is_letter_or_digit(char)
+    or is_apostrophe(char)
+    or unicode.category(char) is :nonspacing_mark | :spacing_mark | :format
+}
+
+// Whether two keys differ, but by so little that one could be a slip for the other.
+pub fn resemble(first: Str, second: Str) -> Bool {
+  (a, b) = (first.char_list(), second.char_list())
+  a != b and is_within_slips(a, b, if max(a.size, b.size) <= 3 { 1 } else { 2 })
+}
+
+// A slip adds, drops or changes a letter, or swaps two that are side by side.
+fn is_within_slips(first: [Char], second: [Char], slips: Size) -> Bool {
+  var same: Size = 0
+  while same < first.size and same < second.size and first[same] == second[same] { same += 1 }
+
+  (a, b) = (first[same..], second[same..])
+  if a.is_empty() or b.is_empty() { return a.size + b.size <= slips }
+  if slips == 0 { return false }
+
+  is_swap = a.size >= 2 and b.size >= 2 and a[0] == b[1] and a[1] == b[0]
+  is_within_slips(a[1..], b[1..], slips - 1)
+    or is_within_slips(a[1..], b, slips - 1)
+    or is_within_slips(a, b[1..], slips - 1)
+    or (is_swap and is_within_slips(a[2..], b[2..], slips - 1))
+}
