@@ -1,0 +1,98 @@
+// Lists the errors of each kind that a clean page has room for.
+import unicode
+import ./kind { Kind }
+import ./page { Goblin }
+import ./span { Span }
+import ./words { Word }
+
+// An error that could be planted, and the index of the word that it's about.
+pub data Site { word: Size, goblin: Goblin }
+
+pub fn find(kind: Kind, clean: [Word]) -> List<Site> {
+  var sites = List<Site>()
+  for index, word in clean {
+    errors = match kind {
+      :doubled_word => doublings(clean, index)
+      :missing_word => omissions(clean, index)
+      :transposed_letters => respellings(word, transpositions(word.text))
+    }
+
+    for (span, wrong) in errors {
+      sites.push(Site { word: index, goblin: Goblin { kind, span, wrong } })
+    }
+  }
+
+  sites
+}
+
+// The eye skips over short words, so only they are doubled.
+const longest_doubled_word = 5
+
+const rightly_doubled: List<Text> = [
+  "had", "that", "very", "many", "far", "long", "so", "no", "her",
+]
+
+// Repeats a word on the other side of the line break that's next to it.
+fn doublings(clean: [Word], index: Size) -> List<(Span, Text)> {
+  word = clean[index]
+  next = clean.get(index + 1) else return []
+  if not is_plain(word.text) or word.text.char_count() > longest_doubled_word { return [] }
+  if rightly_doubled.has(word.key) { return [] }
+
+  (start, end) = (word.span.start, word.span.end)
+  match (word.gap[..], next.gap[..]) {
+    (" ", "\n") => [(Span { start, end: end + 1 }, "{word.text}\n{word.text} ")]
+    ("\n", " ") => [(Span { start: start - 1, end }, " {word.text}\n{word.text}")]
+    else => []
+  }
+}
+
+const omissible: List<Text> = ["a", "an", "of", "to"]
+
+// Beside one of these, the sentence may be just as good without the word, as in "all of the".
+const excuses_before: List<Text> = [
+  "all", "both", "half", "off", "out", "inside", "outside", "up", "down", "on", "over", "help",
+  "helped",
+]
+
+const excuses_after: List<Text> = [
+  "few", "little", "hundred", "thousand", "him", "her", "them", "me", "us",
+]
+
+// Leaves out a small word. The error takes in the words on both sides, to have something to show.
+fn omissions(clean: [Word], index: Size) -> List<(Span, Text)> {
+  word = clean[index]
+  before = clean.get(index - 1) else return []
+  after = clean.get(index + 1) else return []
+  if not omissible.has(word.text) or word.gap != " " or after.gap != " " { return [] }
+  if excuses_before.has(before.key) or excuses_after.has(after.key) { return [] }
+
+  [(Span { start: before.span.start, end: after.span.end }, "{before.text} {after.text}")]
+}
+
+// Swaps two letters inside a word. With its first and last in place, it still reads easily.
+fn transpositions(word: Str) -> List<Text> {
+  if not is_plain(word) { return [] }
+
+  letters = word.char_list()
+  var spellings = List<Text>()
+  for second in 2..letters.size - 1 {
+    var swapped = copy letters
+    swapped.swap(second - 1, second)
+    spellings.push(swapped.map(letter => "{letter}").join(""))
+  }
+
+  spellings
+}
+
+// Keeps only the spellings from which a correction would find its way back to the word.
+fn respellings(word: Word, spellings: [Text]) -> List<(Span, Text)> {
+  spellings
+    .filter(spelling => words.resemble(words.key_of(spelling), word.key))
+    .map(spelling => (word.span, spelling))
+}
+
+// Names, numbers and abbreviations aren't plain. A reader couldn't know that one was wrong.
+fn is_plain(word: Str) -> Bool {
+  word.char_list().all(char => unicode.is_letter(char) and not unicode.is_upper(char))
+}

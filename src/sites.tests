@@ -1,0 +1,33 @@
+import ./page { Page }
+
+// The text with each error of this kind that it has room for.
+fn variants(kind: Kind, clean: Str) -> List<Text> {
+  find(kind, words.split(clean)).map(site => {
+    var planted = Page.new(clean)
+    expect planted.plant(site.goblin)
+    planted.text()
+  })
+}
+
+test "a word is doubled only across a line break" {
+  expect variants(:doubled_word, "We went to the\nold mill today")
+    == ["We went to the\nthe old mill today", "We went to the old\nold mill today"]
+}
+
+test "no word is doubled across punctuation or a paragraph, or where that's good English" {
+  expect variants(
+    :doubled_word,
+    each("So be it,\nhe said", "So be it\n   he said", "If she had\nwandered off"),
+  ).is_empty()
+}
+
+test "a small word is left out, unless the sentence can do without it" {
+  expect variants(:missing_word, "All of the cups of tea") == ["All of the cups tea"]
+  expect variants(:missing_word, each("to be", "had a few", "what it led to. Then")).is_empty()
+}
+
+test "letters are swapped inside a plain word, if that makes a difference" {
+  expect variants(:transposed_letters, "Paris has good bread, 1984")
+    == ["Paris has good berad, 1984", "Paris has good braed, 1984"]
+  expect variants(:transposed_letters, "créer") == ["cérer"]
+}
