@@ -2,5 +2,7 @@
 pub table Kind       | label: Str           | plural: Str {
   doubled_word       | "doubled word"       | "doubled words"
   missing_word       | "missing word"       | "missing words"
+  lookalike_word     | "lookalike word"     | "lookalike words"
+  lookalike_letter   | "lookalike letter"   | "lookalike letters"
   transposed_letters | "transposed letters" | "transposed letters"
 }

@@ -1,6 +1,7 @@
 // Lists the errors of each kind that a clean page has room for.
 import unicode
 import ./kind { Kind }
+import ./lookalikes
 import ./page { Goblin }
 import ./span { Span }
 import ./words { Word }
@@ -9,11 +10,14 @@ import ./words { Word }
 pub data Site { word: Size, goblin: Goblin }
 
 pub fn find(kind: Kind, clean: [Word]) -> List<Site> {
+  apostrophe = if clean.any(word => word.text.contains("’")) { "’" } else { "'" }
   var sites = List<Site>()
   for index, word in clean {
     errors = match kind {
       :doubled_word => doublings(clean, index)
       :missing_word => omissions(clean, index)
+      :lookalike_word => respellings(word, lookalikes.similar_words(word.text, apostrophe))
+      :lookalike_letter => respellings(word, misreadings(word.text))
       :transposed_letters => respellings(word, transpositions(word.text))
     }
 
@@ -68,6 +72,14 @@ fn omissions(clean: [Word], index: Size) -> List<(Span, Text)> {
   if excuses_before.has(before.key) or excuses_after.has(after.key) { return [] }
 
   [(Span { start: before.span.start, end: after.span.end }, "{before.text} {after.text}")]
+}
+
+// In a shorter word, a wrong letter is too plain to see.
+const shortest_misread_word = 4
+
+fn misreadings(word: Str) -> List<Text> {
+  if not is_plain(word) or word.char_count() < shortest_misread_word { return [] }
+  lookalikes.misread(word)
 }
 
 // Swaps two letters inside a word. With its first and last in place, it still reads easily.

@@ -31,3 +31,12 @@ test "letters are swapped inside a plain word, if that makes a difference" {
     == ["Paris has good berad, 1984", "Paris has good braed, 1984"]
   expect variants(:transposed_letters, "créer") == ["cérer"]
 }
+
+test "a lookalike word has the page's style of apostrophe" {
+  expect variants(:lookalike_word, "I’m your man") == ["I’m you’re man"]
+  expect variants(:lookalike_word, "I'm your man") == ["I'm you're man"]
+}
+
+test "a letter is misread only in a longer plain word" {
+  expect variants(:lookalike_letter, "Emma met a goat at a farm") == ["Emma met a goat at a farrn"]
+}
