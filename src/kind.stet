@@ -1,8 +1,9 @@
 // The kinds of error that can be planted.
-pub table Kind       | label: Str           | plural: Str {
-  doubled_word       | "doubled word"       | "doubled words"
-  missing_word       | "missing word"       | "missing words"
-  lookalike_word     | "lookalike word"     | "lookalike words"
-  lookalike_letter   | "lookalike letter"   | "lookalike letters"
-  transposed_letters | "transposed letters" | "transposed letters"
+pub table Kind       | label: Str              | plural: Str {
+  doubled_word       | "doubled word"          | "doubled words"
+  missing_word       | "missing word"          | "missing words"
+  lookalike_word     | "lookalike word"        | "lookalike words"
+  lookalike_letter   | "lookalike letter"      | "lookalike letters"
+  transposed_letters | "transposed letters"    | "transposed letters"
+  respelled_name     | "name spelled two ways" | "names spelled two ways"
 }

@@ -2,6 +2,7 @@
 import unicode
 import ./kind { Kind }
 import ./lookalikes
+import ./names
 import ./page { Goblin }
 import ./span { Span }
 import ./words { Word }
@@ -19,6 +20,7 @@ pub fn find(kind: Kind, clean: [Word]) -> List<Site> {
       :lookalike_word => respellings(word, lookalikes.similar_words(word.text, apostrophe))
       :lookalike_letter => respellings(word, misreadings(word.text))
       :transposed_letters => respellings(word, transpositions(word.text))
+      :respelled_name => respellings(word, names.other_spellings(clean, index))
     }
 
     for (span, wrong) in errors {

@@ -40,3 +40,7 @@ test "a lookalike word has the page's style of apostrophe" {
 test "a letter is misread only in a longer plain word" {
   expect variants(:lookalike_letter, "Emma met a goat at a farm") == ["Emma met a goat at a farrn"]
 }
+
+test "a name is spelled a second way" {
+  expect variants(:respelled_name, "Ask Ann, as Ann knows") == ["Ask Ann, as An knows"]
+}

@@ -1,0 +1,115 @@
+// Picks out the names on a page, and spells them in other ways.
+import unicode
+import ./words { Word }
+
+const titles: List<Text> = ["Mr", "Mrs", "Ms", "Dr", "St"]
+const shortest_name = 3
+
+// Other spellings for the word at this index, if it's a name that the page has already given. So
+// the first spelling on a page is always right, and the reader has it to check against.
+pub fn other_spellings(page: [Word], index: Size) -> List<Text> {
+  word = page[index].text
+  name = without_possessive(word)
+  if not is_name(page, name) { return [] }
+  if not page[..index].any(earlier => without_possessive(earlier.text) == name) { return [] }
+
+  // A spelling that's already on the page may be somebody else's name.
+  variants(name)
+    .filter(variant => not page.any(other => without_possessive(other.text) == variant))
+    .map(variant => variant + word[name.size..])
+}
+
+fn without_possessive(word: Str) -> Str {
+  from word
+
+  word.trim_suffix("'s").trim_suffix("’s")
+}
+
+// A name has a capital even in the middle of a sentence, and is never written without one.
+fn is_name(page: [Word], word: Str) -> Bool {
+  letters = word.char_list()
+  if letters.size < shortest_name or titles.has(word) { return false }
+  if not unicode.is_upper(letters[0]) or not letters[1..].any(unicode.is_lower) { return false }
+  if not letters.all(unicode.is_letter) { return false }
+
+  lower_case = unicode.lower(word)
+  if page.any(other => other.text == lower_case) { return false }
+
+  for index in 1..page.size {
+    if without_possessive(page[index].text) == word
+        and is_mid_sentence(page[index - 1], page[index]) {
+      return true
+    }
+  }
+
+  false
+}
+
+fn is_mid_sentence(before: Word, word: Word) -> Bool {
+  gap = word.gap.replace("\n", " ")
+  gap == " " or gap == ", " or (gap == ". " and titles.has(before.text))
+}
+
+// Spellings that sound much the same.
+const sound_alikes: List<(Text, Text)> = [
+  ("ph", "f"),
+  ("ff", "ph"),
+  ("ie", "ei"),
+  ("ei", "ie"),
+  ("ey", "y"),
+  ("ia", "io"),
+  ("ee", "ea"),
+  ("ck", "k"),
+  ("z", "s"),
+]
+
+// These are changed only where no other vowel is next to them.
+const vowel_changes: List<(Char, Char)> = [
+  ('a', 'e'),
+  ('e', 'a'),
+  ('i', 'y'),
+  ('y', 'i'),
+  ('o', 'e'),
+  ('u', 'o'),
+]
+
+// The first letter never changes, since that would make it another name.
+fn variants(name: Str) -> List<Text> {
+  letters = name.char_list()
+  var found = List<Text>()
+  for at in 1..letters.size {
+    (head, tail) = (name.first_chars(at), name[name.first_chars(at).size..])
+    for (usual, other) in sound_alikes {
+      if tail.strip_prefix(usual) is some(rest) { found.push_unique(head + other + rest) }
+    }
+
+    for replacement in replacements(letters[at - 1], letters[at], letters.get(at + 1)) {
+      found.push_unique(head + replacement + tail[letters[at].utf8_size()..])
+    }
+  }
+
+  // Those rules are for the Latin alphabet. In any other, a letter can still be doubled.
+  if found.is_empty() {
+    head = name.first_chars(letters.size - 1)
+    found.push("{head}{letters[letters.size - 2]}{name[head.size..]}")
+  }
+
+  found
+}
+
+// What could be written in place of one letter of a name.
+fn replacements(before: Char, letter: Char, after: Char?) -> List<Text> {
+  if letter == before { return [""] }
+
+  is_before_vowel = after is some(next) and is_vowel(next)
+  if letter is 'l' | 'm' | 'n' | 'r' | 's' | 't'
+      and is_vowel(before)
+      and (is_before_vowel or after is none) {
+    return ["{letter}{letter}"]
+  }
+
+  if is_vowel(before) or is_before_vowel { return [] }
+  vowel_changes.filter(((usual, _)) => usual == letter).map(((_, other)) => "{other}")
+}
+
+fn is_vowel(letter: Char) -> Bool { letter.lower_ascii() is 'a' | 'e' | 'i' | 'o' | 'u' | 'y' }
