@@ -56,7 +56,7 @@ fn run(options: Options) -> ui.Ending {
     fail Failure { message: "there's no page {options.page}: the last is page {pages.size}" }
   }
 
-  var app = App.new(pages, options.page - 1)
+  var app = App.new(pages, options.page - 1, seed: Random.below(Int.max_value()))
   run_on_screen(edit app) catch e { fail Failure { message: "can't use the terminal: {e}" } }
 }
 

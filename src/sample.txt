@@ -25,3 +25,9 @@ The storm arrived on Monday, a little after dusk. It took the lid off the rain b
 They were still walking when the sky turned grey. Far below them a trawler crept into the harbour with a piece of its mast gone, and a man on the deck took off his cap and waved it at the tower. Marian would have waved back, but she could no longer lift her arms.
 
 Her uncle came home on Tuesday, as he had promised. The whale had turned out to be a rock, though he thought it a very fine one. He asked whether there had been any trouble, and Marian looked at Geoffrey, and Geoffrey looked at the ceiling. Then her uncle saw the parcel on the dresser, and he sat down with a groan, still wearing his hat.
+
+"You accepted it," he said.
+
+"I only failed to give it back," said Marian.
+
+They opened it together after supper. Inside was a tin of grease for the clockwork, and a note to say that the old spring would not last through another gale. Her uncle read the note twice and put it in the diary. Marian asked when the next ferry left, and when he told her, she said that the one after would do quite as well.

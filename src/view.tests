@@ -1,19 +1,74 @@
 // A Session runs the view with no terminal.
+import extra/tui { Frame }
+import ./helpers { page_with, story_pages }
+import ./round { Round }
 
-// Returns the text on the screen after these keys are typed.
-fn screen_after(keys: Str) -> Text {
-  var app = App.new(["One\ntwo", "Three"], 0), session = ui.Session.new((80, 24))
+const done = "\x04"
+
+// It reads "They went to the / the mill, and lost there way."
+fn mill_page() -> Page {
+  page_with("They went to the\nmill, and lost their way.", [
+    (:doubled_word, "the\n", "the\nthe "),
+    (:lookalike_word, "their", "there"),
+  ])
+}
+
+fn app_with(page: Page) -> App {
+  var app = App.new([page.clean, "The second page."], 0, seed: 1)
+  app.round = Round.new(page)
+  app
+}
+
+fn render(edit session: ui.Session, edit app: App) -> Frame {
+  session.render((edit provider) => with ui.View = edit provider { show(edit app) })
+}
+
+fn frame_after(page: Page, keys: Str) -> Frame {
+  var app = app_with(page), session = ui.Session.new((80, 24))
   session.send_keys(keys)
-  frame = session.render((edit provider) => with ui.View = edit provider { show(edit app) })
-  frame.text()
+  render(edit session, edit app)
+}
+
+fn screen_after(keys: Str) -> Text { frame_after(mill_page(), keys).text() }
+
+fn with_style(frame: Frame, style: Style) -> List<Text> {
+  frame.runs().flat_map(row => row.filter(run => run.style == style).map(run => run.text))
 }
 
 test "a page is shown with its lines numbered" {
   screen = screen_after("")
-  expect screen.contains("page 1 of 2") and screen.contains("1 One") and screen.contains("2 two")
+  expect screen.contains("page 1 of 2") and screen.contains("2 the mill, and lost there way.")
 }
 
-test "Enter turns the page, and the first follows the last" {
-  expect screen_after("\r").contains("1 Three")
-  expect screen_after("\r\r").contains("1 One")
+test "until the end, a page with errors looks just like a clean one with those words" {
+  expect frame_after(mill_page(), "").runs() == frame_after(Page.new(mill_page().text()), "").runs()
+}
+
+test "missed errors light up at the end, with the right words" {
+  frame = frame_after(mill_page(), done)
+  expect with_style(frame, missed_style) == ["the", "the", "there"]
+  expect frame.text().contains("^^^ doubled word: read “the”")
+  expect frame.text().contains("^^^^^ lookalike word: read “their”")
+  expect frame.text().contains("You caught 0 of 2 goblins.")
+}
+
+test "every error in the story is lit up and explained" (seed: Int, choice: u8) {
+  var app = App.new(story_pages, choice % story_pages.size, seed)
+  var session = ui.Session.new((80, 30))
+  session.send_keys(done)
+  frame = render(edit session, edit app)
+  goblins = app.round.page.goblins
+  expect with_style(frame, missed_style)
+    == goblins.flat_map(goblin => goblin.wrong.trim().lines().map(line => copy line))
+  expect frame.text().count(": read “") == goblins.size
+}
+
+test "Enter turns a finished page, and the first follows the last" {
+  expect screen_after("\r").contains("page 1 of 2")
+  expect screen_after("{done}\r").contains("page 2 of 2")
+  expect screen_after("{done}\r{done}\r").contains("page 1 of 2")
+}
+
+test "a page with no room for errors says so" {
+  expect frame_after(Page.new("* * *"), done).text().contains("nowhere for a goblin to hide")
 }

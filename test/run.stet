@@ -29,6 +29,8 @@ fn main() {
   terminal = Exec.stream(child, :input) else panic("it has no terminal")
   var screen = tui.Pane.new(80, 24, 0)
   wait_for(terminal, edit screen, "page 1 of")
+  terminal.add("\x04".bytes)
+  wait_for(terminal, edit screen, "You caught 0 of")
   terminal.add("\r".bytes)
   wait_for(terminal, edit screen, "page 2 of")
   terminal.add("\x11".bytes)

@@ -1,0 +1,76 @@
+// Draws a page with numbered lines, and with marks on it.
+import extra/term_ui as ui
+import extra/tui { Run, Style, StyledRange }
+import ./span { Span }
+
+// A stretch of the text that's lit up. Its note goes below the line where it ends.
+pub data Mark { span: Span, style: Style, note: Text? = none }
+
+const name = "sheet"
+const gutter = 4
+
+// If it takes the focus, the arrows scroll it. Page Up, Page Down and the wheel always do.
+pub fn show(text: Str, marks: [Mark], takes_focus: Bool) {
+  lines = line_spans(text)
+  lit = marks.map(mark => Mark { ..mark, span: without_outer_space(text, mark.span) })
+  ranges =
+    lit.map(mark => StyledRange { start: mark.span.start, end: mark.span.end, style: mark.style })
+
+  ui.with_size((columns, _) => ui.scroll_list(name, lines.size, takes_focus: takes_focus, index => {
+    line = lines[index]
+    ui.row(() => {
+      ui.label(
+        "{index + 1}".pad_start(gutter - 1),
+        style: Style { dim: true },
+        width: :fixed(gutter),
+      )
+      ui.styled_text(tui.styled_runs(line.in_text(text), ranges, line.start), width: :fill)
+    })
+
+    for mark in lit {
+      if mark.note is some(note) and line.start < mark.span.end <= line.end {
+        // The last column is left for the scrollbar.
+        ui.text(note_row(text, line, mark.span, note, columns - 1), style: Style {
+          color: mark.style.color,
+        })
+      }
+    }
+  }))
+}
+
+pub fn scroll_to(line_index: Size) { ui.scroll_to(name, line_index) }
+
+fn line_spans(text: Str) -> List<Span> {
+  var spans = List<Span>(), start: Size = 0
+  for line in text.split('\n') {
+    spans.push(Span { start, end: start + line.size })
+    start += line.size + 1
+  }
+
+  spans
+}
+
+fn without_outer_space(text: Str, span: Span) -> Span {
+  from_first = span.in_text(text).trim_start()
+  start = span.end - from_first.size
+  Span { start, end: start + from_first.trim_end().size }
+}
+
+// Carets point up at the marked words, and the note goes on whichever side of them has room.
+fn note_row(text: Str, line: Span, marked: Span, note: Str, columns: Int) -> Text {
+  start = max(marked.start, line.start)
+  margin = gutter + tui.display_width(text[line.start..start])
+  carets = "^".repeat(tui.display_width(text[start..marked.end]))
+  note_width = tui.display_width(note) + 1
+  is_line_wrapped = gutter + tui.display_width(line.in_text(text)) > columns
+
+  if not is_line_wrapped {
+    if margin + carets.size + note_width <= columns {
+      return " ".repeat(margin) + "{carets} {note}"
+    }
+
+    if note_width <= margin { return " ".repeat(margin - note_width) + "{note} {carets}" }
+  }
+
+  " ".repeat(gutter) + "^ {note}"
+}

@@ -1,0 +1,25 @@
+fn drawn(text: Str, start: Size, end: Size, columns: Int) -> List<Text> {
+  marks = [Mark { span: Span { start, end }, style: Style {}, note: "look here" }]
+  var session = ui.Session.new((columns, 8))
+  frame =
+    session.render((edit provider) => with ui.View = edit provider { show(text, marks, true) })
+  frame.text().trim_end().lines().map(line => copy line.trim_end())
+}
+
+test "a note points at its words" {
+  expect drawn("é two\nthree", 3, 6, 40) == ["  1 é two", "      ^^^ look here", "  2 three"]
+}
+
+test "a note for a mark that crosses a line break goes below its end" {
+  expect drawn("to the\nthe mill", 3, 11, 40) == ["  1 to the", "  2 the mill", "    ^^^ look here"]
+}
+
+test "a note near the right edge goes on the left" {
+  expect drawn("one two three four", 14, 18, 24)
+    == ["  1 one two three four", "        look here ^^^^"]
+}
+
+test "a narrow screen wraps the line and loses nothing" {
+  expect drawn("one two three four", 14, 18, 18)
+    == ["  1 one two three", "    four", "    ^ look here"]
+}
