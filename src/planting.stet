@@ -16,11 +16,10 @@ const words_per_error = 15
 pub const spacing = 5
 
 pub fn plant(clean: Str, edit rng: Rng) -> Page {
-  clean_words = words.split(clean)
   var page = Page.new(clean)
-  var free = Kind.all.flat_map(kind => sites.find(kind, clean_words))
+  var free = Kind.all.flat_map(kind => sites.find(kind, clean))
 
-  room = max(clean_words.size / words_per_error, 1)
+  room = max(words.split(clean).size / words_per_error, 1)
   count = min(fewest_errors + rng.below(most_errors - fewest_errors + 1), room)
   for _ in 0..count {
     kind = choose_kind(free, edit rng) else break

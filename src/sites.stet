@@ -5,13 +5,15 @@ import ./lookalikes
 import ./names
 import ./page { Goblin }
 import ./span { Span }
+import ./typeset
 import ./words { Word }
 
 // An error that could be planted, and the index of the word that it's about.
 pub data Site { word: Size, goblin: Goblin }
 
-pub fn find(kind: Kind, clean: [Word]) -> List<Site> {
-  apostrophe = if clean.any(word => word.text.contains("’")) { "’" } else { "'" }
+pub fn find(kind: Kind, text: Str) -> List<Site> {
+  clean = words.split(text)
+  apostrophe = if text.contains("’") { "’" } else { "'" }
   var sites = List<Site>()
   for index, word in clean {
     errors = match kind {
@@ -24,11 +26,21 @@ pub fn find(kind: Kind, clean: [Word]) -> List<Site> {
     }
 
     for (span, wrong) in errors {
-      sites.push(Site { word: index, goblin: Goblin { kind, span, wrong } })
+      if not sticks_out(text, span, wrong) {
+        sites.push(Site { word: index, goblin: Goblin { kind, span, wrong } })
+      }
     }
   }
 
   sites
+}
+
+// Whether this error would make a line wider than a clean one can be.
+fn sticks_out(text: Str, span: Span, wrong: Str) -> Bool {
+  line_start = if text.bytes[..span.start].find_last('\n') is some(at) { at + 1 } else { 0 }
+  (rest_of_line, _) = text[span.end..].cut('\n')
+  changed = text[line_start..span.start] + wrong + rest_of_line
+  changed.lines().any(line => unicode.display_width(line) > typeset.measure)
 }
 
 // The eye skips over short words, so only they are doubled.

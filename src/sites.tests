@@ -2,7 +2,7 @@ import ./page { Page }
 
 // The text with each error of this kind that it has room for.
 fn variants(kind: Kind, clean: Str) -> List<Text> {
-  find(kind, words.split(clean)).map(site => {
+  find(kind, clean).map(site => {
     var planted = Page.new(clean)
     expect planted.plant(site.goblin)
     planted.text()
@@ -43,4 +43,10 @@ test "a letter is misread only in a longer plain word" {
 
 test "a name is spelled a second way" {
   expect variants(:respelled_name, "Ask Ann, as Ann knows") == ["Ask Ann, as An knows"]
+}
+
+test "no error makes its line stick out" {
+  fits = "X".repeat(62)
+  expect variants(:doubled_word, "Go to the\n{fits}") == ["Go to the\nthe {fits}"]
+  expect variants(:doubled_word, each("Go to the\n{fits}X", "{fits}X\nthe End")).is_empty()
 }

@@ -2,7 +2,12 @@
 import unicode
 
 // The most columns that a line of clean text takes.
-const measure = 64
+pub const measure = 66
+
+// Lines are filled to these widths in turn. The slack lets a word be doubled without making its
+// line stick out, which would give it away.
+const narrowest = 59
+const line_widths = [63, measure, narrowest, 64, 61]
 const indent = "   "
 const lines_per_page = 13
 
@@ -47,7 +52,7 @@ fn Setter.start_line(edit self, margin: Str) {
 }
 
 fn Setter.add_word(edit self, word: Str, space: Str) {
-  if unicode.display_width(word) <= measure - indent.size { return @add_unbroken(word, space) }
+  if unicode.display_width(word) <= narrowest - indent.size { return @add_unbroken(word, space) }
 
   // This is wider than a line, as a clause is in a script that has no spaces.
   for index, grapheme in unicode.graphemes(word).list() {
@@ -57,7 +62,7 @@ fn Setter.add_word(edit self, word: Str, space: Str) {
 
 fn Setter.add_unbroken(edit self, text: Str, space: Str) {
   width = unicode.display_width(text)
-  if @width + space.size + width > measure {
+  if @width + space.size + width > line_widths[(@lines.size - 1) % line_widths.size] {
     @lines.push(text)
     @width = width
   } else {

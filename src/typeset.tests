@@ -5,7 +5,7 @@ test "a paragraph is filled and indented, whatever its lines were" {
     == ["   One two three.\n   Four."]
 }
 
-test "a line takes as many words as fit" {
+test "a line takes as many words as fit its width" {
   expect set_lines("word ".repeat(26))
     == ["  " + " word".repeat(12), "word" + " word".repeat(12), "word"]
 }
@@ -25,5 +25,5 @@ test "only white space changes, and no line is too wide" (parts: List<Text>, cop
   prose = "Start " + parts.join(" ").repeat(copies % 20)
   set = pages(prose).join("\n")
   expect without_white_space(set) == without_white_space(prose)
-  expect set.lines().all(line => unicode.display_width(line) <= 64)
+  expect set.lines().all(line => unicode.display_width(line) <= 66)
 }
