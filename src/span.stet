@@ -3,6 +3,11 @@ pub data Span { start: Size, end: Size } where start <= end
 
 pub fn Span.overlaps(self, other: Span) -> Bool { @start < other.end and other.start < @end }
 
+// The shortest span that covers both.
+pub fn Span.joined(self, other: Span) -> Span {
+  Span { start: min(@start, other.start), end: max(@end, other.end) }
+}
+
 pub fn Span.in_text(self, text: Str) -> Str {
   from text
 
