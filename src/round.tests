@@ -1,0 +1,47 @@
+import ./helpers { page_with }
+
+// It reads "They went to the / the old mill with a bag flour, and lost there way in the drak."
+fn mill_round() -> Round {
+  Round.new(
+    page_with("They went to the\nold mill with a bag of flour, and lost their way in the dark.", [
+      (:doubled_word, "the\n", "the\nthe "),
+      (:missing_word, "bag of flour", "bag flour"),
+      (:lookalike_word, "their", "there"),
+      (:transposed_letters, "dark", "drak"),
+    ])
+  )
+}
+
+test "correcting every error gives the original back" {
+  var round = mill_round()
+  expect round.correct("Lost their way") == :caught([:lookalike_word])
+  expect round.correct("dark") == :caught([:transposed_letters])
+  expect round.correct("to the old") == :caught([:doubled_word])
+  expect round.correct("a bag of") == :caught([:missing_word])
+  expect round.page.text() == round.page.clean and round.false_alarms == 0
+}
+
+test "a wrong correction changes nothing, and doesn't say whether it was near an error" {
+  var round = mill_round()
+  typed = each("lost three way", "bag with flour", "old mile", "lost their day", "with bag")
+  expect round.correct(typed) == :false_alarm
+  expect round.page.text() == mill_round().page.text() and round.false_alarms == 1
+}
+
+test "one correction can catch two errors" {
+  var round = mill_round()
+  expect round.correct("their way in the dark") == :caught([:lookalike_word, :transposed_letters])
+}
+
+test "an error that's copied out unnoticed isn't caught, and doesn't spoil the one that is" {
+  var round = mill_round()
+  typed = each("their way in the drak", "the old mill with a bag flour and lost their")
+  expect round.correct(typed) == :caught([:lookalike_word])
+}
+
+test "an error can't be caught twice, and words with no place cost nothing" {
+  var round = mill_round()
+  _ = round.correct("in the dark")
+  expect round.correct("in the dark") == :already_reads_so
+  expect round.correct("purple monkeys") == :no_such_place and round.false_alarms == 0
+}
