@@ -1,7 +1,7 @@
 // A sitting with one text. This module knows nothing about the screen.
 import random { Rng }
 import ./planting
-import ./round { Round }
+import ./round { Reply, Round }
 
 pub type App {
   // These are frozen because the whole App is copied for each key.
@@ -9,6 +9,9 @@ pub type App {
   rng: Rng,
   pub readonly page_index: Size,
   pub round: Round,
+  // The correction that's being typed, and the reply to the one before.
+  pub draft: Text = "",
+  pub readonly reply: Reply? = none,
 } where page_index < pages.size
 
 pub fn App.new(take pages: List<Text>, page_index: Size, seed: Int) -> App {
@@ -20,6 +23,23 @@ pub fn App.new(take pages: List<Text>, page_index: Size, seed: Int) -> App {
 }
 
 pub fn App.page_count(self) -> Size { @pages.size }
+
+pub fn App.submit_draft(edit self) {
+  if @draft.is_blank() { return }
+  @note_reply(@round.correct(@draft))
+}
+
+// A draft that found no place is kept, so that it can be added to.
+fn App.note_reply(edit self, reply: Reply) {
+  if reply is :caught(_) | :false_alarm { @draft.clear() }
+  @reply = reply
+}
+
+pub fn App.finish_page(edit self) {
+  @round.finish()
+  @draft.clear()
+  @reply = none
+}
 
 // The first page follows the last, with new errors in it.
 pub fn App.turn_page(edit self) {

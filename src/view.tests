@@ -1,7 +1,6 @@
 // A Session runs the view with no terminal.
 import extra/tui { Frame }
 import ./helpers { page_with, story_pages }
-import ./round { Round }
 
 const done = "\x04"
 
@@ -49,7 +48,7 @@ test "missed errors light up at the end, with the right words" {
   expect with_style(frame, missed_style) == ["the", "the", "there"]
   expect frame.text().contains("^^^ doubled word: read “the”")
   expect frame.text().contains("^^^^^ lookalike word: read “their”")
-  expect frame.text().contains("You caught 0 of 2 goblins.")
+  expect frame.text().contains("You caught 0 of 2 goblins, with 0 false alarms.")
 }
 
 test "every error in the story is lit up and explained" (seed: Int, choice: u8) {
@@ -61,6 +60,28 @@ test "every error in the story is lit up and explained" (seed: Int, choice: u8) 
   expect with_style(frame, missed_style)
     == goblins.flat_map(goblin => goblin.wrong.trim().lines().map(line => copy line))
   expect frame.text().count(": read “") == goblins.size
+}
+
+test "a correction mends the page, and only the errors that are left light up" {
+  frame = frame_after(mill_page(), "lost their\r")
+  expect frame.text().contains("lost their way")
+    and frame.text().contains("Caught: lookalike word.")
+  expect with_style(frame, caught_style) == ["their"] and not frame.text().contains("Read: lost")
+
+  finished = frame_after(mill_page(), "lost their\rthe mile\r{done}")
+  expect with_style(finished, missed_style) == ["the", "the"]
+  expect finished.text().contains("You caught 1 of 2 goblins, with 1 false alarm.")
+}
+
+test "a draft that found no place stays until it's cleared" {
+  expect screen_after("purple\r").contains("Nothing on the page")
+  expect screen_after("purple\r").contains("Read: purple")
+  expect not screen_after("purple\r\x1b").contains("purple")
+}
+
+test "a new page starts with no draft and no reply" {
+  screen = screen_after("purple\r{done}\r")
+  expect screen.contains("When you see a mistake") and not screen.contains("purple")
 }
 
 test "Enter turns a finished page, and the first follows the last" {
