@@ -12,6 +12,8 @@ pub type App {
   // The correction that's being typed, and the reply to the one before.
   pub draft: Text = "",
   pub readonly reply: Reply? = none,
+  // The place that's selected while a question is being asked.
+  pub readonly choice: Size = 0,
 } where page_index < pages.size
 
 pub fn App.new(take pages: List<Text>, page_index: Size, seed: Int) -> App {
@@ -26,10 +28,20 @@ pub fn App.page_count(self) -> Size { @pages.size }
 
 pub fn App.submit_draft(edit self) {
   if @draft.is_blank() { return }
+  @choice = 0
   @note_reply(@round.correct(@draft))
 }
 
-// A draft that found no place is kept, so that it can be added to.
+// The selection wraps around at each end.
+pub fn App.move_choice(edit self, step: Int) {
+  if @round.stage is :asking(question) {
+    @choice = (@choice + step).floor_mod(question.places.size)
+  }
+}
+
+pub fn App.confirm_choice(edit self) { @note_reply(@round.answer(@choice)) }
+
+// A draft that wasn't judged is kept, so that it can be added to.
 fn App.note_reply(edit self, reply: Reply) {
   if reply is :caught(_) | :false_alarm { @draft.clear() }
   @reply = reply

@@ -4,7 +4,10 @@ import ./kind { Kind }
 import ./locate { Place }
 import ./page { Page }
 
-pub type Stage = reading | finished
+pub type Stage = reading | asking(Question) | finished
+
+// Which of these places the typed words are meant for.
+pub data Question { typed: Text, places: List<Place> }
 
 pub type Reply =
   | caught(List<Kind>)
@@ -25,12 +28,49 @@ pub fn Round.new(take page: Page) -> Round { Round { page } }
 pub fn Round.correct(edit self, typed: Str) -> Reply {
   require @stage is :reading
 
-  text = @page.text()
-  match locate.places(text, typed) {
-    [] => if locate.is_on_page(text, typed) { :already_reads_so } else { :no_such_place }
-    [place] => @apply(place, typed)
-    else => :several_places
+  // With several places, the reader is asked about all of them, and nothing is decided for her.
+  spec possible = locate.places((old @page).text(), typed)
+  claim (@stage is :asking(_)) == (possible.size > 1)
+  claim if @stage is :asking(question) {
+    question.places == possible
+      and question.typed == typed
+      and result is :several_places
+      and @page == old @page
+      and @false_alarms == old @false_alarms
   }
+
+  text = @page.text()
+  places = locate.places(text, typed)
+  if places.size > 1 {
+    @stage = :asking(Question { typed, places })
+    return :several_places
+  }
+
+  if places.first() is some(place) { return @apply(place, typed) }
+  if locate.is_on_page(text, typed) { :already_reads_so } else { :no_such_place }
+}
+
+// Two pages that read the same ask the same question, or none, wherever their errors are.
+pub fn question_gives_nothing_away(take first: Page, take second: Page, typed: Str) -> Bool {
+  claim result
+
+  if first.text() != second.text() { return true }
+  var one = Round.new(first), other = Round.new(second)
+  _ = one.correct(typed)
+  _ = other.correct(typed)
+  one.stage == other.stage
+}
+
+// Applies the correction that's being asked about to the place with this index.
+pub fn Round.answer(edit self, index: Size) -> Reply {
+  :asking(question) = replace(edit @stage, :reading) else panic("there's a question to answer")
+  @apply(question.places[index], question.typed)
+}
+
+pub fn Round.withdraw_question(edit self) {
+  require @stage is :asking(_)
+
+  @stage = :reading
 }
 
 // The page only ever changes back to the original, so a wrong correction leaves it as it is.

@@ -45,3 +45,25 @@ test "an error can't be caught twice, and words with no place cost nothing" {
   expect round.correct("in the dark") == :already_reads_so
   expect round.correct("purple monkeys") == :no_such_place and round.false_alarms == 0
 }
+
+// It reads "Over there, they lost there way."
+fn two_theres() -> Round {
+  Round.new(page_with("Over there, they lost their way.", [(:lookalike_word, "their", "there")]))
+}
+
+test "when several places fit, only the one that's chosen is judged" {
+  var round = two_theres()
+  expect round.correct("their") == :several_places
+  expect round.stage is :asking(question) and question.places.size == 3
+
+  (index, reply) =
+    each((0, Reply.false_alarm), (1, Reply.false_alarm), (2, Reply.caught([:lookalike_word])))
+  expect round.answer(index) == reply and round.stage is :reading
+}
+
+test "a question can be withdrawn at no cost" {
+  var round = two_theres()
+  _ = round.correct("their")
+  round.withdraw_question()
+  expect round == two_theres()
+}

@@ -3,19 +3,23 @@ import extra/term_ui as ui
 import extra/tui { Style }
 import ./app { App }
 import ./page { Page }
-import ./round { Reply, Round }
+import ./round { Question, Reply, Round }
 import ./sheet { Mark }
 
 const caught_style = Style { color: :green, underline: true }
+const offered_style = Style { color: :yellow, bold: true, underline: true }
+const selected_style = Style { color: :yellow, bold: true, reverse: true }
 const missed_style = Style { color: :red, bold: true, reverse: true }
 
 // This runs again after every key, so the state may only change inside a handler.
 pub fn show(edit app: App) {
   match app.round.stage {
     :reading => reading(edit app)
+    :asking(question) => asking(edit app, question)
     :finished => review(edit app)
   }
 
+  follow_selection(app)
   if ui.is_pressed(:char('q'), mods: :ctrl, help: "quit") { ui.quit() }
   ui.key_help()
 }
@@ -52,6 +56,40 @@ fn reply_text(reply: Reply) -> Text {
   }
 }
 
+// This is drawn from the question and the text alone, so it can't show which place has an error.
+fn asking(edit app: App, question: Question) {
+  heading(app)
+  text = app.round.page.text()
+  selected = question.places[app.choice].span
+  offered = question.places.map(place => Mark { span: place.span, style: offered_style })
+  sheet.show(text, offered + [Mark { span: selected, style: selected_style }], takes_focus: false)
+  ui.separator()
+  count = question.places.size
+  ui.text("That could go in {count} places. Which do you mean?", style: Style { color: :yellow })
+  shown = selected.in_text(text).words().list().join(" ")
+  ui.text(
+    "{app.choice + 1} of {count}, on line {line_at(text, selected.start) + 1}: for “{shown}” read “{question.typed.trim()}”"
+  )
+
+  if ui.is_pressed(:left, help: "previous") or ui.is_pressed(:up) { app.move_choice(-1) }
+  if ui.is_pressed(:right, help: "next") or ui.is_pressed(:down) { app.move_choice(1) }
+  if ui.is_pressed(:enter, help: "this one") { app.confirm_choice() }
+  if ui.is_pressed(:escape, help: "go back") { app.round.withdraw_question() }
+}
+
+fn follow_selection(app: App) {
+  line: Size? = if app.round.stage is :asking(question) {
+    line_at(app.round.page.text(), question.places[app.choice].span.start)
+  } else {
+    none
+  }
+
+  has_moved = ui.has_changed("selected line", if line is some(index) { "{index}" } else { "" })
+  if has_moved and line is some(index) { sheet.bring_into_view(index) }
+}
+
+fn line_at(text: Str, offset: Size) -> Size { text[..offset].count("\n") }
+
 fn review(edit app: App) {
   heading(app)
   page = app.round.page
@@ -60,7 +98,7 @@ fn review(edit app: App) {
   ui.text(score(app.round), style: Style { bold: true })
   if ui.is_pressed(:enter, help: "next page") {
     app.turn_page()
-    sheet.scroll_to(0)
+    sheet.bring_into_view(0)
   }
 }
 

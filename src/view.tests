@@ -93,3 +93,47 @@ test "Enter turns a finished page, and the first follows the last" {
 test "a page with no room for errors says so" {
   expect frame_after(Page.new("* * *"), done).text().contains("nowhere for a goblin to hide")
 }
+
+const left_arrow = "\x1b[D"
+const right_arrow = "\x1b[C"
+
+// These both read "Look there.\nLost there way." Only one "there" is wrong in each.
+fn error_first() -> Page {
+  page_with("Look their.\nLost there way.", [(:lookalike_word, "their", "there")])
+}
+
+fn error_second() -> Page {
+  page_with("Look there.\nLost their way.", [(:lookalike_word, "their", "there")])
+}
+
+test "the question looks the same, wherever the error is" {
+  keys = "their\r" + each("", left_arrow, right_arrow, "\x1b")
+  frame = frame_after(error_first(), keys)
+  expect frame.runs() == frame_after(error_second(), keys).runs()
+  expect frame.runs() == frame_after(Page.new(error_first().text()), keys).runs()
+}
+
+test "the arrows choose a place, and Enter corrects it" {
+  frame = frame_after(error_second(), "their\r{right_arrow}")
+  expect with_style(frame, offered_style) == ["there"]
+    and with_style(frame, selected_style) == ["there"]
+  expect frame.text().contains("2 of 2, on line 2: for “there” read “their”")
+
+  expect frame_after(error_second(), "their\r\r").text().contains("Stet.")
+  expect frame_after(error_second(), "their\r{left_arrow}\r").text().contains("Lost their way")
+}
+
+test "after going back, the draft can be added to" {
+  var app = app_with(error_second()), session = ui.Session.new((80, 24))
+  session.send_keys("their\r\x1b way\r", uses_alt: false)
+  expect render(edit session, edit app).text().contains("Lost their way")
+}
+
+test "the selected place is scrolled into view" {
+  page = Page.new("* * *\n".repeat(12) + "Look there.\n" + "* * *\n".repeat(12) + "Sit there.")
+  var app = app_with(page), session = ui.Session.new((60, 10))
+  for (keys, line) in [("their\r", "13 Look"), (right_arrow, "26 Sit"), (right_arrow, "13 Look")] {
+    session.send_keys(keys)
+    expect render(edit session, edit app).text().contains(line)
+  }
+}
