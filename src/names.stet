@@ -75,6 +75,8 @@ const vowel_changes: List<(Char, Char)> = [
 
 // The first letter never changes, since that would make it another name.
 fn variants(name: Str) -> List<Text> {
+  require name.char_count() >= shortest_name
+
   letters = name.char_list()
   var found = List<Text>()
   for at in 1..letters.size {

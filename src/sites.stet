@@ -85,6 +85,9 @@ fn omissions(clean: [Word], index: Size) -> List<(Span, Text)> {
   if not omissible.has(word.text) or word.gap != " " or after.gap != " " { return [] }
   if excuses_before.has(before.key) or excuses_after.has(after.key) { return [] }
 
+  // Nobody could say which of two equal words had gone, and "face face" looks like a doubled word.
+  if word.key == before.key or word.key == after.key or before.key == after.key { return [] }
+
   [(Span { start: before.span.start, end: after.span.end }, "{before.text} {after.text}")]
 }
 

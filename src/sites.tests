@@ -26,6 +26,10 @@ test "a small word is left out, unless the sentence can do without it" {
   expect variants(:missing_word, each("to be", "had a few", "what it led to. Then")).is_empty()
 }
 
+test "no word is left out from beside its twin, or from between twins" {
+  expect variants(:missing_word, each("the man I spoke to to get it", "face to face")).is_empty()
+}
+
 test "letters are swapped inside a plain word, if that makes a difference" {
   expect variants(:transposed_letters, "Paris has good bread, 1984")
     == ["Paris has good berad, 1984", "Paris has good braed, 1984"]

@@ -10,6 +10,7 @@ pub fn Span.joined(self, other: Span) -> Span {
 
 pub fn Span.in_text(self, text: Str) -> Str {
   from text
+  require @end <= text.size
 
   text[@start..@end]
 }

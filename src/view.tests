@@ -137,3 +137,19 @@ test "the selected place is scrolled into view" {
     expect render(edit session, edit app).text().contains(line)
   }
 }
+
+test "no keys break the screen, whatever its size" (choices: List<u8>, columns: u8, rows: u8) {
+  var app = app_with(error_second()), session = ui.Session.new((columns % 100, rows % 30))
+  _ = render(edit session, edit app)
+  for choice in choices.first_items(30) {
+    events = session.active_events()
+    if choice % 3 == 0 {
+      session.send_keys("their\r")
+    } else {
+      session.send_event(events[choice / 3 % events.size])
+    }
+
+    _ = render(edit session, edit app)
+    expect app.round.page.clean == [error_second().clean, "The second page."][app.page_index]
+  }
+}

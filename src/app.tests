@@ -1,0 +1,69 @@
+// These play whole pages with freshly planted errors, as a reader would.
+import ./helpers { story_pages }
+import ./span { Span }
+import ./typeset
+import ./words
+
+const other_prose = [
+  "Élodie était déjà partie quand le café a fermé. Personne n’a revu Élodie, ni son frère, avant l’été. ",
+  "Вчера Наташа принесла старые книги, и Наташа долго читала их у самого окна. ",
+  "It’s your turn to go to the top of the hill, Anna, and it’s Anna’s turn to sit in a tent. ",
+  "to to too of off of a an a the the then than there their three ",
+]
+
+fn test_pages() -> List<Text> {
+  story_pages + other_prose.flat_map(prose => typeset.pages(prose.repeat(8)))
+}
+
+fn new_app(choice: u8, seed: Int) -> App {
+  pages = test_pages()
+  App.new(pages, choice % pages.size, seed)
+}
+
+// The words that a span touches, with some more on each side.
+fn excerpt(text: Str, span: Span, before: Int, after: Int) -> Text {
+  all = words.split(text)
+  first = all.find_where(word => word.span.overlaps(span)) else panic("it touches no word")
+  last = all.find_last_where(word => word.span.overlaps(span)) else panic("it touches no word")
+  all[max(first - before, 0)..min(last + 1 + after, all.size)].map(word => word.text).join(" ")
+}
+
+// Types a correction, and points to the given span if it's asked where.
+fn App.correct_at(edit self, typed: Str, meant: Span) {
+  @draft = typed
+  @submit_draft()
+  :asking(question) = @round.stage else return
+  index = question.places.find_where(place => place.change.overlaps(meant))
+    else return @round.withdraw_question()
+
+  @move_choice(index)
+  @confirm_choice()
+}
+
+test "every error can be caught by its right words, in any order" (choice: u8, seed: Int) {
+  var app = new_app(choice, seed), rng = random.new(seed)
+  var order = List.filled_by(app.round.page.goblins.size, index => index)
+  rng.shuffle(edit order)
+  for index in order {
+    page = app.round.page
+    typed = excerpt(page.clean, page.goblins[index].span, rng.below(3), rng.below(3))
+    app.correct_at(typed, page.shown_spans()[index])
+    expect app.reply == :caught([page.goblins[index].kind])
+    expect app.round.page.goblins[index].is_caught
+  }
+
+  expect app.round.page.text() == app.round.page.clean and app.round.false_alarms == 0
+}
+
+test "a wrong word in an error's place doesn't catch it" (choice: u8, seed: Int) {
+  var app = new_app(choice, seed), rng = random.new(seed)
+  page = app.round.page
+  for index, span in page.shown_spans() {
+    wrong = page.goblins[index].wrong.trim()
+    typed = excerpt(page.text(), span, rng.below(3), 0) + if rng.chance(0.5) { "q" } else { " q" }
+    app.correct_at(typed, span)
+    app.correct_at("q{wrong}", span)
+  }
+
+  expect app.round.page == page
+}
