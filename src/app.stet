@@ -1,6 +1,7 @@
 // A sitting with one text. This module knows nothing about the screen.
 import random { Rng }
 import ./planting
+import ./record { Record }
 import ./round { Reply, Round }
 
 pub type App {
@@ -8,6 +9,7 @@ pub type App {
   pages: Frozen<List<Text>>,
   rng: Rng,
   pub readonly page_index: Size,
+  pub readonly record: Record,
   pub round: Round,
   // The correction that's being typed, and the reply to the one before.
   pub draft: Text = "",
@@ -16,12 +18,17 @@ pub type App {
   pub readonly choice: Size = 0,
 } where page_index < pages.size
 
-pub fn App.new(take pages: List<Text>, page_index: Size, seed: Int) -> App {
+pub fn App.new(
+  take pages: List<Text>,
+  page_index: Size,
+  seed: Int,
+  take record: Record = Record.new(),
+) -> App {
   require page_index < pages.size
 
   var rng = random.new(seed)
-  round = Round.new(planting.plant(pages[page_index], edit rng))
-  App { pages: Frozen.of(pages), rng, page_index, round }
+  round = Round.new(planting.plant(pages[page_index], record, edit rng))
+  App { pages: Frozen.of(pages), rng, page_index, record, round }
 }
 
 pub fn App.page_count(self) -> Size { @pages.size }
@@ -48,7 +55,10 @@ fn App.note_reply(edit self, reply: Reply) {
 }
 
 pub fn App.finish_page(edit self) {
+  require @round.stage is :reading
+
   @round.finish()
+  for (kind, outcome) in @round.outcomes() { @record.note(kind, outcome) }
   @draft.clear()
   @reply = none
 }
@@ -56,5 +66,5 @@ pub fn App.finish_page(edit self) {
 // The first page follows the last, with new errors in it.
 pub fn App.turn_page(edit self) {
   @page_index = (@page_index + 1) % @pages.size
-  @round = Round.new(planting.plant(@pages.value[@page_index], edit @rng))
+  @round = Round.new(planting.plant(@pages.value[@page_index], @record, edit @rng))
 }

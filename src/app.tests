@@ -1,5 +1,6 @@
 // These play whole pages with freshly planted errors, as a reader would.
 import ./helpers { story_pages }
+import ./kind { Kind }
 import ./span { Span }
 import ./typeset
 import ./words
@@ -66,4 +67,30 @@ test "a wrong word in an error's place doesn't catch it" (choice: u8, seed: Int)
   }
 
   expect app.round.page == page
+}
+
+test "a reader with one blind spot gets more of that kind on the next page" (
+  blind_spot: Kind,
+  seed: Int,
+) {
+  var app = App.new([story_pages[0]], 0, seed), has_missed = false
+  for _ in 0..3 {
+    goblins = app.round.page.goblins
+    if has_missed {
+      expect goblins.count(goblin => goblin.kind == blind_spot) >= 2
+    }
+
+    for index, goblin in goblins {
+      if goblin.kind == blind_spot {
+        has_missed = true
+      } else {
+        page = app.round.page
+        app.correct_at(excerpt(page.clean, goblin.span, 1, 1), page.shown_spans()[index])
+      }
+    }
+
+    app.finish_page()
+    expect app.record.overlooked() == if has_missed { [blind_spot] } else { [] }
+    app.turn_page()
+  }
 }

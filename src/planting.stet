@@ -2,6 +2,7 @@
 import random { Rng }
 import ./kind { Kind }
 import ./page { Page }
+import ./record { Record }
 import ./sites { Site }
 import ./words
 
@@ -13,16 +14,29 @@ const most_errors = 6
 const words_per_error = 15
 
 // An error is at least this many words from the next, so each is read among words that are right.
-pub const spacing = 5
+const spacing = 5
 
-pub fn plant(clean: Str, edit rng: Rng) -> Page {
+// Chance alone might leave out the kind that the reader misses most, so it's sure of this many.
+const drilled_errors = 2
+
+pub fn plant(clean: Str, record: Record, edit rng: Rng) -> Page {
   var page = Page.new(clean)
   var free = Kind.all.flat_map(kind => sites.find(kind, clean))
 
   room = max(words.split(clean).size / words_per_error, 1)
   count = min(fewest_errors + rng.below(most_errors - fewest_errors + 1), room)
-  for _ in 0..count {
-    kind = choose_kind(free, edit rng) else break
+  drilled = most_missed(kinds_in(free), record, edit rng)
+  for planted in 0..count {
+    possible = kinds_in(free)
+    if possible.is_empty() { break }
+
+    // The kind is chosen before the site, since some kinds have far more sites than others.
+    kind = if planted < drilled_errors and drilled is some(weakest) and possible.has(weakest) {
+      weakest
+    } else {
+      draw(possible, record, edit rng)
+    }
+
     site = rng.choice(free.filter(each => each.goblin.kind == kind)) else panic("it has a site")
     if not page.plant(site.goblin) { panic("errors that are spaced apart can't overlap") }
     free.retain(other => (other.word - site.word).abs() >= spacing)
@@ -31,7 +45,18 @@ pub fn plant(clean: Str, edit rng: Rng) -> Page {
   page
 }
 
-// The kind is chosen before the site, since some kinds have far more sites than others.
-fn choose_kind(free: [Site], edit rng: Rng) -> Kind? {
-  rng.choice(Kind.all.filter(kind => free.any(site => site.goblin.kind == kind)))
+fn kinds_in(free: [Site]) -> List<Kind> {
+  Kind.all.filter(kind => free.any(site => site.goblin.kind == kind))
+}
+
+// It's none if she has missed none of these kinds. A tie is settled by chance.
+fn most_missed(kinds: [Kind], record: Record, edit rng: Rng) -> Kind? {
+  most = try kinds.map(kind => record.misses(kind)).max()
+  if most == 0 { return none }
+  rng.choice(kinds.filter(kind => record.misses(kind) == most))
+}
+
+fn draw(kinds: [Kind], record: Record, edit rng: Rng) -> Kind {
+  weights = kinds.map(kind => F64(record.weight(kind)))
+  kinds[rng.weighted(weights) else panic("every kind has some weight")]
 }

@@ -1,9 +1,17 @@
 import ./helpers { story_pages }
 
-fn planted(clean: Str, seed: Int) -> Page {
+fn planted(clean: Str, seed: Int, record: Record = Record.new()) -> Page {
   var rng = random.new(seed)
-  plant(clean, edit rng)
+  plant(clean, record, edit rng)
 }
+
+fn after_missing(kinds: [Kind]) -> Record {
+  var record = Record.new()
+  for kind in kinds { record.note(kind, :missed) }
+  record
+}
+
+fn Page.count_of(self, kind: Kind) -> Size { @goblins.count(goblin => goblin.kind == kind) }
 
 test "a full page gets a handful of errors, each of which changes a word" (seed: Int, choice: u8) {
   page = planted(story_pages[choice % story_pages.size], seed)
@@ -31,4 +39,25 @@ test "any text can be planted and restored" (parts: List<Text>, seed: Int) {
   var page = planted(clean, seed)
   for index in 0..page.goblins.size { page.undo(index) }
   expect page.text() == clean
+}
+
+test "the kind that's missed most comes at least twice" (kind: Kind, seed: Int) {
+  record = after_missing(Kind.all + [kind])
+  expect planted(story_pages[0], seed, record).count_of(kind) >= 2
+}
+
+test "a page with no names drills the kind that's missed next most" (seed: Int) {
+  record = after_missing([:respelled_name, :respelled_name, :missing_word])
+  page = planted(story_pages[0].lower_ascii(), seed, record)
+  expect page.count_of(:missing_word) >= 2 and page.goblins.size >= 4
+}
+
+test "the more a kind is missed the more it comes up, and the others still do" {
+  record = after_missing(List.filled(6, Kind.doubled_word) + List.filled(3, Kind.lookalike_word))
+  pages = List.filled_by(100, seed => planted(story_pages[0], seed, record))
+  totals = Map.of(Kind.all, kind => (kind, pages.sum(page => page.count_of(kind))))
+  expect totals[:doubled_word] > totals[:lookalike_word]
+  for kind, total in totals {
+    if record.misses(kind) == 0 { expect 0 < 2 * total < totals[:lookalike_word] }
+  }
 }

@@ -3,6 +3,7 @@ import ./judge
 import ./kind { Kind }
 import ./locate { Place }
 import ./page { Page }
+import ./record { Outcome }
 
 pub type Stage = reading | asking(Question) | finished
 
@@ -86,3 +87,9 @@ fn Round.apply(edit self, place: Place, typed: Str) -> Reply {
 }
 
 pub fn Round.finish(edit self) { @stage = :finished }
+
+pub fn Round.outcomes(self) -> List<(Kind, Outcome)> {
+  @page.goblins.map(
+    goblin => (goblin.kind, if goblin.is_caught { Outcome.caught } else { Outcome.missed })
+  )
+}

@@ -1,0 +1,56 @@
+// What the trainer has learned about which kinds of error slip past the reader.
+import ./kind { Kind }
+
+// Only this many of each kind are remembered, so that the trainer notices when she improves.
+pub const memory = 6
+
+pub type Outcome = caught | missed
+
+// The latest outcomes for each kind, with the oldest first.
+pub type Record { recent: Map<Kind, List<Outcome>> = Map() }
+  claim every _, outcomes in @recent { outcomes.size <= memory }
+
+pub fn Record.new() -> Record { Record {} }
+
+pub fn Record.outcomes(self, kind: Kind) -> List<Outcome> {
+  if @recent.get(kind) is some(outcomes) { outcomes } else { [] }
+}
+
+pub fn Record.misses(self, kind: Kind) -> Size {
+  @outcomes(kind).count(outcome => outcome is :missed)
+}
+
+// A kind's chance of being drawn is in proportion to this.
+pub fn Record.weight(self, kind: Kind) -> Int {
+  // No kind ever stops coming up, and none crowds the others out.
+  claim 1 <= result <= 7
+
+  1 + @misses(kind)
+}
+
+pub proof fn missed_more_weighs_more(record: Record, one: Kind, other: Kind) {
+  require record.misses(one) > record.misses(other)
+  claim record.weight(one) > record.weight(other)
+}
+
+pub fn Record.note(edit self, kind: Kind, outcome: Outcome) {
+  // A miss never makes its kind rarer, and a catch never makes it more common.
+  claim if outcome is :missed {
+    @weight(kind) >= (old self).weight(kind) and @weight(kind) > 1
+  }
+
+  claim if outcome is :caught { @weight(kind) <= (old self).weight(kind) }
+  claim every other: Kind {
+    other == kind or @outcomes(other) == (old self).outcomes(other)
+  }
+
+  var outcomes = @outcomes(kind)
+  if outcomes.size == memory { _ = outcomes.remove(0) }
+  outcomes.push(outcome)
+  @recent[kind] = outcomes
+}
+
+// The kinds that she has missed lately, with the most missed first.
+pub fn Record.overlooked(self) -> List<Kind> {
+  Kind.all.filter(kind => @misses(kind) > 0).sorted_by(kind => -@misses(kind))
+}
