@@ -4,6 +4,9 @@ import ./planting
 import ./record { Record }
 import ./round { Reply, Round }
 
+// What can be looked at once a page is finished.
+pub type ReviewTab = errors | original | record
+
 pub type App {
   // These are frozen because the whole App is copied for each key.
   pages: Frozen<List<Text>>,
@@ -16,6 +19,7 @@ pub type App {
   pub readonly reply: Reply? = none,
   // The place that's selected while a question is being asked.
   pub readonly choice: Size = 0,
+  pub review_tab: ReviewTab = :errors,
 } where page_index < pages.size
 
 pub fn App.new(
@@ -61,6 +65,7 @@ pub fn App.finish_page(edit self) {
   for (kind, outcome) in @round.outcomes() { @record.note(kind, outcome) }
   @draft.clear()
   @reply = none
+  @review_tab = :errors
 }
 
 // The first page follows the last, with new errors in it.

@@ -11,8 +11,12 @@ pub type Page { pub readonly clean: Text, pub readonly goblins: List<Goblin> = [
   claim every later in 0..@goblins.size {
     every earlier in 0..later { @goblins[earlier].span.end <= @goblins[later].span.start }
   }
-  // Each one replaces some of the page.
-  claim every goblin in @goblins { goblin.span.start < goblin.span.end <= @clean.size }
+  claim every goblin in @goblins { is_part_of(@clean, goblin.span) }
+
+// Whether the span covers one or more whole characters of the text.
+fn is_part_of(text: Str, span: Span) -> Bool {
+  span.start < span.end <= text.size and text.is_boundary(span.start) and text.is_boundary(span.end)
+}
 
 pub fn Page.new(take clean: Text) -> Page {
   claim result.clean == clean and result.goblins.is_empty()
@@ -22,7 +26,7 @@ pub fn Page.new(take clean: Text) -> Page {
 
 // Returns false, and plants nothing, if the error would overlap another.
 pub fn Page.plant(edit self, take goblin: Goblin) -> Bool {
-  require goblin.span.start < goblin.span.end <= @clean.size
+  require is_part_of(@clean, goblin.span)
   claim @clean == old @clean
   claim result == every other in old @goblins { not other.span.overlaps(goblin.span) }
   claim if result {
@@ -47,17 +51,23 @@ pub fn Page.undo(edit self, index: Size) {
   @goblins[index].is_caught = true
 }
 
+pub fn Page.with_all_undone(self) -> Page {
+  claim result.text() == @clean
+
+  Page { clean: @clean, goblins: @goblins.map(goblin => Goblin { ..goblin, is_caught: true }) }
+}
+
 // The start of a clean text, as far as `end`, with the errors in it that haven't been caught.
 spec fn with_errors(clean: [u8], goblins: [Goblin], end: Int) -> [u8] {
-  last = goblins.last() else return part_of(clean, 0, end)
+  last = goblins.last() else return bytes_between(clean, 0, end)
   earlier = goblins[..goblins.size - 1]
   if last.is_caught { return with_errors(clean, earlier, end) }
   with_errors(clean, earlier, last.span.start)
     + last.wrong.bytes
-    + part_of(clean, last.span.end, end)
+    + bytes_between(clean, last.span.end, end)
 }
 
-spec fn part_of(text: [u8], start: Int, end: Int) -> [u8] {
+spec fn bytes_between(text: [u8], start: Int, end: Int) -> [u8] {
   if 0 <= start <= end <= text.size { text[start..end] } else { [] }
 }
 
@@ -71,6 +81,7 @@ pub fn Page.text(self) -> Text {
   var text = "", copied: Size = 0
   for index, goblin in @goblins {
     invariant if @goblins[..index].all(earlier => earlier.is_caught) { text == "" and copied == 0 }
+    invariant @clean.is_boundary(copied)
     invariant copied <= @clean.size
       and every later in @goblins[index..] { copied <= later.span.start }
     invariant every end in copied..=@clean.size {

@@ -1,8 +1,9 @@
 // What the screen shows, and what each key does.
 import extra/term_ui as ui
 import extra/tui { Style }
-import ./app { App }
+import ./app { App, ReviewTab }
 import ./page { Page }
+import ./record_view
 import ./round { Question, Reply, Round }
 import ./sheet { Mark }
 
@@ -92,23 +93,43 @@ fn line_at(text: Str, offset: Size) -> Size { text[..offset].count("\n") }
 
 fn review(edit app: App) {
   heading(app)
-  page = app.round.page
-  sheet.show(page.text(), caught_marks(page) + missed_marks(page), takes_focus: true)
+  match app.review_tab {
+    :errors => marked_sheet(app.round.page)
+    :original => marked_sheet(app.round.page.with_all_undone())
+    :record => record_view.show(app.record)
+  }
+
   ui.separator()
   ui.text(score(app.round), style: Style { bold: true })
+  ui.text(record_view.forecast(app.record))
   if ui.is_pressed(:enter, help: "next page") {
     app.turn_page()
     sheet.bring_into_view(0)
   }
+
+  toggle_tab(edit app, 'o', :original, "the original")
+  toggle_tab(edit app, 'r', :record, "your record")
 }
 
-fn heading(app: App) {
-  ui.row(gap: 2, () => {
-    ui.label("Goblins in the Proofs", style: Style { color: :green, bold: true })
-    ui.label("page {app.page_index + 1} of {app.page_count()}", style: Style { dim: true })
-  })
+fn toggle_tab(edit app: App, key: Char, tab: ReviewTab, title: Str) {
+  is_open = app.review_tab == tab
+  if ui.is_pressed(:char(key), help: if is_open { "back" } else { title }) {
+    app.review_tab = if is_open { :errors } else { tab }
+  }
+}
 
-  ui.separator()
+fn marked_sheet(page: Page) {
+  sheet.show(page.text(), caught_marks(page) + missed_marks(page), takes_focus: true)
+}
+
+// This takes one row, so that a full page and six notes fit on a screen of 24.
+fn heading(app: App) {
+  bar = Style { color: :green, reverse: true }
+  ui.row(padding: (1, 0), style: bar, () => {
+    ui.label("Goblins in the Proofs", style: Style { ..bar, bold: true })
+    ui.spacer()
+    ui.label("page {app.page_index + 1} of {app.page_count()}", style: bar)
+  })
 }
 
 fn caught_marks(page: Page) -> List<Mark> {

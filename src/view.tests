@@ -53,7 +53,7 @@ test "missed errors light up at the end, with the right words" {
 
 test "every error in the story is lit up and explained" (seed: Int, choice: u8) {
   var app = App.new(story_pages, choice % story_pages.size, seed)
-  var session = ui.Session.new((80, 30))
+  var session = ui.Session.new((80, 24))
   session.send_keys(done)
   frame = render(edit session, edit app)
   goblins = app.round.page.goblins
@@ -82,6 +82,23 @@ test "a draft that found no place stays until it's cleared" {
 test "a new page starts with no draft and no reply" {
   screen = screen_after("purple\r{done}\r")
   expect screen.contains("When you see a mistake") and not screen.contains("purple")
+}
+
+test "o shows the original, and goes back" {
+  frame = frame_after(mill_page(), "{done}o")
+  expect frame.text().contains("2 mill, and lost their way.")
+    and with_style(frame, missed_style).is_empty()
+  expect screen_after("{done}oo") == screen_after(done)
+}
+
+test "the end of a page says what's coming, and r shows the record" {
+  expect screen_after(done).contains("Expect more doubled words and lookalike words.")
+  expect screen_after("lost their\rto the mill\r{done}").contains("Nothing has slipped past you")
+
+  screen = screen_after("lost their\r{done}r")
+  expect screen.contains("Expect more doubled words.")
+  expect screen.contains("doubled words             · · · · · ✗  1 missed")
+  expect screen.contains("lookalike words           · · · · · ✓")
 }
 
 test "Enter turns a finished page, and the first follows the last" {
