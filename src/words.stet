@@ -62,7 +62,7 @@ fn continues_word(char: Char) -> Bool {
 // Whether two keys differ, but by so little that one could be a slip for the other.
 pub fn resemble(first: Str, second: Str) -> Bool {
   (a, b) = (first.char_list(), second.char_list())
-  a != b and is_within_slips(a, b, if max(a.size, b.size) <= 3 { 1 } else { 2 })
+  a != b and is_within_slips(a, b, if min(a.size, b.size) <= 3 { 1 } else { 2 })
 }
 
 // A slip adds, drops or changes a letter, or swaps two that are side by side.

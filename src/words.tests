@@ -21,7 +21,7 @@ test "a short word may be one slip away, and a longer one two" {
   expect resemble("teh", "the") and resemble("of", "off") and resemble("on", "in")
   expect resemble("there", "their") and resemble("rnorning", "morning")
   expect not resemble("the", "the") and not resemble("was", "saw")
-  expect not resemble("passed", "past")
+  expect not resemble("passed", "past") and not resemble("their", "the")
 }
 
 test "resemblance goes both ways" (first: Text, second: Text) {
