@@ -20,6 +20,8 @@ pub type App {
   // The place that's selected while a question is being asked.
   pub readonly choice: Size = 0,
   pub review_tab: ReviewTab = :errors,
+  // Why the results of this page couldn't be saved.
+  pub save_warning: Text? = none,
 } where page_index < pages.size
 
 pub fn App.new(
@@ -70,6 +72,7 @@ pub fn App.finish_page(edit self) {
 
 // The first page follows the last, with new errors in it.
 pub fn App.turn_page(edit self) {
+  @save_warning = none
   @page_index = (@page_index + 1) % @pages.size
   @round = Round.new(planting.plant(@pages.value[@page_index], @record, edit @rng))
 }

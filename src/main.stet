@@ -1,4 +1,4 @@
-// goblins [FILE] [--page N]
+// goblins [FILE] [--page N] [--record FILE]
 //
 // A proofreading trainer, which plants fresh errors in each page of a clean text.
 import cli
@@ -7,6 +7,8 @@ import screen_io { ScreenIo }
 import terminal
 import extra/term_ui as ui
 import ./app { App }
+import ./record { Record }
+import ./record_file
 import ./typeset
 import ./view
 
@@ -14,9 +16,12 @@ import ./view
 data Options {
   file: cli.File?,       // plain text in UTF-8, or else a short story that's built in
   page: PageNumber = 1,  // the page to start at
+  record: cli.File?,     // remember what slips past you in this file, from one sitting to the next
 }
 
-Options is cli.Cli { file as "FILE", page as "--page N" }
+Options is cli.Cli {
+  file as "FILE", page as "--page N", record as "--record FILE"
+}
 
 type PageNumber = Int where it >= 1
 type Failure { message: LogLine }
@@ -26,11 +31,27 @@ const sample: Str = embed "sample.txt"
 // How long the program has to finish after a signal such as SIGTERM.
 const time_to_stop = 5s
 
+type Sitting { app: App, unsaved_pages: Size = 0 }
+
+// Handles one event. If that finishes a page, its results are saved at once. A failure doesn't stop
+// the reading, and isn't retried, since a save that fails late may still have been made.
+fn show_and_save(edit sitting: Sitting, record_path: Path?) {
+  edit app = sitting.app
+  was_finished = app.round.stage is :finished
+  view.show(edit app)
+  if record_path is some(path) and app.round.stage is :finished and not was_finished {
+    as_cleanup(() => { _ = record_file.add(path, app.round.outcomes()) }) catch e {
+      app.save_warning = "This page wasn't saved in your record: {e}"
+      sitting.unsaved_pages += 1
+    }
+  }
+}
+
 // Takes over the terminal, runs the view until it ends, and then puts the terminal back.
-fn run_on_screen(edit app: App) -> ui.Ending {
+fn run_on_screen(edit sitting: Sitting, record_path: Path?) -> ui.Ending {
   (ending, received) = terminal.full_screen(time_to_stop, screen => with ScreenIo = screen.io() {
-    ui.run(edit app, (edit draft, edit provider) => with ui.View = edit provider {
-      view.show(edit draft)
+    ui.run(edit sitting, (edit draft, edit provider) => with ui.View = edit provider {
+      show_and_save(edit draft, record_path)
     })
   })
 
@@ -50,14 +71,30 @@ fn load_pages(file: cli.File?) -> List<Text> {
   pages
 }
 
+// This writes the file too, so that one which can't be saved is refused before the reading begins.
+fn load_record(record_path: Path?) -> Record {
+  path = record_path else return Record.new()
+  record_file.add(path, []) catch e { fail Failure { message: "can't use the record: {e}" } }
+}
+
 fn run(options: Options) -> ui.Ending {
   pages = load_pages(options.file)
   if options.page > pages.size {
     fail Failure { message: "there's no page {options.page}: the last is page {pages.size}" }
   }
 
-  var app = App.new(pages, options.page - 1, seed: Random.below(Int.max_value()))
-  run_on_screen(edit app) catch e { fail Failure { message: "can't use the terminal: {e}" } }
+  record_path = options.record?.path()
+  seed = Random.below(Int.max_value())
+  var sitting = Sitting { app: App.new(pages, options.page - 1, seed, load_record(record_path)) }
+  ending = run_on_screen(edit sitting, record_path) catch e {
+    fail Failure { message: "can't use the terminal: {e}" }
+  }
+
+  if sitting.unsaved_pages > 0 {
+    fail Failure { message: "pages that weren't saved in your record: {sitting.unsaved_pages}" }
+  }
+
+  ending
 }
 
 fn main() -> u8 {

@@ -1,7 +1,10 @@
 // These tests run the real main on a fake terminal. Time is simulated, so waiting takes no time.
 import sockets { FakeSignals }
 import system { FakeDisk, FakeEnv, FakeLog, FakeStdin, FakeStdout }
+import tasks
 import unix { FakeTerminal }
+import extra/tui
+import ./kind { Kind }
 
 with Env = FakeEnv.new(),
   Fs, Disk = FakeDisk.new(),
@@ -12,14 +15,27 @@ with Env = FakeEnv.new(),
   Terminal = FakeTerminal.new()
 
 const quit = "\x11"
+const done = "\x04"
+const end_of_frame = "\x1b[?2026l"
 
 fn has_logged(message: Str) -> Bool { Log.lines.any(line => line.contains(message)) }
+
+// Plays the output on a terminal emulator, a frame at a time.
+fn has_shown(text: Str) -> Bool {
+  var screen = tui.Pane.new(80, 24, 0)
+  for frame in Stdout.out.utf8_lossy().split_text(end_of_frame) {
+    _ = screen.push(frame + end_of_frame)
+    if screen.frame(0).text().contains(text) { return true }
+  }
+
+  false
+}
 
 test "with no file it shows the story, and the terminal is put back at the end" {
   run_as_written()  // If the key were lost, the program would rightly keep running.
   Stdin.after(1s, quit)
   expect main() == 0 and Terminal.mode is :normal
-  expect Stdout.out.contains("Skerry")
+  expect has_shown("Skerry")
 }
 
 test "it starts at the page that's asked for, and leaves the file alone" {
@@ -28,7 +44,7 @@ test "it starts at the page that's asked for, and leaves the file alone" {
   Fs.files["book.txt"] = copy prose.bytes
   Env.arguments = ["book.txt", "--page", "2"]
   Stdin.after(1s, quit)
-  expect main() == 0 and Stdout.out.contains("page 2 of 2")
+  expect main() == 0 and has_shown("page 2 of 2")
   expect Fs.files["book.txt"] == prose
 }
 
@@ -63,4 +79,52 @@ test "the terminal is put back after SIGTERM" {
 test "it says so if there's no terminal" {
   Terminal.attached = false
   expect main() == 1 and has_logged("can't use the terminal")
+}
+
+// The only error that this text has room for is a missing "a".
+fn use_one_error_text() {
+  Fs.files["book.txt"] = copy "Get a cat.".bytes
+  Env.arguments = ["book.txt", "--record", "record.json"]
+}
+
+test "the record carries over to the next sitting, and an unfinished page isn't in it" {
+  run_as_written()
+  use_one_error_text()
+  Stdin.after(1s, "{done}or\r{quit}")
+  expect main() == 0
+  expect Fs.files["record.json"] == `{"recent":[["missing_word",["missed"]]]}`
+
+  Stdin.after(1s, "get a cat\r{done}")
+  Stdin.after(2s, quit)
+  expect main() == 0 and has_shown("Expect more missing words.")
+  expect Fs.files["record.json"] == `{"recent":[["missing_word",["missed","caught"]]]}`
+}
+
+test "two sittings that save at the same time both count" {
+  _ = tasks.map(Kind.all, kind => record_file.add("record.json", [(kind, :missed)]))
+  expect record_file.add("record.json", []).overlooked() == Kind.all
+}
+
+test "a file that isn't a record is refused and left alone" {
+  run_as_written()
+  use_one_error_text()
+  contents = each(
+    "Get a cat.",
+    `{"name":"something else"}`,
+    `{"recent":[["missing_word",["missed","missed","missed","missed","missed","missed","missed"]]]}`,
+  )
+  Fs.files["record.json"] = copy contents.bytes
+  expect main() == 1 and has_logged("can't use the record") and Fs.files["record.json"] == contents
+}
+
+test "a page that can't be saved is reported, and the reading goes on" {
+  run_as_written()
+  use_one_error_text()
+  Fs.files["record.json"] = copy `{"recent":[]}`.bytes
+  Fs.free_bytes = 0
+  Stdin.after(1s, done)
+  Stdin.after(2s, "\r{done}")
+  Stdin.after(3s, quit)
+  expect main() == 1 and has_shown("wasn't saved")
+  expect has_logged("pages that weren't saved in your record: 2")
 }

@@ -1,4 +1,5 @@
 // What the trainer has learned about which kinds of error slip past the reader.
+import json { Json }
 import ./kind { Kind }
 
 // Only this many of each kind are remembered, so that the trainer notices when she improves.
@@ -9,6 +10,8 @@ pub type Outcome = caught | missed
 // The latest outcomes for each kind, with the oldest first.
 pub type Record { recent: Map<Kind, List<Outcome>> = Map() }
   claim every _, outcomes in @recent { outcomes.size <= memory }
+
+pub Record is Json { is_saved = true }
 
 pub fn Record.new() -> Record { Record {} }
 

@@ -102,6 +102,8 @@ fn review(edit app: App) {
   ui.separator()
   ui.text(score(app.round), style: Style { bold: true })
   ui.text(record_view.forecast(app.record))
+  if app.save_warning is some(warning) { ui.text(warning, style: Style { color: :red }) }
+
   if ui.is_pressed(:enter, help: "next page") {
     app.turn_page()
     sheet.bring_into_view(0)
