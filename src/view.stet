@@ -126,11 +126,10 @@ fn marked_sheet(page: Page) {
 
 // This takes one row, so that a full page and six notes fit on a screen of 24.
 fn heading(app: App) {
-  bar = Style { color: :green, reverse: true }
-  ui.row(padding: (1, 0), style: bar, () => {
-    ui.label("Goblins in the Proofs", style: Style { ..bar, bold: true })
+  ui.row(padding: (1, 0), style: Style { color: :green, reverse: true }, () => {
+    ui.label("Goblins in the Proofs", style: Style { bold: true })
     ui.spacer()
-    ui.label("page {app.page_index + 1} of {app.page_count()}", style: bar)
+    ui.label("page {app.page_index + 1} of {app.page_count()}")
   })
 }
 

@@ -39,6 +39,10 @@ test "a page is shown with its lines numbered" {
   expect screen.contains("page 1 of 2") and screen.contains("2 the mill, and lost there way.")
 }
 
+test "the heading is one solid bar" {
+  expect frame_after(mill_page(), "").runs()[0].all(run => run.style.reverse)
+}
+
 test "until the end, a page with errors looks just like a clean one with those words" {
   expect frame_after(mill_page(), "").runs() == frame_after(Page.new(mill_page().text()), "").runs()
 }
