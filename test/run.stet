@@ -1,22 +1,25 @@
 // Types into the built program, PROGRAM, on a terminal of its own, and checks what it draws.
-//
-// Keep this to starting, a key or two and quitting. Test whole screens with a ui.Session.
 import exec
+import io
 import net
-import settings
 import tasks
 import extra/tui
+
+// The only error that this sentence has room for is a missing "a".
+const sentence = "Get a cat.\n\n"
 
 // Plays the program's output on `screen`, which is a terminal emulator, until that shows `text`.
 fn wait_for(terminal: net.Conn, edit screen: tui.Pane, text: Str) {
   while not screen.frame(0).text().contains(text) {
-    output = tasks.limit_waits(10s, () => terminal.next()) catch _ { none }
+    output = tasks.limit_waits(30s, () => terminal.next()) catch _ { none }
     _ = screen.push(output else panic("it didn't show {text}, but {screen.frame(0).text()}"))
   }
 }
 
-fn main() {
-  program = settings.program("PROGRAM") else panic("PROGRAM isn't set")
+// Types each group of keys, waits for the text beside it, and then quits.
+fn play(prose: Str, steps: [(Str, Str)]) {
+  io.save("book.txt", prose)
+  program = Env.get("PROGRAM") else panic("PROGRAM isn't set")
   options = exec.Start {
     input: :terminal,
     output: :terminal,
@@ -25,17 +28,34 @@ fn main() {
     input_permit: exec.any_input(),
   }
 
-  :started(child) = exec.start(program, options) else panic("it didn't start")
+  command = exec.any_program(program, ["book.txt", "--record", "record.json"])
+  :started(child) = exec.start(command, options) else panic("it didn't start")
   terminal = Exec.stream(child, :input) else panic("it has no terminal")
   var screen = tui.Pane.new(80, 24, 0)
-  wait_for(terminal, edit screen, "page 1 of")
-  terminal.add("\x04".bytes)
-  wait_for(terminal, edit screen, "You caught 0 of")
-  terminal.add("\r".bytes)
-  wait_for(terminal, edit screen, "page 2 of")
+  for (keys, expected) in steps {
+    terminal.add(keys.bytes)
+    wait_for(terminal, edit screen, expected)
+  }
+
   terminal.add("\x11".bytes)
 
   // Read to the end, since it can't end while the terminal's buffer is full.
   while tasks.limit_waits(10s, () => terminal.next()) is not none {}
   if not exec.wait_for_end(child) is :exited(0) { panic("it didn't end cleanly") }
+}
+
+fn main() {
+  play(sentence, [("", "Get cat."), ("\x04", "missing word: read “Get a cat”")])
+
+  // The second sitting remembers the miss in the first.
+  play(sentence, [("", "Get cat."), ("get a cat\r", "Caught"), ("\x04r", "✗ ✓")])
+
+  // This is three times as long as War and Peace, and a whole chapter is pasted as a correction.
+  line = "It was the best of times to be a goblin in the proofs of a long book. "
+  pasted = "\x1b[200~{line.repeat(500)}\x1b[201~\r"
+  play(line.repeat(150_000), [
+    ("", "page 1 of"),
+    (pasted, "Nothing on the page"),
+    ("\x04\r", "page 2 of"),
+  ])
 }
