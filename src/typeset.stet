@@ -31,7 +31,7 @@ pub fn pages(prose: Str) -> List<Text> {
 // A blank line in the prose ends a paragraph, and the next one begins with an indent.
 fn set_lines(prose: Str) -> List<Text> {
   var setter = Setter {}, starts_paragraph = true
-  for line in prose.trim_prefix("\u{feff}").lines() {
+  for line in with_plain_line_ends(prose.trim_prefix("\u{feff}")).lines() {
     if line.is_blank() { starts_paragraph = true }
     for word in line.words() {
       if starts_paragraph { setter.start_line(indent) }
@@ -41,6 +41,22 @@ fn set_lines(prose: Str) -> List<Text> {
   }
 
   setter.lines
+}
+
+// Word processors and old systems have line ends of their own, which would break a set line in two.
+const line_ends: List<(Text, Text)> = [
+  ("\r\n", "\n"),
+  ("\r", "\n"),
+  ("\x0b", "\n"),
+  ("\u{85}", "\n"),
+  ("\u{2028}", "\n"),
+  ("\u{2029}", "\n\n"),
+]
+
+fn with_plain_line_ends(prose: Str) -> Text {
+  var plain: Text = copy prose
+  for (line_end, replacement) in line_ends { plain = plain.replace(line_end, replacement) }
+  plain
 }
 
 // `width` is that of the last line, in columns.

@@ -1,8 +1,13 @@
-fn without_white_space(text: Str) -> Text { text.words().list().join("") }
+fn without_white_space(text: Str) -> Text { unicode.words(text).join("") }
 
 test "a paragraph is filled and indented, whatever its lines were" {
   expect pages("\u{feff}One\r\ntwo  three.\r\n \r\n\r\n\tFour.\n")
     == ["   One two three.\n   Four."]
+}
+
+test "other kinds of line end are read as line ends" {
+  expect pages("One\u{2028}two\x0bthree\x0cfour\r\rFive\u{2029}Six")
+    == ["   One two three four\n   Five\n   Six"]
 }
 
 test "a line takes as many words as fit its width" {
