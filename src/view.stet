@@ -34,7 +34,7 @@ fn reading(edit app: App) {
       color: if reply is :caught(_) { :green } else { :yellow },
     })
   } else {
-    ui.text("When you see a mistake, type a few words as they should read.")
+    ui.text("Type a few words as they should read. A name's first spelling is the right one.")
   }
 
   ui.row(gap: 1, () => {

@@ -85,7 +85,7 @@ test "a draft that found no place stays until it's cleared" {
 
 test "a new page starts with no draft and no reply" {
   screen = screen_after("purple\r{done}\r")
-  expect screen.contains("When you see a mistake") and not screen.contains("purple")
+  expect screen.contains("Type a few words") and not screen.contains("purple")
 }
 
 test "o shows the original, and goes back" {
