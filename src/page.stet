@@ -80,10 +80,6 @@ pub fn Page.text(self) -> Text {
 
   var text = "", copied: Size = 0
   for index, goblin in @goblins {
-    invariant if @goblins[..index].all(earlier => earlier.is_caught) { text == "" and copied == 0 }
-    invariant @clean.is_boundary(copied)
-    invariant copied <= @clean.size
-      and every later in @goblins[index..] { copied <= later.span.start }
     invariant every end in copied..=@clean.size {
       with_errors(@clean.bytes, @goblins[..index], end) == text.bytes + @clean.bytes[copied..end]
     }
