@@ -71,7 +71,7 @@ fn load_pages(file: cli.File?) -> List<Text> {
   pages
 }
 
-// This writes the file too, so that one which can't be saved is refused before the reading begins.
+// This creates the file if it's missing, so that a bad path is refused before the reading begins.
 fn load_record(record_path: Path?) -> Record {
   path = record_path else return Record.new()
   record_file.add(path, []) catch e { fail Failure { message: "can't use the record: {e}" } }

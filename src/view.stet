@@ -68,9 +68,8 @@ fn asking(edit app: App, question: Question) {
   count = question.places.size
   ui.text("That could go in {count} places. Which do you mean?", style: Style { color: :yellow })
   shown = selected.in_text(text).words().list().join(" ")
-  ui.text(
-    "{app.choice + 1} of {count}, on line {line_at(text, selected.start) + 1}: for “{shown}” read “{question.typed.trim()}”"
-  )
+  position = "{app.choice + 1} of {count}, on line {line_at(text, selected.start) + 1}"
+  ui.text("{position}: for “{shown}” read “{question.typed.trim()}”")
 
   if ui.is_pressed(:left, help: "previous") or ui.is_pressed(:up) { app.move_choice(-1) }
   if ui.is_pressed(:right, help: "next") or ui.is_pressed(:down) { app.move_choice(1) }
