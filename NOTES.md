@@ -8,6 +8,11 @@
 - **Which spelling of a name is the right one?** The first on the page, which is never touched.
 - **Is a place that already reads as typed one of the "several places"?** No, since the correction
   would change nothing there.
+- **Should it learn from one sitting to the next?** Only with `--record FILE`. Otherwise it writes
+  nothing, and learns within the sitting.
+- **Is every planted error really wrong?** The program knows no grammar. It avoids the common cases
+  where a change is still good English ("had had", "all the"), but now and then one gets through,
+  such as "now" for "know" where both make sense.
 
 ## Rules that must always hold
 1. When every planted error is undone, I have the original page back, exactly.
@@ -17,3 +22,24 @@
 4. If I type the right words for an error, I can catch it. If I don't, I get no credit for it.
 5. Every error that I missed lights up at the end, and none does before.
 6. The kinds that I overlook come up more often, and no kind ever stops coming up.
+
+## Other rules
+- Only a blank line ends a paragraph. A page has 13 lines, and the last may have up to 16. The first
+  page follows the last.
+- A page gets 4 to 6 errors, at least five words apart, and fewer if it's short or has little room.
+  Their number isn't shown until the end.
+- Missing words and lookalike words are English. The other kinds work in any language that puts
+  spaces between its words. Without spaces, a whole clause counts as one word.
+- A correction goes to the places that need the fewest changes of words. One that's near nothing, or
+  is already on the page, costs nothing.
+- A correction catches an error if it's right there and for up to two typed words on each side. Any
+  other is a false alarm, which is counted, leaves the page alone, and doesn't say whether an error
+  is near. False alarms don't affect what's planted.
+- The last six errors of each kind are remembered, and its weight is 1 plus the misses among them.
+  Of the kinds that a page has room for, the one that's missed most is planted twice, if it fits.
+  The rest are drawn by weight.
+- A page counts once it's finished, and is saved then. One that's left unfinished doesn't count.
+- A record file that can't be understood is refused and left alone. If a save fails later, the
+  screen says so and the reading goes on, without that page in the file.
+- It exits with 0 after Ctrl-Q, 130 after Ctrl-C, 2 for a wrong option, and 1 if the text, the record
+  or the terminal can't be used, or a page wasn't saved.
