@@ -1,18 +1,7 @@
 # Notes
 
 ## Open questions about the spec
-- **Does "the original text" include the file's line breaks?** A word can only be doubled across a
-  line break if the program knows where the lines end, so it sets the prose in lines of its own,
-  which changes white space and nothing else. The original is that clean page. The file is never
-  written.
-- **Which spelling of a name is the right one?** The first on the page, which is never touched.
-- **Is a place that already reads as typed one of the "several places"?** No, since the correction
-  would change nothing there.
-- **Should it learn from one sitting to the next?** Only with `--record FILE`. Otherwise it writes
-  nothing, and learns within the sitting.
-- **Is every planted error really wrong?** The program knows no grammar. It avoids the common cases
-  where a change is still good English ("had had", "all the"), but now and then one gets through,
-  such as "now" for "know" where both make sense.
+None.
 
 ## Rules that must always hold
 1. When every planted error is undone, I have the original page back, exactly.
@@ -24,6 +13,14 @@
 6. The kinds that I overlook come up more often, and no kind ever stops coming up.
 
 ## Other rules
+- The original is the clean page as the program sets it, in lines of its own, which changes white
+  space and nothing else. The text's file is never written.
+- A name's first spelling on the page is the right one, and is never touched.
+- A place that already reads as typed isn't offered.
+- It learns from one sitting to the next only with `--record FILE`. Otherwise it writes nothing, and
+  learns within the sitting.
+- It avoids the common cases where a change is still good English ("had had", "all the"). One that
+  gets through counts as an error like any other.
 - Only a blank line ends a paragraph. A page has 13 lines, and the last may have up to 16. The first
   page follows the last.
 - A page gets 4 to 6 errors, at least five words apart, and fewer if it's short or has little room.

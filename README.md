@@ -24,6 +24,8 @@ and Ctrl-Q quits. It looks best at 80 columns by 24 rows or more.
 
 There are six kinds of error: a word doubled across a line break, a missing word, a lookalike word
 (*form* for *from*), a lookalike letter (*rnorning*), transposed letters, and a name spelled two ways.
+The program knows no grammar, so a planted error can now and then still be good English, such as
+*now* for *know* where both make sense.
 
 ## What's proved
 - The page's text is the clean page with just the errors that haven't been caught. With every error
