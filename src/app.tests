@@ -1,6 +1,8 @@
 // These play whole pages with freshly planted errors, as a reader would.
 import ./helpers { story_pages }
 import ./kind { Kind }
+import ./page { Page }
+import ./sites
 import ./span { Span }
 import ./typeset
 import ./words
@@ -41,6 +43,20 @@ fn App.correct_at(edit self, typed: Str, meant: Span) {
   @confirm_choice()
 }
 
+// Whether these words catch the error with this index, at once or at a place that's offered.
+fn catches(page: Page, index: Size, typed: Str) -> Bool {
+  var round = Round.new(page)
+  _ = round.correct(typed)
+  :asking(question) = round.stage else return round.page.goblins[index].is_caught
+  for choice in 0..question.places.size {
+    var answered = copy round
+    _ = answered.answer(choice)
+    if answered.page.goblins[index].is_caught { return true }
+  }
+
+  false
+}
+
 test "every error can be caught by its right words, in any order" (choice: u8, seed: Int) {
   var app = new_app(choice, seed), rng = random.new(seed)
   var order = List.filled_by(app.round.page.goblins.size, index => index)
@@ -54,6 +70,18 @@ test "every error can be caught by its right words, in any order" (choice: u8, s
   }
 
   expect app.round.page.text() == app.round.page.clean and app.round.false_alarms == 0
+}
+
+// These include "to bed", "to wind the", "had drawn a", "to mind" and "pace of".
+test "each word that can go missing from the story is caught with neighbors on just one side" {
+  clean = story_pages[each(0..story_pages.size)]
+  (before, after) = each((0, 1), (1, 0), (0, 2), (2, 0))
+  for site in sites.find(:missing_word, clean) {
+    var page = Page.new(clean)
+    expect page.plant(site.goblin)
+    typed = excerpt(clean, words.split(clean)[site.word].span, before, after)
+    expect (typed, catches(page, 0, typed)) == (typed, true)
+  }
 }
 
 test "a wrong word in an error's place doesn't catch it" (choice: u8, seed: Int) {

@@ -150,6 +150,58 @@ test "after going back, the draft can be added to" {
   expect render(edit session, edit app).text().contains("Lost their way")
 }
 
+// It reads "Get cat.", and then the rest.
+fn get_cat(rest: Str) -> Page {
+  page_with("Get a cat.{rest}", [(:missing_word, "Get a cat", "Get cat")])
+}
+
+fn shows(page: Page, keys: Str, text: Str) -> Bool { frame_after(page, keys).text().contains(text) }
+
+test "a place for a missing first word is offered along with others that are as close" {
+  page = get_cat(" A cap is on it.")
+  expect shows(page, "a cat\r", "1 of 2, on line 1: for “cat” read “a cat”")
+  expect shows(page, "a cat\r{right_arrow}", "2 of 2, on line 1: for “A cap” read “a cat”")
+  expect shows(page, "a cat\r\r{done}", "1 of 1 goblin, with 0 false alarms")
+  expect shows(page, "a cat\r{right_arrow}\r", "Get cat. A cap is on it.")
+  expect shows(page, "a cat\r{right_arrow}\r{done}", "0 of 1 goblin, with 1 false alarm")
+  expect shows(page, "get a cat\r", "Caught: missing word.")
+}
+
+test "the question is the same where no word is missing" {
+  page = get_cat(" A cap is on it.")
+  clean = Page.new(page.text())
+  keys = "a cat\r" + each("", right_arrow)
+  expect frame_after(clean, keys).runs() == frame_after(page, keys).runs()
+
+  var app = app_with(clean), session = ui.Session.new((80, 24))
+  session.send_keys("{keys}\r")
+  expect render(edit session, edit app).text().contains("Stet.") and app.round.false_alarms == 1
+}
+
+test "two ways to fit a correction to the same words are one place" {
+  page = get_cat(" Get at it.")
+  expect shows(page, "get a\r", "1 of 2, on line 1: for “Get” read “get a”")
+  expect shows(page, "get a\r{right_arrow}", "2 of 2, on line 1: for “Get at” read “get a”")
+  expect shows(page, "get a\r\r", "Caught: missing word.")
+}
+
+test "a missing word is caught though the typed words stand elsewhere" {
+  page = get_cat(" A cat is fun.")
+  expect shows(page, "a cat\r", "Caught: missing word.")
+  expect shows(page, "a cat\ra cat\r", "The page already reads that way.")
+  expect shows(page, "a cat\ra cat\r{done}", "1 of 1 goblin, with 0 false alarms")
+}
+
+test "the wrong small word is a false alarm" {
+  expect shows(get_cat(""), "of cat\rget to\r{done}", "0 of 1 goblin, with 2 false alarms")
+}
+
+test "a word that can't go missing isn't put in at the end of a correction" {
+  page =
+    page_with("The cat saw the harbour. The end.", [(:transposed_letters, "harbour", "habrour")])
+  expect shows(page, "the harbour\r", "Caught: transposed letters.")
+}
+
 test "the selected place is scrolled into view" {
   page = Page.new("* * *\n".repeat(12) + "Look there.\n" + "* * *\n".repeat(12) + "Sit there.")
   var app = app_with(page), session = ui.Session.new((60, 10))
