@@ -23,6 +23,17 @@ fn new_app(choice: u8, seed: Int) -> App {
   App.new(pages, choice % pages.size, seed)
 }
 
+// These resemble each other, or can go missing.
+const few_words: List<Text> = ["a", "an", "of", "to", "at", "too", "mill", "form"]
+
+// A page of two to eight different words, on which a correction nearly fits in many places.
+fn repetitive_page(edit rng: Rng) -> Text {
+  var vocabulary = copy few_words
+  rng.shuffle(edit vocabulary)
+  variety = 2 + rng.below(vocabulary.size - 1)
+  typeset.pages(List.filled_by(90, _ => vocabulary[rng.below(variety)]).join(" "))[0]
+}
+
 // The words that a span touches, with some more on each side.
 fn excerpt(text: Str, span: Span, before: Int, after: Int) -> Text {
   all = words.split(text)
@@ -80,7 +91,29 @@ test "each word that can go missing from the story is caught with neighbors on j
     var page = Page.new(clean)
     expect page.plant(site.goblin)
     typed = excerpt(clean, words.split(clean)[site.word].span, before, after)
-    expect (typed, catches(page, 0, typed)) == (typed, true)
+    expect catches(page, 0, typed)
+  }
+}
+
+test "a missing word is caught with any of its neighbors, whatever else is on the page" (
+  seed: Int,
+) {
+  var rng = random.new(seed), record = Record.new()
+  record.note(:missing_word, :missed)
+  pages = test_pages()
+  clean = if rng.chance(0.5) { repetitive_page(edit rng) } else { pages[rng.below(pages.size)] }
+  page = planting.plant(clean, record, edit rng)
+  all = words.split(clean)
+  for index, goblin in page.goblins {
+    if goblin.kind != :missing_word { continue }
+    missing = all.filter(word => word.span.overlaps(goblin.span))[1]
+
+    // The longer corrections take in other errors, up to all that the page has.
+    (few, many) = (1 + rng.below(8), 1 + rng.below(all.size))
+    for (before, after) in [(0, 1), (1, 0), (0, few), (few, 0), (1, few), (0, many), (many, many)] {
+      typed = excerpt(clean, missing.span, before, after)
+      expect catches(page, index, typed)
+    }
   }
 }
 
