@@ -6,9 +6,11 @@ None.
 ## Rules that must always hold
 1. When every planted error is undone, I have the original page back, exactly.
 2. No two planted errors overlap.
-3. If my correction could apply to several places, I'm asked which, and nothing in the question
-   tells me where the error is.
-4. If I type the right words for an error, I can catch it. If I don't, I get no credit for it.
+3. If my correction could apply to several places, I'm asked which. Whether I'm asked, and what I'm
+   offered, never tells me where an error is.
+4. If I type the right words for an error, I can catch it. If I don't, I get no credit for it. If I
+   type a missing word with one or more of its right neighbors, on either side or both, I catch it,
+   or its place is among those that I'm asked about.
 5. Every error that I missed lights up at the end, and none does before.
 6. The kinds that I overlook come up more often, and no kind ever stops coming up.
 
@@ -27,8 +29,15 @@ None.
   Their number isn't shown until the end.
 - Missing words and lookalike words are English. The other kinds work in any language that puts
   spaces between its words. Without spaces, a whole clause counts as one word.
-- A correction goes to the places that need the fewest changes of words. One that's near nothing, or
-  is already on the page, costs nothing.
+- A correction goes to the places that need the fewest changes of words, and if it's already on the
+  page, to those that need just one. One that has no place costs nothing.
+- A correction of two or more words may begin or end with a word that can go missing (a, an, of, to).
+  Wherever the rest of it is on the page, putting that word in is one change, even if the typed words
+  also stand elsewhere. Other words are only put in between two typed ones.
+- A long correction also goes to any place where it would put back a missing word and undo other
+  errors that could have been planted with it, even if another place is closer.
+- Places are offered in reading order. Two ways to fit a correction are one place if they change the
+  same words, or if one covers all of the other's words.
 - A correction catches an error if it's right there and for up to two typed words on each side. Any
   other is a false alarm, which is counted, leaves the page alone, and doesn't say whether an error
   is near. False alarms don't affect what's planted.

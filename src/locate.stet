@@ -1,29 +1,36 @@
 // Finds the places on a page that a typed correction could be meant for. It's given only the text
 // that the reader sees, so nothing that it returns can tell her where an error is.
+import ./planting
+import ./sites
 import ./span { Span }
 import ./words { Word }
 
 pub data Place {
   // The words that the typed ones would replace.
   span: Span,
-  // The part of those that would change. For a word that's put in, that's the gap where it goes.
+  // The part of those that would change. For a word that's put in, that's the gap where it goes,
+  // or at either end, the word that it goes beside.
   change: Span,
 }
 
-// Returns the places that need the least change to read as typed, in reading order. A place that
-// needs none isn't corrected by those words, and is left out.
+// Returns the places that need the least change to read as typed, and those where a typed word
+// could have gone missing, in reading order. A place that already reads as typed is left out.
 pub fn places(text: Str, typed: Str) -> List<Place> {
   search = Search { page: words.split(text), typed: words.keys(typed) }
   if search.typed.is_empty() { return [] }
 
-  var fits = List<Fit>()
-  for first in 0..search.page.size { search.extend(Fit { first, end: first }, edit fits) }
+  var fits = List<Fit>(), omissions = List<Fit>()
+  for first in 0..search.page.size {
+    search.extend(Fit { first, end: first }, edit fits)
+    search.undo_errors(Fit { first, end: first }, edit omissions)
+  }
 
-  least = fits.map(fit => fit.cost).min() else return []
+  least = (fits + omissions).map(fit => fit.cost).min() else return []
 
   // Words that are on the page as typed aren't stretched to fit somewhere else.
-  if least > small_edit and is_on_page(text, typed) { return [] }
-  merged(fits.filter(fit => fit.cost == least).map(fit => search.place_of(fit)))
+  cost = if is_on_page(text, typed) { small_edit } else { least }
+  offered = fits.filter(fit => fit.cost == cost) + omissions
+  merged(offered.filter(fit => not search.reads_as_typed(fit)).map(fit => search.place_of(fit)))
 }
 
 pub fn is_on_page(text: Str, typed: Str) -> Bool {
@@ -64,16 +71,21 @@ fn Fit.after_edit(self, change: Span, cost: Int, page_words: Size, typed_words: 
   }
 }
 
-// Adds each way of finishing this fit to `fits`.
-fn Search.extend(self, start: Fit, edit fits: List<Fit>) {
-  if start.cost > most_cost(@typed.size) { return }
-
+fn Search.after_equal_words(self, start: Fit) -> Fit {
   var fit = start
   while fit.used < @typed.size and fit.end < @page.size and @page[fit.end].key == @typed[fit.used] {
     fit.end += 1
     fit.used += 1
   }
 
+  fit
+}
+
+// Adds each way of finishing this fit to `fits`.
+fn Search.extend(self, start: Fit, edit fits: List<Fit>) {
+  if start.cost > most_cost(@typed.size) { return }
+
+  fit = @after_equal_words(start)
   if fit.used == @typed.size and fit.cost > 0 { return fits.push(fit) }
 
   word = @page.get(fit.end) else return
@@ -95,6 +107,63 @@ fn Search.extend(self, start: Fit, edit fits: List<Fit>) {
   }
 }
 
+// Adds each way of finishing this fit that puts back a missing word, even as the first or last one
+// typed. A long correction may undo other errors too, if they could have been planted with it.
+// `next_error` is the first typed word that's far enough from the error before.
+fn Search.undo_errors(
+  self,
+  start: Fit,
+  edit fits: List<Fit>,
+  next_error: Size = 0,
+  has_omission: Bool = false,
+) {
+  fit = @after_equal_words(start)
+  if fit.used == @typed.size and has_omission { return fits.push(fit) }
+
+  wanted = @typed.get(fit.used) else return
+  if fit.used < next_error or fit.cost == planting.most_errors * small_edit { return }
+
+  later = fit.used + planting.spacing
+  if @omission_at(fit) is some(change) {
+    @undo_errors(fit.after_edit(change, small_edit, 0, 1), edit fits, later, has_omission: true)
+  }
+
+  word = @page.get(fit.end) else return
+  if words.resemble(word.key, wanted) {
+    @undo_errors(fit.after_edit(word.span, small_edit, 1, 1), edit fits, later, has_omission)
+  }
+
+  // The word that's doubled is the one before `wanted`.
+  if fit.used > 0 and word.key == @typed[fit.used - 1] {
+    @undo_errors(fit.after_edit(word.span, small_edit, 1, 0), edit fits, later - 1, has_omission)
+  }
+}
+
+// What would change if the next typed word were put in, or none if it can't be missing here.
+fn Search.omission_at(self, fit: Fit) -> Span? {
+  wanted = @typed[fit.used]
+  if @typed.size == 1 or not sites.omissible.has(wanted) { return none }
+
+  if fit.used == 0 {
+    is_there = fit.end > 0 and @page[fit.end - 1].key == wanted
+    return if is_there { none } else { @page[fit.end].span }
+  }
+
+  before = @page[fit.end - 1]
+  if fit.used + 1 == @typed.size { return before.span }
+  after = try @page.get(fit.end)
+  Span { start: before.span.end, end: after.span.start }
+}
+
+// Whether the fit's words are part of a stretch of the page that has just the typed ones.
+fn Search.reads_as_typed(self, fit: Fit) -> Bool {
+  for first in max(fit.end - @typed.size, 0)..=min(fit.first, @page.size - @typed.size) {
+    if @after_equal_words(Fit { first, end: first }).used == @typed.size { return true }
+  }
+
+  false
+}
+
 fn Search.place_of(self, fit: Fit) -> Place {
   Place {
     span: Span { start: @page[fit.first].span.start, end: @page[fit.end - 1].span.end },
@@ -102,16 +171,24 @@ fn Search.place_of(self, fit: Fit) -> Place {
   }
 }
 
-// Two fits that change the same words are one place to the reader.
+// Two fits are one place if they change the same words, or if one covers all of the other's.
 fn merged(found: [Place]) -> List<Place> {
   var distinct = List<Place>()
-  for place in found.sorted_by(each => each.change.start) {
-    if edit distinct.last() is some(last) and last.change.overlaps(place.change) {
-      last = Place { span: last.span.joined(place.span), change: last.change.joined(place.change) }
-    } else {
-      distinct.push(place)
+  for next in found.sorted_by(each => each.change.start) {
+    var place = next
+    while distinct.last() is some(last) and not last.is_before(place) {
+      place = Place { span: last.span.joined(place.span), change: last.change.joined(place.change) }
+      _ = distinct.pop()
     }
+
+    distinct.push(place)
   }
 
   distinct
+}
+
+fn Place.is_before(self, other: Place) -> Bool {
+  @span.start < other.span.start
+    and @span.end < other.span.end
+    and @change.end <= other.change.start
 }

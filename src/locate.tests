@@ -24,7 +24,36 @@ test "a doubled word is found from either side" {
 
 test "a missing word is found between its neighbors, or beside one of them" {
   expect found("He poured two cups strong tea.", "cups of strong") == ["cups[ ]strong"]
-  expect found("He poured two cups strong tea.", "two cups of") == ["two cups [strong]"]
+  expect found("He poured two cups strong tea.", "two cups of") == ["two [cups]"]
+}
+
+test "a word that can go missing is put in at either end, wherever the rest is" {
+  expect found("Cat saw a cat eat cat", "a cat") == ["[Cat]", "[cat]"]
+  expect found("Cups, two cups of tea, two cups", "two cups of") == ["two [cups]"]
+  expect found("the pace a tired horse of hers", "of a") == ["[a]", "[of]"]
+}
+
+test "no other word is put in at an end, and none by itself or beside words that aren't there" {
+  expect found("Get cat sat.", each("the cat sit", "to", "a cap", "a cat sit")).is_empty()
+  expect found("The cat saw the habrour. The end.", "the harbour") == ["the [habrour]"]
+}
+
+test "fits are one place if one has all of the other's words, but not if they only share some" {
+  expect found("Get at it.", "get a") == ["[Get at]"]
+  expect found("Give a boy cat.", "a cat") == ["a [boy cat]"]
+  expect found("cat a cat", "a cat a") == ["[cat] a", "a [cat]"]
+}
+
+test "a place that reads as typed isn't offered for one of its own repeated words" {
+  expect found("the man I spoke to to get it", each("to to", "to to get", "spoke to to")).is_empty()
+}
+
+test "a long correction is offered where its word could be missing, though another place is closer" {
+  typed = "to bed with the old lamp"
+  expect found("Bed with the old lmap. To bed with the old lamp.", typed)
+    == ["[Bed with the old lmap]"]
+  expect found("Bed with the old lmap. To bed with the old lamb.", typed)
+    == ["[Bed with the old lmap]", "To bed with the old [lamb]"]
 }
 
 test "every place that's as close is offered, whatever its spelling" {
@@ -59,5 +88,27 @@ test "places are in order and apart, even among repeated words" (
   for index, place in offered {
     expect place.span.start <= place.change.start < place.change.end <= place.span.end <= text.size
     expect index == 0 or offered[index - 1].change.end <= place.change.start
+    expect index == 0 or offered[index - 1].span.start < place.span.start
+    expect index == 0 or offered[index - 1].span.end < place.span.end
   }
+}
+
+test "a first or last word that can go missing has a place wherever the rest stands without it" (
+  before: List<Token>,
+  rest: List<Token>,
+  after: List<Token>,
+  goes_first: Bool,
+) {
+  page = before.last_items(20) + rest.first_items(6) + after.first_items(20)
+  (first, end) = (min(before.size, 20), page.size - min(after.size, 20))
+  typed = if goes_first { [Token.to] + page[first..end] } else { page[first..end] + [Token.to] }
+  if first == end { return }
+
+  text = page.map(token => token.name).join(" ")
+  all = words.split(text)
+  meant = all[first].span.joined(all[end - 1].span)
+  offered = places(text, typed.map(token => token.name).join(" "))
+  expect page[max(first - 1, 0)..end] == typed
+    or page[first..min(end + 1, page.size)] == typed
+    or offered.any(place => place.span.joined(meant) == place.span)
 }

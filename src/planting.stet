@@ -8,13 +8,13 @@ import ./words
 
 // The number varies, so that the reader can't count her way to the end of a page.
 const fewest_errors = 4
-const most_errors = 6
+pub const most_errors = 6
 
 // A short page gets fewer.
 const words_per_error = 15
 
 // An error is at least this many words from the next, so each is read among words that are right.
-const spacing = 5
+pub const spacing = 5
 
 // Chance alone might leave out the kind that the reader misses most, so it's sure of this many.
 const drilled_errors = 2

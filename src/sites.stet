@@ -65,7 +65,8 @@ fn doublings(clean: [Word], index: Size) -> List<(Span, Text)> {
   }
 }
 
-const omissible: List<Text> = ["a", "an", "of", "to"]
+// The only words that can go missing.
+pub const omissible: List<Text> = ["a", "an", "of", "to"]
 
 // Beside one of these, the sentence may be just as good without the word, as in "all of the".
 const excuses_before: List<Text> = [
