@@ -67,3 +67,12 @@ test "a question can be withdrawn at no cost" {
   round.withdraw_question()
   expect round == two_theres()
 }
+
+test "a wrong word gets no credit from a right one that's typed farther on" {
+  var round = Round.new(page_with("It was the age of wisdom, it was the age of foolishness.", [
+    (:missing_word, "age of wisdom", "age wisdom"),
+  ]))
+  typed = each("to wisdom it was the age of", "the age to wisdom it was the age of")
+  expect round.correct(typed) == :false_alarm
+  expect round.correct(typed.replace("to ", "of ")) == :caught([:missing_word])
+}
