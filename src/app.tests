@@ -130,6 +130,25 @@ test "a wrong word in an error's place doesn't catch it" (choice: u8, seed: Int)
   expect app.round.page == page
 }
 
+test "only the word that's typed in an error's place counts, though the phrase is repeated" (
+  kind: Kind,
+  seed: Int,
+) {
+  var rng = random.new(seed)
+  lines = story_pages.join("\n").lines()
+  line = lines[rng.below(lines.size)]
+  clean = "{line}\n{line}"
+  site = rng.choice(sites.find(kind, clean)) else return
+  var page = Page.new(clean)
+  expect page.plant(site.goblin)
+
+  right = words.split(clean)[site.word]
+  for word in sites.omissible + [right.text, "{right.text}q"] {
+    typed = clean[..right.span.start] + word + clean[right.span.end..]
+    expect catches(page, 0, typed) == (word == right.text)
+  }
+}
+
 test "a reader with one blind spot gets more of that kind on the next page" (
   blind_spot: Kind,
   seed: Int,
