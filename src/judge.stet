@@ -1,5 +1,5 @@
 // Decides which errors a correction mends, once its place is settled.
-import ./locate { Place }
+import ./locate { Edit, Place }
 import ./page { Goblin, Page }
 import ./words { Word }
 
@@ -13,8 +13,14 @@ pub fn mended(page: Page, place: Place, typed: Str) -> List<Size> {
   var indexes = List<Size>()
   for index, span in page.shown_spans() {
     goblin = page.goblins[index]
-    if goblin.is_caught or not span.overlaps(place.change) { continue }
-    if restores(clean, word_at_issue(clean, goblin), typed_keys) { indexes.push(index) }
+    if goblin.is_caught { continue }
+
+    word = word_at_issue(clean, goblin)
+    if place.edits.any(
+      each => each.span.overlaps(span) and restores(clean, word, typed_keys, each)
+    ) {
+      indexes.push(index)
+    }
   }
 
   indexes
@@ -27,9 +33,10 @@ fn word_at_issue(clean: [Word], goblin: Goblin) -> Size {
   first + clean.count(word => word.span.overlaps(goblin.span)) / 2
 }
 
-// Whether the typed words have this word of the clean page, with the right words around it.
-fn restores(clean: [Word], word: Size, typed: [Text]) -> Bool {
-  for at in 0..typed.size {
+// Whether this word of the clean page was typed at the edit, with the right words around it.
+fn restores(clean: [Word], word: Size, typed: [Text], change: Edit) -> Bool {
+  // A word that's removed is between two typed ones, and either may be the one at issue.
+  for at in max(change.typed_before - 1, 0)..min(change.typed_before + 1, typed.size) {
     before = min(at, reach)
     nearby = typed[at - before..min(at + reach + 1, typed.size)]
     start = word - before

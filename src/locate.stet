@@ -5,12 +5,20 @@ import ./sites
 import ./span { Span }
 import ./words { Word }
 
+// One word that's respelled, replaced, removed or put in.
+pub data Edit {
+  // The page's word. For one that's put in, it's the gap, or at either end, the word beside it.
+  span: Span,
+  // How many of the typed words come before it.
+  typed_before: Size,
+}
+
 pub data Place {
   // The words that the typed ones would replace.
   span: Span,
-  // The part of those that would change. For a word that's put in, that's the gap where it goes,
-  // or at either end, the word that it goes beside.
+  // The part of those that would change, from the first edit to the last.
   change: Span,
+  edits: List<Edit>,
 }
 
 // Returns the places that need the least change to read as typed, and those where a typed word
@@ -59,7 +67,7 @@ table most_cost(typed_words: Size) -> Int {
 type Search { page: List<Word>, typed: List<Text> }
 
 // A way to turn the page's words from `first` up to `end` into the first `used` typed words.
-type Fit { first: Size, end: Size, used: Size = 0, cost: Int = 0, change: Span? = none }
+type Fit { first: Size, end: Size, used: Size = 0, cost: Int = 0, edits: List<Edit> = [] }
 
 fn Fit.after_edit(self, change: Span, cost: Int, page_words: Size, typed_words: Size) -> Fit {
   Fit {
@@ -67,7 +75,7 @@ fn Fit.after_edit(self, change: Span, cost: Int, page_words: Size, typed_words: 
     end: @end + page_words,
     used: @used + typed_words,
     cost: @cost + cost,
-    change: Span { start: @change?.start else change.start, end: change.end },
+    edits: @edits + [Edit { span: change, typed_before: @used }],
   }
 }
 
@@ -167,7 +175,8 @@ fn Search.reads_as_typed(self, fit: Fit) -> Bool {
 fn Search.place_of(self, fit: Fit) -> Place {
   Place {
     span: Span { start: @page[fit.first].span.start, end: @page[fit.end - 1].span.end },
-    change: fit.change else panic("a fit that has a cost has a change"),
+    change: fit.edits[0].span.joined(fit.edits[fit.edits.size - 1].span),
+    edits: fit.edits,
   }
 }
 
@@ -177,14 +186,20 @@ fn merged(found: [Place]) -> List<Place> {
   for next in found.sorted_by(each => each.change.start) {
     var place = next
     while distinct.last() is some(last) and not last.is_before(place) {
-      place = Place { span: last.span.joined(place.span), change: last.change.joined(place.change) }
-      _ = distinct.pop()
+      place = distinct.remove(distinct.size - 1).joined(place)
     }
 
     distinct.push(place)
   }
 
   distinct
+}
+
+fn Place.joined(take self, other: Place) -> Place {
+  @span = @span.joined(other.span)
+  @change = @change.joined(other.change)
+  @edits += other.edits
+  self
 }
 
 fn Place.is_before(self, other: Place) -> Bool {
