@@ -21,6 +21,11 @@ test "no word is doubled across punctuation or a paragraph, or where that's good
   ).is_empty()
 }
 
+test "no word is doubled in front of its twin" {
+  expect variants(:doubled_word, "I spoke to\nto get it") == ["I spoke to to\nto get it"]
+  expect variants(:doubled_word, "I SPOKE\nto to get it").is_empty()
+}
+
 test "a small word is left out, unless the sentence can do without it" {
   expect variants(:missing_word, "All of the cups of tea") == ["All of the cups tea"]
   expect variants(:missing_word, each("to be", "had a few", "what it led to. Then")).is_empty()
