@@ -34,6 +34,12 @@ fn repetitive_page(edit rng: Rng) -> Text {
   typeset.pages(List.filled_by(90, _ => vocabulary[rng.below(variety)]).join(" "))[0]
 }
 
+fn page_with_site(clean: Str, site: sites.Site) -> Page {
+  var page = Page.new(clean)
+  expect page.plant(site.goblin)
+  page
+}
+
 // The words that a span touches, with some more on each side.
 fn excerpt(text: Str, span: Span, before: Int, after: Int) -> Text {
   all = words.split(text)
@@ -88,10 +94,8 @@ test "each word that can go missing from the story is caught with neighbors on j
   clean = story_pages[each(0..story_pages.size)]
   (before, after) = each((0, 1), (1, 0), (0, 2), (2, 0))
   for site in sites.find(:missing_word, clean) {
-    var page = Page.new(clean)
-    expect page.plant(site.goblin)
     typed = excerpt(clean, words.split(clean)[site.word].span, before, after)
-    expect catches(page, 0, typed)
+    expect catches(page_with_site(clean, site), 0, typed)
   }
 }
 
@@ -117,6 +121,16 @@ test "a missing word is caught with any of its neighbors, whatever else is on th
   }
 }
 
+test "any error that a repetitive page has room for is caught by its right words" (seed: Int) {
+  var rng = random.new(seed)
+  clean = repetitive_page(edit rng)
+  for kind in Kind.all {
+    site = rng.choice(sites.find(kind, clean)) else continue
+    typed = excerpt(clean, site.goblin.span, rng.below(3), rng.below(3))
+    expect catches(page_with_site(clean, site), 0, typed)
+  }
+}
+
 test "a wrong word in an error's place doesn't catch it" (choice: u8, seed: Int) {
   var app = new_app(choice, seed), rng = random.new(seed)
   page = app.round.page
@@ -139,8 +153,7 @@ test "only the word that's typed in an error's place counts, though the phrase i
   line = lines[rng.below(lines.size)]
   clean = "{line}\n{line}"
   site = rng.choice(sites.find(kind, clean)) else return
-  var page = Page.new(clean)
-  expect page.plant(site.goblin)
+  page = page_with_site(clean, site)
 
   right = words.split(clean)[site.word]
   for word in sites.omissible + [right.text, "{right.text}q"] {
