@@ -57,6 +57,9 @@ fn doublings(clean: [Word], index: Size) -> List<(Span, Text)> {
   if not is_plain(word.text) or word.text.char_count() > longest_doubled_word { return [] }
   if rightly_doubled.has(word.key) { return [] }
 
+  // A correction takes out the last of several equal words, so that has to be part of the error.
+  if word.key == next.key { return [] }
+
   (start, end) = (word.span.start, word.span.end)
   match (word.gap[..], next.gap[..]) {
     (" ", "\n") => [(Span { start, end: end + 1 }, "{word.text}\n{word.text} ")]
