@@ -24,6 +24,8 @@ pub data Place {
 // Returns the places that need the least change to read as typed, and those where a typed word
 // could have gone missing, in reading order. A place that already reads as typed is left out.
 pub fn places(text: Str, typed: Str) -> List<Place> {
+  claim is_in_reading_order(result)
+
   search = Search { page: words.split(text), typed: words.keys(typed) }
   if search.typed.is_empty() { return [] }
 
@@ -39,6 +41,15 @@ pub fn places(text: Str, typed: Str) -> List<Place> {
   cost = if is_on_page(text, typed) { small_edit } else { least }
   offered = fits.filter(fit => fit.cost == cost) + omissions
   merged(offered.filter(fit => not search.reads_as_typed(fit)).map(fit => search.place_of(fit)))
+}
+
+// Each place starts and ends later than those before it, so none is a part of another.
+spec fn is_in_reading_order(offered: [Place]) -> Bool {
+  every index, later in offered {
+    every earlier in offered[..index] {
+      earlier.span.start < later.span.start and earlier.span.end < later.span.end
+    }
+  }
 }
 
 pub fn is_on_page(text: Str, typed: Str) -> Bool {
@@ -182,6 +193,8 @@ fn Search.place_of(self, fit: Fit) -> Place {
 
 // Two fits are one place if they change the same words, or if one covers all of the other's.
 fn merged(found: [Place]) -> List<Place> {
+  claim is_in_reading_order(result)
+
   var distinct = List<Place>()
   for next in found.sorted_by(each => each.change.start) {
     var place = next
