@@ -50,6 +50,16 @@ fn main() {
   // The second sitting remembers the miss in the first.
   play(sentence, [("", "Get cat."), ("get a cat\r", "Caught"), ("\x04r", "✗ ✓")])
 
+  // One neighbor is enough, even if the typed words are on the page already.
+  play("Get a cat. A cat is fun.", [("", "Get cat."), ("a cat\r", "Caught")])
+
+  // Each "a" could be missing or misspelled, anywhere on the page. Trying every way would never
+  // end.
+  play("An ".repeat(300), [
+    ("", "page 1 of"),
+    ("a an an an an ".repeat(40) + "\r", "Nothing on the page"),
+  ])
+
   // This is three times as long as War and Peace, and a whole chapter is pasted as a correction.
   line = "It was the best of times to be a goblin in the proofs of a long book. "
   pasted = "\x1b[200~{line.repeat(500)}\x1b[201~\r"
