@@ -27,6 +27,7 @@ None.
   page follows the last.
 - A page gets 4 to 6 errors, at least five words apart, and fewer if it's short or has little room.
   Their number isn't shown until the end.
+- No word goes missing beside its twin, or is doubled in front of it, as in "spoke to to get".
 - Missing words and lookalike words are English. The other kinds work in any language that puts
   spaces between its words. Without spaces, a whole clause counts as one word.
 - A correction goes to the places that need the fewest changes of words, and if it's already on the

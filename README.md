@@ -9,8 +9,9 @@ learns which kinds slip past you.
     tmp/main book.txt --page 3 --record mine.json   # and remember your weak spots for next time
 
 When you see a mistake, type a few words as they should read, and press Enter. Capitals, accents
-and punctuation don't matter. If the words could go in several places, choose one with the arrows
-and Enter. Press Ctrl-D when you're done with the page, and what you missed lights up:
+and punctuation don't matter, and a missing word needs just one of its neighbors. If the words could
+go in several places, choose one with the arrows and Enter. Press Ctrl-D when you're done with the
+page, and what you missed lights up:
 
       4 uncle in the other. The letter said that the lighthouse was quite
       5 quite dry, that the stairs were safer than they looked, and
@@ -34,12 +35,14 @@ The program knows no grammar, so a planted error can now and then still be good 
 - When the search finds several places for a correction, you're asked about all of them, and the
   page and your score stay as they were. Two pages that read the same offer the same places, wherever
   their errors are.
+- The places that you're asked about are in reading order, and none is a part of another.
 - Each kind of error has a weight from 1 to 7, which is higher for a kind that you've lately missed
   more. A miss never lowers it, and a catch never raises it.
 
 ## What's only tested
 - Setting the file in pages changes nothing but white space.
 - The search finds the right places. The right words catch an error, and wrong ones don't.
+- If you type a missing word with any of its neighbors, you catch it or are offered its place.
 - The screen gives no error away before the end, and then lights up all that were missed.
 - Errors are drawn by those weights, so the next page has more of what you overlook.
 - Loading and saving the record.
