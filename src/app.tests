@@ -1,51 +1,14 @@
 // These play whole pages with freshly planted errors, as a reader would.
-import ./helpers { story_pages }
+import ./helpers { excerpt, page_with_site, repetitive_page, story_pages, test_pages }
 import ./kind { Kind }
 import ./page { Page }
 import ./sites
 import ./span { Span }
-import ./typeset
 import ./words
-
-const other_prose = [
-  "Élodie était déjà partie quand le café a fermé. Personne n’a revu Élodie, ni son frère, avant l’été. ",
-  "Вчера Наташа принесла старые книги, и Наташа долго читала их у самого окна. ",
-  "It’s your turn to go to the top of the hill, Anna, and it’s Anna’s turn to sit in a tent. ",
-  "to to too of off of a an a the the then than there their three ",
-]
-
-fn test_pages() -> List<Text> {
-  story_pages + other_prose.flat_map(prose => typeset.pages(prose.repeat(8)))
-}
 
 fn new_app(choice: u8, seed: Int) -> App {
   pages = test_pages()
   App.new(pages, choice % pages.size, seed)
-}
-
-// These resemble each other, or can go missing.
-const few_words: List<Text> = ["a", "an", "of", "to", "at", "too", "mill", "form"]
-
-// A page of two to eight different words, on which a correction nearly fits in many places.
-fn repetitive_page(edit rng: Rng) -> Text {
-  var vocabulary = copy few_words
-  rng.shuffle(edit vocabulary)
-  variety = 2 + rng.below(vocabulary.size - 1)
-  typeset.pages(List.filled_by(90, _ => vocabulary[rng.below(variety)]).join(" "))[0]
-}
-
-fn page_with_site(clean: Str, site: sites.Site) -> Page {
-  var page = Page.new(clean)
-  expect page.plant(site.goblin)
-  page
-}
-
-// The words that a span touches, with some more on each side.
-fn excerpt(text: Str, span: Span, before: Int, after: Int) -> Text {
-  all = words.split(text)
-  first = all.find_where(word => word.span.overlaps(span)) else panic("it touches no word")
-  last = all.find_last_where(word => word.span.overlaps(span)) else panic("it touches no word")
-  all[max(first - before, 0)..min(last + 1 + after, all.size)].map(word => word.text).join(" ")
 }
 
 // Types a correction, and points to the given span if it's asked where.
