@@ -27,7 +27,8 @@ None.
   page follows the last.
 - A page gets 4 to 6 errors, at least five words apart, and fewer if it's short or has little room.
   Their number isn't shown until the end.
-- No word goes missing beside its twin, or is doubled in front of it, as in "spoke to to get".
+- No word goes missing beside its twin, or is doubled in front of it, as in "spoke to to get". Nor
+  is one doubled that's there three times running.
 - Missing words and lookalike words are English. The other kinds work in any language that puts
   spaces between its words. Without spaces, a whole clause counts as one word.
 - A correction goes to the places that need the fewest changes of words, and if it's already on the
@@ -38,10 +39,13 @@ None.
 - A long correction also goes to any place where it would put back a missing word and undo other
   errors that could have been planted with it, even if another place is closer.
 - Places are offered in reading order. Two ways to fit a correction are one place if they change the
-  same words, or if one covers all of the other's words.
-- A correction catches an error if it's right there and for up to two typed words on each side. Any
-  other is a false alarm, which is counted, leaves the page alone, and doesn't say whether an error
-  is near. False alarms don't affect what's planted.
+  same words, or if one covers all of the other's words. One that's covered by two places is part of
+  both.
+- A correction catches an error if it's right there and for up to two typed words on each side. A
+  missing word has to go between its neighbors, and not over one. Either copy of a doubled word may
+  go. If the correction fits its place in several ways, one that's right is enough.
+- Any other correction is a false alarm, which is counted, leaves the page alone, and doesn't say
+  whether an error is near. False alarms don't affect what's planted.
 - The last six errors of each kind are remembered, and its weight is 1 plus the misses among them.
   Of the kinds that a page has room for, the one that's missed most is planted twice, if it fits.
   The rest are drawn by weight.

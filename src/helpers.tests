@@ -59,3 +59,9 @@ pub fn excerpt(text: Str, span: Span, before: Int, after: Int) -> Text {
   last = all.find_last_where(word => word.span.overlaps(span)) else panic("it touches no word")
   all[max(first - before, 0)..min(last + 1 + after, all.size)].map(word => word.text).join(" ")
 }
+
+// Every phrase of this many words.
+pub fn phrases(vocabulary: [Text], size: Size) -> List<List<Text>> {
+  if size == 0 { return [[]] }
+  phrases(vocabulary, size - 1).flat_map(start => vocabulary.map(word => start + [word]))
+}

@@ -1,6 +1,8 @@
 // Decides which errors a correction mends, once its place is settled.
+import ./kind { Kind }
 import ./locate { Edit, Place }
 import ./page { Goblin, Page }
+import ./span { Span }
 import ./words { Word }
 
 // Typed words have to be right this far to each side of an error. Planted errors are farther apart
@@ -17,7 +19,8 @@ pub fn mended(page: Page, place: Place, typed: Str) -> List<Size> {
 
     word = word_at_issue(clean, goblin)
     if place.edits.any(
-      each => each.span.overlaps(span) and restores(clean, word, typed_keys, each)
+      each => undoing_word(each, goblin.kind, span) is some(at)
+        and agrees(typed_keys, at, clean, word)
     ) {
       indexes.push(index)
     }
@@ -33,18 +36,40 @@ fn word_at_issue(clean: [Word], goblin: Goblin) -> Size {
   first + clean.count(word => word.span.overlaps(goblin.span)) / 2
 }
 
-// Whether this word of the clean page was typed at the edit, with the right words around it.
-fn restores(clean: [Word], word: Size, typed: [Text], change: Edit) -> Bool {
-  // A word that's removed is between two typed ones, and either may be the one at issue.
-  for at in max(change.typed_before - 1, 0)..min(change.typed_before + 1, typed.size) {
-    before = min(at, reach)
-    nearby = typed[at - before..min(at + reach + 1, typed.size)]
-    start = word - before
-    end = start + nearby.size
-    if 0 <= start and end <= clean.size and clean[start..end].map(each => each.key) == nearby {
-      return true
+// Which typed word takes the error's place, if this edit is the one that undoes it. A missing word
+// has to go between its neighbors, so one that's typed over a neighbor undoes nothing.
+fn undoing_word(change: Edit, kind: Kind, error: Span) -> Int? {
+  if not change.span.overlaps(error) { return none }
+
+  at = change.typed_before
+  match kind {
+    :missing_word => if change.action is :insert(offset) and error.start < offset < error.end {
+      at
+    } else {
+      none
+    }
+    :doubled_word => {
+      if change.action is not :remove { return none }
+
+      // If the second copy stays, it may be just past the words that were typed.
+      is_first_copy = change.span.start - error.start < error.end - change.span.end
+      if is_first_copy { at } else { at - 1 }
+    }
+    :lookalike_word | :lookalike_letter | :transposed_letters | :respelled_name => if change.action
+        is :replace {
+      at
+    } else {
+      none
     }
   }
+}
 
-  false
+// Whether the typed words around `at` are the clean page's around `word`.
+fn agrees(typed: [Text], at: Int, clean: [Word], word: Size) -> Bool {
+  for index in max(at - reach, 0)..min(at + reach + 1, typed.size) {
+    right = clean.get(word + index - at) else return false
+    if right.key != typed[index] { return false }
+  }
+
+  true
 }

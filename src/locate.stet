@@ -5,8 +5,12 @@ import ./sites
 import ./span { Span }
 import ./words { Word }
 
+// A word is put in at an offset in the text.
+pub type Action = replace | remove | insert(offset: Size)
+
 // One word that's respelled, replaced, removed or put in.
 pub data Edit {
+  action: Action,
   // The page's word. For one that's put in, it's the gap, or at either end, the word beside it.
   span: Span,
   // How many of the typed words come before it.
@@ -18,6 +22,7 @@ pub data Place {
   span: Span,
   // The part of those that would change, from the first edit to the last.
   change: Span,
+  // These come from every way that the typed words fit inside the span.
   edits: List<Edit>,
 }
 
@@ -80,13 +85,13 @@ type Search { page: List<Word>, typed: List<Text> }
 // A way to turn the page's words from `first` up to `end` into the first `used` typed words.
 type Fit { first: Size, end: Size, used: Size = 0, cost: Int = 0, edits: List<Edit> = [] }
 
-fn Fit.after_edit(self, change: Span, cost: Int, page_words: Size, typed_words: Size) -> Fit {
+fn Fit.after_edit(self, action: Action, span: Span, cost: Int = small_edit) -> Fit {
   Fit {
     first: @first,
-    end: @end + page_words,
-    used: @used + typed_words,
+    end: if action is :insert(_) { @end } else { @end + 1 },
+    used: if action is :remove { @used } else { @used + 1 },
     cost: @cost + cost,
-    edits: @edits + [Edit { span: change, typed_before: @used }],
+    edits: @edits + [Edit { action, span, typed_before: @used }],
   }
 }
 
@@ -110,19 +115,19 @@ fn Search.extend(self, start: Fit, edit fits: List<Fit>) {
   word = @page.get(fit.end) else return
   if fit.used == @typed.size {
     // Ending on one of two equal words is a way to ask for the other to go.
-    if word.key == @page[fit.end - 1].key { fits.push(fit.after_edit(word.span, small_edit, 1, 0)) }
+    if word.key == @page[fit.end - 1].key { fits.push(fit.after_edit(:remove, word.span)) }
     return
   }
 
   cost = if words.resemble(word.key, @typed[fit.used]) { small_edit } else { large_edit }
-  @extend(fit.after_edit(word.span, cost, 1, 1), edit fits)
+  @extend(fit.after_edit(:replace, word.span, cost), edit fits)
 
   // Otherwise, a word is only removed or added between two that were typed.
   if fit.used == 0 { return }
-  @extend(fit.after_edit(word.span, small_edit, 1, 0), edit fits)
+  @extend(fit.after_edit(:remove, word.span), edit fits)
   if fit.used + 1 < @typed.size {
     gap = Span { start: @page[fit.end - 1].span.end, end: word.span.start }
-    @extend(fit.after_edit(gap, small_edit, 0, 1), edit fits)
+    @extend(fit.after_edit(:insert(gap.start), gap), edit fits)
   }
 }
 
@@ -143,35 +148,37 @@ fn Search.undo_errors(
   if fit.used < next_error or fit.cost == planting.most_errors * small_edit { return }
 
   later = fit.used + planting.spacing
-  if @omission_at(fit) is some(change) {
-    @undo_errors(fit.after_edit(change, small_edit, 0, 1), edit fits, later, has_omission: true)
+  if @omission_at(fit) is some((offset, span)) {
+    @undo_errors(fit.after_edit(:insert(offset), span), edit fits, later, has_omission: true)
   }
 
   word = @page.get(fit.end) else return
   if words.resemble(word.key, wanted) {
-    @undo_errors(fit.after_edit(word.span, small_edit, 1, 1), edit fits, later, has_omission)
+    @undo_errors(fit.after_edit(:replace, word.span), edit fits, later, has_omission)
   }
 
   // The word that's doubled is the one before `wanted`.
   if fit.used > 0 and word.key == @typed[fit.used - 1] {
-    @undo_errors(fit.after_edit(word.span, small_edit, 1, 0), edit fits, later - 1, has_omission)
+    @undo_errors(fit.after_edit(:remove, word.span), edit fits, later - 1, has_omission)
   }
 }
 
-// What would change if the next typed word were put in, or none if it can't be missing here.
-fn Search.omission_at(self, fit: Fit) -> Span? {
+// Where the next typed word would go in and what that would change, or none if it can't be missing
+// here.
+fn Search.omission_at(self, fit: Fit) -> (Size, Span)? {
   wanted = @typed[fit.used]
   if @typed.size == 1 or not sites.omissible.has(wanted) { return none }
 
   if fit.used == 0 {
     is_there = fit.end > 0 and @page[fit.end - 1].key == wanted
-    return if is_there { none } else { @page[fit.end].span }
+    first = @page[fit.end].span
+    return if is_there { none } else { (first.start, first) }
   }
 
-  before = @page[fit.end - 1]
-  if fit.used + 1 == @typed.size { return before.span }
+  before = @page[fit.end - 1].span
+  if fit.used + 1 == @typed.size { return (before.end, before) }
   after = try @page.get(fit.end)
-  Span { start: before.span.end, end: after.span.start }
+  (before.end, Span { start: before.end, end: after.span.start })
 }
 
 // Whether the fit's words are part of a stretch of the page that has just the typed ones.
@@ -197,21 +204,28 @@ fn merged(found: [Place]) -> List<Place> {
 
   var distinct = List<Place>()
   for next in found.sorted_by(each => each.change.start) {
+    invariant is_in_reading_order(distinct)
+
     var place = next
     while distinct.last() is some(last) and not last.is_before(place) {
+      invariant is_in_reading_order(distinct)
+
       place = distinct.remove(distinct.size - 1).joined(place)
     }
 
     distinct.push(place)
   }
 
-  distinct
+  // Two places may share all of a fit's words, and then the reader could mean it by either.
+  distinct.map(place => Place {
+    ..place,
+    edits: found.filter(each => place.span.covers(each.span)).flat_map(each => each.edits),
+  })
 }
 
 fn Place.joined(take self, other: Place) -> Place {
   @span = @span.joined(other.span)
   @change = @change.joined(other.change)
-  @edits += other.edits
   self
 }
 

@@ -60,6 +60,9 @@ fn doublings(clean: [Word], index: Size) -> List<(Span, Text)> {
   // A correction takes out the last of several equal words, so that has to be part of the error.
   if word.key == next.key { return [] }
 
+  // Nobody could say that "ha ha ha ha" has one too many, or which it is.
+  if index >= 2 and clean[index - 2..index].all(earlier => earlier.key == word.key) { return [] }
+
   (start, end) = (word.span.start, word.span.end)
   match (word.gap[..], next.gap[..]) {
     (" ", "\n") => [(Span { start, end: end + 1 }, "{word.text}\n{word.text} ")]

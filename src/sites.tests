@@ -26,6 +26,10 @@ test "no word is doubled in front of its twin" {
   expect variants(:doubled_word, "I SPOKE\nto to get it").is_empty()
 }
 
+test "a word that's there three times running isn't doubled" {
+  expect variants(:doubled_word, "SHE ha ha ha\nLAUGHED").is_empty()
+}
+
 test "a small word is left out, unless the sentence can do without it" {
   expect variants(:missing_word, "All of the cups of tea") == ["All of the cups tea"]
   expect variants(:missing_word, each("to be", "had a few", "what it led to. Then")).is_empty()

@@ -3,6 +3,8 @@ pub data Span { start: Size, end: Size } where start <= end
 
 pub fn Span.overlaps(self, other: Span) -> Bool { @start < other.end and other.start < @end }
 
+pub fn Span.covers(self, other: Span) -> Bool { @start <= other.start and other.end <= @end }
+
 // The shortest span that covers both.
 pub fn Span.joined(self, other: Span) -> Span {
   Span { start: min(@start, other.start), end: max(@end, other.end) }
@@ -10,7 +12,7 @@ pub fn Span.joined(self, other: Span) -> Span {
 
 pub fn Span.in_text(self, text: Str) -> Str {
   from text
-  require @end <= text.size
+  require @end <= text.size and text.is_boundary(@start) and text.is_boundary(@end)
 
   text[@start..@end]
 }
