@@ -33,14 +33,19 @@ None.
   spaces between its words. Without spaces, a whole clause counts as one word.
 - A correction goes to the places that need the fewest changes of words, and if it's already on the
   page, to those that need just one. One that has no place costs nothing.
+- Respelling, adding or removing a word is one change, and replacing it with an unlike one is two.
+  Words are alike if they're one slip apart, or two if both have four letters or more. One typed word
+  may make one change, up to four may make two, and more may make three.
+- A word is only taken out between two typed ones, or after the last if it's the same word and
+  nothing else changes.
 - A correction of two or more words may begin or end with a word that can go missing (a, an, of, to).
   Wherever the rest of it is on the page, putting that word in is one change, even if the typed words
   also stand elsewhere. Other words are only put in between two typed ones.
 - A long correction also goes to any place where it would put back a missing word and undo other
   errors that could have been planted with it, even if another place is closer.
 - Places are offered in reading order. Two ways to fit a correction are one place if they change the
-  same words, or if one covers all of the other's words. One that's covered by two places is part of
-  both.
+  same words, counting from each one's first change to its last, or if one covers all of the other's
+  words. One that's covered by two places is part of both.
 - A correction catches an error if it's right there and for up to two typed words on each side. A
   missing word has to go between its neighbors, and not over one. Either copy of a doubled word may
   go. If the correction fits its place in several ways, one that's right is enough.

@@ -36,7 +36,7 @@ pub fn test_pages() -> List<Text> {
 }
 
 // These resemble each other, or can go missing.
-const few_words: List<Text> = ["a", "an", "of", "to", "at", "too", "mill", "form"]
+pub const few_words: List<Text> = ["a", "an", "of", "to", "at", "too", "mill", "form"]
 
 // A page of two to eight different words, on which a correction nearly fits in many places.
 pub fn repetitive_page(edit rng: Rng) -> Text {

@@ -158,7 +158,7 @@ fn Search.undo_errors(
   }
 
   // The word that's doubled is the one before `wanted`.
-  if fit.used > 0 and word.key == @typed[fit.used - 1] {
+  if fit.used > next_error and word.key == @typed[fit.used - 1] {
     @undo_errors(fit.after_edit(:remove, word.span), edit fits, later - 1, has_omission)
   }
 }
@@ -202,35 +202,43 @@ fn Search.place_of(self, fit: Fit) -> Place {
 fn merged(found: [Place]) -> List<Place> {
   claim is_in_reading_order(result)
 
+  // In this order, a stretch that doesn't come after the last place is covered by it.
   var distinct = List<Place>()
-  for next in found.sorted_by(each => each.change.start) {
-    invariant is_in_reading_order(distinct)
-
-    var place = next
-    while distinct.last() is some(last) and not last.is_before(place) {
-      invariant is_in_reading_order(distinct)
-
-      place = distinct.remove(distinct.size - 1).joined(place)
-    }
-
-    distinct.push(place)
+  for next in joined_by_change(found).sorted_by(each => (each.span.start, -each.span.end)) {
+    if distinct.last() is some(last) and not last.span.is_before(next.span) { continue }
+    distinct.push(next.with_all_inside(found))
   }
 
-  // Two places may share all of a fit's words, and then the reader could mean it by either.
-  distinct.map(place => Place {
-    ..place,
-    edits: found.filter(each => place.span.covers(each.span)).flat_map(each => each.edits),
-  })
+  distinct
 }
 
-fn Place.joined(take self, other: Place) -> Place {
-  @span = @span.joined(other.span)
-  @change = @change.joined(other.change)
-  self
+// The extent of some fits that change the same words.
+type Stretch { span: Span, change: Span }
+
+fn joined_by_change(found: [Place]) -> List<Stretch> {
+  var stretches = List<Stretch>()
+  for next in found.sorted_by(each => each.change.start) {
+    if stretches.last() is some(last) and last.change.overlaps(next.change) {
+      stretches[stretches.size - 1] = Stretch {
+        span: last.span.joined(next.span),
+        change: last.change.joined(next.change),
+      }
+    } else {
+      stretches.push(Stretch { span: next.span, change: next.change })
+    }
+  }
+
+  stretches
 }
 
-fn Place.is_before(self, other: Place) -> Bool {
-  @span.start < other.span.start
-    and @span.end < other.span.end
-    and @change.end <= other.change.start
+// Two stretches may share all of a fit's words, and then the reader could mean it by either.
+fn Stretch.with_all_inside(self, found: [Place]) -> Place {
+  var place = Place { span: @span, change: @change, edits: [] }
+  for each in found {
+    if not @span.covers(each.span) { continue }
+    place.change = place.change.joined(each.change)
+    place.edits += each.edits
+  }
+
+  place
 }

@@ -1,3 +1,7 @@
+import random { Rng }
+import ./helpers { phrases }
+import ./locate_model { Model, Offer }
+
 // Each place's words, with brackets around the part that would change.
 fn found(text: Str, typed: Str) -> List<Text> {
   places(text, typed).map(place => {
@@ -44,6 +48,10 @@ test "fits are one place if one has all of the other's words, but not if they on
   expect found("cat a cat", "a cat a") == ["[cat] a", "a [cat]"]
 }
 
+test "fits that only share some words are two places, even if the later changes an earlier word" {
+  expect found("Go in, do in, do it.", "go in do it") == ["Go in, do [in]", "[do] in, do it"]
+}
+
 test "a place that reads as typed isn't offered for one of its own repeated words" {
   expect found("the man I spoke to to get it", each("to to", "to to get", "spoke to to")).is_empty()
 }
@@ -54,6 +62,13 @@ test "a long correction is offered where its word could be missing, though anoth
     == ["[Bed with the old lmap]"]
   expect found("Bed with the old lmap. To bed with the old lamb.", typed)
     == ["[Bed with the old lmap]", "To bed with the old [lamb]"]
+}
+
+test "a long correction isn't stretched over errors that are too close to have been planted" {
+  text = "Bed with the old red red lamp. To bed with the old red lamb."
+  expect found(text, "to bed with the old red lamp").size == 2
+  expect found(text.replace("old ", ""), "to bed with the red lamp")
+    == ["To bed with the red [lamb]"]
 }
 
 test "every place that's as close is offered, whatever its spelling" {
@@ -87,10 +102,11 @@ test "places are in order and apart, even among repeated words" (
   offered = places(text, typed.first_items(6).map(token => token.name).join(" "))
   for index, place in offered {
     expect place.span.start <= place.change.start < place.change.end <= place.span.end <= text.size
-    expect index == 0 or offered[index - 1].change.end <= place.change.start
     expect index == 0 or offered[index - 1].span.start < place.span.start
     expect index == 0 or offered[index - 1].span.end < place.span.end
   }
+
+  expect_same_offers(words.keys(text), typed.first_items(6).map(token => copy token.name))
 }
 
 test "a first or last word that can go missing has a place wherever the rest stands without it" (
@@ -111,4 +127,95 @@ test "a first or last word that can go missing has a place wherever the rest sta
   expect page[max(first - 1, 0)..end] == typed
     or page[first..min(end + 1, page.size)] == typed
     or offered.any(place => place.span.joined(meant) == place.span)
+}
+
+// What the real search offers, in the model's terms.
+fn real_offers(model: Model) -> List<Offer> {
+  text = model.page.join(" ")
+  all = words.split(text)
+  places(text, model.typed.join(" ")).map(place => {
+    edits = place.edits.map(change => {
+      (action, offset) = match change.action {
+        :replace => ("replace", change.span.start)
+        :remove => ("remove", change.span.start)
+        :insert(at) => ("insert", at)
+      }
+
+      locate_model.edit_text(action, words_before(all, offset), change.typed_before)
+    })
+
+    (first, end) = (words_before(all, place.span.start), words_before(all, place.span.end))
+    Offer { first, end, edits: Set.of(edits) }
+  })
+}
+
+fn words_before(all: [Word], offset: Size) -> Size { all.count(word => word.span.end <= offset) }
+
+fn expect_same_offers(page: [Text], typed: [Text]) {
+  model = Model { page, typed }
+  expect real_offers(model) == model.offers()
+}
+
+test "the search agrees with the model on every tiny page" {
+  vocabulary: List<Text> = ["to", "too", "mill"]
+  (page_size, typed_size) = (each(0..=5), each(0..=4))
+  for page in phrases(vocabulary, page_size) {
+    for typed in phrases(vocabulary, typed_size) { expect_same_offers(page, typed) }
+  }
+}
+
+// Drops, doubles, adds or changes up to three words.
+fn garbled(phrase: [Text], vocabulary: [Text], edit rng: Rng) -> List<Text> {
+  var changed = copy phrase
+  for _ in 0..min(rng.below(4), phrase.size) {
+    (at, other) = (rng.below(changed.size), vocabulary[rng.below(vocabulary.size)])
+    match rng.below(4) {
+      0 => _ = changed.remove(at)
+      1 => changed.insert(at, changed[at])
+      2 => changed.insert(at, other)
+      else => changed[at] = other
+    }
+  }
+
+  changed
+}
+
+test "the search agrees with the model on a page that has near copies of the correction" (
+  seed: Int,
+) {
+  var rng = random.new(seed)
+  vocabulary = rng.sample(helpers.few_words, rng.between(2, 8))
+  typed = List.filled_by(rng.between(1, 12), _ => vocabulary[rng.below(vocabulary.size)])
+  expect_same_offers(
+    garbled(typed, vocabulary, edit rng) + garbled(typed, vocabulary, edit rng),
+    typed,
+  )
+}
+
+test "the search agrees with the model where near copies share some of their words" (seed: Int) {
+  var rng = random.new(seed)
+  for _ in 0..10 {
+    vocabulary: List<Text> = ["form", "from", "mill", "mile", "to"]
+    typed = List.filled_by(rng.between(2, 6), _ => vocabulary[rng.below(vocabulary.size)])
+    page = typed.first_items(rng.between(1, 5)) + typed.last_items(rng.between(1, 5))
+    expect_same_offers(page, typed)
+  }
+}
+
+test "the search agrees with the model on two lines of the story" (seed: Int) {
+  var rng = random.new(seed)
+  story = words.keys(helpers.story_pages.join("\n"))
+  page = story[rng.below(story.size - 25)..].first_items(25)
+  phrase = page[rng.below(page.size)..].first_items(rng.between(1, 8))
+  expect_same_offers(page, garbled(phrase, page + sites.omissible, edit rng))
+}
+
+test "words look alike just when the model says so" {
+  spellings = [1, 2, 3, 4, 5]
+    .flat_map(size => phrases(["a", "b", "é"], size))
+    .map(letters => letters.join(""))
+  for first in spellings {
+    expect spellings.filter(second => words.resemble(first, second))
+      == spellings.filter(second => locate_model.look_alike(first, second))
+  }
 }

@@ -5,6 +5,9 @@ pub fn Span.overlaps(self, other: Span) -> Bool { @start < other.end and other.s
 
 pub fn Span.covers(self, other: Span) -> Bool { @start <= other.start and other.end <= @end }
 
+// Whether it both starts and ends earlier. They may still overlap.
+pub fn Span.is_before(self, other: Span) -> Bool { @start < other.start and @end < other.end }
+
 // The shortest span that covers both.
 pub fn Span.joined(self, other: Span) -> Span {
   Span { start: min(@start, other.start), end: max(@end, other.end) }
