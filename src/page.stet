@@ -1,5 +1,7 @@
 // A clean page and the errors that are planted in it. The clean text is never edited. What the
 // reader sees is worked out from it each time, so an error is undone by leaving it out.
+part proofs/page
+
 import ./kind { Kind }
 import ./span { Span }
 
@@ -94,10 +96,45 @@ pub fn Page.text(self) -> Text {
   text
 }
 
+// What the reader sees of an error: its wrong words, or the right ones once it's caught.
+pub spec fn Page.shown_words(self, goblin: Goblin) -> [u8] {
+  if goblin.is_caught {
+    bytes_between(@clean.bytes, goblin.span.start, goblin.span.end)
+  } else {
+    goblin.wrong.bytes
+  }
+}
+
+// What the reader sees in front of the error with this index.
+pub spec fn Page.shown_before(self, index: Int) -> [u8] {
+  goblin = @goblins.get(index) else return []
+  with_errors(@clean.bytes, @goblins[..index], goblin.span.start)
+}
+
 // Where each error is in `text()`. For one that's caught, that's where the right words are.
 pub fn Page.shown_spans(self) -> List<Span> {
+  claim result.size == @goblins.size
+
+  // Each span holds just its error's words, and not the same words somewhere else.
+  spec text = with_errors(@clean.bytes, @goblins, @clean.size)
+  claim every index, span in result {
+    span.end <= text.size
+      and text[..span.start] == @shown_before(index)
+      and text[span.start..span.end] == @shown_words(@goblins[index])
+  } by {
+    starts_with_error(self, index, @goblins.size, @clean.size)
+  }
+
   var spans = List<Span>(), growth = 0
-  for goblin in @goblins {
+  for index, goblin in @goblins {
+    invariant spans.size == index
+    invariant growth == growth_of(@goblins[..index])
+    invariant every i, span in spans {
+      span.start == @shown_before(i).size
+        and span.end == span.start + @shown_words(@goblins[i]).size
+    }
+
+    proof size_with_errors(self, index, goblin.span.start)
     start = goblin.span.start + growth
     if not goblin.is_caught {
       growth += goblin.wrong.size - (goblin.span.end - goblin.span.start)
