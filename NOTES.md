@@ -27,6 +27,7 @@ None.
   page follows the last.
 - A page gets 4 to 6 errors, at least five words apart, and fewer if it's short or has little room.
   Their number isn't shown until the end.
+- No error makes a line wider than a clean one can be, and no line is made wider by two.
 - No word goes missing beside its twin, or is doubled in front of it, as in "spoke to to get". Nor
   is one doubled that's there three times running.
 - Missing words and lookalike words are English. The other kinds work in any language that puts

@@ -20,6 +20,11 @@ pub const spacing = 5
 const drilled_errors = 2
 
 pub fn plant(clean: Str, record: Record, edit rng: Rng) -> Page {
+  // The original is the page that was given, and every error is still there to be found.
+  claim result.clean == clean
+  claim every goblin in result.goblins { not goblin.is_caught }
+  claim result.goblins.size <= 6
+
   var page = Page.new(clean)
   var free = Kind.all.flat_map(kind => sites.find(kind, clean))
 
@@ -39,10 +44,16 @@ pub fn plant(clean: Str, record: Record, edit rng: Rng) -> Page {
 
     site = rng.choice(free.filter(each => each.goblin.kind == kind)) else panic("it has a site")
     if not page.plant(site.goblin) { panic("errors that are spaced apart can't overlap") }
-    free.retain(other => (other.word - site.word).abs() >= spacing)
+    free.retain(other => can_share_page(site, other))
   }
 
   page
+}
+
+// Two errors that each fit in a line could make it stick out together, which would give them away.
+fn can_share_page(one: Site, other: Site) -> Bool {
+  (one.word - other.word).abs() >= spacing
+    and (one.widened_line is none or one.widened_line != other.widened_line)
 }
 
 fn kinds_in(free: [Site]) -> List<Kind> {
@@ -51,6 +62,11 @@ fn kinds_in(free: [Site]) -> List<Kind> {
 
 // It's none if she has missed none of these kinds. A tie is settled by chance.
 fn most_missed(kinds: [Kind], record: Record, edit rng: Rng) -> Kind? {
+  claim (result is none) == every kind in kinds { record.misses(kind) == 0 }
+  claim if result is some(weakest) {
+    kinds.has(weakest) and every kind in kinds { record.misses(kind) <= record.misses(weakest) }
+  }
+
   most = try kinds.map(kind => record.misses(kind)).max()
   if most == 0 { return none }
   rng.choice(kinds.filter(kind => record.misses(kind) == most))

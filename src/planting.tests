@@ -1,4 +1,5 @@
-import ./helpers { story_pages }
+import unicode
+import ./helpers { repetitive_page, story_pages, test_pages }
 
 fn planted(clean: Str, seed: Int, record: Record = Record.new()) -> Page {
   var rng = random.new(seed)
@@ -19,6 +20,33 @@ test "a full page gets a handful of errors, each of which changes a word" (seed:
   for goblin in page.goblins {
     expect words.keys(goblin.wrong) != words.keys(goblin.span.in_text(page.clean))
   }
+}
+
+// The index of each error's word. A missing one is the second of the three that its error covers.
+fn Page.error_positions(self) -> List<Int> {
+  all = words.split(@clean)
+  @goblins.map(goblin => {
+    first = all.count(word => word.span.end <= goblin.span.start)
+    if goblin.kind is :missing_word { first + 1 } else { first }
+  })
+}
+
+test "errors are five words apart, and together they make no line stick out" (
+  seed: Int,
+  missed: List<Kind>,
+) {
+  var rng = random.new(seed)
+  for clean in rng.sample(test_pages(), 2) + [repetitive_page(edit rng)] {
+    page = plant(clean, after_missing(missed), edit rng)
+    positions = page.error_positions()
+    for index in 1..positions.size { expect positions[index] - positions[index - 1] >= 5 }
+    expect page.text().lines().filter(line => unicode.display_width(line) > 66) == []
+  }
+}
+
+test "a line that has room for either of two doubled words doesn't get both" (seed: Int) {
+  clean = "GO the\n" + "X ".repeat(30) + "X\nthe END"
+  expect sites.find(:doubled_word, clean).size == 2 and planted(clean, seed).goblins.size == 1
 }
 
 test "the same page gets fresh errors each time, of every kind" {

@@ -8,10 +8,12 @@ import ./span { Span }
 import ./typeset
 import ./words { Word }
 
-// An error that could be planted, and the index of the word that it's about.
-pub data Site { word: Size, goblin: Goblin }
+// An error that could be planted, with the indexes of its word and of any line that it makes wider.
+pub data Site { word: Size, widened_line: Size?, goblin: Goblin }
 
 pub fn find(kind: Kind, text: Str) -> List<Site> {
+  claim every site in result { site.goblin.kind == kind and not site.goblin.is_caught }
+
   clean = words.split(text)
   apostrophe = if text.contains("’") { "’" } else { "'" }
   var sites = List<Site>()
@@ -27,7 +29,8 @@ pub fn find(kind: Kind, text: Str) -> List<Site> {
 
     for (span, wrong) in errors {
       if not sticks_out(text, span, wrong) {
-        sites.push(Site { word: index, goblin: Goblin { kind, span, wrong } })
+        widened_line = line_widened_by(text, span, wrong)
+        sites.push(Site { word: index, widened_line, goblin: Goblin { kind, span, wrong } })
       }
     }
   }
@@ -41,6 +44,18 @@ fn sticks_out(text: Str, span: Span, wrong: Str) -> Bool {
   (rest_of_line, _) = text[span.end..].cut('\n')
   changed = text[line_start..span.start] + wrong + rest_of_line
   changed.lines().any(line => unicode.display_width(line) > typeset.measure)
+}
+
+// Only a doubled word crosses a line break, and it widens the line on one side.
+fn line_widened_by(text: Str, span: Span, wrong: Str) -> Size? {
+  right = span.in_text(text).split('\n').list()
+  for index, piece in wrong.split('\n').list() {
+    if unicode.display_width(piece) > unicode.display_width(right[index]) {
+      return text[..span.start].count("\n") + index
+    }
+  }
+
+  none
 }
 
 // The eye skips over short words, so only they are doubled.
