@@ -9,19 +9,75 @@ import ./words { Word }
 // than that, so copying out a second one unnoticed doesn't spoil the correction of the first.
 const reach = 2
 
+// Whether the typed words, at this place, are the right ones for an error that's shown at `error`.
+pub spec fn is_right_for(
+  goblin: Goblin,
+  error: Span,
+  clean: [Word],
+  place: Place,
+  typed: [Text],
+) -> Bool {
+  any change in place.edits {
+    undoes(change, goblin.kind, error)
+      and has_authors_words(typed, kept_word(change, error), clean, middle_word(clean, goblin.span))
+  }
+}
+
+// An error covers one word, or else a missing word and its two neighbors.
+pub spec fn middle_word(clean: [Word], span: Span) -> Int {
+  first = clean.find_where(word => word.span.overlaps(span)) else clean.size
+  first + clean.count(word => word.span.overlaps(span)) / 2
+}
+
+spec fn undoes(change: Edit, kind: Kind, error: Span) -> Bool {
+  change.span.overlaps(error) and match change.action {
+    :insert(offset) => kind is :missing_word and error.start < offset < error.end
+    :remove => kind is :doubled_word
+    :replace => kind is not :missing_word and kind is not :doubled_word
+  }
+}
+
+// The index of the typed word that's left in the error's place.
+spec fn kept_word(change: Edit, error: Span) -> Int {
+  is_in_second_half = change.span.start + change.span.end >= error.start + error.end
+  change.typed_before - if change.action is :remove and is_in_second_half { 1 } else { 0 }
+}
+
+spec fn has_authors_words(typed: [Text], at: Int, clean: [Word], word: Int) -> Bool {
+  every index, key in typed {
+    if at - 2 <= index <= at + 2 {
+      clean.get(word + index - at) is some(right) and right.key == key
+    }
+  }
+}
+
 // Returns the indexes of the errors that these words mend at this place in `page.text()`.
 pub fn mended(page: Page, place: Place, typed: Str) -> List<Size> {
-  (clean, typed_keys) = (words.split(page.clean), words.keys(typed))
-  var indexes = List<Size>()
-  for index, span in page.shown_spans() {
-    goblin = page.goblins[index]
-    if goblin.is_caught { continue }
+  claim every index in result {
+    index < page.goblins.size and not page.goblins[index].is_caught
+  }
 
-    word = word_at_issue(clean, goblin)
-    if place.edits.any(
-      each => undoing_word(each, goblin.kind, span) is some(at)
-        and agrees(typed_keys, at, clean, word)
-    ) {
+  claim every index, goblin in page.goblins {
+    goblin.is_caught
+      or result.has(index) == is_right_for(
+        goblin,
+        page.shown_spans()[index],
+        words.split(page.clean),
+        place,
+        words.keys(typed),
+      )
+  }
+
+  (clean, typed_keys, spans) = (words.split(page.clean), words.keys(typed), page.shown_spans())
+  var indexes = List<Size>()
+  for index, goblin in page.goblins {
+    invariant every done in indexes { done < index and not page.goblins[done].is_caught }
+    invariant every i in 0..index {
+      page.goblins[i].is_caught
+        or indexes.has(i) == is_right_for(page.goblins[i], spans[i], clean, place, typed_keys)
+    }
+
+    if not goblin.is_caught and mends(goblin, spans[index], clean, place, typed_keys) {
       indexes.push(index)
     }
   }
@@ -29,8 +85,19 @@ pub fn mended(page: Page, place: Place, typed: Str) -> List<Size> {
   indexes
 }
 
-// An error covers one word, or else a missing word and its two neighbors.
+fn mends(goblin: Goblin, error: Span, clean: [Word], place: Place, typed: [Text]) -> Bool {
+  claim result == is_right_for(goblin, error, clean, place, typed)
+
+  word = word_at_issue(clean, goblin)
+  place.edits.any(
+    change => undoing_word(change, goblin.kind, error) is some(at)
+      and agrees(typed, at, clean, word)
+  )
+}
+
 fn word_at_issue(clean: [Word], goblin: Goblin) -> Size {
+  claim result == middle_word(clean, goblin.span)
+
   first =
     clean.find_where(word => word.span.overlaps(goblin.span)) else panic("an error covers a word")
   first + clean.count(word => word.span.overlaps(goblin.span)) / 2
@@ -66,6 +133,8 @@ fn undoing_word(change: Edit, kind: Kind, error: Span) -> Int? {
 
 // Whether the typed words around `at` are the clean page's around `word`.
 fn agrees(typed: [Text], at: Int, clean: [Word], word: Size) -> Bool {
+  claim result == has_authors_words(typed, at, clean, word)
+
   for index in max(at - reach, 0)..min(at + reach + 1, typed.size) {
     right = clean.get(word + index - at) else return false
     if right.key != typed[index] { return false }
