@@ -2,7 +2,7 @@
 import ./judge
 import ./kind { Kind }
 import ./locate { Place }
-import ./page { Page }
+import ./page { Goblin, Page }
 import ./record { Outcome }
 
 pub type Stage = reading | asking(Question) | finished
@@ -26,6 +26,28 @@ pub type Round {
 
 pub fn Round.new(take page: Page) -> Round { Round { page } }
 
+// Just the mended errors were undone, and the reply names them. With none, it's one false alarm.
+pub spec fn is_verdict(before: Round, after: Round, mended: [Size], reply: Reply) -> Bool {
+  goblins = before.page.goblins
+  is_undone = after.page.goblins.size == goblins.size and every index, goblin in goblins {
+    after.page.goblins[index]
+      == Goblin { ..goblin, is_caught: goblin.is_caught or mended.has(index) }
+  }
+
+  is_told = if mended.is_empty() {
+    reply is :false_alarm and after.false_alarms == before.false_alarms + 1
+  } else {
+    after.false_alarms == before.false_alarms
+      and reply is :caught(kinds)
+      and kinds.size == mended.size
+      and every i, index in mended {
+        goblins.get(index) is some(goblin) and goblin.kind == kinds[i]
+      }
+  }
+
+  is_undone and is_told and after.page.clean == before.page.clean
+}
+
 pub fn Round.correct(edit self, typed: Str) -> Reply {
   require @stage is :reading
 
@@ -39,6 +61,17 @@ pub fn Round.correct(edit self, typed: Str) -> Reply {
       and @page == old @page
       and @false_alarms == old @false_alarms
   }
+
+  // With one place, it's judged there. With none, it costs nothing.
+  claim if possible.size == 1 {
+    is_verdict(old self, self, judge.mended(old @page, possible[0], typed), result)
+  }
+
+  claim if possible.is_empty() {
+    self == old self and result is :already_reads_so | :no_such_place
+  }
+
+  claim @stage is not :finished and @page.clean == old @page.clean
 
   text = @page.text()
   places = locate.places(text, typed)
@@ -64,29 +97,55 @@ pub fn question_gives_nothing_away(take first: Page, take second: Page, typed: S
 
 // Applies the correction that's being asked about to the place with this index.
 pub fn Round.answer(edit self, index: Size) -> Reply {
+  // Only the place that she chose is judged.
+  claim old @stage is :asking(asked)
+    and is_verdict(
+      old self,
+      self,
+      judge.mended(old @page, asked.places[index], asked.typed),
+      result,
+    )
+  claim @stage is :reading and @page.clean == old @page.clean
+
   :asking(question) = replace(edit @stage, :reading) else panic("there's a question to answer")
   @apply(question.places[index], question.typed)
 }
 
 pub fn Round.withdraw_question(edit self) {
   require @stage is :asking(_)
+  claim self == Round { ..old self, stage: :reading }
 
   @stage = :reading
 }
 
 // The page only ever changes back to the original, so a wrong correction leaves it as it is.
 fn Round.apply(edit self, place: Place, typed: Str) -> Reply {
+  claim is_verdict(old self, self, judge.mended(old @page, place, typed), result)
+  claim @stage == old @stage
+
   mended = judge.mended(@page, place, typed)
   if mended.is_empty() {
     @false_alarms += 1
     return :false_alarm
   }
 
-  for index in mended { @page.undo(index) }
+  for done, index in mended {
+    invariant @page.clean == old @page.clean and @page.goblins.size == old @page.goblins.size
+    invariant every i, goblin in old @page.goblins {
+      @page.goblins[i] == Goblin { ..goblin, is_caught: goblin.is_caught or mended[..done].has(i) }
+    }
+
+    @page.undo(index)
+  }
+
   :caught(mended.map(index => @page.goblins[index].kind))
 }
 
-pub fn Round.finish(edit self) { @stage = :finished }
+pub fn Round.finish(edit self) {
+  claim self == Round { ..old self, stage: :finished }
+
+  @stage = :finished
+}
 
 pub fn Round.outcomes(self) -> List<(Kind, Outcome)> {
   @page.goblins.map(
