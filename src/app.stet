@@ -1,5 +1,7 @@
 // A sitting with one text. This module knows nothing about the screen.
 import random { Rng }
+import ./kind { Kind }
+import ./page { Page }
 import ./planting
 import ./record { Record }
 import ./round { Reply, Round }
@@ -13,7 +15,7 @@ pub type App {
   rng: Rng,
   pub readonly page_index: Size,
   pub readonly record: Record,
-  pub round: Round,
+  pub readonly round: Round,
   // The correction that's being typed, and the reply to the one before.
   pub draft: Text = "",
   pub readonly reply: Reply? = none,
@@ -23,6 +25,8 @@ pub type App {
   // Why the results of this page couldn't be saved.
   pub save_warning: Text? = none,
 } where page_index < pages.size
+  // Whatever the reader does, the original behind her page is the text's own.
+  claim @round.page.clean == @pages.value[@page_index]
 
 pub fn App.new(
   take pages: List<Text>,
@@ -31,6 +35,7 @@ pub fn App.new(
   take record: Record = Record.new(),
 ) -> App {
   require page_index < pages.size
+  claim result.round.page.clean == pages[page_index]
 
   var rng = random.new(seed)
   round = Round.new(planting.plant(pages[page_index], record, edit rng))
@@ -54,6 +59,8 @@ pub fn App.move_choice(edit self, step: Int) {
 
 pub fn App.confirm_choice(edit self) { @note_reply(@round.answer(@choice)) }
 
+pub fn App.withdraw_question(edit self) { @round.withdraw_question() }
+
 // A draft that wasn't judged is kept, so that it can be added to.
 fn App.note_reply(edit self, reply: Reply) {
   if reply is :caught(_) | :false_alarm { @draft.clear() }
@@ -63,8 +70,15 @@ fn App.note_reply(edit self, reply: Reply) {
 pub fn App.finish_page(edit self) {
   require @round.stage is :reading
 
+  // Each of the page's errors is remembered once, under its own kind, as caught or missed.
+  claim @round.stage is :finished and @round.page == old @round.page
+  claim every kind: Kind {
+    @record.outcomes(kind)
+      == record.remembered((old @record).outcomes(kind), @round.outcomes(), kind)
+  }
+
   @round.finish()
-  for (kind, outcome) in @round.outcomes() { @record.note(kind, outcome) }
+  @record.note_all(@round.outcomes())
   @draft.clear()
   @reply = none
   @review_tab = :errors
@@ -73,6 +87,14 @@ pub fn App.finish_page(edit self) {
 // The first page follows the last, with new errors in it.
 pub fn App.turn_page(edit self) {
   @save_warning = none
-  @page_index = (@page_index + 1) % @pages.size
-  @round = Round.new(planting.plant(@pages.value[@page_index], @record, edit @rng))
+  next = (@page_index + 1) % @pages.size
+  @start_reading(next, planting.plant(@pages.value[next], @record, edit @rng))
+}
+
+pub fn App.start_reading(edit self, index: Size, take planted: Page) {
+  require index < @pages.size
+  proved require planted.clean == @pages.value[index]
+
+  @page_index = index
+  @round = Round.new(planted)
 }

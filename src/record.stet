@@ -43,6 +43,7 @@ pub fn Record.note(edit self, kind: Kind, outcome: Outcome) {
   }
 
   claim if outcome is :caught { @weight(kind) <= (old self).weight(kind) }
+  claim @outcomes(kind) == last_six((old self).outcomes(kind) + [outcome])
   claim every other: Kind {
     other == kind or @outcomes(other) == (old self).outcomes(other)
   }
@@ -51,6 +52,27 @@ pub fn Record.note(edit self, kind: Kind, outcome: Outcome) {
   if outcomes.size == memory { _ = outcomes.remove(0) }
   outcomes.push(outcome)
   @recent[kind] = outcomes
+}
+
+spec fn last_six(outcomes: [Outcome]) -> [Outcome] { outcomes[max(outcomes.size - 6, 0)..] }
+
+// What's remembered of one kind, once these results have followed the earlier ones.
+pub spec fn remembered(earlier: [Outcome], results: [(Kind, Outcome)], kind: Kind) -> [Outcome] {
+  last_six(earlier + results.filter(each => each.0 == kind).map(each => each.1))
+}
+
+pub fn Record.note_all(edit self, results: [(Kind, Outcome)]) {
+  claim every kind: Kind {
+    @outcomes(kind) == remembered((old self).outcomes(kind), results, kind)
+  }
+
+  for index, (kind, outcome) in results {
+    invariant every each: Kind {
+      @outcomes(each) == remembered((old self).outcomes(each), results[..index], each)
+    }
+
+    @note(kind, outcome)
+  }
 }
 
 // The kinds that she has missed lately, with the most missed first.

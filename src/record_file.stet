@@ -10,7 +10,7 @@ pub fn add(path: Path, outcomes: [(Kind, Outcome)]) -> Record {
   var updated = Record.new()
   io.update(path, contents => {
     updated = if contents is some(saved) { json.decode_saved<Record>(saved) } else { Record.new() }
-    for (kind, outcome) in outcomes { updated.note(kind, outcome) }
+    updated.note_all(outcomes)
     json.encode(updated).into_bytes()
   })
 

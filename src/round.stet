@@ -148,6 +148,11 @@ pub fn Round.finish(edit self) {
 }
 
 pub fn Round.outcomes(self) -> List<(Kind, Outcome)> {
+  claim result.size == @page.goblins.size
+  claim every index, goblin in @page.goblins {
+    result[index].0 == goblin.kind and (result[index].1 is :caught) == goblin.is_caught
+  }
+
   @page.goblins.map(
     goblin => (goblin.kind, if goblin.is_caught { Outcome.caught } else { Outcome.missed })
   )

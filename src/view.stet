@@ -74,7 +74,7 @@ fn asking(edit app: App, question: Question) {
   if ui.is_pressed(:left, help: "previous") or ui.is_pressed(:up) { app.move_choice(-1) }
   if ui.is_pressed(:right, help: "next") or ui.is_pressed(:down) { app.move_choice(1) }
   if ui.is_pressed(:enter, help: "this one") { app.confirm_choice() }
-  if ui.is_pressed(:escape, help: "go back") { app.round.withdraw_question() }
+  if ui.is_pressed(:escape, help: "go back") { app.withdraw_question() }
 }
 
 fn follow_selection(app: App) {

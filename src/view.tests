@@ -14,7 +14,7 @@ fn mill_page() -> Page {
 
 fn app_with(page: Page) -> App {
   var app = App.new([page.clean, "The second page."], 0, seed: 1)
-  app.round = Round.new(page)
+  app.start_reading(0, page)
   app
 }
 
