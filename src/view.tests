@@ -1,6 +1,9 @@
 // A Session runs the view with no terminal.
+import random { Rng }
 import extra/tui { Frame }
-import ./helpers { page_with, story_pages }
+import ./helpers { excerpt, page_with, repetitive_page, story_pages, test_pages }
+import ./page { Goblin }
+import ./words
 
 const done = "\x04"
 
@@ -225,4 +228,82 @@ test "no keys break the screen, whatever its size" (choices: List<u8>, columns: 
     _ = render(edit session, edit app)
     expect app.round.page.clean == [error_second().clean, "The second page."][app.page_index]
   }
+}
+
+// Something that a reader might do next: type right words or wrong ones, at an error or away from
+// one, or deal with the question that she's asked.
+fn next_keys(round: Round, edit rng: Rng) -> Text {
+  if round.stage is :asking(_) {
+    return rng.choice([right_arrow, left_arrow, "\r", "\r", "\x1b"]) else panic("there are keys")
+  }
+
+  page = round.page
+  (text, index) = (page.text(), rng.below(page.goblins.size))
+  word = rng.choice(words.split(text)) else panic("the page has words")
+  (before, after) = (rng.below(2), rng.below(2))
+  typed = match rng.below(6) {
+    0 | 1 => excerpt(page.clean, page.goblins[index].span, before, after)
+    2 => excerpt(text, page.shown_spans()[index], before, after) + "q"
+    3 => excerpt(text, page.shown_spans()[index], before, after)
+    4 => excerpt(text, word.span, before, after) + "q"
+    else => "to {word.text}"
+  }
+
+  "\x1b{typed}\r"
+}
+
+// A page that reads the same, in which the errors that weren't caught are the author's own words.
+fn without_missed_errors(finished: Page) -> Page {
+  var twin = Page.new(finished.text())
+  for index, span in finished.shown_spans() {
+    goblin = finished.goblins[index]
+    if goblin.is_caught {
+      expect twin.plant(Goblin { ..goblin, span, is_caught: false })
+    }
+  }
+
+  twin
+}
+
+test "whatever the reader does, the errors that she misses leave no trace until the end" (
+  seed: Int,
+) {
+  var rng = random.new(seed)
+  pages = test_pages() + [repetitive_page(edit rng)]
+  size = if rng.chance(0.5) { (80, 24) } else { (50, 12) }
+  var app = app_with(App.new(pages, rng.below(pages.size), seed).round.page)
+  var session = ui.Session.new(size), steps = List<(Text, Frame)>(), keys = ""
+  for _ in 0..12 {
+    session.send_keys(keys, uses_alt: false)
+    steps.push((keys, render(edit session, edit app)))
+    keys = next_keys(app.round, edit rng)
+  }
+
+  var twin = app_with(without_missed_errors(app.round.page)), twin_session = ui.Session.new(size)
+  for (pressed, frame) in steps {
+    twin_session.send_keys(pressed, uses_alt: false)
+    expect render(edit twin_session, edit twin).runs() == frame.runs()
+  }
+
+  missed = app.round.page.goblins.filter(goblin => not goblin.is_caught)
+  end = frame_after(app.round.page, done)
+  expect with_style(end, missed_style)
+    == missed.flat_map(goblin => goblin.wrong.trim().lines().map(line => copy line))
+  expect end.text().count(": read “") == missed.size
+}
+
+test "a false alarm looks the same at an error, beside one and on a clean page" {
+  keys = each("lost three way\r", "last there\r", "they want\r")
+  frame = frame_after(mill_page(), keys)
+  expect frame.text().contains("Stet.")
+  expect frame.runs() == frame_after(Page.new(mill_page().text()), keys).runs()
+}
+
+test "a catch doesn't show whether any error is left" {
+  last_error = page_with("They went to the\nthe mill, and lost their way.", [
+    (:lookalike_word, "their", "there"),
+  ])
+  frame = frame_after(mill_page(), "lost their\r")
+  expect frame.text().contains("Caught")
+  expect frame.runs() == frame_after(last_error, "lost their\r").runs()
 }
