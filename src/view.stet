@@ -2,10 +2,11 @@
 import extra/term_ui as ui
 import extra/tui { Style }
 import ./app { App, ReviewTab }
-import ./page { Page }
+import ./page { Goblin, Page }
 import ./record_view
 import ./round { Question, Reply, Round }
 import ./sheet { Mark }
+import ./span { Span }
 
 const caught_style = Style { color: :green, underline: true }
 const offered_style = Style { color: :yellow, bold: true, underline: true }
@@ -14,6 +15,31 @@ const missed_style = Style { color: :red, bold: true, reverse: true }
 
 // This runs again after every key, so the state may only change inside a handler.
 pub fn show(edit app: App) {
+  spec page = old app.round.page
+  spec stage = old app.round.stage
+
+  // Until the end, all that's marked is what she has caught, or the places that she's asked about.
+  claim before sheet.show(text, marks, _) {
+    match stage {
+      :reading => text == page.text() and marks_only_caught(marks, page.goblins, page.shown_spans())
+      :asking(question) => text == page.text() and marks_only_places(marks, question)
+      :finished => true
+    }
+  }
+
+  // Then every missed error lights up, unless she asks for the original, which is exact.
+  claim before sheet.show(text, marks, _) {
+    if stage is :finished {
+      if old app.review_tab is :original {
+        text == page.clean
+      } else {
+        text == page.text() and lights_up_missed(marks, page.goblins, page.shown_spans())
+      }
+    }
+  }
+
+  claim if stage is not :finished or old app.review_tab is not :record { sheet.show called }
+
   match app.round.stage {
     :reading => reading(edit app)
     :asking(question) => asking(edit app, question)
@@ -23,6 +49,26 @@ pub fn show(edit app: App) {
   follow_selection(app)
   if ui.is_pressed(:char('q'), mods: :ctrl, help: "quit") { ui.quit() }
   ui.key_help()
+}
+
+spec fn marks_only_caught(marks: [Mark], goblins: [Goblin], spans: [Span]) -> Bool {
+  every mark in marks {
+    mark.style == caught_style
+      and any index, goblin in goblins { goblin.is_caught and spans.get(index) == mark.span }
+  }
+}
+
+spec fn marks_only_places(marks: [Mark], question: Question) -> Bool {
+  every mark in marks {
+    any place in question.places { place.span == mark.span }
+  }
+}
+
+spec fn lights_up_missed(marks: [Mark], goblins: [Goblin], spans: [Span]) -> Bool {
+  every index, goblin in goblins {
+    goblin.is_caught
+      or any mark in marks { mark.style == missed_style and spans.get(index) == mark.span }
+  }
 }
 
 fn reading(edit app: App) {
@@ -133,6 +179,8 @@ fn heading(app: App) {
 }
 
 fn caught_marks(page: Page) -> List<Mark> {
+  claim marks_only_caught(result, page.goblins, page.shown_spans())
+
   var marks = List<Mark>()
   for index, span in page.shown_spans() {
     if page.goblins[index].is_caught { marks.push(Mark { span, style: caught_style }) }
@@ -142,6 +190,8 @@ fn caught_marks(page: Page) -> List<Mark> {
 }
 
 fn missed_marks(page: Page) -> List<Mark> {
+  claim lights_up_missed(result, page.goblins, page.shown_spans())
+
   var marks = List<Mark>()
   for index, span in page.shown_spans() {
     goblin = page.goblins[index]

@@ -2,7 +2,6 @@
 import random { Rng }
 import extra/tui { Frame }
 import ./helpers { excerpt, page_with, repetitive_page, story_pages, test_pages }
-import ./page { Goblin }
 import ./words
 
 const done = "\x04"
