@@ -85,6 +85,21 @@ pub fn mended(page: Page, place: Place, typed: Str) -> List<Size> {
   indexes
 }
 
+// Whichever place she chooses, she gets no credit for a wrong or missing word without typing it.
+pub proof fn credit_needs_the_authors_word(page: Page, typed: Str, place: Place, index: Size) {
+  require locate.places(page.text(), typed).has(place), mended(page, place, typed).has(index)
+  require page.goblins[index].kind is not :doubled_word
+
+  spec clean = words.split(page.clean)
+  spec keys = words.keys(typed)
+  claim any key in keys {
+    clean.get(middle_word(clean, page.goblins[index].span))?.key == key
+  }
+
+  prove every change in place.edits { change.action is :remove or change.typed_before < keys.size }
+  prove is_right_for(page.goblins[index], page.shown_spans()[index], clean, place, keys)
+}
+
 fn mends(goblin: Goblin, error: Span, clean: [Word], place: Place, typed: [Text]) -> Bool {
   claim result == is_right_for(goblin, error, clean, place, typed)
 

@@ -1,5 +1,7 @@
 // Finds the places on a page that a typed correction could be meant for. It's given only the text
 // that the reader sees, so nothing that it returns can tell her where an error is.
+part slip, proofs/locate
+
 import ./planting
 import ./sites
 import ./span { Span }
@@ -31,11 +33,28 @@ pub data Place {
 pub fn places(text: Str, typed: Str) -> List<Place> {
   claim is_in_reading_order(result)
 
+  // Wherever the page is one slip from the typed words, a place is offered that mends that slip.
+  spec page = words.split(text)
+  spec keys = words.keys(typed)
+  claim every slip: Slip {
+    if slip.is_between(page, keys) { is_offered(slip, page, result) }
+  }
+
+  // A word that's put on the page is one that was typed.
+  claim every place in result { are_typed(place.edits, keys.size) }
+
   search = Search { page: words.split(text), typed: words.keys(typed) }
   if search.typed.is_empty() { return [] }
 
   var fits = List<Fit>(), omissions = List<Fit>()
   for first in 0..search.page.size {
+    invariant are_complete(fits, search.typed.size) and are_complete(omissions, search.typed.size)
+    invariant every slip: Slip {
+      if slip.first < first and slip.is_between(search.page, search.typed) {
+        search.is_found(slip, if slip.kind is :missing { omissions } else { fits })
+      }
+    }
+
     search.extend(Fit { first, end: first }, edit fits)
     search.undo_errors(Fit { first, end: first }, edit omissions)
   }
@@ -45,7 +64,20 @@ pub fn places(text: Str, typed: Str) -> List<Place> {
   // Words that are on the page as typed aren't stretched to fit somewhere else.
   cost = if is_on_page(text, typed) { small_edit } else { least }
   offered = fits.filter(fit => fit.cost == cost) + omissions
-  merged(offered.filter(fit => not search.reads_as_typed(fit)).map(fit => search.place_of(fit)))
+  changing = offered.filter(fit => not search.reads_as_typed(fit))
+  found = changing.map(fit => search.place_of(fit))
+  prove are_complete(changing, keys.size)
+  prove every place in found { are_typed(place.edits, keys.size) }
+  prove least >= 1
+  prove every slip: Slip {
+    if slip.is_between(page, keys) { is_offered(slip, page, found) }
+  } by {
+    prove least == 1
+    prove search.is_found(slip, offered)
+    prove search.is_found(slip, changing)
+  }
+
+  merged(found)
 }
 
 // Each place starts and ends later than those before it, so none is a part of another.
@@ -54,6 +86,12 @@ spec fn is_in_reading_order(offered: [Place]) -> Bool {
     every earlier in offered[..index] {
       earlier.span.start < later.span.start and earlier.span.end < later.span.end
     }
+  }
+}
+
+spec fn are_typed(edits: [Edit], typed_words: Int) -> Bool {
+  every change in edits {
+    change.action is :remove or change.typed_before < typed_words
   }
 }
 
@@ -83,9 +121,10 @@ table most_cost(typed_words: Size) -> Int {
 type Search { page: List<Word>, typed: List<Text> }
 
 // A way to turn the page's words from `first` up to `end` into the first `used` typed words.
-type Fit { first: Size, end: Size, used: Size = 0, cost: Int = 0, edits: List<Edit> = [] }
+type Fit { first: Size, end: Size, used: Size = 0, cost: Size = 0, edits: List<Edit> = [] }
+  claim are_typed(@edits, @used)
 
-fn Fit.after_edit(self, action: Action, span: Span, cost: Int = small_edit) -> Fit {
+fn Fit.after_edit(self, action: Action, span: Span, cost: Size = small_edit) -> Fit {
   Fit {
     first: @first,
     end: if action is :insert(_) { @end } else { @end + 1 },
@@ -96,6 +135,11 @@ fn Fit.after_edit(self, action: Action, span: Span, cost: Int = small_edit) -> F
 }
 
 fn Search.after_equal_words(self, start: Fit) -> Fit {
+  claim result.first == start.first and result.cost == start.cost and result.edits == start.edits
+  claim result.end - start.end == result.used - start.used
+  claim result.used == start.used or reads(@page, start.end, @typed, start.used, result.used)
+  claim result.used >= @typed.size or not has_key(@page, result.end, @typed[result.used])
+
   var fit = start
   while fit.used < @typed.size and fit.end < @page.size and @page[fit.end].key == @typed[fit.used] {
     fit.end += 1
@@ -107,6 +151,18 @@ fn Search.after_equal_words(self, start: Fit) -> Fit {
 
 // Adds each way of finishing this fit to `fits`.
 fn Search.extend(self, start: Fit, edit fits: List<Fit>) {
+  claim (old fits).is_prefix_of(fits)
+  claim if are_complete(old fits, @typed.size) { are_complete(fits, @typed.size) }
+  claim if start.cost == 1 and reads(@page, start.end, @typed, start.used, @typed.size) {
+    @is_finished_in(start, fits)
+  }
+
+  claim every slip: Slip {
+    if start.is_start_of(slip) and slip.kind is not :missing and slip.is_between(@page, @typed) {
+      @is_found(slip, fits)
+    }
+  }
+
   if start.cost > most_cost(@typed.size) { return }
 
   fit = @after_equal_words(start)
@@ -141,6 +197,22 @@ fn Search.undo_errors(
   next_error: Size = 0,
   has_omission: Bool = false,
 ) {
+  proved require start.cost >= if has_omission { 1 } else { 0 }
+  claim (old fits).is_prefix_of(fits)
+  claim if are_complete(old fits, @typed.size) { are_complete(fits, @typed.size) }
+  claim if has_omission and reads(@page, start.end, @typed, start.used, @typed.size) {
+    @is_finished_in(start, fits)
+  }
+
+  claim every slip: Slip {
+    if start.is_start_of(slip)
+        and next_error == 0
+        and slip.kind is :missing
+        and slip.is_between(@page, @typed) {
+      @is_found(slip, fits)
+    }
+  }
+
   fit = @after_equal_words(start)
   if fit.used == @typed.size and has_omission { return fits.push(fit) }
 
@@ -183,6 +255,10 @@ fn Search.omission_at(self, fit: Fit) -> (Size, Span)? {
 
 // Whether the fit's words are part of a stretch of the page that has just the typed ones.
 fn Search.reads_as_typed(self, fit: Fit) -> Bool {
+  claim every slip: Slip {
+    if slip.is_between(@page, @typed) and @is_fit_for(slip, fit) { not result }
+  }
+
   for first in max(fit.end - @typed.size, 0)..=min(fit.first, @page.size - @typed.size) {
     if @after_equal_words(Fit { first, end: first }).used == @typed.size { return true }
   }
@@ -202,9 +278,34 @@ fn Search.place_of(self, fit: Fit) -> Place {
 fn merged(found: [Place]) -> List<Place> {
   claim is_in_reading_order(result)
 
+  // No edit is lost, and none is made up.
+  claim has_edits_of(result, found) and has_edits_of(found, result)
+
   // In this order, a stretch that doesn't come after the last place is covered by it.
+  stretches = joined_by_change(found).sorted_by(each => (each.span.start, -each.span.end))
+  prove every j in 0..stretches.size {
+    every i in 0..j {
+      stretches[i].span.is_before(stretches[j].span) or stretches[i].span.covers(stretches[j].span)
+    }
+  }
+
+  prove every each in found {
+    any stretch in stretches { stretch.span.covers(each.span) }
+  }
+
   var distinct = List<Place>()
-  for next in joined_by_change(found).sorted_by(each => (each.span.start, -each.span.end)) {
+  for index, next in stretches {
+    invariant is_in_reading_order(distinct) and has_edits_of(found, distinct)
+    invariant every place in distinct {
+      any stretch in stretches[..index] { stretch.span == place.span }
+    }
+
+    invariant every stretch in stretches[..index] {
+      any place in distinct { place.span.covers(stretch.span) }
+    }
+
+    invariant every place in distinct { place.has_all_inside(found) }
+
     if distinct.last() is some(last) and not last.span.is_before(next.span) { continue }
     distinct.push(next.with_all_inside(found))
   }
@@ -216,6 +317,10 @@ fn merged(found: [Place]) -> List<Place> {
 type Stretch { span: Span, change: Span }
 
 fn joined_by_change(found: [Place]) -> List<Stretch> {
+  claim every each in found {
+    any stretch in result { stretch.span.covers(each.span) }
+  }
+
   var stretches = List<Stretch>()
   for next in found.sorted_by(each => each.change.start) {
     if stretches.last() is some(last) and last.change.overlaps(next.change) {
@@ -233,6 +338,12 @@ fn joined_by_change(found: [Place]) -> List<Stretch> {
 
 // Two stretches may share all of a fit's words, and then the reader could mean it by either.
 fn Stretch.with_all_inside(self, found: [Place]) -> Place {
+  claim result.span == @span
+  claim result.has_all_inside(found)
+  claim every change in result.edits {
+    any each in found { each.edits.has(change) }
+  }
+
   var place = Place { span: @span, change: @change, edits: [] }
   for each in found {
     if not @span.covers(each.span) { continue }

@@ -1,0 +1,55 @@
+// The terms in which the search's helpers claim to find a slip, and then not to lose it.
+part of locate
+
+// Whether each fit takes in all of the typed words, and changes something.
+spec fn are_complete(fits: [Fit], typed_words: Int) -> Bool {
+  every fit in fits { fit.used == typed_words and fit.cost >= 1 }
+}
+
+spec fn Search.is_found(self, slip: Slip, fits: [Fit]) -> Bool {
+  any fit in fits { @is_fit_for(slip, fit) }
+}
+
+spec fn Search.is_fit_for(self, slip: Slip, fit: Fit) -> Bool {
+  extra_words = match slip.kind {
+    :misspelled => 0
+    :doubled => 1
+    :missing => -1
+  }
+
+  fit.first == slip.first
+    and fit.end == slip.first + @typed.size + extra_words
+    and fit.cost == 1
+    and fit.edits.size == 1
+    and slip.is_mended_by(@page, fit.edits[0])
+}
+
+// Whether one of the fits goes on from this start to the last typed word, with no more edits.
+spec fn Search.is_finished_in(self, start: Fit, fits: [Fit]) -> Bool {
+  any fit in fits {
+    fit.first == start.first
+      and fit.end == start.end + @typed.size - start.used
+      and fit.cost == start.cost
+      and fit.edits == start.edits
+  }
+}
+
+spec fn Fit.is_start_of(self, slip: Slip) -> Bool {
+  @first == slip.first and @end == @first and @used == 0 and @cost == 0 and @edits.is_empty()
+}
+
+spec fn Place.has_all_inside(self, found: [Place]) -> Bool {
+  every each in found {
+    if @span.covers(each.span) {
+      every change in each.edits { @edits.has(change) }
+    }
+  }
+}
+
+spec fn has_edits_of(these: [Place], those: [Place]) -> Bool {
+  every other in those {
+    every change in other.edits {
+      any place in these { place.edits.has(change) }
+    }
+  }
+}
