@@ -125,6 +125,22 @@ test "only the word that's typed in an error's place counts, though the phrase i
   }
 }
 
+test "false alarms don't affect what's planted next" (choice: u8, seed: Int) {
+  var careful = new_app(choice, seed), hasty = copy careful
+  page = hasty.round.page
+  for span in page.shown_spans() {
+    hasty.correct_at(excerpt(page.text(), span, 1, 0) + "q", span)
+  }
+
+  expect hasty.round.false_alarms > 0
+
+  careful.finish_page()
+  careful.turn_page()
+  hasty.finish_page()
+  hasty.turn_page()
+  expect hasty.round == careful.round
+}
+
 test "a reader with one blind spot gets more of that kind on the next page" (
   blind_spot: Kind,
   seed: Int,

@@ -63,6 +63,12 @@ test "it says why a text can't be used" {
   expect main() == 1 and has_logged(message)
 }
 
+test "a wrong option exits with 2" {
+  run_as_written()
+  for argument in each("--page 0", "--pages 1", "--record").words() { Env.arguments.push(argument) }
+  expect main() == 2
+}
+
 test "Ctrl-C isn't a success" {
   run_as_written()
   Stdin.after(1s, "\x03")
@@ -100,6 +106,16 @@ test "the record carries over to the next sitting, and an unfinished page isn't 
   expect Fs.files["record.json"] == `{"recent":[["missing_word",["missed","caught"]]]}`
 }
 
+test "without a record file it writes nothing, and still learns" {
+  run_as_written()
+  use_one_error_text()
+  Env.arguments = ["book.txt"]
+  Stdin.after(1s, "{done}\rget a cat\r{done}r")
+  Stdin.after(2s, quit)
+  expect main() == 0 and has_shown("✗ ✓")
+  expect Fs.files.size == 1 and Fs.files["book.txt"] == "Get a cat."
+}
+
 test "two sittings that save at the same time both count" {
   _ = tasks.map(Kind.all, kind => record_file.add("record.json", [(kind, :missed)]))
   expect record_file.add("record.json", []).overlooked() == Kind.all
@@ -127,4 +143,5 @@ test "a page that can't be saved is reported, and the reading goes on" {
   Stdin.after(3s, quit)
   expect main() == 1 and has_shown("wasn't saved")
   expect has_logged("pages that weren't saved in your record: 2")
+  expect Fs.files["record.json"] == `{"recent":[]}`
 }

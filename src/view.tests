@@ -194,6 +194,13 @@ test "a missing word is caught though the typed words stand elsewhere" {
   expect shows(page, "a cat\ra cat\r{done}", "1 of 1 goblin, with 0 false alarms")
 }
 
+test "a missing word that's typed over its neighbor is a false alarm" {
+  page = page_with("We go to bed. So do I.", [(:missing_word, "go to bed", "go bed")])
+  expect shows(page, "to\r", "1 of 3, on line 1: for “go” read “to”")
+  expect shows(page, "to\r\r", "We go bed.")
+  expect shows(page, "to\r\r{done}", "0 of 1 goblin, with 1 false alarm")
+}
+
 test "the wrong small word is a false alarm" {
   expect shows(get_cat(""), "of cat\rget to\r{done}", "0 of 1 goblin, with 2 false alarms")
 }
