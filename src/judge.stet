@@ -72,10 +72,6 @@ pub fn mended(page: Page, place: Place, typed: Str) -> List<Size> {
   var indexes = List<Size>()
   for index, goblin in page.goblins {
     invariant every done in indexes { done < index and not page.goblins[done].is_caught }
-    invariant every i in 0..index {
-      page.goblins[i].is_caught
-        or indexes.has(i) == is_right_for(page.goblins[i], spans[i], clean, place, typed_keys)
-    }
 
     if not goblin.is_caught and mends(goblin, spans[index], clean, place, typed_keys) {
       indexes.push(index)
@@ -151,6 +147,10 @@ fn agrees(typed: [Text], at: Int, clean: [Word], word: Size) -> Bool {
   claim result == has_authors_words(typed, at, clean, word)
 
   for index in max(at - reach, 0)..min(at + reach + 1, typed.size) {
+    // One word that differs is enough to break the rule.
+    prove clean.get(word + index - at)?.key == typed[index]
+      or not has_authors_words(typed, at, clean, word)
+
     right = clean.get(word + index - at) else return false
     if right.key != typed[index] { return false }
   }

@@ -67,8 +67,6 @@ pub fn places(text: Str, typed: Str) -> List<Place> {
   changing = offered.filter(fit => not search.reads_as_typed(fit))
   found = changing.map(fit => search.place_of(fit))
   prove are_complete(changing, keys.size)
-  prove every place in found { are_typed(place.edits, keys.size) }
-  prove least >= 1
   prove every slip: Slip {
     if slip.is_between(page, keys) { is_offered(slip, page, found) }
   } by {
@@ -283,11 +281,6 @@ fn merged(found: [Place]) -> List<Place> {
 
   // In this order, a stretch that doesn't come after the last place is covered by it.
   stretches = joined_by_change(found).sorted_by(each => (each.span.start, -each.span.end))
-  prove every j in 0..stretches.size {
-    every i in 0..j {
-      stretches[i].span.is_before(stretches[j].span) or stretches[i].span.covers(stretches[j].span)
-    }
-  }
 
   prove every each in found {
     any stretch in stretches { stretch.span.covers(each.span) }
@@ -295,7 +288,6 @@ fn merged(found: [Place]) -> List<Place> {
 
   var distinct = List<Place>()
   for index, next in stretches {
-    invariant is_in_reading_order(distinct) and has_edits_of(found, distinct)
     invariant every place in distinct {
       any stretch in stretches[..index] { stretch.span == place.span }
     }

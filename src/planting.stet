@@ -32,6 +32,10 @@ pub fn plant(clean: Str, record: Record, edit rng: Rng) -> Page {
   count = min(fewest_errors + rng.below(most_errors - fewest_errors + 1), room)
   drilled = most_missed(kinds_in(free), record, edit rng)
   for planted in 0..count {
+    // No error starts out caught, whether it's planted yet or not.
+    invariant every site in free { not site.goblin.is_caught }
+    invariant every goblin in page.goblins { not goblin.is_caught }
+
     possible = kinds_in(free)
     if possible.is_empty() { break }
 

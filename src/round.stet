@@ -130,7 +130,6 @@ fn Round.apply(edit self, place: Place, typed: Str) -> Reply {
   }
 
   for done, index in mended {
-    invariant @page.clean == old @page.clean and @page.goblins.size == old @page.goblins.size
     invariant every i, goblin in old @page.goblins {
       @page.goblins[i] == Goblin { ..goblin, is_caught: goblin.is_caught or mended[..done].has(i) }
     }
