@@ -117,29 +117,19 @@ fn word_at_issue(clean: [Word], goblin: Goblin) -> Size {
 // Which typed word takes the error's place, if this edit is the one that undoes it. A missing word
 // has to go between its neighbors, so one that's typed over a neighbor undoes nothing.
 fn undoing_word(change: Edit, kind: Kind, error: Span) -> Int? {
-  if not change.span.overlaps(error) { return none }
-
-  at = change.typed_before
-  match kind {
-    :missing_word => if change.action is :insert(offset) and error.start < offset < error.end {
-      at
-    } else {
-      none
-    }
-    :doubled_word => {
-      if change.action is not :remove { return none }
-
-      // If the second copy stays, it may be just past the words that were typed.
-      is_first_copy = change.span.start - error.start < error.end - change.span.end
-      if is_first_copy { at } else { at - 1 }
-    }
-    :lookalike_word | :lookalike_letter | :transposed_letters | :respelled_name => if change.action
-        is :replace {
-      at
-    } else {
-      none
-    }
+  suits_kind = match kind {
+    :missing_word => change.action is :insert(offset) and error.start < offset < error.end
+    :doubled_word => change.action is :remove
+    :lookalike_word | :lookalike_letter | :transposed_letters | :respelled_name =>
+      change.action is :replace
   }
+
+  if not suits_kind or not change.span.overlaps(error) { return none }
+
+  // If it's the first copy that's removed, the second may be just past the words that were typed.
+  is_second_copy =
+    kind is :doubled_word and change.span.start - error.start >= error.end - change.span.end
+  if is_second_copy { change.typed_before - 1 } else { change.typed_before }
 }
 
 // Whether the typed words around `at` are the clean page's around `word`.
