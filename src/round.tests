@@ -33,6 +33,15 @@ test "one correction can catch two errors" {
   expect round.correct("their way in the dark") == :caught([:lookalike_word, :transposed_letters])
 }
 
+test "a correction that ends on a doubled word takes it out only if nothing else changes" {
+  var round = Round.new(page_with("Get a cat and go to the\nmill.", [
+    (:missing_word, "Get a cat", "Get cat"),
+    (:doubled_word, "the\n", "the\nthe "),
+  ]))
+  expect round.correct("get a cat and go to the") == :caught([:missing_word])
+  expect round.correct("get a cat and go to the") == :caught([:doubled_word])
+}
+
 test "an error that's copied out unnoticed isn't caught, and doesn't spoil the one that is" {
   var round = mill_round()
   typed = each("their way in the drak", "the old mill with a bag flour and lost their")
