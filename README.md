@@ -29,23 +29,56 @@ The program knows no grammar, so a planted error can now and then still be good 
 *now* for *know* where both make sense.
 
 ## What's proved
+The proofs cover calls that return. They don't rule out a panic.
+
+**The page.** These start from the pages as they're set. Setting them is only tested.
+- Planting keeps the clean page that it's given, and nothing that you do changes it. A page starts
+  with at most six errors, none of them caught.
 - The page's text is the clean page with just the errors that haven't been caught. With every error
   undone, it's the clean page exactly.
 - No two planted errors overlap.
-- When the search finds several places for a correction, you're asked about all of them, and the
-  page and your score stay as they were. Two pages that read the same offer the same places, wherever
-  their errors are.
+
+**A correction.** These take as given how a text is split into words, and which words look alike.
+- A place is found wherever the page differs from your words by one misspelled word, one doubled
+  word, or one missing *a*, *an*, *of* or *to* that has a typed neighbor and no twin beside it. The
+  search's other places, and that it finds no more, are only tested.
+- When the search finds several places, you're asked about all of them, and the page and your score
+  stay as they were. Two pages that read the same offer the same places, wherever their errors are.
 - The places that you're asked about are in reading order, and none is a part of another.
+- Only the place that you choose, or the one place found, is judged. An error is caught just if the
+  search found the change that undoes it there, and your words are the author's for up to two on
+  each side. A wrong or missing word is never caught unless you typed the author's own.
+- If a judged correction catches nothing, it's one false alarm, and the page stands. One that has no
+  place costs nothing, and nor does going back from a question.
+
+**The screen.** These stop at the text and marks that the page is drawn from.
+- Until the end, all that's marked is the errors that you've caught, or the places in a question.
+- Then every missed error is marked, on just its own words, and the original is the clean page.
+
+**Learning.** These stop at the weights. Drawing by them is only tested.
+- Finishing a page adds each of its errors to your record once, under its own kind, as caught or
+  missed. The last six of each kind are kept.
 - Each kind of error has a weight from 1 to 7, which is higher for a kind that you've lately missed
   more. A miss never lowers it, and a catch never raises it.
 
 ## What's only tested
 - Setting the file in pages changes nothing but white space.
-- The search finds the right places. The right words catch an error, and wrong ones don't.
-- If you type a missing word with any of its neighbors, you catch it or are offered its place.
-- The screen gives no error away before the end, and then lights up all that were missed.
-- Errors are drawn by those weights, so the next page has more of what you overlook.
-- Loading and saving the record.
+- Splitting text into words. Which words look alike is compared with a plain model.
+- The search offers just the places that a plain model of its rules does (src/locate_model.tests),
+  on every tiny page of three different words, and on larger ones that are drawn at random.
+- The right words catch a planted error, and a missing word needs only one neighbor. The proofs don't
+  show that a planted error changes just the one word that the judge looks at. Corrections of up to
+  three words are compared with writing them into the page by hand.
+- Errors are five words apart, and make no line stick out.
+- Through drawn readings, with catches, false alarms and questions, every screen is the same as if
+  the missed errors were the author's own words. At the end, just those light up, each with a note.
+- Errors are drawn by their weights, so the next page has more of what you overlook.
+- The keys, the exit codes, and loading and saving the record.
+
+## What's checked as it runs
+- Each error covers whole characters of its page.
+- A record file has at most six outcomes of each kind.
+- No file is written but the record, by the limits in package.stet.
 
 ## The code
 | In src/ | What it does |
@@ -54,5 +87,6 @@ The program knows no grammar, so a planted error can now and then still be good 
 | page, kind | A clean page and its errors |
 | sites, lookalikes, names, planting | Lists the errors that a page has room for, and chooses some |
 | locate, judge, round | Finds a correction's place from the visible text alone, and then judges it |
+| slip, proofs/ | Terms and lemmas that only the proofs use |
 | record, record_file | What has slipped past the reader |
 | app, view, sheet, record_view, main | The sitting, the screen and the command line |
