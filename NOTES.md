@@ -35,8 +35,8 @@ None.
 - A correction goes to the places that need the fewest changes of words, and if it's already on the
   page, to those that need just one. One that has no place costs nothing.
 - Respelling, adding or removing a word is one change, and replacing it with an unlike one is two.
-  Words are alike if they're one slip apart, or two if both have four letters or more. One typed word
-  may make one change, up to four may make two, and more may make three.
+  Words are alike if they're one slip apart, or two if both have four letters or more. One typed
+  word may make one change, up to four may make two, and more may make three.
 - A word is only taken out between two typed ones, or after the last if it's the same word and
   nothing else changes.
 - A correction of two or more words may begin or end with a word that can go missing (a, an, of, to).
