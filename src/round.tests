@@ -85,3 +85,34 @@ test "a wrong word gets no credit from a right one that's typed farther on" {
   expect round.correct(typed) == :false_alarm
   expect round.correct(typed.replace("to ", "of ")) == :caught([:missing_word])
 }
+
+test "a sentence that's typed out right catches all four of its errors" {
+  clean = "She had some books in one hand and a letter from her uncle in the other, "
+    + "which said that the lighthouse was quite dry."
+  var round = Round.new(page_with(clean, [
+    (:transposed_letters, "books", "bokos"),
+    (:lookalike_word, "from", "form"),
+    (:transposed_letters, "other", "ohter"),
+    (:lookalike_word, "quite", "quiet"),
+  ]))
+  expect round.correct(clean) is :caught(_) and round.page.text() == clean
+}
+
+// The second line has two errors.
+fn refrain_after(first_line: Str) -> Round {
+  Round.new(page_with("{first_line},\nAnd miles to go before I sleep.", [
+    (:transposed_letters, "miles", "mlies"),
+    (:transposed_letters, "sleep", "selep"),
+  ]))
+}
+
+test "a refrain with two errors is caught, though it's right the first time" {
+  var round = refrain_after("And miles to go before I sleep")
+  expect round.correct("and miles to go before I sleep") is :caught([_, _])
+}
+
+test "a line with two errors is offered, though another line is closer" {
+  var round = refrain_after("And miles to go before I weep")
+  expect round.correct("and miles to go before I sleep") == :several_places
+  expect round.answer(1) is :caught([_, _])
+}
