@@ -4,6 +4,7 @@ import ./kind { Kind }
 import ./page { Page }
 import ./sites
 import ./span { Span }
+import ./typeset
 import ./words
 
 fn new_app(choice: u8, seed: Int) -> App {
@@ -81,6 +82,27 @@ test "a missing word is caught with any of its neighbors, whatever else is on th
       typed = excerpt(clean, missing.span, before, after)
       expect catches(page, index, typed)
     }
+  }
+}
+
+// A page that says one of the story's lines over and over.
+fn refrain_page(edit rng: Rng) -> Text {
+  lines = story_pages.join("\n").lines()
+  typeset.pages("{lines[rng.below(lines.size)]} ".repeat(6))[0]
+}
+
+test "any stretch of the author's words catches every error in it, however many" (seed: Int) {
+  var rng = random.new(seed)
+  for clean in rng.sample(test_pages(), 1) + [refrain_page(edit rng), repetitive_page(edit rng)] {
+    page = planting.plant(clean, Record.new(), edit rng)
+    first = rng.below(page.goblins.size)
+    last = rng.between(first, page.goblins.size - 1)
+    stretch = page.goblins[first].span.joined(page.goblins[last].span)
+
+    // Only the word after a doubled one shows that its second copy was left out on purpose.
+    ends_doubled = page.goblins[last].kind is :doubled_word
+    typed = excerpt(clean, stretch, rng.below(3), rng.between(if ends_doubled { 1 } else { 0 }, 2))
+    for index in first..=last { expect catches(page, index, typed) }
   }
 }
 
