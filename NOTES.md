@@ -42,8 +42,9 @@ None.
 - A correction of two or more words may begin or end with a word that can go missing (a, an, of, to).
   Wherever the rest of it is on the page, putting that word in is one change, even if the typed words
   also stand elsewhere. Other words are only put in between two typed ones.
-- A long correction also goes to any place where it would put back a missing word and undo other
-  errors that could have been planted with it, even if another place is closer.
+- A long correction also goes to any place where it would undo errors that could have been planted
+  together, however many changes that takes, and even if another place is closer. It doesn't take
+  out a copy of its first or last word along with them, since I may not have seen that.
 - Places are offered in reading order. Two ways to fit a correction are one place if they change the
   same words, counting from each one's first change to its last, or if one covers all of the other's
   words. One that's covered by two places is part of both.

@@ -66,9 +66,10 @@ The proofs cover calls that return. They don't rule out a panic.
 - Splitting text into words. Which words look alike is compared with a plain model.
 - The search offers just the places that a plain model of its rules does (src/locate_model.tests),
   on every tiny page of three different words, and on larger ones that are drawn at random.
-- The right words catch a planted error, and a missing word needs only one neighbor. The proofs
-  don't show that a planted error changes just the one word that the judge looks at. Corrections of
-  up to three words are compared with writing them into the page by hand.
+- The right words catch a planted error, or all the errors in a longer stretch, and a missing word
+  needs only one neighbor. The proofs don't show that a planted error changes just the one word that
+  the judge looks at. Corrections of up to three words are compared with writing them into the page
+  by hand.
 - Errors are five words apart, and make no line stick out.
 - Through drawn readings, with catches, false alarms and questions, every screen is the same as if
   the missed errors were the author's own words. At the end, just those light up, each with a note.

@@ -91,17 +91,27 @@ fn refrain_page(edit rng: Rng) -> Text {
   typeset.pages("{lines[rng.below(lines.size)]} ".repeat(6))[0]
 }
 
+// Only a word beyond a doubled one shows that its other copy was left out on purpose.
+fn words_beyond(kind: Kind, edit rng: Rng) -> Int {
+  rng.between(if kind is :doubled_word { 1 } else { 0 }, 2)
+}
+
 test "any stretch of the author's words catches every error in it, however many" (seed: Int) {
   var rng = random.new(seed)
   for clean in rng.sample(test_pages(), 1) + [refrain_page(edit rng), repetitive_page(edit rng)] {
     page = planting.plant(clean, Record.new(), edit rng)
+    if page.goblins.is_empty() { continue }
+
     first = rng.below(page.goblins.size)
     last = rng.between(first, page.goblins.size - 1)
     stretch = page.goblins[first].span.joined(page.goblins[last].span)
 
-    // Only the word after a doubled one shows that its second copy was left out on purpose.
-    ends_doubled = page.goblins[last].kind is :doubled_word
-    typed = excerpt(clean, stretch, rng.below(3), rng.between(if ends_doubled { 1 } else { 0 }, 2))
+    typed = excerpt(
+      clean,
+      stretch,
+      words_beyond(page.goblins[first].kind, edit rng),
+      words_beyond(page.goblins[last].kind, edit rng),
+    )
     for index in first..=last { expect catches(page, index, typed) }
   }
 }

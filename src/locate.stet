@@ -28,8 +28,8 @@ pub data Place {
   edits: List<Edit>,
 }
 
-// Returns the places that need the least change to read as typed, and those where a typed word
-// could have gone missing, in reading order. A place that already reads as typed is left out.
+// Returns the places that need the least change to read as typed, and those where the typed
+// words could undo planted errors, in reading order. A place that already reads so is left out.
 pub fn places(text: Str, typed: Str) -> List<Place> {
   claim is_in_reading_order(result)
 
@@ -46,24 +46,24 @@ pub fn places(text: Str, typed: Str) -> List<Place> {
   search = Search { page: words.split(text), typed: words.keys(typed) }
   if search.typed.is_empty() { return [] }
 
-  var fits = List<Fit>(), omissions = List<Fit>()
+  var fits = List<Fit>(), undoings = List<Fit>()
   for first in 0..search.page.size {
-    invariant are_complete(fits, search.typed.size) and are_complete(omissions, search.typed.size)
+    invariant are_complete(fits, search.typed.size) and are_complete(undoings, search.typed.size)
     invariant every slip: Slip {
       if slip.first < first and slip.is_between(search.page, search.typed) {
-        search.is_found(slip, if slip.kind is :missing { omissions } else { fits })
+        search.is_found(slip, if slip.kind is :missing { undoings } else { fits })
       }
     }
 
     search.extend(Fit { first, end: first }, edit fits)
-    search.undo_errors(Fit { first, end: first }, edit omissions)
+    search.undo_errors(Fit { first, end: first }, edit undoings)
   }
 
-  least = (fits + omissions).map(fit => fit.cost).min() else return []
+  least = (fits + undoings).map(fit => fit.cost).min() else return []
 
   // Words that are on the page as typed aren't stretched to fit somewhere else.
   cost = if is_on_page(text, typed) { small_edit } else { least }
-  offered = fits.filter(fit => fit.cost == cost) + omissions
+  offered = fits.filter(fit => fit.cost == cost) + undoings
   changing = offered.filter(fit => not search.reads_as_typed(fit))
   found = changing.map(fit => search.place_of(fit))
   prove are_complete(changing, keys.size)
@@ -185,20 +185,13 @@ fn Search.extend(self, start: Fit, edit fits: List<Fit>) {
   }
 }
 
-// Adds each way of finishing this fit that puts back a missing word, even as the first or last one
-// typed. A long correction may undo other errors too, if they could have been planted with it.
+// Adds each way of finishing this fit that undoes errors which could have been planted together. A
+// missing word may be put back even as the first or last one typed.
 // `next_error` is the first typed word that's far enough from the error before.
-fn Search.undo_errors(
-  self,
-  start: Fit,
-  edit fits: List<Fit>,
-  next_error: Size = 0,
-  has_omission: Bool = false,
-) {
-  proved require start.cost >= if has_omission { 1 } else { 0 }
+fn Search.undo_errors(self, start: Fit, edit fits: List<Fit>, next_error: Size = 0) {
   claim (old fits).is_prefix_of(fits)
   claim if are_complete(old fits, @typed.size) { are_complete(fits, @typed.size) }
-  claim if has_omission and reads(@page, start.end, @typed, start.used, @typed.size) {
+  claim if start.cost >= 1 and reads(@page, start.end, @typed, start.used, @typed.size) {
     @is_finished_in(start, fits)
   }
 
@@ -212,24 +205,25 @@ fn Search.undo_errors(
   }
 
   fit = @after_equal_words(start)
-  if fit.used == @typed.size and has_omission { return fits.push(fit) }
+  if fit.used == @typed.size and fit.cost > 0 { return fits.push(fit) }
 
   wanted = @typed.get(fit.used) else return
   if fit.used < next_error or fit.cost == planting.most_errors * small_edit { return }
 
   later = fit.used + planting.spacing
   if @omission_at(fit) is some((offset, span)) {
-    @undo_errors(fit.after_edit(:insert(offset), span), edit fits, later, has_omission: true)
+    @undo_errors(fit.after_edit(:insert(offset), span), edit fits, later)
   }
 
   word = @page.get(fit.end) else return
   if words.resemble(word.key, wanted) {
-    @undo_errors(fit.after_edit(:replace, word.span), edit fits, later, has_omission)
+    @undo_errors(fit.after_edit(:replace, word.span), edit fits, later)
   }
 
-  // The word that's doubled is the one before `wanted`.
-  if fit.used > next_error and word.key == @typed[fit.used - 1] {
-    @undo_errors(fit.after_edit(:remove, word.span), edit fits, later - 1, has_omission)
+  // The word that's doubled is the one before `wanted`. If it's the first that was typed, the
+  // reader may just have begun at the second copy.
+  if fit.used > max(next_error, 1) and word.key == @typed[fit.used - 1] {
+    @undo_errors(fit.after_edit(:remove, word.span), edit fits, later - 1)
   }
 }
 

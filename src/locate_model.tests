@@ -88,17 +88,15 @@ fn Model.is_close(self, fit: Fit) -> Bool {
   })
 }
 
-// Whether it puts back a missing word, and all that it undoes could have been planted together.
-fn Model.undoes_omission(self, fit: Fit) -> Bool {
+// Whether all that it undoes could have been planted together.
+fn Model.undoes_errors(self, fit: Fit) -> Bool {
   changes = fit.changes()
   positions = changes.map(move => if move.step is :remove { move.typed - 1 } else { move.typed })
   is_there = fit.moves[0].step is :insert and @page.get(fit.first - 1) == @typed[0]
-  @typed.size >= 2
-    and not is_there
-    and changes.size <= 6
-    and changes.any(move => @puts_back(move))
+  not is_there
+    and 1 <= changes.size <= 6
     and changes.all(move => move.step is :respell or @puts_back(move) or @undoubles(move))
-    and changes.all(move => move.typed < @typed.size)
+    and changes.all(move => move.step is not :remove or 1 < move.typed < @typed.size)
     and every i in 1..positions.size { positions[i] - positions[i - 1] >= 5 }
 }
 
@@ -110,10 +108,10 @@ fn Model.offered(self) -> List<Fit> {
     .flat_map(start => @fits_from(start, 0, budget))
     .filter(fit => not @changes_needlessly(fit))
   as_typed = all.filter(fit => fit.cost() == 0)
-  allowed = all.filter(fit => @is_close(fit) or @undoes_omission(fit))
+  allowed = all.filter(fit => @is_close(fit) or @undoes_errors(fit))
   cost = if as_typed.is_empty() { allowed.map(fit => fit.cost()).min() } else { 1 }
   allowed
-    .filter(fit => fit.cost() == cost or @undoes_omission(fit))
+    .filter(fit => fit.cost() == cost or @undoes_errors(fit))
     .filter(fit => not as_typed.any(right => right.first <= fit.first and fit.end <= right.end))
 }
 

@@ -42,6 +42,12 @@ test "a correction that ends on a doubled word takes it out only if nothing else
   expect round.correct("get a cat and go to the") == :caught([:doubled_word])
 }
 
+test "so does one that begins on a doubled word" {
+  var round = mill_round()
+  expect round.correct("the old mill with a bag of flour") == :caught([:missing_word])
+  expect round.correct("the old mill with a bag of flour") == :caught([:doubled_word])
+}
+
 test "an error that's copied out unnoticed isn't caught, and doesn't spoil the one that is" {
   var round = mill_round()
   typed = each("their way in the drak", "the old mill with a bag flour and lost their")
