@@ -89,3 +89,9 @@ test "the more a kind is missed the more it comes up, and the others still do" {
     if record.misses(kind) == 0 { expect 0 < 2 * total < totals[:lookalike_word] }
   }
 }
+
+test "a short text still gets other kinds after one has been missed" {
+  clean = "Marian thought of asking him whether the crossing was rough."
+  pages = List.filled_by(50, seed => planted(clean, seed, after_missing([:missing_word])))
+  expect pages.any(page => page.count_of(:transposed_letters) > 0)
+}
