@@ -1,5 +1,6 @@
 import unicode
 import ./helpers { repetitive_page, story_pages, test_pages }
+import ./typeset
 
 fn planted(clean: Str, seed: Int, record: Record = Record.new()) -> Page {
   var rng = random.new(seed)
@@ -94,4 +95,21 @@ test "a short text still gets other kinds after one has been missed" {
   clean = "Marian thought of asking him whether the crossing was rough."
   pages = List.filled_by(50, seed => planted(clean, seed, after_missing([:missing_word])))
   expect pages.any(page => page.count_of(:transposed_letters) > 0)
+}
+
+test "no kind stops coming up, whatever was missed and however short the page is" (
+  missed: List<Kind>,
+  seed: Int,
+) {
+  var rng = random.new(seed)
+  clean = typeset.pages("so Anna had a quiet room too ".repeat(rng.between(1, 10)))[0]
+  record = after_missing(missed)
+  var unseen = Kind.all.filter(kind => not sites.find(kind, clean).is_empty())
+  for _ in 0..3000 {
+    if unseen.is_empty() { break }
+    page = plant(clean, record, edit rng)
+    unseen.retain(kind => page.count_of(kind) == 0)
+  }
+
+  expect unseen == []
 }
