@@ -39,8 +39,11 @@ pub fn plant(clean: Str, record: Record, edit rng: Rng) -> Page {
     possible = kinds_in(free)
     if possible.is_empty() { break }
 
+    // The last error is never a drill, or a short page would have no other kind.
+    is_drill = planted < min(drilled_errors, count - 1)
+
     // The kind is chosen before the site, since some kinds have far more sites than others.
-    kind = if planted < drilled_errors and drilled is some(weakest) and possible.has(weakest) {
+    kind = if is_drill and drilled is some(weakest) and possible.has(weakest) {
       weakest
     } else {
       draw(possible, record, edit rng)
