@@ -1,5 +1,6 @@
 import unicode
 import ./helpers { repetitive_page, story_pages, test_pages }
+import ./record_view
 import ./typeset
 
 fn planted(clean: Str, seed: Int, record: Record = Record.new()) -> Page {
@@ -112,4 +113,14 @@ test "no kind stops coming up, whatever was missed and however short the page is
   }
 
   expect unseen == []
+}
+
+test "the kind that's missed next most comes up more than before too" {
+  record = after_missing([:doubled_word, :doubled_word, :lookalike_word])
+  expect record_view.forecast(record) == "Expect more doubled words and lookalike words."
+  expect total_planted(:lookalike_word, record) > total_planted(:lookalike_word, Record.new())
+}
+
+fn total_planted(kind: Kind, record: Record) -> Int {
+  List.filled_by(100, seed => planted(story_pages[0], seed, record).count_of(kind)).sum()
 }
