@@ -98,12 +98,17 @@ test "a short text still gets other kinds after one has been missed" {
   expect pages.any(page => page.count_of(:transposed_letters) > 0)
 }
 
+// Each copy of the phrase has room for every kind but a doubled word, which needs a line break.
+fn roomy_page(copies: Size) -> Text {
+  typeset.pages("so Anna had a quiet room too ".repeat(copies))[0]
+}
+
 test "no kind stops coming up, whatever was missed and however short the page is" (
   missed: List<Kind>,
   seed: Int,
 ) {
   var rng = random.new(seed)
-  clean = typeset.pages("so Anna had a quiet room too ".repeat(rng.between(1, 10)))[0]
+  clean = roomy_page(rng.between(1, 10))
   record = after_missing(missed)
   var unseen = Kind.all.filter(kind => not sites.find(kind, clean).is_empty())
   for _ in 0..3000 {
@@ -123,4 +128,14 @@ test "the kind that's missed next most comes up more than before too" {
 
 fn total_planted(kind: Kind, record: Record) -> Int {
   List.filled_by(100, seed => planted(story_pages[0], seed, record).count_of(kind)).sum()
+}
+
+test "each kind that the reader is told to expect is on the next page, if it has room" (
+  missed: List<Kind>,
+  seed: Int,
+) {
+  record = after_missing(missed)
+  page = planted(roomy_page(25), seed, record)
+  promised = Kind.all.filter(kind => record_view.forecast(record).contains(kind.plural))
+  expect promised.filter(kind => page.count_of(kind) == 0) == []
 }
