@@ -54,8 +54,9 @@ None.
 - Any other correction is a false alarm, which is counted, leaves the page alone, and doesn't say
   whether an error is near. False alarms don't affect what's planted.
 - The last six errors of each kind are remembered, and its weight is 1 plus the misses among them.
-  Of the kinds that a page has room for, the one that's missed most is planted twice, if it fits.
-  The rest are drawn by weight, and so is the last error, however few a short page gets.
+  Of the kinds that a page has room for, the one that's missed most is planted twice and the next
+  once, if they fit. A tie is settled by chance. The rest are drawn by weight, and so is the last
+  error, however few a short page gets.
 - A page counts once it's finished, and is saved then. One that's left unfinished doesn't count.
 - A record file that can't be understood is refused and left alone. If a save fails later, the
   screen says so and the reading goes on, without that page in the file.

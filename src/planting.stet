@@ -16,9 +16,6 @@ const words_per_error = 15
 // An error is at least this many words from the next, so each is read among words that are right.
 pub const spacing = 5
 
-// Chance alone might leave out the kind that the reader misses most, so it's sure of this many.
-const drilled_errors = 2
-
 pub fn plant(clean: Str, record: Record, edit rng: Rng) -> Page {
   // The original is the page that was given, and every error is still there to be found.
   claim result.clean == clean
@@ -30,7 +27,11 @@ pub fn plant(clean: Str, record: Record, edit rng: Rng) -> Page {
 
   room = max(words.split(clean).size / words_per_error, 1)
   count = min(fewest_errors + rng.below(most_errors - fewest_errors + 1), room)
-  drilled = most_missed(kinds_in(free), record, edit rng)
+
+  // The last error is never a drill, or a short page would have no other kind.
+  var drilled = drills(kinds_in(free), record, edit rng)
+  drilled.truncate(count - 1)
+
   for planted in 0..count {
     // No error starts out caught, whether it's planted yet or not.
     invariant every site in free { not site.goblin.is_caught }
@@ -39,12 +40,9 @@ pub fn plant(clean: Str, record: Record, edit rng: Rng) -> Page {
     possible = kinds_in(free)
     if possible.is_empty() { break }
 
-    // The last error is never a drill, or a short page would have no other kind.
-    is_drill = planted < min(drilled_errors, count - 1)
-
     // The kind is chosen before the site, since some kinds have far more sites than others.
-    kind = if is_drill and drilled is some(weakest) and possible.has(weakest) {
-      weakest
+    kind = if drilled.get(planted) is some(weak) and possible.has(weak) {
+      weak
     } else {
       draw(possible, record, edit rng)
     }
@@ -65,6 +63,14 @@ fn can_share_page(one: Site, other: Site) -> Bool {
 
 fn kinds_in(free: [Site]) -> List<Kind> {
   Kind.all.filter(kind => free.any(site => site.goblin.kind == kind))
+}
+
+// Chance alone might leave out the two kinds that the reader misses most, so they're drilled.
+fn drills(kinds: [Kind], record: Record, edit rng: Rng) -> List<Kind> {
+  weakest = most_missed(kinds, record, edit rng) else return []
+  others = kinds.filter(kind => kind != weakest)
+  next = most_missed(others, record, edit rng) else return [weakest, weakest]
+  [weakest, weakest, next]
 }
 
 // It's none if she has missed none of these kinds. A tie is settled by chance.

@@ -28,12 +28,16 @@ fn tick(outcome: Outcome) -> Run {
   }
 }
 
-// One line on what the coming pages will have.
+// One line on what the coming pages will have. It names only the two kinds that are drilled, and
+// not one of those if a tie leaves it to chance.
 pub fn forecast(learned: Record) -> Text {
-  match learned.overlooked() {
-    [] => "Nothing has slipped past you lately."
-    [only] => "Expect more {only.plural}."
-    [first, second] => "Expect more {first.plural} and {second.plural}."
-    [first, second, ..] => "Expect more {first.plural} and {second.plural}, among others."
-  }
+  overlooked = learned.overlooked()
+  if overlooked.is_empty() { return "Nothing has slipped past you lately." }
+
+  third_most = if overlooked.get(2) is some(third) { learned.misses(third) } else { 0 }
+  sure = overlooked.filter(kind => learned.misses(kind) > third_most)
+  if sure.is_empty() { return "Expect more of the kinds that you've missed." }
+
+  others = if sure.size < overlooked.size { ", among others" } else { "" }
+  "Expect more {sure.map(kind => kind.plural).join(" and ")}{others}."
 }
