@@ -122,3 +122,18 @@ test "a line with two errors is offered, though another line is closer" {
   expect round.correct("and miles to go before I sleep") == :several_places
   expect round.answer(1) is :caught([_, _])
 }
+
+fn reply_to(typed: Str, clean: Str, error: (Kind, Str, Str)) -> Reply {
+  var round = Round.new(page_with(clean, [error]))
+  round.correct(typed)
+}
+
+test "a letter with a stroke, or a ligature, can be typed plainly" {
+  (name, plain) = each(("Søren", "Soren"), ("Łódź", "Lodz"), ("Işık", "isik"), ("Cæsar", "Caesar"))
+  expect reply_to("about {plain}", "Ask about {name}.", (:transposed_letters, "about", "abuot"))
+    is :caught(_)
+}
+
+test "a word with another vowel sign is another word" {
+  expect reply_to("कुलम है", "यह कलम है", (:transposed_letters, "कलम", "कमल")) is not :caught(_)
+}
