@@ -1,4 +1,5 @@
 // Finds the words in a text, and says which of them look alike.
+import text_search
 import unicode
 import ./span { Span }
 
@@ -35,23 +36,13 @@ pub fn split(text: Str) -> List<Word> {
 pub fn keys(text: Str) -> List<Text> { split(text).map(word => word.key) }
 
 pub fn key_of(word: Str) -> Text {
-  var key = ""
-  for char in unicode.nfd(unicode.fold_full(word)).chars {
-    if is_apostrophe(char) {
-      key.push('\'')
-    } else if not is_accent(char) and not unicode.is_default_ignorable(char) {
-      key.push_char(char)
-    }
-  }
-
-  key
+  visible = unicode.split_where(word, unicode.is_default_ignorable).join("")
+  text_search.fold(unicode.nfc(unicode.fold_full(visible)))
 }
 
 fn is_letter_or_digit(char: Char) -> Bool { unicode.is_letter(char) or unicode.is_digit(char) }
 
 pub fn is_apostrophe(char: Char) -> Bool { char is '\'' | '’' }
-
-fn is_accent(char: Char) -> Bool { unicode.category(char) is :nonspacing_mark }
 
 fn continues_word(char: Char) -> Bool {
   is_letter_or_digit(char)

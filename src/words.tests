@@ -7,6 +7,10 @@ test "case, accents, soft hyphens and the style of apostrophe don't count" {
   expect keys("Café CAFE\u{301} ca\u{ad}fe It’s") == ["cafe", "cafe", "cafe", "it's"]
 }
 
+test "nor does a joiner that can't be seen, as in Persian" {
+  expect keys("می\u{200c}روم") == keys("میروم")
+}
+
 test "the words and their gaps make up the text" (text: Text) {
   var joined = ""
   for word in split(text) {
