@@ -137,3 +137,19 @@ test "a letter with a stroke, or a ligature, can be typed plainly" {
 test "a word with another vowel sign is another word" {
   expect reply_to("कुलम है", "यह कलम है", (:transposed_letters, "कलम", "कमल")) is not :caught(_)
 }
+
+test "an apostrophe beside an error needn't be typed" {
+  expect reply_to("I dont know how", "I don't know how.", (:lookalike_word, "know", "now"))
+    is :caught(_)
+  expect reply_to(
+    "in a mans coat",
+    "A woman in a man’s coat.",
+    (:missing_word, "in a man’s", "in man’s"),
+  ) is :caught(_)
+}
+
+test "an apostrophe still counts where it makes another word of a lookalike" {
+  expect reply_to("its cold", "So it's cold.", (:lookalike_word, "it's", "its")) is not :caught(_)
+  expect reply_to("it’s cold", "So it's cold.", (:lookalike_word, "it's", "its")) is :caught(_)
+  expect reply_to("we're cold", "We were cold.", (:lookalike_word, "were", "where")) == :false_alarm
+}
