@@ -1,4 +1,5 @@
 // These play whole pages with freshly planted errors, as a reader would.
+import unicode
 import ./helpers { excerpt, page_with_site, repetitive_page, story_pages, test_pages }
 import ./kind { Kind }
 import ./page { Page }
@@ -123,6 +124,22 @@ test "any error that a repetitive page has room for is caught by its right words
     site = rng.choice(sites.find(kind, clean)) else continue
     typed = excerpt(clean, site.goblin.span, rng.below(3), rng.below(3))
     expect catches(page_with_site(clean, site), 0, typed)
+  }
+}
+
+// A word as it's typed in haste, with just its letters. Only "it's" would then be another word.
+fn hastily(word: Str) -> Text {
+  letters =
+    unicode.split_where(unicode.nfd(unicode.lower(word)), char => not unicode.is_letter(char))
+  if letters == ["it", "s"] { "it's" } else { letters.join("") }
+}
+
+test "every error is caught without typing capitals, accents or apostrophes" {
+  clean = test_pages()[each(0..test_pages().size)]
+  for site in Kind.all.flat_map(kind => sites.find(kind, clean)) {
+    right = excerpt(clean, site.goblin.span, 1, 1)
+    typed = right.words().map(word => hastily(word)).join(" ")
+    if typed != right { expect catches(page_with_site(clean, site), 0, typed) }
   }
 }
 
