@@ -8,10 +8,11 @@ learns which kinds slip past you.
     tmp/main book.txt                               # any plain text in UTF-8
     tmp/main book.txt --page 3 --record mine.json   # and remember your weak spots for next time
 
-When you see a mistake, type a few words as they should read, and press Enter. Capitals, accents
-and punctuation don't matter, and a missing word needs just one of its neighbors. If the words could
-go in several places, choose one with the arrows and Enter. Press Ctrl-D when you're done with the
-page, and what you missed lights up:
+When you see a mistake, type a few words as they should read, and press Enter. Capitals and
+accents don't matter, and nor do apostrophes, except in *it's* and *we're*. Other punctuation counts
+as a space, so *to-day* is two words. A missing word needs just one of its neighbors. If the words
+could go in several places, choose one with the arrows and Enter. Press Ctrl-D when you're done with
+the page, and what you missed lights up:
 
       4 uncle in the other. The letter said that the lighthouse was quite
       5 quite dry, that the stairs were safer than they looked, and

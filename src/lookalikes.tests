@@ -7,7 +7,9 @@ test "a word is swapped for each of its lookalikes" {
 }
 
 test "the words of each pair are close enough for a correction to find" {
-  for (first, second) in word_pairs { expect words.resemble(first, second) }
+  for (first, second) in word_pairs {
+    expect words.resemble(words.key_of(first), words.key_of(second))
+  }
 }
 
 test "one letter is misread at a time" { expect misread("mamá") == ["rnamá", "marná"] }

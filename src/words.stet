@@ -6,7 +6,7 @@ import ./span { Span }
 pub data Word {
   text: Text,
   span: Span,
-  // Words are compared by this, so that nobody has to type capitals, accents or curly apostrophes.
+  // Words are compared by this, so that nobody has to type capitals, accents or apostrophes.
   key: Text,
   // The white space and punctuation since the word before.
   gap: Text,
@@ -35,9 +35,13 @@ pub fn split(text: Str) -> List<Word> {
 
 pub fn keys(text: Str) -> List<Text> { split(text).map(word => word.key) }
 
+// Without their apostrophes, these would be words that a lookalike is planted for.
+const needs_apostrophe: List<Text> = ["it's", "we're"]
+
 pub fn key_of(word: Str) -> Text {
   visible = unicode.split_where(word, unicode.is_default_ignorable).join("")
-  text_search.fold(unicode.nfc(unicode.fold_full(visible)))
+  folded = text_search.fold(unicode.nfc(unicode.fold_full(visible)))
+  if needs_apostrophe.has(folded) { folded } else { folded.replace("'", "") }
 }
 
 fn is_letter_or_digit(char: Char) -> Bool { unicode.is_letter(char) or unicode.is_digit(char) }
