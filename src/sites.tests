@@ -63,3 +63,11 @@ test "no error makes its line stick out" {
   expect variants(:doubled_word, "Go to the\n{fits}") == ["Go to the\nthe {fits}"]
   expect variants(:doubled_word, each("Go to the\n{fits}X", "{fits}X\nthe End")).is_empty()
 }
+
+test "letters are swapped along with their vowel signs" {
+  expect variants(:transposed_letters, "அவர்கள்") == ["அர்வகள்", "அவகர்ள்"]
+}
+
+test "a name is respelled though its accent is a character of its own" {
+  expect not variants(:respelled_name, "Ask E\u{301}lodie, as E\u{301}lodie knows").is_empty()
+}
