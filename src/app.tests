@@ -127,11 +127,11 @@ test "any error that a repetitive page has room for is caught by its right words
   }
 }
 
-// A word as it's typed in haste, with just its letters. Only "it's" would then be another word.
+// A word as it's typed in haste. Only "it's" would be another word without its apostrophe.
 fn hastily(word: Str) -> Text {
-  letters =
-    unicode.split_where(unicode.nfd(unicode.lower(word)), char => not unicode.is_letter(char))
-  if letters == ["it", "s"] { "it's" } else { letters.join("") }
+  decomposed = unicode.nfd(unicode.lower(word))
+  pieces = unicode.split_where(decomposed, char => char is '\'' | '’' | '\u{300}'..='\u{36f}')
+  if pieces == ["it", "s"] { "it's" } else { pieces.join("") }
 }
 
 test "every error is caught without typing capitals, accents or apostrophes" {

@@ -27,6 +27,10 @@ pub fn page_with(clean: Str, errors: [(Kind, Str, Str)]) -> Page {
 const other_prose = [
   "Élodie était déjà partie quand le café a fermé. Personne n’a revu Élodie, ni son frère, avant l’été. ",
   "Вчера Наташа принесла старые книги, и Наташа долго читала их у самого окна. ",
+  "Puis E\u{301}lodie a ferme\u{301} le cafe\u{301}, et E\u{301}lodie s’en est alle\u{301}e. ",
+  "यह पुस्तकालय बहुत पुराना है और यहाँ अनेक समाचार पत्र मिलते हैं और सरकारी किताबें भी ",
+  "அவர்கள் நேற்று ஒரு புதிய பள்ளிக்கு சென்றார்கள் என்று அவன் சொன்னான் ",
+  "나는 어제 도서관에서 재미있는 소설책을 읽었습니다 ",
   "It’s your turn to go to the top of the hill, Anna, and it’s Anna’s turn to sit in a tent. ",
   "to to too of off of a an a the the then than there their three ",
 ]

@@ -24,6 +24,24 @@ test "a full page gets a handful of errors, each of which changes a word" (seed:
   }
 }
 
+test "a page in any language gets a handful too, and has room for transposed letters" (
+  seed: Int,
+  choice: u8,
+) {
+  clean = test_pages()[choice % test_pages().size]
+  expect planted(clean, seed).goblins.size >= min(4, words.split(clean).size / 15)
+  expect not sites.find(:transposed_letters, clean).is_empty()
+}
+
+test "a page has room for the same errors however its accents are encoded" (kind: Kind) {
+  clean = test_pages()[each(0..test_pages().size)]
+  expect wrong_words(kind, unicode.nfd(clean)) == wrong_words(kind, unicode.nfc(clean))
+}
+
+fn wrong_words(kind: Kind, clean: Str) -> List<Text> {
+  sites.find(kind, clean).map(site => unicode.nfc(site.goblin.wrong))
+}
+
 // The index of each error's word. A missing one is the second of the three that its error covers.
 fn Page.error_positions(self) -> List<Int> {
   all = words.split(@clean)
