@@ -30,8 +30,9 @@ None.
 - No error makes a line wider than a clean one can be, and no line is made wider by two.
 - No word goes missing beside its twin, or is doubled in front of it, as in "spoke to to get". Nor
   is one doubled that's there three times running.
-- Missing words and lookalike words are English. The other kinds work in any language that puts
-  spaces between its words. Without spaces, a whole clause counts as one word.
+- Missing words and lookalike words are English, lookalike letters are Latin, and a name needs a
+  capital. Words are doubled and letters transposed in any language that puts spaces between its
+  words. Without spaces, a whole clause counts as one word, as far as the end of its line.
 - A correction goes to the places that need the fewest changes of words, and if it's already on the
   page, to those that need just one. One that has no place costs nothing.
 - Respelling, adding or removing a word is one change, and replacing it with an unlike one is two.

@@ -14,7 +14,8 @@ pub data Site { word: Size, widened_line: Size?, goblin: Goblin }
 pub fn find(kind: Kind, text: Str) -> List<Site> {
   claim every site in result { site.goblin.kind == kind and not site.goblin.is_caught }
 
-  clean = words.split(text)
+  // An accent may be saved as a character of its own, which mustn't be misread or respelled apart.
+  clean = words.split(text).map(word => Word { ..word, text: unicode.nfc(word.text) })
   apostrophe = if text.contains("’") { "’" } else { "'" }
   var sites = List<Site>()
   for index, word in clean {
@@ -69,7 +70,10 @@ const rightly_doubled: List<Text> = [
 fn doublings(clean: [Word], index: Size) -> List<(Span, Text)> {
   word = clean[index]
   next = clean.get(index + 1) else return []
-  if not is_plain(word.text) or word.text.char_count() > longest_doubled_word { return [] }
+  if not is_plain(word.text) or unicode.grapheme_count(word.text) > longest_doubled_word {
+    return []
+  }
+
   if rightly_doubled.has(word.key) { return [] }
 
   // A correction takes out the last of several equal words, so that has to be part of the error.
@@ -121,16 +125,16 @@ fn misreadings(word: Str) -> List<Text> {
   lookalikes.misread(word)
 }
 
-// Swaps two letters inside a word. With its first and last in place, it still reads easily.
+// Swaps two letters inside a word, each with its marks. With the first and last in place, it still
+// reads easily.
 fn transpositions(word: Str) -> List<Text> {
   if not is_plain(word) { return [] }
 
-  letters = word.char_list()
+  letters = unicode.graphemes(word).list()
   var spellings = List<Text>()
   for second in 2..letters.size - 1 {
-    var swapped = copy letters
-    swapped.swap(second - 1, second)
-    spellings.push(swapped.map(letter => "{letter}").join(""))
+    (head, tail) = (letters[..second - 1].join(""), letters[second + 1..].join(""))
+    spellings.push(head + letters[second] + letters[second - 1] + tail)
   }
 
   spellings
@@ -145,5 +149,6 @@ fn respellings(word: Word, spellings: [Text]) -> List<(Span, Text)> {
 
 // Names, numbers and abbreviations aren't plain. A reader couldn't know that one was wrong.
 fn is_plain(word: Str) -> Bool {
-  word.char_list().all(char => unicode.is_letter(char) and not unicode.is_upper(char))
+  word.char_list()
+    .all(char => (unicode.is_letter(char) or words.is_mark(char)) and not unicode.is_upper(char))
 }

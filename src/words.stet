@@ -48,10 +48,14 @@ fn is_letter_or_digit(char: Char) -> Bool { unicode.is_letter(char) or unicode.i
 
 pub fn is_apostrophe(char: Char) -> Bool { char is '\'' | '’' }
 
+// An accent or a vowel sign, which belongs to the letter before it.
+pub fn is_mark(char: Char) -> Bool { unicode.category(char) is :nonspacing_mark | :spacing_mark }
+
 fn continues_word(char: Char) -> Bool {
   is_letter_or_digit(char)
     or is_apostrophe(char)
-    or unicode.category(char) is :nonspacing_mark | :spacing_mark | :format
+    or is_mark(char)
+    or unicode.category(char) is :format
 }
 
 // Whether two keys differ, but by so little that one could be a slip for the other.
