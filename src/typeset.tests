@@ -10,6 +10,12 @@ test "other kinds of line end are read as line ends" {
     == ["   One two three four\n   Five\n   Six"]
 }
 
+test "a line with only a no-break space or a wide one is blank" {
+  space = each("\u{a0}", "\u{3000}")
+  expect pages("One\n{space}\nTwo") == ["   One\n   Two"]
+  expect pages(space).is_empty()
+}
+
 test "a line takes as many words as fit its width" {
   expect set_lines("word ".repeat(26))
     == ["  " + " word".repeat(12), "word" + " word".repeat(12), "word"]
