@@ -244,6 +244,8 @@ fn next_keys(round: Round, edit rng: Rng) -> Text {
   }
 
   page = round.page
+  if page.goblins.is_empty() { return "\x1bto at\r" }
+
   (text, index) = (page.text(), rng.below(page.goblins.size))
   word = rng.choice(words.split(text)) else panic("the page has words")
   (before, after) = (rng.below(2), rng.below(2))
