@@ -1,7 +1,20 @@
 # Notes
 
 ## Open questions about the spec
-None.
+1. Should an error that's still good English count as a miss? Today it does, and the built-in story
+   can get "left at quarter past six", "turned out to be rock" and "bought the milk". A repair
+   that's good English but not the author's is a false alarm. The alternative is to let me strike an
+   error from my record at the end of a page.
+2. Should a language without spaces be supported, or refused? Today Chinese gets errors, but a few
+   corrected characters find no place. I have to type the whole clause, or just its part on that
+   line. Supporting it means matching by characters.
+3. Should I be able to close up a hyphen or a number? Today "tomorrow" for "to-morrow", or "1000"
+   for "1,000", is a wrong word, and beside an error it can make my correction a false alarm.
+4. Should verse keep its lines? Today they're run together, as are paragraphs with no blank line
+   between them. A word that begins two lines, such as "When", can then be taken for a name.
+5. If I overlook three kinds or more, should each come up more than it did before? Today the worst
+   two do. The others come up more than the kinds that I catch, but may be rarer than at the start.
+   The alternative is more than six errors on a page.
 
 ## Rules that must always hold
 1. When every planted error is undone, I have the original page back, exactly.

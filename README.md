@@ -39,7 +39,8 @@ The proofs cover calls that return. They don't rule out a panic.
   undone, it's the clean page exactly.
 - No two planted errors overlap.
 
-**A correction.** These take as given how a text is split into words, and which words look alike.
+**A correction.** These take as given how a text is split into words, which spellings count as the
+same word, and which words look alike.
 - A place is found wherever the page differs from your words by one misspelled word, one doubled
   word, or one missing *a*, *an*, *of* or *to* that has a typed neighbor and no twin beside it. The
   search's other places, and that it finds no more, are only tested.
@@ -64,17 +65,19 @@ The proofs cover calls that return. They don't rule out a panic.
 
 ## What's only tested
 - Setting the file in pages changes nothing but white space.
-- Splitting text into words. Which words look alike is compared with a plain model.
+- Splitting text into words, and ignoring capitals, accents and apostrophes.
+- Which words look alike is compared with a plain model.
 - The search offers just the places that a plain model of its rules does (src/locate_model.tests),
   on every tiny page of three different words, and on larger ones that are drawn at random.
 - The right words catch a planted error, or all the errors in a longer stretch, and a missing word
   needs only one neighbor. The proofs don't show that a planted error changes just the one word that
   the judge looks at. Corrections of up to three words are compared with writing them into the page
   by hand.
-- Errors are five words apart, and make no line stick out.
+- A full page gets at least four errors. They're five words apart, and make no line stick out.
 - Through drawn readings, with catches, false alarms and questions, every screen is the same as if
   the missed errors were the author's own words. At the end, just those light up, each with a note.
-- Errors are drawn by their weights, so the next page has more of what you overlook.
+- The next page has the two kinds that you miss most, if it has room, and the rest are drawn by
+  their weights. No kind stops coming up, even on a short page.
 - The keys, the exit codes, and loading and saving the record.
 
 ## What's checked as it runs
