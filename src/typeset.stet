@@ -32,11 +32,8 @@ pub fn pages(prose: Str) -> List<Text> {
 fn set_lines(prose: Str) -> List<Text> {
   var setter = Setter {}, starts_paragraph = true
   for line in with_plain_line_ends(prose.trim_prefix("\u{feff}")).lines() {
-    if line.is_blank() {
-      starts_paragraph = true
-      continue
-    }
-
+    if line.is_blank() { starts_paragraph = true }
+    if unicode.trim(line).is_empty() { continue }  // `words` would keep a no-break space.
     for word in line.words() {
       if starts_paragraph { setter.start_line(indent) }
       setter.add_word(word, space: if starts_paragraph { "" } else { " " })

@@ -16,6 +16,10 @@ test "a line with only a no-break space or a wide one is blank" {
   expect pages(space).is_empty()
 }
 
+test "a character that can't be seen is kept, if it isn't white space" {
+  expect without_white_space(pages("One\n\u{feff}\nTwo")[0]) == "One\u{feff}Two"
+}
+
 test "a line takes as many words as fit its width" {
   expect set_lines("word ".repeat(26))
     == ["  " + " word".repeat(12), "word" + " word".repeat(12), "word"]
