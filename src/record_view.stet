@@ -28,8 +28,8 @@ fn tick(outcome: Outcome) -> Run {
   }
 }
 
-// One line on what the coming pages will have. It names only the two kinds that are drilled, and
-// not one of those if a tie leaves it to chance.
+// One line on what the coming pages will have. It names a kind only if that's sure to be one of the
+// two that are drilled, however a tie is settled.
 pub fn forecast(learned: Record) -> Text {
   overlooked = learned.overlooked()
   if overlooked.is_empty() { return "Nothing has slipped past you lately." }

@@ -46,7 +46,7 @@ pub fn key_of(word: Str) -> Text {
 
 fn is_letter_or_digit(char: Char) -> Bool { unicode.is_letter(char) or unicode.is_digit(char) }
 
-pub fn is_apostrophe(char: Char) -> Bool { char is '\'' | '’' }
+fn is_apostrophe(char: Char) -> Bool { char is '\'' | '’' }
 
 // An accent or a vowel sign, which belongs to the letter before it.
 pub fn is_mark(char: Char) -> Bool { unicode.category(char) is :nonspacing_mark | :spacing_mark }
