@@ -42,3 +42,7 @@ test "only white space changes, and no line is too wide" (parts: List<Text>, cop
   expect without_white_space(set) == without_white_space(prose)
   expect set.lines().all(line => unicode.display_width(line) <= 66)
 }
+
+test "a chain of joined emoji that's wider than a line is broken too" {
+  expect set_lines("😀\u{200d}".repeat(37)).all(line => unicode.display_width(line) <= 66)
+}
