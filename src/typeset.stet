@@ -69,13 +69,22 @@ fn Setter.start_line(edit self, margin: Str) {
 }
 
 fn Setter.add_word(edit self, word: Str, space: Str) {
-  if unicode.display_width(word) <= narrowest - indent.size { return @add_unbroken(word, space) }
+  if fits_any_line(word) { return @add_unbroken(word, space) }
 
-  // This is wider than a line, as a clause is in a script that has no spaces.
-  for index, grapheme in unicode.graphemes(word).list() {
-    @add_unbroken(grapheme, if index == 0 { space } else { "" })
+  // This is wider than a line, as a clause is in a script that has no spaces. Even one grapheme may
+  // be, if it's a chain of emoji.
+  pieces = unicode.graphemes(word).list().flat_map(grapheme => if fits_any_line(grapheme) {
+    [copy grapheme]
+  } else {
+    grapheme.char_list().map(char => "{char}")
+  })
+
+  for index, piece in pieces {
+    @add_unbroken(piece, if index == 0 { space } else { "" })
   }
 }
+
+fn fits_any_line(text: Str) -> Bool { unicode.display_width(text) <= narrowest - indent.size }
 
 fn Setter.add_unbroken(edit self, text: Str, space: Str) {
   width = unicode.display_width(text)
