@@ -315,3 +315,12 @@ test "a catch doesn't show whether any error is left" {
   expect frame.text().contains("Caught")
   expect frame.runs() == frame_after(last_error, "lost their\r").runs()
 }
+
+test "a note that fits on neither side of its word still points at it" {
+  page = page_with(story_pages[0], [(:lookalike_letter, "passengers", "passengcrs")])
+  screen = frame_after(page, done).text()
+  rows = screen.lines()
+  expect rows[8] == "  8    There were only three other passengcrs. Two of them sat"
+  expect rows[9] == "                                   ^^^^^^^^^^"
+  expect screen.contains("lookalike letter: read “passengers”")
+}
