@@ -1,7 +1,9 @@
 // A Session runs the view with no terminal.
 import random { Rng }
+import unicode
 import extra/tui { Frame }
 import ./helpers { excerpt, page_with, repetitive_page, story_pages, test_pages }
+import ./typeset
 import ./words
 
 const done = "\x04"
@@ -323,4 +325,68 @@ test "a note that fits on neither side of its word still points at it" {
   expect rows[8] == "  8    There were only three other passengcrs. Two of them sat"
   expect rows[9] == "                                   ^^^^^^^^^^"
   expect screen.contains("lookalike letter: read “passengers”")
+}
+
+fn without_spaces(text: Str) -> Text { text.words().list().join("") }
+
+// Reads the carets off the screen. Each gives the number of the line above it, and the words that
+// it stands under there.
+fn pointed_at(frame: Frame) -> List<(Int, Text)> {
+  var found = List<(Int, Text)>(), number = 0, line = ""
+  for row in frame.text().lines() {
+    if row.first_bytes(3).trim().to_int() is some(numbered) {
+      (number, line) = (numbered, row)
+    } else if row.cut('^') is (left, some(_)) {
+      start = tui.display_width(left)
+      var under = "", column = 0
+      for grapheme in unicode.graphemes(line) {
+        if start <= column < start + row.count("^") { under.add(grapheme) }
+        column += tui.display_width(grapheme)
+      }
+
+      found.push((number, under))
+    }
+  }
+
+  found
+}
+
+// The same for the errors that were missed. A doubled word is pointed at on its second line.
+fn missed_words(page: Page) -> List<(Int, Text)> {
+  var found = List<(Int, Text)>()
+  for index, goblin in page.goblins {
+    if goblin.is_caught { continue }
+    number = page.text()[..page.shown_spans()[index].end].lines().size
+    found.push((number, goblin.wrong.trim().split('\n').last() else panic("it has words")))
+  }
+
+  found
+}
+
+// Some of these words are too long for their notes to fit on one row.
+const hard_prose = [
+  "We met a pneumonoultramicroscopicsilicovolcanoconiosis of antidisestablishmentarianism here. ",
+  "我昨天在图书馆读了一本很有意思的小说，然后回家吃饭。",
+  "Get a cat.\n\n",
+]
+
+test "in any window that the lines fit, each note is whole and points at its own words" (
+  seed: Int,
+) {
+  var rng = random.new(seed)
+  pages = test_pages() + hard_prose.flat_map(prose => typeset.pages(prose.repeat(8)))
+  var app = App.new(pages, rng.below(pages.size), seed)
+  page = app.round.page
+
+  // A line's number takes four columns, and the scrollbar one.
+  widest = page.text().lines().map(line => tui.display_width(line)).max() else panic("it has lines")
+  var session = ui.Session.new((widest + 5 + rng.below(30), 80))
+  session.send_keys(done)
+  frame = render(edit session, edit app)
+  expect pointed_at(frame) == missed_words(page)
+
+  for goblin in page.goblins {
+    note = "{goblin.kind.label}: read “{goblin.span.in_text(page.clean)}”"
+    expect without_spaces(frame.text()).contains(without_spaces(note))
+  }
 }
