@@ -67,6 +67,9 @@
   go. If the correction fits its place in several ways, one that's right is enough.
 - Any other correction is a false alarm, which is counted, leaves the page alone, and doesn't say
   whether an error is near. False alarms don't affect what's planted.
+- A note's carets are under its error's own words, or a doubled word's second copy. The note goes
+  beside them, or else on a row of its own, so I may have to scroll. A line that's too wide for the
+  window wraps, and its notes follow it with one caret at the margin.
 - The last six errors of each kind are remembered, and its weight is 1 plus the misses among them.
   Of the kinds that a page has room for, the one that's missed most is planted twice and the next
   once, if they fit. A tie is settled by chance. The rest are drawn by weight, and so is the last

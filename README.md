@@ -76,6 +76,7 @@ same word, and which words look alike.
 - A full page gets at least four errors. They're five words apart, and make no line stick out.
 - Through drawn readings, with catches, false alarms and questions, every screen is the same as if
   the missed errors were the author's own words. At the end, just those light up, each with a note.
+- In any window that the lines fit, each note is whole, and its carets are under its error's words.
 - The next page has the two kinds that you miss most, if it has room, and the rest are drawn by
   their weights. No kind stops coming up, even on a short page.
 - The keys, the exit codes, and loading and saving the record.

@@ -30,7 +30,7 @@ pub fn show(text: Str, marks: [Mark], takes_focus: Bool) {
     for mark in lit {
       if mark.note is some(note) and line.start < mark.span.end <= line.end {
         // The last column is left for the scrollbar.
-        ui.text(note_row(text, line, mark.span, note, columns - 1), style: Style {
+        ui.text(note_rows(text, line, mark.span, note, columns - 1), style: Style {
           color: mark.style.color,
         })
       }
@@ -60,21 +60,21 @@ fn without_outer_space(text: Str, span: Span) -> Span {
   Span { start, end: start + from_first.trim_end().size }
 }
 
-// Carets point up at the marked words, and the note goes on whichever side of them has room.
-fn note_row(text: Str, line: Span, marked: Span, note: Str, columns: Int) -> Text {
+// Carets point up at the marked words. The note goes on whichever side of them has room, or below.
+fn note_rows(text: Str, line: Span, marked: Span, note: Str, columns: Int) -> Text {
+  is_line_wrapped = gutter + tui.display_width(line.in_text(text)) > columns
+  if is_line_wrapped { return " ".repeat(gutter) + "^ {note}" }
+
   start = max(marked.start, line.start)
   margin = gutter + tui.display_width(text[line.start..start])
   carets = "^".repeat(tui.display_width(text[start..marked.end]))
-  note_width = tui.display_width(note) + 1
-  is_line_wrapped = gutter + tui.display_width(line.in_text(text)) > columns
-
-  if not is_line_wrapped {
-    if margin + carets.size + note_width <= columns {
-      return " ".repeat(margin) + "{carets} {note}"
-    }
-
-    if note_width <= margin { return " ".repeat(margin - note_width) + "{note} {carets}" }
+  pointer = " ".repeat(margin) + carets
+  note_width = tui.display_width(note)
+  if pointer.size + 1 + note_width <= columns { return "{pointer} {note}" }
+  if note_width < margin {
+    return " ".repeat(margin - note_width - 1) + "{note} {carets}"
   }
 
-  " ".repeat(gutter) + "^ {note}"
+  // It starts as near to the carets as it can, and wraps if it's wider than the window.
+  "{pointer}\n" + " ".repeat((columns - note_width).clamp(0, margin)) + note
 }

@@ -19,6 +19,12 @@ test "a note near the right edge goes on the left" {
     == ["  1 one two three four", "        look here ^^^^"]
 }
 
+test "a note with no room on either side goes below its carets" {
+  expect drawn("one two three", 4, 7, 18)
+    == ["  1 one two three", "        ^^^", "        look here"]
+  expect drawn("a three b", 2, 7, 14) == ["  1 a three b", "      ^^^^^", "    look here"]
+}
+
 test "a narrow screen wraps the line and loses nothing" {
   expect drawn("one two three four", 14, 18, 18)
     == ["  1 one two three", "    four", "    ^ look here"]

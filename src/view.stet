@@ -169,7 +169,7 @@ fn marked_sheet(page: Page) {
   sheet.show(page.text(), caught_marks(page) + missed_marks(page), takes_focus: true)
 }
 
-// This takes one row, so that a full page and six notes fit on a screen of 24.
+// This takes one row, so that a full page and six rows of notes fit on a screen of 24.
 fn heading(app: App) {
   ui.row(padding: (1, 0), style: Style { color: :green, reverse: true }, () => {
     ui.label("Goblins in the Proofs", style: Style { bold: true })

@@ -7,6 +7,7 @@ import ./typeset
 import ./words
 
 const done = "\x04"
+const page_down = "\x1b[6~"
 
 // It reads "They went to the / the mill, and lost there way."
 fn mill_page() -> Page {
@@ -26,8 +27,11 @@ fn render(edit session: ui.Session, edit app: App) -> Frame {
   session.render((edit provider) => with ui.View = edit provider { show(edit app) })
 }
 
-fn frame_after(page: Page, keys: Str) -> Frame {
-  var app = app_with(page), session = ui.Session.new((80, 24))
+// This shows all of a page, even if each of its notes takes a row of its own.
+const tall = (80, 30)
+
+fn frame_after(page: Page, keys: Str, size: (Int, Int) = (80, 24)) -> Frame {
+  var app = app_with(page), session = ui.Session.new(size)
   session.send_keys(keys)
   render(edit session, edit app)
 }
@@ -61,13 +65,20 @@ test "missed errors light up at the end, with the right words" {
 
 test "every error in the story is lit up and explained" (seed: Int, choice: u8) {
   var app = App.new(story_pages, choice % story_pages.size, seed)
-  var session = ui.Session.new((80, 24))
+  var session = ui.Session.new(tall)
   session.send_keys(done)
   frame = render(edit session, edit app)
   goblins = app.round.page.goblins
   expect with_style(frame, missed_style)
     == goblins.flat_map(goblin => goblin.wrong.trim().lines().map(line => copy line))
   expect frame.text().count(": read “") == goblins.size
+
+  // On a screen of 24, a note that's pushed off the end is a Page Down away.
+  screens = [done, done + page_down].map(keys => frame_after(app.round.page, keys).text())
+  for goblin in goblins {
+    note = "{goblin.kind.label}: read “{goblin.span.in_text(app.round.page.clean).trim()}”"
+    expect screens.any(screen => screen.contains(note))
+  }
 }
 
 test "a correction mends the page, and only the errors that are left light up" {
@@ -296,7 +307,7 @@ test "whatever the reader does, the errors that she misses leave no trace until 
   }
 
   missed = app.round.page.goblins.filter(goblin => not goblin.is_caught)
-  end = frame_after(app.round.page, done)
+  end = frame_after(app.round.page, done, tall)
   expect with_style(end, missed_style)
     == missed.flat_map(goblin => goblin.wrong.trim().lines().map(line => copy line))
   expect end.text().count(": read “") == missed.size
