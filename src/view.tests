@@ -401,3 +401,15 @@ test "in any window that the lines fit, each note is whole and points at its own
     expect without_spaces(frame.text()).contains(without_spaces(note))
   }
 }
+
+// It reads "in one band".
+fn band_page() -> Page {
+  page_with("She had a bag of books in one hand.", [(:lookalike_word, "hand", "band")])
+}
+
+test "Ctrl-D keeps a correction that wasn't sent" {
+  frame = frame_after(band_page(), "one hand{done}")
+  expect frame.text().contains("Read: one hand") and with_style(frame, missed_style).is_empty()
+  expect shows(band_page(), "one hand{done}\r", "Caught: lookalike word.")
+  expect shows(band_page(), "one hand{done}\r{done}", "1 of 1 goblin, with 0 false alarms")
+}
