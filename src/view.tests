@@ -413,3 +413,46 @@ test "Ctrl-D keeps a correction that wasn't sent" {
   expect shows(band_page(), "one hand{done}\r", "Caught: lookalike word.")
   expect shows(band_page(), "one hand{done}\r{done}", "1 of 1 goblin, with 0 false alarms")
 }
+
+const unsent_warning = "Enter sends your words. Another Ctrl-D ends the page without them."
+
+// These type, edit, send, move the cursor, scroll, paste, redraw, or do nothing.
+const other_keys: List<Text> = [
+  "their",
+  "q",
+  " ",
+  "\u{a0}",
+  "\r",
+  "\x1b",
+  "\x7f",
+  "\x15",
+  "\t",
+  left_arrow,
+  "\x1b[A",
+  page_down,
+  "\x1b[200~way\x1b[201~",
+  "\x0c",
+  "\x1bOP",
+]
+
+test "a page ends over unsent words only at a second Ctrl-D in a row, after a warning" (seed: Int) {
+  var rng = random.new(seed), app = app_with(error_second()), session = ui.Session.new((80, 24))
+  var was_warned = false
+  for _ in 0..30 {
+    keys = if rng.chance(0.3) { done } else { rng.choice(other_keys) else panic("there are keys") }
+    before = copy app
+    session.send_keys(keys)
+    screen = render(edit session, edit app).text()
+
+    wants_to_end = keys == done and before.round.stage is :reading
+    needs_warning = wants_to_end and not before.draft.is_blank() and not was_warned
+    expect (app.round.stage is :finished) == (wants_to_end and not needs_warning)
+    expect screen.contains(unsent_warning) == needs_warning
+    if needs_warning {
+      expect app.draft == before.draft and app.round == before.round
+    }
+
+    if app.round.stage is :finished { return }
+    was_warned = needs_warning
+  }
+}
