@@ -67,6 +67,8 @@
   go. If the correction fits its place in several ways, one that's right is enough.
 - Any other correction is a false alarm, which is counted, leaves the page alone, and doesn't say
   whether an error is near. False alarms don't affect what's planted.
+- Any other key or a paste cancels Ctrl-D's warning about unsent words, and the mouse doesn't. Words
+  that found no place, or that I took back from a question, count as unsent.
 - A note's carets are under its error's own words, or a doubled word's second copy. The note goes
   beside them, or else on a row of its own, so I may have to scroll. A line that's too wide for the
   window wraps, and its notes follow it with one caret at the margin.

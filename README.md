@@ -12,7 +12,8 @@ When you see a mistake, type a few words as they should read, and press Enter. C
 accents don't matter, and nor do apostrophes, except in *it's* and *we're*. Other punctuation counts
 as a space, so *to-day* is two words. A missing word needs just one of its neighbors. If the words
 could go in several places, choose one with the arrows and Enter. Press Ctrl-D when you're done with
-the page, and what you missed lights up:
+the page. If you've typed words and not sent them, it warns you, and a second Ctrl-D straight after
+ends the page without them. Then what you missed lights up:
 
       4 uncle in the other. The letter said that the lighthouse was quite
       5 quite dry, that the stairs were safer than they looked, and

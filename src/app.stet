@@ -19,6 +19,8 @@ pub type App {
   // The correction that's being typed, and the reply to the one before.
   pub draft: Text = "",
   pub readonly reply: Reply? = none,
+  // Whether her last key asked to finish the page, and she was told that the draft wasn't sent.
+  pub readonly is_warned_of_draft: Bool = false,
   // The place that's selected while a question is being asked.
   pub readonly choice: Size = 0,
   pub review_tab: ReviewTab = :errors,
@@ -67,7 +69,22 @@ fn App.note_reply(edit self, reply: Reply) {
   @reply = reply
 }
 
-pub fn App.finish_page(edit self) {
+// A draft may be a right correction, so she has to ask twice to finish without it.
+pub fn App.ask_to_finish(edit self) {
+  require @round.stage is :reading
+  claim if (old @draft).is_blank() or old @is_warned_of_draft {
+    @round.stage is :finished and not @is_warned_of_draft
+  } else {
+    @is_warned_of_draft and @draft == old @draft and @round == old @round and @record == old @record
+  }
+
+  @is_warned_of_draft = not @draft.is_blank() and not @is_warned_of_draft
+  if not @is_warned_of_draft { @finish_page() }
+}
+
+pub fn App.cancel_draft_warning(edit self) { @is_warned_of_draft = false }
+
+fn App.finish_page(edit self) {
   require @round.stage is :reading
 
   // Each of the page's errors is remembered once, under its own kind, as caught or missed.

@@ -116,6 +116,15 @@ test "without a record file it writes nothing, and still learns" {
   expect Fs.files.size == 1 and Fs.files["book.txt"] == "Get a cat."
 }
 
+test "a page that's held open for unsent words isn't saved, even if Ctrl-L came between" {
+  run_as_written()
+  use_one_error_text()
+  Stdin.after(1s, "get a cat{done}\x0c{done}")
+  Stdin.after(2s, quit)
+  expect main() == 0 and has_shown("Enter sends your words.")
+  expect Fs.files["record.json"] == `{"recent":[]}`
+}
+
 test "two sittings that save at the same time both count" {
   _ = tasks.map(Kind.all, kind => record_file.add("record.json", [(kind, :missed)]))
   expect record_file.add("record.json", []).overlooked() == Kind.all

@@ -75,7 +75,11 @@ fn reading(edit app: App) {
   heading(app)
   sheet.show(app.round.page.text(), caught_marks(app.round.page), takes_focus: false)
   ui.separator()
-  if app.reply is some(reply) {
+  if app.is_warned_of_draft {
+    ui.text("Enter sends your words. Another Ctrl-D ends the page without them.", style: Style {
+      color: :yellow,
+    })
+  } else if app.reply is some(reply) {
     ui.text(reply_text(reply), style: Style {
       color: if reply is :caught(_) { :green } else { :yellow },
     })
@@ -89,7 +93,13 @@ fn reading(edit app: App) {
   })
 
   if ui.is_pressed(:escape, help: "clear") { app.draft.clear() }
-  if ui.is_pressed(:char('d'), mods: :ctrl, help: "done with this page") { app.finish_page() }
+  if ui.is_pressed(:char('d'), mods: :ctrl, help: "done with this page") { app.ask_to_finish() }
+
+  // This sees the keys that the input and the sheet take, too.
+  ui.intercept_keys(event => {
+    if event is not :key(:char('d'), :ctrl) { app.cancel_draft_warning() }
+    false
+  })
 }
 
 fn reply_text(reply: Reply) -> Text {

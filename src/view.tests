@@ -99,7 +99,7 @@ test "a draft that found no place stays until it's cleared" {
 }
 
 test "a new page starts with no draft and no reply" {
-  screen = screen_after("purple\r{done}\r")
+  screen = screen_after("purple\r{done}{done}\r")
   expect screen.contains("Type a few words") and not screen.contains("purple")
 }
 
@@ -204,7 +204,7 @@ test "a missing word is caught though the typed words stand elsewhere" {
   page = get_cat(" A cat is fun.")
   expect shows(page, "a cat\r", "Caught: missing word.")
   expect shows(page, "a cat\ra cat\r", "The page already reads that way.")
-  expect shows(page, "a cat\ra cat\r{done}", "1 of 1 goblin, with 0 false alarms")
+  expect shows(page, "a cat\ra cat\r{done}{done}", "1 of 1 goblin, with 0 false alarms")
 }
 
 test "a missing word that's typed over its neighbor is a false alarm" {
@@ -412,6 +412,18 @@ test "Ctrl-D keeps a correction that wasn't sent" {
   expect frame.text().contains("Read: one hand") and with_style(frame, missed_style).is_empty()
   expect shows(band_page(), "one hand{done}\r", "Caught: lookalike word.")
   expect shows(band_page(), "one hand{done}\r{done}", "1 of 1 goblin, with 0 false alarms")
+}
+
+test "a second Ctrl-D ends the page without it, unless another key came between" {
+  expect shows(band_page(), "one hand{done}{done}", "0 of 1 goblin, with 0 false alarms")
+  expect shows(band_page(), "one hand{done}s{done}", "Read: one hands")
+  expect shows(band_page(), "  {done}", "0 of 1 goblin")
+}
+
+test "the warning is the same whether or not the words are right" {
+  keys = "one hand{done}"
+  expect frame_after(band_page(), keys).runs()
+    == frame_after(Page.new(band_page().text()), keys).runs()
 }
 
 const unsent_warning = "Enter sends your words. Another Ctrl-D ends the page without them."
