@@ -1,20 +1,7 @@
 # Notes
 
 ## Open questions about the spec
-1. Should an error that's still good English count as a miss? Today it does, and the built-in story
-   can get "left at quarter past six", "turned out to be rock" and "bought the milk". A repair
-   that's good English but not the author's is a false alarm. The alternative is to let me strike an
-   error from my record at the end of a page.
-2. Should a language without spaces be supported, or refused? Today Chinese gets errors, but a few
-   corrected characters find no place. I have to type the whole clause, or just its part on that
-   line. Supporting it means matching by characters.
-3. Should I be able to close up a hyphen or a number? Today "tomorrow" for "to-morrow", or "1000"
-   for "1,000", is a wrong word, and beside an error it can make my correction a false alarm.
-4. Should verse keep its lines? Today they're run together, as are paragraphs with no blank line
-   between them. A word that begins two lines, such as "When", can then be taken for a name.
-5. If I overlook three kinds or more, should each come up more than it did before? Today the worst
-   two do. The others come up more than the kinds that I catch, but may be rarer than at the start.
-   The alternative is more than six errors on a page.
+None.
 
 ## Rules that must always hold
 1. When every planted error is undone, I have the original page back, exactly.
@@ -23,9 +10,16 @@
    offered, never tells me where an error is.
 4. If I type the right words for an error, I can catch it. If I don't, I get no credit for it. If I
    type a missing word with one or more of its right neighbors, on either side or both, I catch it,
-   or its place is among those that I'm asked about.
-5. Every error that I missed lights up at the end, and none does before.
-6. The kinds that I overlook come up more often, and no kind ever stops coming up.
+   or its place is among those that I'm asked about. The rules about corrections are for languages
+   that put spaces between words.
+5. Every error that I missed lights up at the end, on its own words, struck or not, and none does
+   before.
+6. The kinds that I overlook come up more often, and no kind ever stops coming up. Only my two worst
+   are sure to come up more than at the start.
+7. A strike removes at most one miss from my record, of that error's own kind, and never adds or
+   removes a catch.
+8. Each error can be struck only once, and only after the page has ended, so striking never tells me
+   where an error is while I'm reading.
 
 ## Other rules
 - The original is the clean page as the program sets it, in lines of its own, which changes white
@@ -35,7 +29,10 @@
 - It learns from one sitting to the next only with `--record FILE`. Otherwise it writes nothing, and
   learns within the sitting.
 - It avoids the common cases where a change is still good English ("had had", "all the"). One that
-  gets through counts as an error like any other.
+  gets through counts as an error like any other, unless I strike it. A repair that's good English
+  but not the author's is a false alarm.
+- The author's hyphens and numbers stand, so "tomorrow" for "to-morrow" and "1000" for "1,000" are
+  wrong words.
 - Only a blank line ends a paragraph. A page has 13 lines, and the last may have up to 16. The first
   page follows the last.
 - A page gets 4 to 6 errors, at least five words apart, and fewer if it's short or has little room.
@@ -77,7 +74,14 @@
   once, if they fit. A tie is settled by chance. The rest are drawn by weight, and so is the last
   error, however few a short page gets.
 - A page counts once it's finished, and is saved then. One that's left unfinished doesn't count.
+- I can strike a missed error while the errors are shown, and not from the original or my record.
+  The choice starts at the first that's left, and wraps around. A caught error can't be struck.
+- A struck error leaves the score, and false alarms stay. The latest miss of its kind, if there is
+  one, leaves my record. It doesn't become a catch, and no older outcome comes back.
+- A strike is saved at once, by the same rule, in what the file holds then. If its page wasn't saved,
+  it leaves the file alone.
 - A record file that can't be understood is refused and left alone. If a save fails later, the
-  screen says so and the reading goes on, without that page in the file.
+  screen says so until I turn the page, and the reading goes on, without that page or strike in the
+  file. A strike that failed isn't tried again, and doesn't stop the next one from being saved.
 - It exits with 0 after Ctrl-Q, 130 after Ctrl-C, 2 for a wrong option, and 1 if the text, the record
-  or the terminal can't be used, or a page wasn't saved.
+  or the terminal can't be used, or a page or a strike wasn't saved.

@@ -30,6 +30,9 @@ There are six kinds of error: a word doubled across a line break, a missing word
 The program knows no grammar, so a planted error can now and then still be good English, such as
 *now* for *know* where both make sense.
 
+It's for prose in languages that put spaces between words. Other text isn't refused, but a correction
+may find no place in it. Verse is set as prose, so its lines are run together.
+
 ## What's proved
 The proofs cover calls that return. They don't rule out a panic.
 
