@@ -75,6 +75,38 @@ pub fn Record.note_all(edit self, results: [(Kind, Outcome)]) {
   }
 }
 
+// Takes out the latest miss of this kind, if there is one.
+pub fn Record.strike(edit self, kind: Kind) {
+  claim is_strike(old self, self, kind)
+
+  // Whichever outcome goes, it's no catch, and her record is no worse for it.
+  claim every each: Kind { @catches(each) == (old self).catches(each) }
+  claim @misses(kind) == max((old self).misses(kind) - 1, 0)
+
+  var outcomes = @outcomes(kind)
+  latest = outcomes.find_last(:missed) else return
+  _ = outcomes.remove(latest)
+  @recent[kind] = outcomes
+  @recent.retain((_, left) => not left.is_empty())
+}
+
+// This kind has lost its latest miss, if it had one, and nothing else has changed.
+pub spec fn is_strike(before: Record, after: Record, kind: Kind) -> Bool {
+  every each: Kind {
+    after.outcomes(each)
+      == if each == kind { without_last_miss(before.outcomes(each)) } else { before.outcomes(each) }
+  }
+}
+
+spec fn without_last_miss(outcomes: [Outcome]) -> [Outcome] {
+  last = outcomes.find_last_where(outcome => outcome is :missed) else return outcomes
+  outcomes[..last] + outcomes[last + 1..]
+}
+
+spec fn Record.catches(self, kind: Kind) -> Int {
+  @outcomes(kind).count(outcome => outcome is :caught)
+}
+
 // The kinds that she has missed lately, with the most missed first.
 pub fn Record.overlooked(self) -> List<Kind> {
   Kind.all.filter(kind => @misses(kind) > 0).sorted_by(kind => -@misses(kind))
