@@ -6,8 +6,9 @@ import ./planting
 import ./record { Record }
 import ./round { Reply, Round }
 
-// What can be looked at once a page is finished.
-pub type ReviewTab = errors | original | record
+// What can be looked at once a page is finished. While she's `striking`, that's the errors, and
+// she's asked which of them to strike.
+pub type ReviewTab = errors | striking | original | record
 
 pub type App {
   // These are frozen because the whole App is copied for each key.
@@ -21,7 +22,7 @@ pub type App {
   pub readonly reply: Reply? = none,
   // Whether her last key asked to finish the page, and she was told that the draft wasn't sent.
   pub readonly is_warned_of_draft: Bool = false,
-  // The place that's selected while a question is being asked.
+  // The place that's selected while a question is being asked, or the miss while she's striking.
   pub readonly choice: Size = 0,
   pub review_tab: ReviewTab = :errors,
   // Why the results of this page couldn't be saved.
@@ -54,9 +55,13 @@ pub fn App.submit_draft(edit self) {
 
 // The selection wraps around at each end.
 pub fn App.move_choice(edit self, step: Int) {
-  if @round.stage is :asking(question) {
-    @choice = (@choice + step).floor_mod(question.places.size)
+  count = if @round.stage is :asking(question) {
+    question.places.size
+  } else {
+    @round.strikable().size
   }
+
+  if count > 0 { @choice = (@choice + step).floor_mod(count) }
 }
 
 pub fn App.confirm_choice(edit self) { @note_reply(@round.answer(@choice)) }
@@ -98,6 +103,33 @@ fn App.finish_page(edit self) {
   @record.note_all(@round.outcomes())
   @draft.clear()
   @reply = none
+  @review_tab = :errors
+}
+
+pub fn App.can_strike(self) -> Bool { @review_tab is :errors and not @round.strikable().is_empty() }
+
+pub fn App.start_striking(edit self) {
+  require @can_strike()
+
+  @choice = 0
+  @review_tab = :striking
+}
+
+// The index of the error that's selected while she's striking.
+pub fn App.chosen_miss(self) -> Size { @round.strikable()[@choice] }
+
+pub fn App.strike_chosen(edit self) {
+  require @review_tab is :striking
+
+  // Just that error is struck, and the record loses a miss of its own kind.
+  spec chosen = (old self).chosen_miss()
+  claim @round.struck == old @round.struck + [chosen]
+  claim @round.page == old @round.page and @round.false_alarms == old @round.false_alarms
+  claim record.is_strike(old @record, @record, @round.page.goblins[chosen].kind)
+
+  index = @chosen_miss()
+  @round.strike(index)
+  @record.strike(@round.page.goblins[index].kind)
   @review_tab = :errors
 }
 

@@ -215,3 +215,22 @@ test "a reader with one blind spot gets more of that kind on the next page" (
     app.turn_page()
   }
 }
+
+test "once every miss is struck, the next page is the one that an empty record gets" (
+  choice: u8,
+  seed: Int,
+) {
+  var app = new_app(choice, seed), untouched = copy app, rng = random.new(seed)
+  app.finish_page()
+  for _ in untouched.round.page.goblins {
+    app.start_striking()
+    app.move_choice(rng.below(6))
+    app.strike_chosen()
+  }
+
+  expect app.record == Record.new() and not app.can_strike()
+
+  app.turn_page()
+  untouched.turn_page()
+  expect app.round == untouched.round
+}

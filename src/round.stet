@@ -22,7 +22,16 @@ pub type Round {
   pub readonly page: Page,
   pub readonly stage: Stage = :reading,
   pub readonly false_alarms: Size = 0,
+  // The indexes of the errors that she says were still good English, in the order that she said so.
+  pub readonly struck: List<Size> = [],
 }
+  // Only an error that she missed is struck, just once, and not until the page has ended.
+  claim @struck.is_empty() or @stage is :finished
+  claim every index in @struck {
+    @page.goblins.get(index) is some(goblin)
+      and not goblin.is_caught
+      and @struck.count(each => each == index) == 1
+  }
 
 pub fn Round.new(take page: Page) -> Round { Round { page } }
 
@@ -144,6 +153,33 @@ pub fn Round.finish(edit self) {
   claim self == Round { ..old self, stage: :finished }
 
   @stage = :finished
+}
+
+// The indexes of the errors that can be struck now, in reading order.
+pub fn Round.strikable(self) -> List<Size> {
+  claim every index: Size {
+    result.has(index)
+      == (@stage is :finished
+        and @page.goblins.get(index) is some(goblin)
+        and not goblin.is_caught
+        and not @struck.has(index))
+  }
+
+  var indexes = List<Size>()
+  if @stage is not :finished { return indexes }
+  for index, goblin in @page.goblins {
+    if not goblin.is_caught and not @struck.has(index) { indexes.push(index) }
+  }
+
+  indexes
+}
+
+pub fn Round.strike(edit self, index: Size) {
+  require @strikable().has(index)
+  claim @struck == old @struck + [index]
+  claim @page == old @page and @stage == old @stage and @false_alarms == old @false_alarms
+
+  @struck.push(index)
 }
 
 pub fn Round.outcomes(self) -> List<(Kind, Outcome)> {

@@ -153,3 +153,14 @@ test "an apostrophe still counts where it makes another word of a lookalike" {
   expect reply_to("it’s cold", "So it's cold.", (:lookalike_word, "it's", "its")) is :caught(_)
   expect reply_to("we're cold", "We were cold.", (:lookalike_word, "were", "where")) == :false_alarm
 }
+
+test "only a missed error can be struck, once, and after the page has ended" {
+  var round = mill_round()
+  _ = round.correct("a bag of")
+  expect round.strikable().is_empty()
+
+  round.finish()
+  expect round.strikable() == [0, 2, 3]
+  round.strike(2)
+  expect round.strikable() == [0, 3]
+}

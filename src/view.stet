@@ -149,7 +149,7 @@ fn line_at(text: Str, offset: Size) -> Size { text[..offset].count("\n") }
 fn review(edit app: App) {
   heading(app)
   match app.review_tab {
-    :errors => marked_sheet(app.round.page)
+    :errors | :striking => marked_sheet(app.round.page)
     :original => marked_sheet(app.round.page.with_all_undone())
     :record => record_view.show(app.record)
   }
