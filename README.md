@@ -27,10 +27,14 @@ and Ctrl-Q quits. It looks best at 80 columns by 24 rows or more.
 
 There are six kinds of error: a word doubled across a line break, a missing word, a lookalike word
 (*form* for *from*), a lookalike letter (*rnorning*), transposed letters, and a name spelled two ways.
-The program knows no grammar, so a planted error can now and then still be good English, such as
-*now* for *know* where both make sense.
 
-It's for prose in languages that put spaces between words. Other text isn't refused, but a correction
+The program knows no grammar, so a planted error can now and then still be good English, such as
+*bought the milk* for *brought the milk*. If you missed one like that, you can **strike** it. Press
+`s` while the errors are shown, choose it with the arrows, and press Enter, or Escape to go back. It
+stays marked, but leaves your score, and the latest miss of its kind leaves your record, so that it
+doesn't steer your next pages. A strike isn't a catch, and can't be taken back.
+
+The program is for prose in languages that put spaces between words. Other text isn't refused, but a correction
 may find no place in it. Verse is set as prose, so its lines are run together.
 
 ## What's proved

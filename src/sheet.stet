@@ -41,8 +41,11 @@ pub fn show(text: Str, marks: [Mark], takes_focus: Bool) {
 pub fn bring_into_view(line_index: Size) {
   // The first and last of these may be only partly in view.
   (first, end) = ui.visible_items(name)
-  if line_index <= first or line_index >= end - 1 { ui.scroll_to(name, line_index) }
+  if line_index <= first or line_index >= end - 1 { scroll_to(line_index) }
 }
+
+// Puts this line at the top, or as near to it as it can go.
+pub fn scroll_to(line_index: Size) { ui.scroll_to(name, line_index) }
 
 fn line_spans(text: Str) -> List<Span> {
   var spans = List<Span>(), start: Size = 0

@@ -13,6 +13,9 @@ const offered_style = Style { color: :yellow, bold: true, underline: true }
 const selected_style = Style { color: :yellow, bold: true, reverse: true }
 const missed_style = Style { color: :red, bold: true, reverse: true }
 
+// The underline tells it from the other misses on a terminal without colors.
+const chosen_miss_style = Style { ..selected_style, underline: true }
+
 // This runs again after every key, so the state may only change inside a handler.
 pub fn show(edit app: App) {
   spec page = old app.round.page
@@ -27,7 +30,8 @@ pub fn show(edit app: App) {
     }
   }
 
-  // Then every missed error lights up, unless she asks for the original, which is exact.
+  // Then every missed error lights up, struck or not, unless she asks for the original, which is
+  // exact.
   claim before sheet.show(text, marks, _) {
     if stage is :finished {
       if old app.review_tab is :original {
@@ -127,10 +131,15 @@ fn asking(edit app: App, question: Question) {
   position = "{app.choice + 1} of {count}, on line {line_at(text, selected.start) + 1}"
   ui.text("{position}: for “{shown}” read “{question.typed.trim()}”")
 
-  if ui.is_pressed(:left, help: "previous") or ui.is_pressed(:up) { app.move_choice(-1) }
-  if ui.is_pressed(:right, help: "next") or ui.is_pressed(:down) { app.move_choice(1) }
+  if arrow_step() is some(step) { app.move_choice(step) }
   if ui.is_pressed(:enter, help: "this one") { app.confirm_choice() }
   if ui.is_pressed(:escape, help: "go back") { app.withdraw_question() }
+}
+
+fn arrow_step() -> Int? {
+  is_back = ui.is_pressed(:left, help: "previous") or ui.is_pressed(:up)
+  is_forward = ui.is_pressed(:right, help: "next") or ui.is_pressed(:down)
+  if is_back { -1 } else if is_forward { 1 } else { none }
 }
 
 fn follow_selection(app: App) {
@@ -149,15 +158,16 @@ fn line_at(text: Str, offset: Size) -> Size { text[..offset].count("\n") }
 fn review(edit app: App) {
   heading(app)
   match app.review_tab {
-    :errors | :striking => marked_sheet(app.round.page)
-    :original => marked_sheet(app.round.page.with_all_undone())
+    :errors => marked_sheet(app.round.page, app.round.struck)
+    :striking => return striking(edit app)
+    :original => marked_sheet(app.round.page.with_all_undone(), struck: [])
     :record => record_view.show(app.record)
   }
 
   ui.separator()
   ui.text(score(app.round), style: Style { bold: true })
   ui.text(record_view.forecast(app.record))
-  if app.save_warning is some(warning) { ui.text(warning, style: Style { color: :red }) }
+  save_warning(app)
 
   if ui.is_pressed(:enter, help: "next page") {
     app.turn_page()
@@ -166,6 +176,46 @@ fn review(edit app: App) {
 
   toggle_tab(edit app, 'o', :original, "the original")
   toggle_tab(edit app, 'r', :record, "your record")
+  if app.can_strike() and ui.is_pressed(:char('s'), help: "strike a miss") {
+    app.start_striking()
+    scroll_to_chosen_miss(app)
+  }
+}
+
+fn striking(edit app: App) {
+  page = app.round.page
+  text = page.text()
+  chosen = app.chosen_miss()
+  selected = Mark { span: page.shown_spans()[chosen], style: chosen_miss_style }
+  marks = caught_marks(page) + missed_marks(page, app.round.struck) + [selected]
+  sheet.show(text, marks, takes_focus: false)
+  ui.separator()
+  ui.text("Which was still good English? A strike can't be taken back.", style: Style {
+    color: :yellow,
+  })
+
+  shown = page.goblins[chosen].wrong.words().list().join(" ")
+  line = line_at(text, selected.span.start) + 1
+  ui.text("{app.choice + 1} of {app.round.strikable().size}, on line {line}: “{shown}”")
+  save_warning(app)
+
+  if arrow_step() is some(step) {
+    app.move_choice(step)
+    scroll_to_chosen_miss(app)
+  }
+
+  if ui.is_pressed(:enter, help: "strike it") { app.strike_chosen() }
+  if ui.is_pressed(:escape, help: "go back") { app.review_tab = :errors }
+}
+
+// Its line goes to the top, since the error may run on to the next line, and has a note below that.
+fn scroll_to_chosen_miss(app: App) {
+  page = app.round.page
+  sheet.scroll_to(line_at(page.text(), page.shown_spans()[app.chosen_miss()].start))
+}
+
+fn save_warning(app: App) {
+  if app.save_warning is some(warning) { ui.text(warning, style: Style { color: :red }) }
 }
 
 fn toggle_tab(edit app: App, key: Char, tab: ReviewTab, title: Str) {
@@ -175,8 +225,8 @@ fn toggle_tab(edit app: App, key: Char, tab: ReviewTab, title: Str) {
   }
 }
 
-fn marked_sheet(page: Page) {
-  sheet.show(page.text(), caught_marks(page) + missed_marks(page), takes_focus: true)
+fn marked_sheet(page: Page, struck: [Size]) {
+  sheet.show(page.text(), caught_marks(page) + missed_marks(page, struck), takes_focus: true)
 }
 
 // This takes one row, so that a full page and six rows of notes fit on a screen of 24.
@@ -199,7 +249,7 @@ fn caught_marks(page: Page) -> List<Mark> {
   marks
 }
 
-fn missed_marks(page: Page) -> List<Mark> {
+fn missed_marks(page: Page, struck: [Size]) -> List<Mark> {
   claim lights_up_missed(result, page.goblins, page.shown_spans())
 
   var marks = List<Mark>()
@@ -207,7 +257,8 @@ fn missed_marks(page: Page) -> List<Mark> {
     goblin = page.goblins[index]
     if goblin.is_caught { continue }
     right = goblin.span.in_text(page.clean).trim()
-    marks.push(Mark { span, style: missed_style, note: "{goblin.kind.label}: read “{right}”" })
+    note = "{goblin.kind.label}: read “{right}”" + if struck.has(index) { " (struck)" } else { "" }
+    marks.push(Mark { span, style: missed_style, note })
   }
 
   marks
@@ -219,5 +270,7 @@ fn score(round: Round) -> Text {
 
   caught = goblins.count(goblin => goblin.is_caught)
   alarms = round.false_alarms.with_noun("false alarm", "false alarms")
-  "You caught {caught} of {goblins.size.with_noun("goblin", "goblins")}, with {alarms}."
+  counted = (goblins.size - round.struck.size).with_noun("goblin", "goblins")
+  struck = if round.struck.is_empty() { "" } else { " and {round.struck.size} struck" }
+  "You caught {caught} of {counted}, with {alarms}{struck}."
 }
