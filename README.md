@@ -32,7 +32,8 @@ The program knows no grammar, so a planted error can now and then still be good 
 *bought the milk* for *brought the milk*. If you missed one like that, you can **strike** it. Press
 `s` while the errors are shown, choose it with the arrows, and press Enter, or Escape to go back. It
 stays marked, but leaves your score, and the latest miss of its kind leaves your record, so that it
-doesn't steer your next pages. A strike isn't a catch, and can't be taken back.
+doesn't steer your next pages. A strike isn't a catch, and can't be taken back. With `--record`, it's
+saved at once.
 
 The program is for prose in languages that put spaces between words. Other text isn't refused, but a correction
 may find no place in it. Verse is set as prose, so its lines are run together.

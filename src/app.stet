@@ -25,7 +25,7 @@ pub type App {
   // The place that's selected while a question is being asked, or the miss while she's striking.
   pub readonly choice: Size = 0,
   pub review_tab: ReviewTab = :errors,
-  // Why the results of this page couldn't be saved.
+  // Why the results of this page, or a strike on it, couldn't be saved.
   pub save_warning: Text? = none,
 } where page_index < pages.size
   // Whatever the reader does, the original behind her page is the text's own.

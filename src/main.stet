@@ -7,6 +7,7 @@ import screen_io { ScreenIo }
 import terminal
 import extra/term_ui as ui
 import ./app { App }
+import ./kind { Kind }
 import ./record { Record }
 import ./record_file
 import ./typeset
@@ -31,19 +32,45 @@ const sample: Str = embed "sample.txt"
 // How long the program has to finish after a signal such as SIGTERM.
 const time_to_stop = 5s
 
-type Sitting { app: App, unsaved_pages: Size = 0 }
+type Sitting {
+  app: App,
+  // Whether the page that was finished last is in the record file.
+  is_page_saved: Bool = false,
+  unsaved_pages: Size = 0,
+  unsaved_strikes: Size = 0,
+}
 
-// Handles one event. If that finishes a page, its results are saved at once. A failure doesn't stop
-// the reading, and isn't retried, since a save that fails late may still have been made.
+// Handles one event. If that finishes a page or strikes a miss, it's saved at once. A failure
+// doesn't stop the reading, and isn't retried, since a save that fails late may still have been
+// made.
 fn show_and_save(edit sitting: Sitting, record_path: Path?) {
-  edit app = sitting.app
-  was_finished = app.round.stage is :finished
-  view.show(edit app)
-  if record_path is some(path) and app.round.stage is :finished and not was_finished {
-    as_cleanup(() => { _ = record_file.add(path, app.round.outcomes()) }) catch e {
-      app.save_warning = "This page wasn't saved in your record: {e}"
-      sitting.unsaved_pages += 1
-    }
+  was_finished = sitting.app.round.stage is :finished
+  earlier_strikes = sitting.app.round.struck.size
+  view.show(edit sitting.app)
+
+  path = record_path else return
+  if sitting.app.round.stage is :finished and not was_finished { sitting.save_page(path) }
+  if sitting.app.round.struck.get(earlier_strikes) is some(index) {
+    sitting.save_strike(path, sitting.app.round.page.goblins[index].kind)
+  }
+}
+
+fn Sitting.save_page(edit self, path: Path) {
+  @is_page_saved = true
+  as_cleanup(() => { _ = record_file.add(path, @app.round.outcomes()) }) catch e {
+    @app.save_warning = "This page wasn't saved in your record: {e}"
+    @is_page_saved = false
+    @unsaved_pages += 1
+  }
+}
+
+fn Sitting.save_strike(edit self, path: Path, kind: Kind) {
+  // Without this page's misses in the file, a strike would take out one of another page's.
+  if not @is_page_saved { return }
+
+  as_cleanup(() => record_file.strike(path, kind)) catch e {
+    @app.save_warning = "A strike wasn't saved in your record: {e}"
+    @unsaved_strikes += 1
   }
 }
 
@@ -90,8 +117,14 @@ fn run(options: Options) -> ui.Ending {
     fail Failure { message: "can't use the terminal: {e}" }
   }
 
-  if sitting.unsaved_pages > 0 {
-    fail Failure { message: "pages that weren't saved in your record: {sitting.unsaved_pages}" }
+  (lost_pages, lost_strikes) = (sitting.unsaved_pages, sitting.unsaved_strikes)
+  if lost_pages > 0 {
+    also: LogLine = if lost_strikes > 0 { ", and strikes: {lost_strikes}" } else { "" }
+    fail Failure { message: "pages that weren't saved in your record: {lost_pages}{also}" }
+  }
+
+  if lost_strikes > 0 {
+    fail Failure { message: "strikes that weren't saved in your record: {lost_strikes}" }
   }
 
   ending

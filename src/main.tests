@@ -4,7 +4,6 @@ import system { FakeDisk, FakeEnv, FakeLog, FakeStdin, FakeStdout }
 import tasks
 import unix { FakeTerminal }
 import extra/tui
-import ./kind { Kind }
 
 with Env = FakeEnv.new(),
   Fs, Disk = FakeDisk.new(),
@@ -153,4 +152,117 @@ test "a page that can't be saved is reported, and the reading goes on" {
   expect main() == 1 and has_shown("wasn't saved")
   expect has_logged("pages that weren't saved in your record: 2")
   expect Fs.files["record.json"] == `{"recent":[]}`
+}
+
+const strike = "s\r"
+
+// Runs main, while something else happens after two seconds.
+fn main_while<E>(meanwhile: concurrent fn() fails E) -> u8 {
+  (code, _) = tasks.all(
+    () => main(),
+    () => {
+      _ = tasks.sleep(2s)
+      meanwhile()
+    },
+  )
+
+  code
+}
+
+test "a page whose misses are all struck leaves an empty record" {
+  run_as_written()
+  Env.arguments = ["--record", "record.json"]
+
+  // A page has at most six errors. Once they're struck, Enter turns it, and the rest is a draft.
+  Stdin.after(1s, done + strike.repeat(6))
+  Stdin.after(3s, quit)
+  expect main() == 0
+  expect Fs.files["record.json"] == `{"recent":[]}`
+}
+
+test "a strike is saved at once, and once" {
+  run_as_written()
+  use_one_error_text()
+  Fs.files["record.json"] = copy `{"recent":[["missing_word",["missed","caught"]]]}`.bytes
+  Stdin.after(1s, "{done}{strike}soorr")
+  Stdin.after(3s, "\r{quit}")
+  expect main_while(() => {
+    expect Fs.files["record.json"] == `{"recent":[["missing_word",["missed","caught"]]]}`
+  }) == 0
+
+  expect Fs.files["record.json"] == `{"recent":[["missing_word",["missed","caught"]]]}`
+}
+
+test "a strike keeps what another sitting has saved since the page" {
+  run_as_written()
+  use_one_error_text()
+  Stdin.after(1s, done)
+  Stdin.after(3s, strike + quit)
+  expect main_while(() => {
+    _ = record_file.add("record.json", [(:missing_word, :caught), (:doubled_word, :missed)])
+  }) == 0
+
+  expect Fs.files["record.json"]
+    == `{"recent":[["missing_word",["caught"]],["doubled_word",["missed"]]]}`
+}
+
+test "sittings that strike and save at the same time all count" {
+  _ = record_file.add("record.json", Kind.all.map(kind => (kind, record.Outcome.missed)))
+  _ = tasks.map(
+    Kind.all,
+    kind => tasks.all(
+      () => record_file.strike("record.json", kind),
+      () => record_file.add("record.json", [(kind, :caught)]),
+    ),
+  )
+
+  saved = record_file.add("record.json", [])
+  for kind in Kind.all { expect saved.outcomes(kind) == [:caught] }
+}
+
+test "a strike that can't be saved is reported, and the file is left alone" {
+  run_as_written()
+  use_one_error_text()
+  Stdin.after(1s, done)
+  Stdin.after(3s, strike)
+  Stdin.after(4s, quit)
+  expect main_while(() => io.save("record.json", "hello")) == 1
+  expect has_shown("A strike wasn't saved") and has_shown("1 struck")
+  expect has_logged("strikes that weren't saved in your record: 1")
+  expect Fs.files["record.json"] == "hello"
+}
+
+test "a strike that failed doesn't stop the next one from being saved" {
+  run_as_written()
+  Env.arguments = ["--record", "record.json"]
+  Stdin.after(1s, done)
+  Stdin.after(3s, strike)
+  Stdin.after(5s, strike + quit)
+  expect main_while(() => {
+    saved = io.read("record.json")
+    io.save("record.json", "hello")
+    _ = tasks.sleep(2s)
+    io.save("record.json", saved.utf8_lossy())
+    Fs.files["before.json"] = saved
+  }) == 1
+
+  expect misses_in("record.json") == misses_in("before.json") - 1
+}
+
+fn misses_in(name: Str) -> Int { Fs.files[name].utf8_lossy().count("missed") }
+
+test "a strike on a page that wasn't saved leaves the file alone" {
+  run_as_written()
+  use_one_error_text()
+  Stdin.after(1s, "{done}\r")
+  Stdin.after(3s, done)
+  Stdin.after(5s, strike + quit)
+  expect main_while(() => {
+    room = replace(edit Fs.free_bytes, 0)
+    _ = tasks.sleep(2s)
+    Fs.free_bytes = room
+  }) == 1
+
+  expect has_logged("pages that weren't saved in your record: 1") and not has_logged("strikes")
+  expect Fs.files["record.json"] == `{"recent":[["missing_word",["missed"]]]}`
 }

@@ -50,6 +50,15 @@ fn main() {
   // The second sitting remembers the miss in the first.
   play(sentence, [("", "Get cat."), ("get a cat\r", "Caught"), ("\x04r", "✗ ✓")])
 
+  // The third strikes its own miss, which leaves the record as it was.
+  play(sentence, [
+    ("", "Get cat."),
+    ("get\x04", "Another Ctrl-D"),
+    ("\x04s", "1 of 1, on line 1"),
+    ("\r", "(struck)"),
+  ])
+  play(sentence, [("", "Get cat."), ("get a cat\r\x04r", "· ✗ ✓ ✓")])
+
   // One neighbor is enough, even if the typed words are on the page already.
   play("Get a cat. A cat is fun.", [("", "Get cat."), ("a cat\r", "Caught")])
 
@@ -66,6 +75,8 @@ fn main() {
   play(line.repeat(150_000), [
     ("", "page 1 of"),
     (pasted, "Nothing on the page"),
-    ("\x04\r", "page 2 of"),
+    ("\x04", "Another Ctrl-D"),
+    ("\x04s\r", "1 struck"),
+    ("\r", "page 2 of"),
   ])
 }
