@@ -44,6 +44,10 @@ type Sitting {
 // doesn't stop the reading, and isn't retried, since a save that fails late may still have been
 // made.
 fn show_and_save(edit sitting: Sitting, record_path: Path?) {
+  // The file loses at most one miss, and none for a page that isn't in it.
+  claim record_file.strike.calls.size <= 1
+  claim if not sitting.is_page_saved { record_file.strike never called }
+
   was_finished = sitting.app.round.stage is :finished
   earlier_strikes = sitting.app.round.struck.size
   view.show(edit sitting.app)

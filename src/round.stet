@@ -129,6 +129,7 @@ pub fn Round.withdraw_question(edit self) {
 
 // The page only ever changes back to the original, so a wrong correction leaves it as it is.
 fn Round.apply(edit self, place: Place, typed: Str) -> Reply {
+  require @stage is :reading
   claim is_verdict(old self, self, judge.mended(old @page, place, typed), result)
   claim @stage == old @stage
 
