@@ -61,16 +61,26 @@ same word, and which words look alike.
   each side. A wrong or missing word is never caught unless you typed the author's own.
 - If a judged correction catches nothing, it's one false alarm, and the page stands. One that has no
   place costs nothing, and nor does going back from a question.
+- Asking to end the page keeps any words that you haven't sent, and leaves it open, unless a warning
+  about them already stands. Showing that warning, and which keys cancel it, is only tested.
 
 **The screen.** These stop at the text and marks that the page is drawn from.
 - Until the end, all that's marked is the errors that you've caught, or the places in a question.
-- Then every missed error is marked, on just its own words, and the original is the clean page.
+- Then every missed error is marked on just its own words, struck or not, and the original is the
+  clean page.
 
 **Learning.** These stop at the weights. Drawing by them is only tested.
 - Finishing a page adds each of its errors to your record once, under its own kind, as caught or
   missed. The last six of each kind are kept.
 - Each kind of error has a weight from 1 to 7, which is higher for a kind that you've lately missed
   more. A miss never lowers it, and a catch never raises it.
+
+**Striking.** These stop at the sitting's own record. The score and the file's contents are only
+tested.
+- The errors that can be struck are just those that you missed and haven't struck, and only once the
+  page has ended.
+- A strike takes the latest miss of that error's kind out of your record, if there is one, and
+  changes nothing else there. It never adds or removes a catch, or a false alarm.
 
 ## What's only tested
 - Setting the file in pages changes nothing but white space.
@@ -88,7 +98,8 @@ same word, and which words look alike.
 - In any window that the lines fit, each note is whole, and its carets are under its error's words.
 - The next page has the two kinds that you miss most, if it has room, and the rest are drawn by
   their weights. No kind stops coming up, even on a short page.
-- The keys, the exit codes, and loading and saving the record.
+- The miss that's selected for a strike is in view, and it's the one that's struck.
+- The keys, the exit codes, and loading and saving the record, with its strikes.
 
 ## What's checked as it runs
 - Each error covers whole characters of its page.
