@@ -35,8 +35,8 @@ stays marked, but leaves your score, and the latest miss of its kind leaves your
 doesn't steer your next pages. A strike isn't a catch, and can't be taken back. With `--record`, it's
 saved at once.
 
-The program is for prose in languages that put spaces between words. Other text isn't refused, but a correction
-may find no place in it. Verse is set as prose, so its lines are run together.
+The program is for prose in languages that put spaces between words. Other text isn't refused, but a
+correction may find no place in it. Verse is set as prose, so its lines are run together.
 
 ## What's proved
 The proofs cover calls that return. They don't rule out a panic.
