@@ -1,17 +1,23 @@
 # Notes
 
 ## Open questions about the spec
-None.
+- Should every sentence's first word be able to lose its capital? A name's first spelling is never
+  touched, but nothing on page 4 of the story shows that its one "Marian", which begins a sentence,
+  is a name. So for now, a word that might be a name keeps its capital the first time, and so does
+  the first word of "Rain fell." The rule is under "Other rules".
 
 ## Rules that must always hold
-1. When every planted error is undone, I have the original page back, exactly.
+1. When every planted error is undone, I have the original page back, exactly, with the author's own
+   straight or curly quotation marks.
 2. No two planted errors overlap.
 3. If my correction could apply to several places, I'm asked which. Whether I'm asked, and what I'm
-   offered, never tells me where an error is.
+   offered, never tells me where an error is, or where a mark is missing. A *mark* is a word's first
+   capital, a full stop or a double quotation mark.
 4. If I type the right words for an error, I can catch it. If I don't, I get no credit for it. If I
    type a missing word with one or more of its right neighbors, on either side or both, I catch it,
-   or its place is among those that I'm asked about. The rules about corrections are for languages
-   that put spaces between words.
+   or its place is among those that I'm asked about. Typing a stretch just as the author wrote it
+   catches every missing mark in it, and I never get credit for a mark that I didn't type. The rules
+   about corrections are for languages that put spaces between words.
 5. Every error that I missed lights up at the end, on its own words, struck or not, and none does
    before.
 6. The kinds that I overlook come up more often, and no kind ever stops coming up. Only my two worst
@@ -25,7 +31,7 @@ None.
 - The original is the clean page as the program sets it, in lines of its own, which changes white
   space and nothing else. The text's file is never written.
 - A name's first spelling on the page is the right one, and is never touched.
-- A place that already reads as typed isn't offered.
+- A place that already has my words isn't offered, unless it lacks a mark that I typed.
 - It learns from one sitting to the next only with `--record FILE`. Otherwise it writes nothing, and
   learns within the sitting.
 - It avoids the common cases where a change is still good English ("had had", "all the"). One that
@@ -43,6 +49,22 @@ None.
 - Missing words and lookalike words are English, lookalike letters are Latin, and a name needs a
   capital. Words are doubled and letters transposed in any language that puts spaces between its
   words. Without spaces, a whole clause counts as one word, as far as the end of its line.
+- A full stop goes missing only from straight after a lower-case word of two letters or more. Only
+  white space follows it, and then a word whose only capital is its first letter, and which the clean
+  page also has in lower case.
+- A capital goes missing only from a word that has no other. The word begins a paragraph, follows a
+  full stop and white space, or is a name that the page has already given. A single or double opening
+  quotation mark may come before it. An ellipsis isn't enough, since a sentence may run on after one.
+- The first time that a page has a word with a capital, it's taken for a name, unless it's a common
+  English word or the page has it in lower case too. Even then it's a name if it's an initial, or if
+  the page gives it a capital in the middle of a sentence.
+- A double quotation mark goes missing only if its partner is on the page and in its paragraph, and
+  then the partner stays. Each has to touch a word. It stays if two words would run together without
+  it, or if its word has another on that side.
+- A missing quotation mark lights up on its word, with any punctuation that stood between them.
+- A full stop is a mark of the word before it, even in an ellipsis or a number. A quotation mark opens
+  or closes the word that it touches, perhaps across other punctuation. If it touches two, it closes
+  the first, unless only the second is right beside it. One that touches no word counts for nothing.
 - A correction goes to the places that need the fewest changes of words, and if it's already on the
   page, to those that need just one. One that has no place costs nothing.
 - Respelling, adding or removing a word is one change, and replacing it with an unlike one is two.
@@ -56,12 +78,17 @@ None.
 - A long correction also goes to any place where it would undo errors that could have been planted
   together, however many changes that takes, and even if another place is closer. It doesn't take
   out a copy of its first or last word along with them, since I may not have seen that.
+- A correction also goes to every place that has my words and lacks a mark that I typed, however many
+  it lacks. Such a place is only joined to another that covers all of its words.
 - Places are offered in reading order. Two ways to fit a correction are one place if they change the
   same words, counting from each one's first change to its last, or if one covers all of the other's
   words. One that's covered by two places is part of both.
 - A correction catches an error if it's right there and for up to two typed words on each side. A
   missing word has to go between its neighbors, and not over one. Either copy of a doubled word may
   go. If the correction fits its place in several ways, one that's right is enough.
+- A missing mark is caught if I add it to its word, my words are the author's for up to two on each
+  side, and so is every mark that I add to those words. Marks make no difference to catching any other
+  kind. A correction that catches anything is no false alarm.
 - Any other correction is a false alarm, which is counted, leaves the page alone, and doesn't say
   whether an error is near. False alarms don't affect what's planted.
 - Any other key or a paste cancels Ctrl-D's warning about unsent words, and the mouse doesn't. Words
