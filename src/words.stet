@@ -1,7 +1,10 @@
-// Finds the words in a text, and says which of them look alike.
+// Finds the words in a text and their marks, and says which words look alike.
 import text_search
 import unicode
 import ./span { Span }
+
+// A capital counts only as a word's first letter, and a quotation mark only if it's a double one.
+pub type Mark = capital | full_stop | opening_quote | closing_quote
 
 pub data Word {
   text: Text,
@@ -10,6 +13,7 @@ pub data Word {
   key: Text,
   // The white space and punctuation since the word before.
   gap: Text,
+  marks: List<Mark>,
 }
 
 // A word is a run of letters and digits, which may have apostrophes inside it.
@@ -17,21 +21,48 @@ pub fn split(text: Str) -> List<Word> {
   var words = List<Word>(), rest = text
   loop {
     (gap, from_word) = unicode.split_prefix_where(rest, char => not is_letter_or_digit(char))
+    (closing, opening) = share_gap(gap, not words.is_empty(), not from_word.is_empty())
+    if edit words.last() is some(before) {
+      if gap.has('.') { before.marks.push(:full_stop) }
+      if has_quote(closing) { before.marks.push(:closing_quote) }
+    }
+
     if from_word.is_empty() { return words }
 
     (run, _) = unicode.split_prefix_where(from_word, continues_word)
     (word, _) = unicode.split_suffix_where(run, is_apostrophe)
     start = text.size - from_word.size
+    var marks = List<Mark>()
+    if has_quote(opening) { marks.push(:opening_quote) }
+    if unicode.is_upper(word.char_list()[0]) { marks.push(:capital) }
     words.push(Word {
       text: word,
       span: Span { start, end: start + word.size },
       key: key_of(word),
       gap,
+      marks,
     })
 
     rest = from_word[word.size..]
   }
 }
+
+// The punctuation in a gap that goes with the word before it, and with the word after.
+fn share_gap(gap: Str, has_word_before: Bool, has_word_after: Bool) -> (Str, Str) {
+  from gap
+
+  (closing, rest) = unicode.split_prefix_where(gap, char => not char.is_space())
+  (_, opening) = unicode.split_suffix_where(gap, char => not char.is_space())
+  if not rest.is_empty() or not has_word_before or not has_word_after { return (closing, opening) }
+
+  // It all touches both words, as in `said—"Go` or `"Go"—he`.
+  (others, quotes) = unicode.split_suffix_where(gap, is_quote)
+  if others.is_empty() { (quotes, others) } else { (others, quotes) }
+}
+
+pub fn is_quote(char: Char) -> Bool { char is '"' | '“' | '”' | '„' }
+
+fn has_quote(text: Str) -> Bool { text.char_list().any(is_quote) }
 
 pub fn keys(text: Str) -> List<Text> { split(text).map(word => word.key) }
 

@@ -31,3 +31,37 @@ test "a short word may be one slip away, and a longer one two" {
 test "resemblance goes both ways" (first: Text, second: Text) {
   expect resemble(first, second) == resemble(second, first)
 }
+
+// Each word that has marks, with their names.
+fn marked(text: Str) -> List<Text> {
+  split(text)
+    .filter(word => not word.marks.is_empty())
+    .map(word => "{word.text}: {word.marks.map(mark => mark.name).join(" ")}")
+}
+
+test "only a word's first capital is a mark" {
+  expect marked("Élodie, NASA and the iPhone") == ["Élodie: capital", "NASA: capital"]
+}
+
+test "a full stop belongs to the word before it" {
+  expect marked(each("go. on", "go.on", "go . on", "(go). on", "go... on", "go.", ". go."))
+    == ["go: full_stop"]
+  expect marked(each("go, on!", ".", "")).is_empty()
+}
+
+test "a quotation mark opens or closes the word that it touches, whatever its shape" {
+  quote = each("\"", "“", "”", "„")
+  expect marked(each("late,{quote} said", "late{quote},\nsaid", "late!'{quote}"))
+    == ["late: closing_quote"]
+  expect marked(each("late, {quote}said", "late\u{a0}{quote}('said", "{quote}—said"))
+    == ["said: opening_quote"]
+}
+
+test "one that touches two words closes the first, unless only the second is right beside it" {
+  expect marked(each(`go"—he`, `go!"—he`, `go"he`)) == ["go: closing_quote"]
+  expect marked(`said—"go`) == ["go: opening_quote"]
+}
+
+test "a single quotation mark isn't a mark, and nor is a double one that touches no word" {
+  expect marked(each("a 'b' ‘c’", `a " b`, `" a "`)).is_empty()
+}
