@@ -34,6 +34,7 @@ spec fn undoes(change: Edit, kind: Kind, error: Span) -> Bool {
     :insert(offset) => kind is :missing_word and error.start < offset < error.end
     :remove => kind is :doubled_word
     :replace => kind is not :missing_word and kind is not :doubled_word
+    :add(_) => false
   }
 }
 

@@ -5,12 +5,12 @@ part slip, proofs/locate
 import ./planting
 import ./sites
 import ./span { Span }
-import ./words { Word }
+import ./words { Mark, Word }
 
 // A word is put in at an offset in the text.
-pub type Action = replace | remove | insert(offset: Size)
+pub type Action = replace | remove | insert(offset: Size) | add(Mark)
 
-// One word that's respelled, replaced, removed or put in.
+// One word that's respelled, replaced, removed, put in or given a mark.
 pub data Edit {
   action: Action,
   // The page's word. For one that's put in, it's the gap, or at either end, the word beside it.
@@ -22,14 +22,16 @@ pub data Edit {
 pub data Place {
   // The words that the typed ones would replace.
   span: Span,
-  // The part of those that would change, from the first edit to the last.
+  // The part of those that would change, from the first edit to the last. Marks count only where
+  // no word would change.
   change: Span,
   // These come from every way that the typed words fit inside the span.
   edits: List<Edit>,
 }
 
 // Returns the places that need the least change to read as typed, and those where the typed
-// words could undo planted errors, in reading order. A place that already reads so is left out.
+// words could undo planted errors, in reading order. A place that already has the typed words is
+// left out, unless it lacks one of their marks.
 pub fn places(text: Str, typed: Str) -> List<Place> {
   claim is_in_reading_order(result)
 
@@ -43,39 +45,63 @@ pub fn places(text: Str, typed: Str) -> List<Place> {
   // A word that's put on the page is one that was typed.
   claim every place in result { are_typed(place.edits, keys.size) }
 
-  search = Search { page: words.split(text), typed: words.keys(typed) }
+  typed_marks = words.split(typed).map(word => word.marks)
+  search = Search { page: words.split(text), typed: words.keys(typed), typed_marks }
   if search.typed.is_empty() { return [] }
 
+  merged(search.places_to_reword(is_on_page(text, typed)), search.places_to_mark())
+}
+
+// The places that need the least change of words, and those where that could undo planted errors.
+fn Search.places_to_reword(self, is_already_on_page: Bool) -> List<Place> {
+  require not @typed.is_empty()
+  claim every slip: Slip {
+    if slip.is_between(@page, @typed) { is_offered(slip, @page, result) }
+  }
+
+  claim every place in result { are_typed(place.edits, @typed.size) }
+
   var fits = List<Fit>(), undoings = List<Fit>()
-  for first in 0..search.page.size {
-    invariant are_complete(fits, search.typed.size) and are_complete(undoings, search.typed.size)
+  for first in 0..@page.size {
+    invariant are_complete(fits, @typed.size) and are_complete(undoings, @typed.size)
     invariant every slip: Slip {
-      if slip.first < first and slip.is_between(search.page, search.typed) {
-        search.is_found(slip, if slip.kind is :missing { undoings } else { fits })
+      if slip.first < first and slip.is_between(@page, @typed) {
+        @is_found(slip, if slip.kind is :missing { undoings } else { fits })
       }
     }
 
-    search.extend(Fit { first, end: first }, edit fits)
-    search.undo_errors(Fit { first, end: first }, edit undoings)
+    @extend(Fit { first, end: first }, edit fits)
+    @undo_errors(Fit { first, end: first }, edit undoings)
   }
 
   least = (fits + undoings).map(fit => fit.cost).min() else return []
 
   // Words that are on the page as typed aren't stretched to fit somewhere else.
-  cost = if is_on_page(text, typed) { small_edit } else { least }
+  cost = if is_already_on_page { small_edit } else { least }
   offered = fits.filter(fit => fit.cost == cost) + undoings
-  changing = offered.filter(fit => not search.reads_as_typed(fit))
-  found = changing.map(fit => search.place_of(fit))
-  prove are_complete(changing, keys.size)
+  changing = offered.filter(fit => not @reads_as_typed(fit))
+  found = changing.map(fit => @place_of(fit))
+  prove are_complete(changing, @typed.size)
   prove every slip: Slip {
-    if slip.is_between(page, keys) { is_offered(slip, page, found) }
+    if slip.is_between(@page, @typed) { is_offered(slip, @page, found) }
   } by {
     prove least == 1
-    prove search.is_found(slip, offered)
-    prove search.is_found(slip, changing)
+    prove @is_found(slip, offered)
+    prove @is_found(slip, changing)
   }
 
-  merged(found)
+  found
+}
+
+// The places that have the typed words, and lack a mark that was typed.
+fn Search.places_to_mark(self) -> List<Place> {
+  var found = List<Place>()
+  for first in 0..@page.size {
+    fit = @after_equal_words(Fit { first, end: first })
+    if fit.used == @typed.size and not @added_marks(fit).is_empty() { found.push(@place_of(fit)) }
+  }
+
+  found
 }
 
 // Each place starts and ends later than those before it, so none is a part of another.
@@ -115,8 +141,8 @@ table most_cost(typed_words: Size) -> Int {
   else  => 3
 }
 
-// The typed words are held as their keys.
-type Search { page: List<Word>, typed: List<Text> }
+// The typed words are held as their keys, and their marks.
+type Search { page: List<Word>, typed: List<Text>, typed_marks: List<List<Mark>> }
 
 // A way to turn the page's words from `first` up to `end` into the first `used` typed words.
 type Fit { first: Size, end: Size, used: Size = 0, cost: Size = 0, edits: List<Edit> = [] }
@@ -259,22 +285,59 @@ fn Search.reads_as_typed(self, fit: Fit) -> Bool {
 }
 
 fn Search.place_of(self, fit: Fit) -> Place {
+  added = @added_marks(fit)
+  changes = if fit.edits.is_empty() { added } else { fit.edits }
   Place {
     span: Span { start: @page[fit.first].span.start, end: @page[fit.end - 1].span.end },
-    change: fit.edits[0].span.joined(fit.edits[fit.edits.size - 1].span),
-    edits: fit.edits,
+    change: changes[0].span.joined(changes[changes.size - 1].span),
+    edits: fit.edits + added,
   }
 }
 
-// Two fits are one place if they change the same words, or if one covers all of the other's.
-fn merged(found: [Place]) -> List<Place> {
+// An edit for each typed mark that the page lacks, on the words that the fit leaves as they are.
+fn Search.added_marks(self, fit: Fit) -> List<Edit> {
+  var added = List<Edit>()
+  for index, marks in @typed_marks {
+    if marks.is_empty() { continue }
+
+    word = @page[fit.word_kept_for(index) else continue]
+    for mark in marks {
+      if not word.marks.has(mark) {
+        added.push(Edit { action: :add(mark), span: word.span, typed_before: index })
+      }
+    }
+  }
+
+  added
+}
+
+// The index of the page's word that already reads as this typed one, or none if an edit makes it.
+fn Fit.word_kept_for(self, typed: Size) -> Int? {
+  earlier = @edits.filter(change => change.typed_before <= typed)
+  if earlier.any(change => change.typed_before == typed and change.action is not :remove) {
+    return none
+  }
+
+  @first
+    + typed
+    + earlier.count(change => change.action is :remove)
+    - earlier.count(change => change.action is :insert(_))
+}
+
+// Two fits are one place if they change the same words, or if one covers all of the other's. Marks
+// change no words, so they never make one place out of two.
+fn merged(to_reword: [Place], to_mark: [Place]) -> List<Place> {
   claim is_in_reading_order(result)
 
   // No edit is lost, and none is made up.
-  claim has_edits_of(result, found) and has_edits_of(found, result)
+  claim has_edits_of(result, to_reword + to_mark) and has_edits_of(to_reword + to_mark, result)
+
+  found = to_reword + to_mark
+  unjoined = to_mark.map(each => Stretch { span: each.span, change: each.change })
 
   // In this order, a stretch that doesn't come after the last place is covered by it.
-  stretches = joined_by_change(found).sorted_by(each => (each.span.start, -each.span.end))
+  stretches =
+    (joined_by_change(to_reword) + unjoined).sorted_by(each => (each.span.start, -each.span.end))
 
   prove every each in found {
     any stretch in stretches { stretch.span.covers(each.span) }

@@ -92,6 +92,24 @@ test "words that are far from the page, or already on it, have no place" {
   expect found("", "the").is_empty() and not is_on_page("", "the")
 }
 
+test "every place that has the words and lacks one of their marks is found, however many it lacks" {
+  text = "It rained. the dog barked at the dog next door."
+  expect found(text, "The dog") == ["[the] dog", "[the] dog"]
+  expect found(text, "rained. The dog") == ["rained. [the] dog"]
+  expect found(text, "barked.") == ["[barked]"]
+  expect found(text, `"DOG. BARKED. AT. THE."`) == ["[dog barked at the]"]
+}
+
+test "leaving a mark out asks for nothing, and nor does other punctuation" {
+  typed = each("youre late said", `"You're late," said`, "late” said", "late; said!", "'late'")
+  expect found("“You’re late,” said the boy.", typed).is_empty()
+}
+
+test "a place that lacks a mark is offered along with those that need another word" {
+  expect found("We sat there, by their door.", "Their") == ["[there]", "[their]"]
+  expect found("the cap, the cat, the cot", "The cat.") == ["the [cap]", "[the cat]", "the [cot]"]
+}
+
 type Token = to | too | the | then | mill
 
 test "places are in order and apart, even among repeated words" (
@@ -129,16 +147,32 @@ test "a first or last word that can go missing has a place wherever the rest sta
     or offered.any(place => place.span.joined(meant) == place.span)
 }
 
+fn written(phrase: [Text], marks: [(Size, Text)]) -> Text {
+  var pieces = copy phrase
+  for (index, mark) in marks {
+    piece = copy pieces[index]
+    pieces[index] = match mark[..] {
+      "capital" => piece[..1].upper_ascii() + piece[1..]
+      "full_stop" => "{piece}."
+      "opening_quote" => "“{piece}"
+      else => "{piece}\""
+    }
+  }
+
+  pieces.join(" ")
+}
+
 // What the real search offers, in the model's terms.
 fn real_offers(model: Model) -> List<Offer> {
-  text = model.page.join(" ")
+  text = written(model.page, model.page_marks)
   all = words.split(text)
-  places(text, model.typed.join(" ")).map(place => {
+  places(text, written(model.typed, model.typed_marks)).map(place => {
     edits = place.edits.map(change => {
       (action, offset) = match change.action {
         :replace => ("replace", change.span.start)
         :remove => ("remove", change.span.start)
         :insert(at) => ("insert", at)
+        :add(mark) => ("add {mark.name}", change.span.start)
       }
 
       locate_model.edit_text(action, words_before(all, offset), change.typed_before)
@@ -208,6 +242,40 @@ test "the search agrees with the model on two lines of the story" (seed: Int) {
   page = story[rng.below(story.size - 25)..].first_items(25)
   phrase = page[rng.below(page.size)..].first_items(rng.between(1, 8))
   expect_same_offers(page, garbled(phrase, page + sites.omissible, edit rng))
+}
+
+fn drawn_marks(phrase: [Text], edit rng: Rng) -> List<(Size, Text)> {
+  var marks = List<(Size, Text)>()
+  for index in 0..phrase.size {
+    for mark in Mark.all {
+      if rng.chance(0.2) { marks.push((index, mark.name)) }
+    }
+  }
+
+  marks
+}
+
+test "the search agrees with the model when there are marks, and they lose it no place" (
+  seed: Int,
+) {
+  var rng = random.new(seed)
+  vocabulary = rng.sample(helpers.few_words, rng.between(2, 8))
+  typed = List.filled_by(rng.between(1, 8), _ => vocabulary[rng.below(vocabulary.size)])
+  page = garbled(typed, vocabulary, edit rng) + garbled(typed, vocabulary, edit rng)
+  model = Model {
+    page,
+    typed,
+    page_marks: drawn_marks(page, edit rng),
+    typed_marks: drawn_marks(typed, edit rng),
+  }
+
+  offers = real_offers(model)
+  expect offers == model.offers()
+  for plain in real_offers(Model { page, typed }) {
+    expect offers.any(offer => {
+      (offer.first, offer.end) == (plain.first, plain.end) and offer.edits.has_all(plain.edits)
+    })
+  }
 }
 
 test "words look alike just when the model says so" {

@@ -10,8 +10,13 @@ type Move { step: Step, word: Size, typed: Size }
 // A way to turn the page's words from `first` up to `end` into the typed ones.
 type Fit { first: Size, end: Size, moves: List<Move> }
 
-// Both are lists of words in lower case.
-pub data Model { page: List<Text>, typed: List<Text> }
+// Both are lists of words in lower case. Each mark is a word's index and the mark's name.
+pub data Model {
+  page: List<Text>,
+  typed: List<Text>,
+  page_marks: List<(Size, Text)> = [],
+  typed_marks: List<(Size, Text)> = [],
+}
 
 // The fewest letters to add, drop, change or swap with the next.
 fn slips(first: Str, second: Str) -> Int {
@@ -100,13 +105,16 @@ fn Model.undoes_errors(self, fit: Fit) -> Bool {
     and every i in 1..positions.size { positions[i] - positions[i - 1] >= 5 }
 }
 
-// The fits that the reader could mean.
-fn Model.offered(self) -> List<Fit> {
-  budget = max(3, (@typed.size + 4) / 5)
-  all = List
+fn Model.fits(self, budget: Int) -> List<Fit> {
+  List
     .filled_by(@page.size, first => Fit { first, end: first, moves: [] })
     .flat_map(start => @fits_from(start, 0, budget))
     .filter(fit => not @changes_needlessly(fit))
+}
+
+// The fits that the reader could mean to change words by.
+fn Model.offered(self) -> List<Fit> {
+  all = @fits(max(3, (@typed.size + 4) / 5))
   as_typed = all.filter(fit => fit.cost() == 0)
   allowed = all.filter(fit => @is_close(fit) or @undoes_errors(fit))
   cost = if as_typed.is_empty() { allowed.map(fit => fit.cost()).min() } else { 1 }
@@ -148,6 +156,15 @@ pub fn edit_text(action: Str, word: Size, typed: Size) -> Text {
   "{action} at word {word}, typed word {typed}"
 }
 
+// The marks that were typed on a word that's kept, and that the page lacks there.
+fn Model.additions(self, fit: Fit) -> List<Text> {
+  fit.moves.filter(move => move.step is :keep).flat_map(move => {
+    @typed_marks
+      .filter(((word, mark)) => word == move.typed and not @page_marks.has((move.word, mark)))
+      .map(((_, mark)) => edit_text("add {mark}", move.word, move.typed))
+  })
+}
+
 pub fn Model.offers(self) -> List<Offer> {
   if @typed.is_empty() { return [] }
 
@@ -157,15 +174,21 @@ pub fn Model.offers(self) -> List<Offer> {
     Place { first: fit.first, end: fit.end, low: changed[0], high: changed[changed.size - 1] }
   })
 
-  stretches = Set.of(joined_up(places).map(place => (place.first, place.end))).keys().sorted()
+  unmarked = @fits(0).filter(fit => not @additions(fit).is_empty())
+  extents = joined_up(places).map(place => (place.first, place.end))
+  stretches = Set.of(extents + unmarked.map(fit => (fit.first, fit.end))).keys().sorted()
   stretches.filter(inner => stretches.count(outer => covers(outer, inner)) == 1).map(stretch => {
-    moves = fits.filter(fit => covers(stretch, (fit.first, fit.end))).flat_map(fit => fit.changes())
-    edits = moves.map(move => {
+    inside = (fits + unmarked).filter(fit => covers(stretch, (fit.first, fit.end)))
+    edits = inside.flat_map(fit => fit.changes()).map(move => {
       action = if move.step is :respell { Step.replace } else { move.step }
       edit_text(action.name, move.word, move.typed)
     })
 
-    Offer { first: stretch.0, end: stretch.1, edits: Set.of(edits) }
+    Offer {
+      first: stretch.0,
+      end: stretch.1,
+      edits: Set.of(edits + inside.flat_map(fit => @additions(fit))),
+    }
   })
 }
 

@@ -164,3 +164,18 @@ test "only a missed error can be struck, once, and after the page has ended" {
   round.strike(2)
   expect round.strikable() == [0, 3]
 }
+
+test "a mark that's added where none is missing is a false alarm" {
+  var round = Round.new(Page.new("It left at a quarter past six, and Marian caught it."))
+  expect round.correct(each("quarter Past six", "six.", `"Marian`)) == :false_alarm
+  expect round.correct("quarter past six") == :already_reads_so and round.false_alarms == 1
+}
+
+test "marks make no difference to catching a wrong word" {
+  typed = each("one hand", "One hand.", "ONE HAND", `"one" "hand"`)
+  expect reply_to(
+    typed,
+    "She had books in one hand and a letter.",
+    (:lookalike_word, "hand", "band"),
+  ) == :caught([:lookalike_word])
+}

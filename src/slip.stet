@@ -44,6 +44,7 @@ spec fn Slip.is_mended_by(self, page: [Word], change: Edit) -> Bool {
     :remove => @kind is :doubled and page.get(here)?.span == change.span
     :insert(offset) => @kind is :missing
       and (page.get(here - 1)?.span.end == offset or page.get(here)?.span.start == offset)
+    :add(_) => false
   }
 }
 
