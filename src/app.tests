@@ -1,6 +1,8 @@
 // These play whole pages with freshly planted errors, as a reader would.
 import unicode
-import ./helpers { excerpt, page_with_site, repetitive_page, story_pages, test_pages }
+import ./helpers {
+  excerpt, page_with_site, passage, repetitive_page, right_words, story_pages, test_pages,
+}
 import ./kind { Kind }
 import ./page { Page }
 import ./sites
@@ -45,7 +47,7 @@ test "every error can be caught by its right words, in any order" (choice: u8, s
   rng.shuffle(edit order)
   for index in order {
     page = app.round.page
-    typed = excerpt(page.clean, page.goblins[index].span, rng.below(3), rng.below(3))
+    typed = right_words(page.clean, page.goblins[index], rng.below(3), rng.below(3))
     app.correct_at(typed, page.shown_spans()[index])
     expect app.reply == :caught([page.goblins[index].kind])
     expect app.round.page.goblins[index].is_caught
@@ -107,13 +109,14 @@ test "any stretch of the author's words catches every error in it, however many"
     last = rng.between(first, page.goblins.size - 1)
     stretch = page.goblins[first].span.joined(page.goblins[last].span)
 
-    typed = excerpt(
-      clean,
-      stretch,
-      words_beyond(page.goblins[first].kind, edit rng),
-      words_beyond(page.goblins[last].kind, edit rng),
-    )
-    for index in first..=last { expect catches(page, index, typed) }
+    before = words_beyond(page.goblins[first].kind, edit rng)
+    after = words_beyond(page.goblins[last].kind, edit rng)
+    (bare, as_written) =
+      (excerpt(clean, stretch, before, after), passage(clean, stretch, before, after))
+    for index in first..=last {
+      expect catches(page, index, as_written)
+      expect page.goblins[index].kind.is_missing_mark() or catches(page, index, bare)
+    }
   }
 }
 
@@ -122,7 +125,7 @@ test "any error that a repetitive page has room for is caught by its right words
   clean = repetitive_page(edit rng)
   for kind in Kind.all {
     site = rng.choice(sites.find(kind, clean)) else continue
-    typed = excerpt(clean, site.goblin.span, rng.below(3), rng.below(3))
+    typed = right_words(clean, site.goblin, rng.below(3), rng.below(3))
     expect catches(page_with_site(clean, site), 0, typed)
   }
 }
@@ -134,12 +137,14 @@ fn hastily(word: Str) -> Text {
   if pieces == ["it", "s"] { "it's" } else { pieces.join("") }
 }
 
-test "every error is caught without typing capitals, accents or apostrophes" {
+test "without capitals, accents or apostrophes, every error but a missing mark is caught" {
   clean = test_pages()[each(0..test_pages().size)]
   for site in Kind.all.flat_map(kind => sites.find(kind, clean)) {
     right = excerpt(clean, site.goblin.span, 1, 1)
     typed = right.words().map(word => hastily(word)).join(" ")
-    if typed != right { expect catches(page_with_site(clean, site), 0, typed) }
+    if typed != right {
+      expect catches(page_with_site(clean, site), 0, typed) != site.goblin.kind.is_missing_mark()
+    }
   }
 }
 
@@ -206,7 +211,7 @@ test "a reader with one blind spot gets more of that kind on the next page" (
         has_missed = true
       } else {
         page = app.round.page
-        app.correct_at(excerpt(page.clean, goblin.span, 1, 1), page.shown_spans()[index])
+        app.correct_at(right_words(page.clean, goblin, 1, 1), page.shown_spans()[index])
       }
     }
 

@@ -57,11 +57,31 @@ pub fn page_with_site(clean: Str, site: sites.Site) -> Page {
 }
 
 // The words that a span touches, with some more on each side.
-pub fn excerpt(text: Str, span: Span, before: Int, after: Int) -> Text {
+fn words_around(text: Str, span: Span, before: Int, after: Int) -> List<words.Word> {
   all = words.split(text)
   first = all.find_where(word => word.span.overlaps(span)) else panic("it touches no word")
   last = all.find_last_where(word => word.span.overlaps(span)) else panic("it touches no word")
-  all[max(first - before, 0)..min(last + 1 + after, all.size)].map(word => word.text).join(" ")
+  all[max(first - before, 0)..min(last + 1 + after, all.size)]
+}
+
+// Those words without their punctuation.
+pub fn excerpt(text: Str, span: Span, before: Int, after: Int) -> Text {
+  words_around(text, span, before, after).map(word => word.text).join(" ")
+}
+
+// Those words just as they're written, from one white space to another.
+pub fn passage(text: Str, span: Span, before: Int, after: Int) -> Text {
+  around = words_around(text, span, before, after)
+  var start = around[0].span.start, end = around[around.size - 1].span.end
+  while start > 0 and not text[start - 1].is_space() { start -= 1 }
+  while end < text.size and not text[end].is_space() { end += 1 }
+  text[start..end].words().list().join(" ")
+}
+
+// The author's words around an error, with punctuation only if it's a missing mark.
+pub fn right_words(clean: Str, goblin: Goblin, before: Int, after: Int) -> Text {
+  if goblin.kind.is_missing_mark() { return passage(clean, goblin.span, before, after) }
+  excerpt(clean, goblin.span, before, after)
 }
 
 // Every phrase of this many words.

@@ -15,11 +15,14 @@ pub spec fn is_right_for(
   error: Span,
   clean: [Word],
   place: Place,
-  typed: [Text],
+  typed: [Word],
 ) -> Bool {
+  word = middle_word(clean, goblin.span)
   any change in place.edits {
     undoes(change, goblin.kind, error)
-      and has_authors_words(typed, kept_word(change, error), clean, middle_word(clean, goblin.span))
+      and has_authors_words(typed, kept_word(change, error), clean, word)
+      and (change.action is not :add(_)
+        or has_authors_marks(typed, change.typed_before, clean, word))
   }
 }
 
@@ -33,8 +36,8 @@ spec fn undoes(change: Edit, kind: Kind, error: Span) -> Bool {
   change.span.overlaps(error) and match change.action {
     :insert(offset) => kind is :missing_word and error.start < offset < error.end
     :remove => kind is :doubled_word
-    :replace => kind is not :missing_word and kind is not :doubled_word
-    :add(_) => false
+    :replace => kind is :lookalike_word | :lookalike_letter | :transposed_letters | :respelled_name
+    :add(mark) => mark is :full_stop and kind is :missing_full_stop
   }
 }
 
@@ -44,10 +47,20 @@ spec fn kept_word(change: Edit, error: Span) -> Int {
   change.typed_before - if change.action is :remove and is_in_second_half { 1 } else { 0 }
 }
 
-spec fn has_authors_words(typed: [Text], at: Int, clean: [Word], word: Int) -> Bool {
-  every index, key in typed {
+spec fn has_authors_words(typed: [Word], at: Int, clean: [Word], word: Int) -> Bool {
+  every index, each in typed {
     if at - 2 <= index <= at + 2 {
-      clean.get(word + index - at) is some(right) and right.key == key
+      clean.get(word + index - at) is some(right) and right.key == each.key
+    }
+  }
+}
+
+// No error puts a mark on the page, so a typed one that isn't the author's is one that she added.
+spec fn has_authors_marks(typed: [Word], at: Int, clean: [Word], word: Int) -> Bool {
+  every index, each in typed {
+    if at - 2 <= index <= at + 2 {
+      clean.get(word + index - at) is some(right)
+        and every mark in each.marks { right.marks.has(mark) }
     }
   }
 }
@@ -65,16 +78,16 @@ pub fn mended(page: Page, place: Place, typed: Str) -> List<Size> {
         page.shown_spans()[index],
         words.split(page.clean),
         place,
-        words.keys(typed),
+        words.split(typed),
       )
   }
 
-  (clean, typed_keys, spans) = (words.split(page.clean), words.keys(typed), page.shown_spans())
+  (clean, typed_words, spans) = (words.split(page.clean), words.split(typed), page.shown_spans())
   var indexes = List<Size>()
   for index, goblin in page.goblins {
     invariant every done in indexes { done < index and not page.goblins[done].is_caught }
 
-    if not goblin.is_caught and mends(goblin, spans[index], clean, place, typed_keys) {
+    if not goblin.is_caught and mends(goblin, spans[index], clean, place, typed_words) {
       indexes.push(index)
     }
   }
@@ -94,16 +107,22 @@ pub proof fn credit_needs_the_authors_word(page: Page, typed: Str, place: Place,
   }
 
   prove every change in place.edits { change.action is :remove or change.typed_before < keys.size }
-  prove is_right_for(page.goblins[index], page.shown_spans()[index], clean, place, keys)
+  prove is_right_for(
+    page.goblins[index],
+    page.shown_spans()[index],
+    clean,
+    place,
+    words.split(typed),
+  )
 }
 
-fn mends(goblin: Goblin, error: Span, clean: [Word], place: Place, typed: [Text]) -> Bool {
+fn mends(goblin: Goblin, error: Span, clean: [Word], place: Place, typed: [Word]) -> Bool {
   claim result == is_right_for(goblin, error, clean, place, typed)
 
   word = word_at_issue(clean, goblin)
   place.edits.any(
     change => undoing_word(change, goblin.kind, error) is some(at)
-      and agrees(typed, at, clean, word)
+      and agrees(typed, at, clean, word, goblin.kind.is_missing_mark())
   )
 }
 
@@ -123,6 +142,7 @@ fn undoing_word(change: Edit, kind: Kind, error: Span) -> Int? {
     :doubled_word => change.action is :remove
     :lookalike_word | :lookalike_letter | :transposed_letters | :respelled_name =>
       change.action is :replace
+    :missing_full_stop => change.action is :add(:full_stop)
   }
 
   if not suits_kind or not change.span.overlaps(error) { return none }
@@ -133,17 +153,21 @@ fn undoing_word(change: Edit, kind: Kind, error: Span) -> Int? {
   if is_second_copy { change.typed_before - 1 } else { change.typed_before }
 }
 
-// Whether the typed words around `at` are the clean page's around `word`.
-fn agrees(typed: [Text], at: Int, clean: [Word], word: Size) -> Bool {
-  claim result == has_authors_words(typed, at, clean, word)
+// Whether the typed words around `at` are the clean page's around `word`, and if marks count, have
+// none that those lack.
+fn agrees(typed: [Word], at: Int, clean: [Word], word: Size, counts_marks: Bool) -> Bool {
+  claim result
+    == (has_authors_words(typed, at, clean, word)
+      and (not counts_marks or has_authors_marks(typed, at, clean, word)))
 
   for index in max(at - reach, 0)..min(at + reach + 1, typed.size) {
     // One word that differs is enough to break the rule.
-    prove clean.get(word + index - at)?.key == typed[index]
+    prove clean.get(word + index - at)?.key == typed[index].key
       or not has_authors_words(typed, at, clean, word)
 
     right = clean.get(word + index - at) else return false
-    if right.key != typed[index] { return false }
+    if right.key != typed[index].key { return false }
+    if counts_marks and not typed[index].marks.all(mark => right.marks.has(mark)) { return false }
   }
 
   true

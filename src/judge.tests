@@ -104,7 +104,7 @@ test "a short correction is a catch just where writing it in restores the page" 
   pages = test_pages()
   for source in [repetitive_page(edit rng), pages[rng.below(pages.size)]] {
     clean = around_a_break(source, edit rng)
-    for kind in Kind.all {
+    for kind in Kind.all.filter(each => not each.is_missing_mark()) {
       site = rng.choice(sites.find(kind, clean)) else continue
       page = page_with_site(clean, site)
       for typed in corrections_near(words.keys(clean), site.word) {

@@ -16,11 +16,16 @@ fn after_missing(kinds: [Kind]) -> Record {
 
 fn Page.count_of(self, kind: Kind) -> Size { @goblins.count(goblin => goblin.kind == kind) }
 
-test "a full page gets a handful of errors, each of which changes a word" (seed: Int, choice: u8) {
+test "a full page gets a handful of errors, each of which changes a word or a mark" (
+  seed: Int,
+  choice: u8,
+) {
   page = planted(story_pages[choice % story_pages.size], seed)
   expect 4 <= page.goblins.size <= 6
   for goblin in page.goblins {
-    expect words.keys(goblin.wrong) != words.keys(goblin.span.in_text(page.clean))
+    right = goblin.span.in_text(page.clean)
+    expect (words.keys(goblin.wrong) == words.keys(right)) == goblin.kind.is_missing_mark()
+    expect goblin.wrong != right
   }
 }
 
@@ -118,7 +123,7 @@ test "a short text still gets other kinds after one has been missed" {
 
 // Each copy of the phrase has room for every kind but a doubled word, which needs a line break.
 fn roomy_page(copies: Size) -> Text {
-  typeset.pages("so Anna had a quiet room too ".repeat(copies))[0]
+  typeset.pages(`So Anna had a quiet "den" so. `.repeat(copies))[0]
 }
 
 test "no kind stops coming up, whatever was missed and however short the page is" (

@@ -1,4 +1,4 @@
-import ./helpers { page_with }
+import ./helpers { page_with, story_pages }
 
 // It reads "They went to the / the old mill with a bag flour, and lost there way in the drak."
 fn mill_round() -> Round {
@@ -178,4 +178,28 @@ test "marks make no difference to catching a wrong word" {
     "She had books in one hand and a letter.",
     (:lookalike_word, "hand", "band"),
   ) == :caught([:lookalike_word])
+}
+
+// It reads "at the harbour It did not say".
+fn harbour_round() -> Round {
+  Round.new(page_with(story_pages[0], [(:missing_full_stop, "harbour.", "harbour")]))
+}
+
+test "a missing full stop is caught by typing it after its word" {
+  var round = harbour_round()
+  expect round.correct(each("harbour.", "harbour. it", "the harbour. It did not Say"))
+    == :caught([:missing_full_stop])
+  expect round.page.text() == story_pages[0] and round.false_alarms == 0
+}
+
+test "its words without it cost nothing, like any others that are on the page" {
+  var round = harbour_round()
+  expect round.correct(each("harbour it", "harbour, It", "quarter past six")) == :already_reads_so
+  expect round == harbour_round()
+}
+
+test "a wrong mark or a wrong word within two of it spoils the catch" {
+  var round = harbour_round()
+  typed = each(`harbour."`, "Harbour.", "at. the harbour.", "harbour. it Did", "harbour. it does")
+  expect round.correct(typed) == :false_alarm and round.page == harbour_round().page
 }

@@ -26,6 +26,7 @@ pub fn find(kind: Kind, text: Str) -> List<Site> {
       :lookalike_letter => respellings(word, misreadings(word.text))
       :transposed_letters => respellings(word, transpositions(word.text))
       :respelled_name => respellings(word, names.other_spellings(clean, index))
+      :missing_full_stop => lost_full_stops(clean, index)
     }
 
     for (span, wrong) in errors {
@@ -145,6 +146,37 @@ fn respellings(word: Word, spellings: [Text]) -> List<(Span, Text)> {
   spellings
     .filter(spelling => words.resemble(words.key_of(spelling), word.key))
     .map(spelling => (word.span, spelling))
+}
+
+// A single letter before a full stop is likely to be an abbreviation.
+const shortest_stopped_word = 2
+
+// Leaves out a full stop, but only where the next word's capital shows that one is missing.
+fn lost_full_stops(clean: [Word], index: Size) -> List<(Span, Text)> {
+  word = clean[index]
+  letters = word.text.char_list()
+  if letters.any(unicode.is_upper) or letters.count(unicode.is_lower) < shortest_stopped_word {
+    return []
+  }
+
+  next = clean.get(index + 1) else return []
+  space = next.gap.strip_prefix(".") else return []
+  if space.is_empty() or not unicode.trim(space).is_empty() { return [] }
+
+  lower_case = without_capital(next.text) else return []
+  if not clean.any(other => other.text == lower_case) { return [] }
+
+  [(Span { start: word.span.start, end: word.span.end + 1 }, copy word.text)]
+}
+
+// The word in lower case, if its only capital is its first letter.
+fn without_capital(word: Str) -> Text? {
+  letters = word.char_list()
+  if not unicode.is_upper(letters[0]) or letters[1..].any(unicode.is_upper) { return none }
+
+  // A few capitals, such as ℝ, have no lower case.
+  initial = unicode.lower_char(letters[0])
+  if initial == letters[0] { none } else { "{initial}{word[letters[0].utf8_size()..]}" }
 }
 
 // Names, numbers and abbreviations aren't plain. A reader couldn't know that one was wrong.

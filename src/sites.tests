@@ -71,3 +71,27 @@ test "letters are swapped along with their vowel signs" {
 test "a name is respelled though its accent is a character of its own" {
   expect not variants(:respelled_name, "Ask E\u{301}lodie, as E\u{301}lodie knows").is_empty()
 }
+
+test "a full stop goes from before a capitalized word that the page also has in lower case" {
+  expect variants(:missing_full_stop, "So it went. It rained.") == ["So it went It rained."]
+  expect variants(:missing_full_stop, "it won't.\n   It will") == ["it won't\n   It will"]
+  expect variants(:missing_full_stop, "été.\u{a0}Été") == ["été\u{a0}Été"]
+}
+
+test "any other full stop stays" {
+  text = each(
+    "left. Geoffrey",
+    "saw Ann. The",
+    "item b. The",
+    "in 1984. The",
+    "waited... The",
+    "(left). The",
+    "left . The",
+    "left.The",
+    `left." The`,
+    `left. "The`,
+    "left. the",
+    "left. THE",
+  )
+  expect variants(:missing_full_stop, "the {text}").is_empty()
+}

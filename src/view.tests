@@ -2,7 +2,7 @@
 import random { Rng }
 import unicode
 import extra/tui { Frame }
-import ./helpers { excerpt, page_with, repetitive_page, story_pages, test_pages }
+import ./helpers { excerpt, page_with, repetitive_page, right_words, story_pages, test_pages }
 import ./kind { Kind }
 import ./record { Outcome, Record }
 import ./typeset
@@ -265,7 +265,7 @@ fn next_keys(round: Round, edit rng: Rng) -> Text {
   word = rng.choice(words.split(text)) else panic("the page has words")
   (before, after) = (rng.below(2), rng.below(2))
   typed = match rng.below(6) {
-    0 | 1 => excerpt(page.clean, page.goblins[index].span, before, after)
+    0 | 1 => right_words(page.clean, page.goblins[index], before, after)
     2 => excerpt(text, page.shown_spans()[index], before, after) + "q"
     3 => excerpt(text, page.shown_spans()[index], before, after)
     4 => excerpt(text, word.span, before, after) + "q"
@@ -607,4 +607,15 @@ test "whatever she presses at the end, each miss is marked, and struck at most o
       expect outcomes.count(outcome => outcome is :caught) == left.count(goblin => goblin.is_caught)
     }
   }
+}
+
+// It reads "at the harbour It did not say".
+fn harbour_page() -> Page {
+  page_with(story_pages[0], [(:missing_full_stop, "harbour.", "harbour")])
+}
+
+test "a missing full stop lights up on its word, and the note puts it back" {
+  frame = frame_after(harbour_page(), done)
+  expect with_style(frame, missed_style) == ["harbour"] and pointed_at(frame) == [(6, "harbour")]
+  expect frame.text().contains("missing full stop: read “harbour.” ^^^^^^^\n")
 }
