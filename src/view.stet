@@ -16,6 +16,8 @@ const missed_style = Style { color: :red, bold: true, reverse: true }
 // The underline tells it from the other misses on a terminal without colors.
 const chosen_miss_style = Style { ..selected_style, underline: true }
 
+const how_marks_count = "A capital, full stop or quotation mark has to be typed to count."
+
 // This runs again after every key, so the state may only change inside a handler.
 pub fn show(edit app: App) {
   spec page = old app.round.page
@@ -89,6 +91,8 @@ fn reading(edit app: App) {
     })
   } else {
     ui.text("Type a few words as they should read. A name's first spelling is the right one.")
+    ui.text(how_marks_count)
+    ui.text("Leave out any that the page has, if you like, but don't add a wrong one.")
   }
 
   ui.row(gap: 1, () => {
@@ -110,8 +114,7 @@ fn reply_text(reply: Reply) -> Text {
   match reply {
     :caught(kinds) => "Caught: {kinds.map(kind => kind.label).join(", ")}."
     :false_alarm => "Stet. That isn't what the author wrote, so the page stands."
-    :already_reads_so =>
-      "The page already reads that way. Type it corrected, with a word each side."
+    :already_reads_so => "The page already reads that way. Type it corrected, with a word each side.\n{how_marks_count}"
     :no_such_place => "Nothing on the page is close to that. Try it with the words on each side."
     :several_places => "That could go in several places. Add a word or two."
   }

@@ -619,3 +619,18 @@ test "a missing full stop lights up on its word, and the note puts it back" {
   expect with_style(frame, missed_style) == ["harbour"] and pointed_at(frame) == [(6, "harbour")]
   expect frame.text().contains("missing full stop: read “harbour.” ^^^^^^^\n")
 }
+
+test "the hint says that a mark has to be typed, and all of it fits below the longest page" {
+  longest = typeset.pages("Yes.\n\n".repeat(16))[0]
+  screen = frame_after(Page.new(longest), "").text()
+  expect screen.contains("A capital, full stop or quotation mark has to be typed to count.")
+  expect screen.contains("don't add a wrong one.") and screen.contains(" 16    Yes.")
+}
+
+test "so does the reply to words that are on the page, whether or not a mark is missing there" {
+  keys = each("harbour it\r", "harbour, It\r", "quarter past six\r")
+  frame = frame_after(harbour_page(), keys)
+  expect frame.text().contains("The page already reads that way.")
+  expect frame.text().contains("A capital, full stop or quotation mark has to be typed to count.")
+  expect frame.runs() == frame_after(Page.new(harbour_page().text()), keys).runs()
+}
