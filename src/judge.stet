@@ -37,7 +37,9 @@ spec fn undoes(change: Edit, kind: Kind, error: Span) -> Bool {
     :insert(offset) => kind is :missing_word and error.start < offset < error.end
     :remove => kind is :doubled_word
     :replace => kind is :lookalike_word | :lookalike_letter | :transposed_letters | :respelled_name
-    :add(mark) => mark is :full_stop and kind is :missing_full_stop
+    :add(:full_stop) => kind is :missing_full_stop
+    :add(:capital) => kind is :missing_capital
+    :add(_) => false
   }
 }
 
@@ -143,6 +145,7 @@ fn undoing_word(change: Edit, kind: Kind, error: Span) -> Int? {
     :lookalike_word | :lookalike_letter | :transposed_letters | :respelled_name =>
       change.action is :replace
     :missing_full_stop => change.action is :add(:full_stop)
+    :missing_capital => change.action is :add(:capital)
   }
 
   if not suits_kind or not change.span.overlaps(error) { return none }

@@ -7,7 +7,8 @@ pub table Kind       | label: Str              | plural: Str {
   transposed_letters | "transposed letters"    | "transposed letters"
   respelled_name     | "name spelled two ways" | "names spelled two ways"
   missing_full_stop  | "missing full stop"     | "missing full stops"
+  missing_capital    | "missing capital"       | "missing capitals"
 }
 
 // An error of such a kind leaves every word spelled as it was.
-pub fn Kind.is_missing_mark(self) -> Bool { self is :missing_full_stop }
+pub fn Kind.is_missing_mark(self) -> Bool { self is :missing_full_stop | :missing_capital }

@@ -8,15 +8,57 @@ const shortest_name = 3
 // Other spellings for the word at this index, if it's a name that the page has already given. So
 // the first spelling on a page is always right, and the reader has it to check against.
 pub fn other_spellings(page: [Word], index: Size) -> List<Text> {
+  if not is_repeated_name(page, index) { return [] }
+
   word = page[index].text
   name = without_possessive(word)
-  if not is_name(page, name) { return [] }
-  if not page[..index].any(earlier => without_possessive(earlier.text) == name) { return [] }
 
   // A spelling that's already on the page may be somebody else's name.
   variants(name)
     .filter(variant => not page.any(other => without_possessive(other.text) == variant))
     .map(variant => variant + word[name.size..])
+}
+
+pub fn is_repeated_name(page: [Word], index: Size) -> Bool {
+  is_name(page, without_possessive(page[index].text)) and is_repeated(page, index)
+}
+
+fn is_repeated(page: [Word], index: Size) -> Bool {
+  name = without_possessive(page[index].text)
+  page[..index].any(earlier => without_possessive(earlier.text) == name)
+}
+
+// Words that often begin a sentence and aren't names, whether or not the page shows that.
+const common_words: List<Text> = words.keys("""
+  a about above after again all also although always an and another any as at because before
+  behind below besides between both but by can come could did do does don't down during each even
+  every everybody everyone everything far few first for from go had has have he her here his how
+  however if in inside instead is it its just last later let look many meanwhile more most much
+  must my neither never next no nobody none nor not nothing now of oh on once one only or other
+  our out outside over perhaps please several she should since so some somebody someone something
+  sometimes soon still such suddenly that the their then there these they this those though three
+  through to today tomorrow two under until up was we well were what when where which while who
+  why with without would yes yesterday yet you your
+  """)
+
+// Whether this capitalized word could be a name's first spelling. One that only begins sentences
+// looks like any other word, so it could be unless it's known in lower case.
+pub fn may_be_new_name(page: [Word], index: Size) -> Bool {
+  if is_repeated(page, index) { return false }
+
+  word = page[index]
+  is_initial = word.text.char_count() == 1 and word.marks.has(:full_stop)
+  if is_initial { return true }
+
+  // This is the "You" of "You're".
+  (stem, _) = word.text.replace("’", "'").cut('\'')
+  if stem == "I" { return false }
+
+  lower_case = unicode.lower(word.text)
+  is_known = common_words.has(word.key)
+    or common_words.has(unicode.lower(stem))
+    or page.any(other => other.text == lower_case)
+  not is_known or is_ever_mid_sentence(page, without_possessive(word.text))
 }
 
 fn without_possessive(word: Str) -> Str {
@@ -33,8 +75,10 @@ fn is_name(page: [Word], word: Str) -> Bool {
   if not letters.all(unicode.is_letter) { return false }
 
   lower_case = unicode.lower(word)
-  if page.any(other => other.text == lower_case) { return false }
+  not page.any(other => other.text == lower_case) and is_ever_mid_sentence(page, word)
+}
 
+fn is_ever_mid_sentence(page: [Word], word: Str) -> Bool {
   for index in 1..page.size {
     if without_possessive(page[index].text) == word
         and is_mid_sentence(page[index - 1], page[index]) {

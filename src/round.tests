@@ -1,4 +1,5 @@
 import ./helpers { page_with, story_pages }
+import ./span { Span }
 
 // It reads "They went to the / the old mill with a bag flour, and lost there way in the drak."
 fn mill_round() -> Round {
@@ -202,4 +203,38 @@ test "a wrong mark or a wrong word within two of it spoils the catch" {
   var round = harbour_round()
   typed = each(`harbour."`, "Harbour.", "at. the harbour.", "harbour. it Did", "harbour. it does")
   expect round.correct(typed) == :false_alarm and round.page == harbour_round().page
+}
+
+// It reads "in the other. the letter said", with any other errors.
+fn letter_round(others: [(Kind, Str, Str)]) -> Round {
+  var page = page_with(story_pages[0], others)
+  (before, _) = page.clean.cut_text("The letter")
+  span = Span { start: before.size, end: before.size + 3 }
+  expect page.plant(Goblin { kind: :missing_capital, span, wrong: "the" })
+  Round.new(page)
+}
+
+test "a missing capital is caught by typing it" {
+  var round = letter_round([])
+  expect round.correct(each("other. The letter", "other The letter")) == :caught([:missing_capital])
+  expect round.page.text() == story_pages[0]
+}
+
+test "scattering marks about is one false alarm, and the page stands" {
+  var round = letter_round([])
+  expect round.correct(each("other. The Letter", `"OTHER. THE LETTER."`)) == :false_alarm
+  expect round.false_alarms == 1 and round.page == letter_round([]).page
+}
+
+test "one correction can catch a missing mark and a wrong word" {
+  var round = letter_round([(:transposed_letters, "lighthouse", "lihgthouse")])
+  expect round.correct("other. The letter said that the lighthouse was")
+    == :caught([:missing_capital, :transposed_letters])
+}
+
+test "in lower case it catches just the wrong word, and the mark can be caught afterwards" {
+  var round = letter_round([(:transposed_letters, "lighthouse", "lihgthouse")])
+  expect round.correct("other. the letter said that the lighthouse was")
+    == :caught([:transposed_letters])
+  expect round.correct("The letter") == :caught([:missing_capital]) and round.false_alarms == 0
 }

@@ -27,6 +27,7 @@ pub fn find(kind: Kind, text: Str) -> List<Site> {
       :transposed_letters => respellings(word, transpositions(word.text))
       :respelled_name => respellings(word, names.other_spellings(clean, index))
       :missing_full_stop => lost_full_stops(clean, index)
+      :missing_capital => lost_capitals(clean, index)
     }
 
     for (span, wrong) in errors {
@@ -167,6 +168,28 @@ fn lost_full_stops(clean: [Word], index: Size) -> List<(Span, Text)> {
   if not clean.any(other => other.text == lower_case) { return [] }
 
   [(Span { start: word.span.start, end: word.span.end + 1 }, copy word.text)]
+}
+
+fn lost_capitals(clean: [Word], index: Size) -> List<(Span, Text)> {
+  word = clean[index]
+  lower_case = without_capital(word.text) else return []
+  can_go = names.is_repeated_name(clean, index)
+    or (begins_sentence(clean, index) and not names.may_be_new_name(clean, index))
+  if can_go { [(word.span, lower_case)] } else { [] }
+}
+
+// Whether the word begins a paragraph, or follows a full stop and white space. An opening quotation
+// mark may come before it.
+fn begins_sentence(clean: [Word], index: Size) -> Bool {
+  (gap, _) =
+    unicode.split_suffix_where(clean[index].gap, char => words.is_quote(char) or char is '\'' | '‘')
+
+  if gap.ends_with("\n{typeset.indent}") or (index == 0 and gap == typeset.indent) { return true }
+
+  // A sentence may run on after an ellipsis, whether or not its dots are spaced.
+  (punctuation, space) = unicode.split_suffix_where(gap, char => char.is_space())
+  earlier = punctuation.strip_suffix(".") else return false
+  not space.is_empty() and not unicode.trim(earlier).ends_with(".")
 }
 
 // The word in lower case, if its only capital is its first letter.

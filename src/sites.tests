@@ -1,3 +1,4 @@
+import ./helpers { story_pages }
 import ./page { Page }
 
 // The text with each error of this kind that it has room for.
@@ -94,4 +95,73 @@ test "any other full stop stays" {
     "left. THE",
   )
   expect variants(:missing_full_stop, "the {text}").is_empty()
+}
+
+test "a capital goes from the first word of a paragraph, or from one after a full stop" {
+  expect variants(:missing_capital, "   The end.\nIt came\n   Then I left. I did") == [
+    "   the end.\nIt came\n   Then I left. I did",
+    "   The end.\nit came\n   Then I left. I did",
+    "   The end.\nIt came\n   then I left. I did",
+    "   The end.\nIt came\n   Then I left. i did",
+  ]
+  expect variants(:missing_capital, "un été. Été") == ["un été. été"]
+}
+
+test "an opening quotation mark may come before it" {
+  before = each("   ", "so.\n   ", "so. ") + each("\"", "“", "'", "‘")
+  expect variants(:missing_capital, "{before}You’re late") == ["{before}you’re late"]
+}
+
+test "a name loses its capital anywhere, once the page has given it" {
+  expect variants(:missing_capital, "   Anna came. Ask Anna for Anna’s hat")
+    == ["   Anna came. Ask anna for Anna’s hat", "   Anna came. Ask Anna for anna’s hat"]
+}
+
+test "any other capital stays" {
+  text = each(
+    "The page began in the middle",
+    "so\nThe end",
+    "so? The end",
+    "so.The end",
+    `so." The end`,
+    `so, "The end`,
+    "so. (The end",
+    "so... The end",
+    "so . . . The end",
+    "so. THE end",
+    "ask McAdam, and McAdam",
+    "so. ℝ is. ℝ is",
+  )
+  expect variants(:missing_capital, text).is_empty()
+}
+
+test "a word that may be a name's first spelling keeps its capital" {
+  text = each(
+    "   Geoffrey stayed",
+    "she left. Geoffrey stayed",
+    "ask Mrs. Connolly",
+    "ask J. A. Smith",
+    "ask Mr. Brown for the brown one",
+    "a rose. Rose took it, as Rose would",
+  )
+  expect variants(:missing_capital, text).is_empty()
+}
+
+test "no name in the story loses its capital the first time that a page gives it" {
+  clean = story_pages[each(0..story_pages.size)]
+  lost = find(:missing_capital, clean).map(site => site.goblin.span.start)
+  expect lost.size >= 4
+  for name in ["Marian", "Philpott", "Geoffrey", "Connolly", "Skerry"] {
+    if clean.find_bytes(name) is some(first) { expect not lost.has(first) }
+  }
+}
+
+test "a word is the same word without its capital, in any alphabet" {
+  for code in 0..0x20000 {
+    char = Char.of(u32(code)) else continue
+    if without_capital("{char}") is some(lower_case) {
+      expect words.key_of(lower_case) == words.key_of("{char}")
+      expect words.split(lower_case).all(word => word.marks.is_empty())
+    }
+  }
 }

@@ -8,7 +8,7 @@ pub const measure = 66
 // line stick out, which would give it away.
 const narrowest = 59
 const line_widths = [63, measure, narrowest, 64, 61]
-const indent = "   "
+pub const indent = "   "
 const lines_per_page = 13
 
 // Fewer lines than this are too few to hide errors in, so they join the page before them.

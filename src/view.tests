@@ -634,3 +634,21 @@ test "so does the reply to words that are on the page, whether or not a mark is 
   expect frame.text().contains("A capital, full stop or quotation mark has to be typed to count.")
   expect frame.runs() == frame_after(Page.new(harbour_page().text()), keys).runs()
 }
+
+// It reads "It rained. the dog barked at the dog next door."
+fn dog_page() -> Page {
+  page_with("It rained. The dog barked at the dog next door.", [(:missing_capital, "The", "the")])
+}
+
+test "a capital that could go in two places is asked about, unless more words settle it" {
+  expect shows(dog_page(), "The dog\r", "That could go in 2 places.")
+  expect shows(dog_page(), "The dog\r\r", "Caught: missing capital.")
+  expect shows(dog_page(), "The dog\r{right_arrow}\r{done}", "0 of 1 goblin, with 1 false alarm")
+  expect shows(dog_page(), "rained. The dog\r", "Caught: missing capital.")
+}
+
+test "the question is the same where the author left the capital out" {
+  keys = "The dog\r" + each("", right_arrow)
+  expect frame_after(dog_page(), keys).runs()
+    == frame_after(Page.new(dog_page().text()), keys).runs()
+}
