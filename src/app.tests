@@ -199,7 +199,7 @@ test "a reader with one blind spot gets more of that kind on the next page" (
   blind_spot: Kind,
   seed: Int,
 ) {
-  var app = App.new([story_pages[0]], 0, seed), has_missed = false
+  var app = App.new([helpers.page_of_every_kind], 0, seed), has_missed = false
   for _ in 0..3 {
     goblins = app.round.page.goblins
     if has_missed {

@@ -11,6 +11,9 @@ const story: Str = embed "sample.txt"
 
 pub const story_pages: List<Text> = typeset.pages(story)
 
+// The first page has no quotation marks.
+pub const page_of_every_kind: Text = story_pages[1]
+
 // A page in which each `(kind, right, wrong)` is planted at the last place that has the right
 // words.
 pub fn page_with(clean: Str, errors: [(Kind, Str, Str)]) -> Page {

@@ -39,7 +39,7 @@ spec fn undoes(change: Edit, kind: Kind, error: Span) -> Bool {
     :replace => kind is :lookalike_word | :lookalike_letter | :transposed_letters | :respelled_name
     :add(:full_stop) => kind is :missing_full_stop
     :add(:capital) => kind is :missing_capital
-    :add(_) => false
+    :add(:opening_quote | :closing_quote) => kind is :missing_quote
   }
 }
 
@@ -146,6 +146,7 @@ fn undoing_word(change: Edit, kind: Kind, error: Span) -> Int? {
       change.action is :replace
     :missing_full_stop => change.action is :add(:full_stop)
     :missing_capital => change.action is :add(:capital)
+    :missing_quote => change.action is :add(:opening_quote | :closing_quote)
   }
 
   if not suits_kind or not change.span.overlaps(error) { return none }

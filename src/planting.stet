@@ -56,9 +56,11 @@ pub fn plant(clean: Str, record: Record, edit rng: Rng) -> Page {
 }
 
 // Two errors that each fit in a line could make it stick out together, which would give them away.
+// Without both of a pair of quotation marks, nothing would show that either was missing.
 fn can_share_page(one: Site, other: Site) -> Bool {
   (one.word - other.word).abs() >= spacing
     and (one.widened_line is none or one.widened_line != other.widened_line)
+    and (one.partner is none or other.partner != one.word)
 }
 
 fn kinds_in(free: [Site]) -> List<Kind> {

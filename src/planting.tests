@@ -1,5 +1,5 @@
 import unicode
-import ./helpers { repetitive_page, story_pages, test_pages }
+import ./helpers { page_of_every_kind, repetitive_page, story_pages, test_pages }
 import ./record_view
 import ./typeset
 
@@ -75,7 +75,7 @@ test "a line that has room for either of two doubled words doesn't get both" (se
 }
 
 test "the same page gets fresh errors each time, of every kind" {
-  pages = List.filled_by(50, seed => planted(story_pages[0], seed))
+  pages = List.filled_by(50, seed => planted(page_of_every_kind, seed))
   expect Set.of(pages.map(page => page.text())).size == 50
   for kind in Kind.all {
     expect pages.any(page => page.goblins.any(goblin => goblin.kind == kind))
@@ -96,7 +96,7 @@ test "any text can be planted and restored" (parts: List<Text>, seed: Int) {
 
 test "the kind that's missed most comes at least twice" (kind: Kind, seed: Int) {
   record = after_missing(Kind.all + [kind])
-  expect planted(story_pages[0], seed, record).count_of(kind) >= 2
+  expect planted(page_of_every_kind, seed, record).count_of(kind) >= 2
 }
 
 test "a page with no names drills the kind that's missed next most" (seed: Int) {
@@ -107,7 +107,7 @@ test "a page with no names drills the kind that's missed next most" (seed: Int) 
 
 test "the more a kind is missed the more it comes up, and the others still do" {
   record = after_missing(List.filled(6, Kind.doubled_word) + List.filled(3, Kind.lookalike_word))
-  pages = List.filled_by(100, seed => planted(story_pages[0], seed, record))
+  pages = List.filled_by(100, seed => planted(page_of_every_kind, seed, record))
   totals = Map.of(Kind.all, kind => (kind, pages.sum(page => page.count_of(kind))))
   expect totals[:doubled_word] > totals[:lookalike_word]
   for kind, total in totals {
@@ -161,4 +161,9 @@ test "each kind that the reader is told to expect is on the next page, if it has
   page = planted(roomy_page(25), seed, record)
   promised = Kind.all.filter(kind => record_view.forecast(record).contains(kind.plural))
   expect promised.filter(kind => page.count_of(kind) == 0) == []
+}
+
+test "a quotation never loses both of its marks" (seed: Int) {
+  clean = typeset.pages(`"` + "1 ".repeat(90) + `1"`)[0]
+  expect sites.find(:missing_quote, clean).size == 2 and planted(clean, seed).goblins.size == 1
 }

@@ -238,3 +238,26 @@ test "in lower case it catches just the wrong word, and the mark can be caught a
     == :caught([:transposed_letters])
   expect round.correct("The letter") == :caught([:missing_capital]) and round.false_alarms == 0
 }
+
+// It reads `"You're late, said the boy.`
+fn late_round() -> Round {
+  Round.new(page_with(story_pages[1], [(:missing_quote, `late,"`, "late,")]))
+}
+
+test "a missing quotation mark is caught by one of any shape, and the author's comes back" {
+  var round = late_round()
+  expect round.correct(each(`late," said`, "late” said")) == :caught([:missing_quote])
+  expect round.page.text() == story_pages[1]
+
+  var curly =
+    Round.new(page_with("“You’re late,” said he.", [(:missing_quote, "“You’re", "You’re")]))
+  expect curly.correct(`"youre`) == :caught([:missing_quote])
+  expect curly.page.text() == "“You’re late,” said he."
+}
+
+test "one on the wrong word or the wrong side is a false alarm, and none costs nothing" {
+  var round = late_round()
+  expect round.correct(each(`late, "said`, `"late said`, `"late" said`)) == :false_alarm
+  expect round.correct(each("late said", "late,' said")) == :already_reads_so
+  expect round.false_alarms == 1 and round.page == late_round().page
+}

@@ -4,12 +4,14 @@ import ./kind { Kind }
 import ./lookalikes
 import ./names
 import ./page { Goblin }
+import ./quotes
 import ./span { Span }
 import ./typeset
 import ./words { Word }
 
 // An error that could be planted, with the indexes of its word and of any line that it makes wider.
-pub data Site { word: Size, widened_line: Size?, goblin: Goblin }
+// For a missing quotation mark, `partner` is the word that has the other of the pair.
+pub data Site { word: Size, widened_line: Size?, partner: Size?, goblin: Goblin }
 
 pub fn find(kind: Kind, text: Str) -> List<Site> {
   claim every site in result { site.goblin.kind == kind and not site.goblin.is_caught }
@@ -17,8 +19,10 @@ pub fn find(kind: Kind, text: Str) -> List<Site> {
   // An accent may be saved as a character of its own, which mustn't be misread or respelled apart.
   clean = words.split(text).map(word => Word { ..word, text: unicode.nfc(word.text) })
   apostrophe = if text.contains("’") { "’" } else { "'" }
+  partners = quotes.partners(clean)
   var sites = List<Site>()
   for index, word in clean {
+    partner: Size? = if kind is :missing_quote { partners.get(index) } else { none }
     errors = match kind {
       :doubled_word => doublings(clean, index)
       :missing_word => omissions(clean, index)
@@ -28,12 +32,18 @@ pub fn find(kind: Kind, text: Str) -> List<Site> {
       :respelled_name => respellings(word, names.other_spellings(clean, index))
       :missing_full_stop => lost_full_stops(clean, index)
       :missing_capital => lost_capitals(clean, index)
+      :missing_quote => if partner is none { [] } else { quotes.omissions(text, clean, index) }
     }
 
     for (span, wrong) in errors {
       if not sticks_out(text, span, wrong) {
         widened_line = line_widened_by(text, span, wrong)
-        sites.push(Site { word: index, widened_line, goblin: Goblin { kind, span, wrong } })
+        sites.push(Site {
+          word: index,
+          widened_line,
+          partner,
+          goblin: Goblin { kind, span, wrong },
+        })
       }
     }
   }

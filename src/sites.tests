@@ -165,3 +165,35 @@ test "a word is the same word without its capital, in any alphabet" {
     }
   }
 }
+
+test "either of a pair of double quotation marks goes, straight or curly" {
+  expect variants(:missing_quote, `"You're late," he said`)
+    == [`You're late," he said`, `"You're late, he said`]
+  expect variants(:missing_quote, "He said—“Go”—and\nwent")
+    == ["He said—Go”—and\nwent", "He said—“Go—and\nwent"]
+  expect variants(:missing_quote, "“'Tis\nso!'”") == ["'Tis\nso!'”", "“'Tis\nso!'"]
+}
+
+test "a page may begin and end inside other quotations" {
+  expect variants(:missing_quote, `so," he said. "Go." And "then`)
+    == [`so," he said. Go." And "then`, `so," he said. "Go. And "then`]
+}
+
+test "one stays if it's single, or its partner isn't on the page or in its paragraph" {
+  text = each("'Go,' he ‘said’", `"Go on`, `go on"`, `on" and "on`, "\"Go\n   on\"", `" Go "`)
+  expect variants(:missing_quote, text).is_empty()
+  expect variants(:missing_quote, "“Go.\n   “Stay.”") == ["“Go.\n   Stay.”", "“Go.\n   “Stay."]
+}
+
+test "one stays if two words would run together, or another would stand in for it" {
+  expect variants(:missing_quote, `"Go"he said`) == [`Go"he said`]
+  expect variants(:missing_quote, `""Go on" now`) == [`""Go on now`]
+}
+
+test "a text can have stops and quotation marks, and room to lose none of them" {
+  prose = `Mrs. Connolly left. Geoffrey stayed with J. Smith and waited... The end came. `
+    + `I saw 'the whale'. "It never closes`
+  [clean] = typeset.pages(prose) else panic("it's one page")
+  expect find(each(Kind.missing_full_stop, Kind.missing_quote), clean).is_empty()
+  expect find(:missing_capital, clean).map(site => site.goblin.wrong) == ["i", "it"]
+}

@@ -652,3 +652,12 @@ test "the question is the same where the author left the capital out" {
   expect frame_after(dog_page(), keys).runs()
     == frame_after(Page.new(dog_page().text()), keys).runs()
 }
+
+test "a missing capital or quotation mark lights up on its word too" {
+  expect pointed_at(frame_after(dog_page(), done)) == [(1, "the")]
+  expect shows(dog_page(), done, "^^^ missing capital: read “The”")
+
+  page = page_with(story_pages[1], [(:missing_quote, `late,"`, "late,")])
+  expect pointed_at(frame_after(page, done)) == [(4, "late,")]
+  expect shows(page, done, `^^^^^ missing quotation mark: read “late,"”`)
+}

@@ -1,0 +1,52 @@
+// Pairs up the double quotation marks on a page, and leaves one out.
+import unicode
+import ./span { Span }
+import ./typeset
+import ./words { Word }
+
+// For each word that opens or closes a quotation, the index of the word at its other end. Both are
+// in one paragraph. They're paired by what they touch, since a page may begin inside a quotation.
+pub fn partners(page: [Word]) -> Map<Size, Size> {
+  var found = Map<Size, Size>(), unclosed = List<Size>()
+  for index, word in page {
+    if word.gap.contains("\n{typeset.indent}") { unclosed.clear() }
+    if word.marks.has(:opening_quote) { unclosed.push(index) }
+    if word.marks.has(:closing_quote) and unclosed.pop() is some(first) {
+      found[first] = index
+      found[index] = first
+    }
+  }
+
+  found
+}
+
+// Leaves out each quotation mark of the word at this index. An error takes in the word, its mark
+// and any punctuation between them.
+pub fn omissions(text: Str, page: [Word], index: Size) -> List<(Span, Text)> {
+  word = page[index]
+  var errors = List<(Span, Text)>()
+  for mark in word.marks {
+    nearest = match mark {
+      :opening_quote => quotes_in(text).last_where(each => each.end <= word.span.start)
+      :closing_quote => quotes_in(text).first_where(each => each.start >= word.span.end)
+      :capital | :full_stop => continue
+    }
+
+    // Nobody could put it back if two words ran together, or if another stood in for it.
+    quote = nearest else panic("a word's marks are in its text")
+    changed = words.split(text[..quote.start] + text[quote.end..])
+    if changed.map(each => each.key) != page.map(each => each.key) { continue }
+    if changed[index].marks.has(mark) { continue }
+
+    span = word.span.joined(quote)
+    errors.push((span, text[span.start..quote.start] + text[quote.end..span.end]))
+  }
+
+  errors
+}
+
+fn quotes_in(text: Str) -> List<Span> {
+  unicode.char_indices(text)
+    .filter(((_, char)) => words.is_quote(char))
+    .map(((start, char)) => Span { start, end: start + char.utf8_size() })
+}
