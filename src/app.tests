@@ -239,3 +239,32 @@ test "once every miss is struck, the next page is the one that an empty record g
   untouched.turn_page()
   expect app.round == untouched.round
 }
+
+test "missed full stops are drilled, and striking one takes out just the latest" (seed: Int) {
+  var learned = Record.new()
+  for _ in 0..6 { learned.note(:missing_full_stop, :missed) }
+  var app = App.new(story_pages, 0, seed, learned), left = 0
+  for index, goblin in copy app.round.page.goblins {
+    if goblin.kind is :missing_full_stop and left < 2 {
+      left += 1
+    } else {
+      page = app.round.page
+      app.correct_at(right_words(page.clean, goblin, 1, 1), page.shown_spans()[index])
+    }
+  }
+
+  app.finish_page()
+  expect left == 2 and app.round.strikable().size == 2
+
+  // She missed the first two, so any others were caught after them.
+  before = copy app.record
+  stops = app.round.page.goblins.count(goblin => goblin.kind is :missing_full_stop)
+  later = List.filled(stops - 2, record.Outcome.caught)
+  app.start_striking()
+  app.strike_chosen()
+  expect app.record.outcomes(:missing_full_stop)
+    == List.filled(5 - later.size, record.Outcome.missed) + later
+  for kind in Kind.all {
+    expect kind is :missing_full_stop or app.record.outcomes(kind) == before.outcomes(kind)
+  }
+}

@@ -266,3 +266,53 @@ test "a strike on a page that wasn't saved leaves the file alone" {
   expect has_logged("pages that weren't saved in your record: 1") and not has_logged("strikes")
   expect Fs.files["record.json"] == `{"recent":[["missing_word",["missed"]]]}`
 }
+
+test "a record from before the missing marks opens with its outcomes, and three empty rows" {
+  run_as_written()
+  old_record = `{"recent":[["doubled_word",["caught"]],["missing_word",["missed","caught"]],`
+    + `["lookalike_word",["missed"]],["lookalike_letter",["caught","caught"]],`
+    + `["transposed_letters",["caught","missed"]],["respelled_name",["missed","missed"]]]}`
+  Fs.files["record.json"] = copy old_record.bytes
+  Fs.files["book.txt"] = copy "* * *".bytes
+  Env.arguments = ["book.txt", "--record", "record.json"]
+  Stdin.after(1s, "{done}r")
+  Stdin.after(2s, quit)
+  expect main() == 0 and Fs.files["record.json"] == old_record
+  for row in [
+    "doubled words             · · · · · ✓",
+    "missing words             · · · · ✗ ✓  1 missed",
+    "lookalike words           · · · · · ✗  1 missed",
+    "lookalike letters         · · · · ✓ ✓",
+    "transposed letters        · · · · ✓ ✗  1 missed",
+    "names spelled two ways    · · · · ✗ ✗  2 missed",
+    "missing full stops        · · · · · ·",
+    "missing capitals          · · · · · ·",
+    "missing quotation marks   · · · · · ·",
+  ] {
+    expect has_shown(row)
+  }
+}
+
+// The record of one kind, as it's saved.
+fn saved_as(kind: Str, outcomes: Str) -> Text { `{"recent":[["` + kind + `",[` + outcomes + "]]]}" }
+
+test "a missing mark is saved under its own kind, and a strike takes out just its latest miss" {
+  run_as_written()
+
+  // Each text has room for just one kind.
+  (prose, kind) = each(
+    ("ox. Ox, Ox", "missing_full_stop"),
+    ("We go", "missing_capital"),
+    (`"go"`, "missing_quote"),
+  )
+  Fs.files["book.txt"] = copy prose.bytes
+  Fs.files["record.json"] = copy saved_as(kind, `"missed","caught"`).bytes
+  Env.arguments = ["book.txt", "--record", "record.json"]
+  Stdin.after(1s, done)
+  Stdin.after(3s, strike + quit)
+  expect main_while(() => {
+    expect Fs.files["record.json"] == saved_as(kind, `"missed","caught","missed"`)
+  }) == 0
+
+  expect Fs.files["record.json"] == saved_as(kind, `"missed","caught"`)
+}

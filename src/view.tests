@@ -661,3 +661,13 @@ test "a missing capital or quotation mark lights up on its word too" {
   expect pointed_at(frame_after(page, done)) == [(4, "late,")]
   expect shows(page, done, `^^^^^ missing quotation mark: read “late,"”`)
 }
+
+test "the record's screen has all nine kinds at 80 by 24, even with a warning below them" {
+  var app = app_with(harbour_page()), session = ui.Session.new((80, 24))
+  app.save_warning = "This page wasn't saved in your record."
+  session.send_keys("{done}r")
+  screen = render(edit session, edit app).text()
+  expect Kind.all.size == 9 and Kind.all.all(kind => screen.contains("  {kind.plural}  "))
+  expect screen.contains("missing full stops        · · · · · ✗  1 missed")
+  expect screen.contains("Expect more missing full stops.") and screen.contains("wasn't saved")
+}
