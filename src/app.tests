@@ -1,14 +1,15 @@
 // These play whole pages with freshly planted errors, as a reader would.
 import unicode
 import ./helpers {
-  excerpt, page_with_site, passage, repetitive_page, right_words, story_pages, test_pages,
+  excerpt, page_with_site, passage, punctuated_page, repetitive_page, right_words, story_pages,
+  test_pages,
 }
 import ./kind { Kind }
 import ./page { Page }
 import ./sites
 import ./span { Span }
 import ./typeset
-import ./words
+import ./words { Mark }
 
 fn new_app(choice: u8, seed: Int) -> App {
   pages = test_pages()
@@ -266,5 +267,92 @@ test "missed full stops are drilled, and striking one takes out just the latest"
     == List.filled(5 - later.size, record.Outcome.missed) + later
   for kind in Kind.all {
     expect kind is :missing_full_stop or app.record.outcomes(kind) == before.outcomes(kind)
+  }
+}
+
+// A page that gets plenty of missing marks, among other errors.
+fn page_missing_marks(clean: Str, edit rng: Rng) -> Page {
+  var learned = Record.new()
+  for kind in Kind.all.filter(each => each.is_missing_mark()) { learned.note(kind, :missed) }
+  planting.plant(clean, learned, edit rng)
+}
+
+test "a stretch as the author wrote it catches every missing mark in it, however it's punctuated" (
+  seed: Int,
+) {
+  var rng = random.new(seed)
+  page = page_missing_marks(punctuated_page(edit rng), edit rng)
+  for index, goblin in page.goblins {
+    if not goblin.kind.is_missing_mark() { continue }
+    for reach in [0, 3, 40] {
+      typed = passage(page.clean, goblin.span, rng.between(0, reach), rng.between(0, reach))
+      expect catches(page, index, typed)
+    }
+  }
+}
+
+// Each mark that the author has and the page lacks, with the index of its word.
+fn lost_marks(page: Page) -> List<(Size, Mark)> {
+  (clean, shown) = (words.split(page.clean), words.split(page.text()))
+  expect shown.map(word => word.key) == clean.map(word => word.key)
+
+  var lost = List<(Size, Mark)>()
+  for index, word in clean {
+    expect shown[index].marks.all(mark => word.marks.has(mark))
+    lost += word.marks.filter(mark => not shown[index].marks.has(mark)).map(mark => (index, mark))
+  }
+
+  lost
+}
+
+test "a missing mark takes one mark from its own word, and changes nothing else" (seed: Int) {
+  var rng = random.new(seed)
+  clean = punctuated_page(edit rng)
+  for kind in Kind.all.filter(each => each.is_missing_mark()) {
+    for site in sites.find(kind, clean) {
+      expect lost_marks(page_with_site(clean, site)) is [(word, _)] and word == site.word
+    }
+  }
+}
+
+test "a missing mark is caught just if it's typed, with no wrong mark within two words" (
+  seed: Int,
+) {
+  var rng = random.new(seed)
+  page = page_missing_marks(story_pages[rng.below(story_pages.size)], edit rng)
+  clean = words.split(page.clean)
+  for index, goblin in page.goblins {
+    if not goblin.kind.is_missing_mark() { continue }
+
+    var alone = Page.new(page.clean)
+    expect alone.plant(goblin)
+    [(word, lost)] = lost_marks(alone) else panic("it has lost one mark")
+
+    // She types most of the author's marks, and a few others.
+    (first, end) = (max(word - rng.below(8), 0), min(word + 1 + rng.below(8), clean.size))
+    var typed = "", is_right = true
+    for at in first..end {
+      marks =
+        Mark.all.filter(mark => rng.chance(if clean[at].marks.has(mark) { 0.7 } else { 0.04 }))
+      typed.add(helpers.with_marks(clean[at].text, marks) + " ")
+      if at == word and not marks.has(lost) { is_right = false }
+      if (at - word).abs() <= 2 and marks.any(mark => not clean[at].marks.has(mark)) {
+        is_right = false
+      }
+    }
+
+    expect catches(page, index, typed) == is_right
+  }
+}
+
+test "marks make no difference to catching the other kinds" (choice: u8, seed: Int) {
+  var rng = random.new(seed)
+  page = new_app(choice, seed).round.page
+  for index, goblin in page.goblins {
+    if goblin.kind.is_missing_mark() { continue }
+
+    phrase = words.keys(excerpt(page.clean, goblin.span, rng.below(3), rng.below(3)))
+    typed = phrase.map(word => helpers.with_marks(word, Mark.all.filter(_ => rng.chance(0.3))))
+    expect catches(page, index, typed.join(" "))
   }
 }

@@ -1,5 +1,6 @@
 // What the tests of several modules share.
 import random { Rng }
+import unicode
 import ./kind { Kind }
 import ./page { Goblin, Page }
 import ./sites
@@ -35,6 +36,7 @@ const other_prose = [
   "அவர்கள் நேற்று ஒரு புதிய பள்ளிக்கு சென்றார்கள் என்று அவன் சொன்னான் ",
   "나는 어제 도서관에서 재미있는 소설책을 읽었습니다 ",
   "It’s your turn to go to the top of the hill, Anna, and it’s Anna’s turn to sit in a tent. ",
+  "“It’s late,” said Anna—“too late to go to the mill.” It was. The boy said, “Go on, Anna”.\n\n",
   "to to too of off of a an a the the then than there their three ",
 ]
 
@@ -51,6 +53,33 @@ pub fn repetitive_page(edit rng: Rng) -> Text {
   rng.shuffle(edit vocabulary)
   variety = 2 + rng.below(vocabulary.size - 1)
   typeset.pages(List.filled_by(90, _ => vocabulary[rng.below(variety)]).join(" "))[0]
+}
+
+// A page of a few words, with capitals and punctuation thrown in anywhere.
+pub fn punctuated_page(edit rng: Rng) -> Text {
+  vocabulary: List<Text> = ["to", "To", "the", "The", "a", "A", "mill", "Anna", "it’s", "It’s"]
+  punctuation: List<Text> = [".", ".", "\"", "“", "”", "'", ",", "—", " ", "\n\n"]
+  var prose = ""
+  for _ in 0..80 {
+    if rng.chance(0.3) { prose.add(punctuation[rng.below(punctuation.size)]) }
+    prose.add(vocabulary[rng.below(vocabulary.size)])
+    while rng.chance(0.4) { prose.add(punctuation[rng.below(punctuation.size)]) }
+    if rng.chance(0.9) { prose.add(" ") }
+  }
+
+  typeset.pages(prose)[0]
+}
+
+// The word with just these marks.
+pub fn with_marks(word: Str, marks: [words.Mark]) -> Text {
+  initial = word.first_chars(1)
+  (opening, stop, closing) = (
+    if marks.has(:opening_quote) { "“" } else { "" },
+    if marks.has(:full_stop) { "." } else { "" },
+    if marks.has(:closing_quote) { "\"" } else { "" },
+  )
+  cased = if marks.has(:capital) { unicode.upper(initial) } else { unicode.lower(initial) }
+  opening + cased + word[initial.size..] + stop + closing
 }
 
 pub fn page_with_site(clean: Str, site: sites.Site) -> Page {

@@ -148,18 +148,11 @@ test "a first or last word that can go missing has a place wherever the rest sta
 }
 
 fn written(phrase: [Text], marks: [(Size, Text)]) -> Text {
-  var pieces = copy phrase
-  for (index, mark) in marks {
-    piece = copy pieces[index]
-    pieces[index] = match mark[..] {
-      "capital" => piece[..1].upper_ascii() + piece[1..]
-      "full_stop" => "{piece}."
-      "opening_quote" => "“{piece}"
-      else => "{piece}\""
-    }
-  }
-
-  pieces.join(" ")
+  List
+    .filled_by(phrase.size, index => {
+      helpers.with_marks(phrase[index], Mark.all.filter(mark => marks.has((index, mark.name))))
+    })
+    .join(" ")
 }
 
 // What the real search offers, in the model's terms.

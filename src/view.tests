@@ -264,11 +264,13 @@ fn next_keys(round: Round, edit rng: Rng) -> Text {
   (text, index) = (page.text(), rng.below(page.goblins.size))
   word = rng.choice(words.split(text)) else panic("the page has words")
   (before, after) = (rng.below(2), rng.below(2))
-  typed = match rng.below(6) {
+  typed = match rng.below(8) {
     0 | 1 => right_words(page.clean, page.goblins[index], before, after)
     2 => excerpt(text, page.shown_spans()[index], before, after) + "q"
     3 => excerpt(text, page.shown_spans()[index], before, after)
     4 => excerpt(text, word.span, before, after) + "q"
+    5 => excerpt(text, page.shown_spans()[index], before, after).upper_ascii()
+    6 => helpers.with_marks(word.text, rng.sample(words.Mark.all, 1))
     else => "to {word.text}"
   }
 
