@@ -49,17 +49,19 @@ pub fn places(text: Str, typed: Str) -> List<Place> {
   search = Search { page: words.split(text), typed: words.keys(typed), typed_marks }
   if search.typed.is_empty() { return [] }
 
-  merged(search.places_to_reword(is_on_page(text, typed)), search.places_to_mark())
+  rewordings = search.rewordings(is_on_page(text, typed))
+  to_reword = rewordings.map(fit => Place.new(search.span_of(fit), fit.edits))
+  merged(to_reword, search.places_to_mark()).map(place => search.with_marks(place, rewordings))
 }
 
-// The places that need the least change of words, and those where that could undo planted errors.
-fn Search.places_to_reword(self, is_already_on_page: Bool) -> List<Place> {
+// The fits that need the least change of words, and those that could undo planted errors.
+fn Search.rewordings(self, is_already_on_page: Bool) -> List<Fit> {
   require not @typed.is_empty()
   claim every slip: Slip {
-    if slip.is_between(@page, @typed) { is_offered(slip, @page, result) }
+    if slip.is_between(@page, @typed) { @is_found(slip, result) }
   }
 
-  claim every place in result { are_typed(place.edits, @typed.size) }
+  claim are_complete(result, @typed.size)
 
   var fits = List<Fit>(), undoings = List<Fit>()
   for first in 0..@page.size {
@@ -80,17 +82,14 @@ fn Search.places_to_reword(self, is_already_on_page: Bool) -> List<Place> {
   cost = if is_already_on_page { small_edit } else { least }
   offered = fits.filter(fit => fit.cost == cost) + undoings
   changing = offered.filter(fit => not @reads_as_typed(fit))
-  found = changing.map(fit => @place_of(fit))
-  prove are_complete(changing, @typed.size)
   prove every slip: Slip {
-    if slip.is_between(@page, @typed) { is_offered(slip, @page, found) }
+    if slip.is_between(@page, @typed) { @is_found(slip, changing) }
   } by {
     prove least == 1
     prove @is_found(slip, offered)
-    prove @is_found(slip, changing)
   }
 
-  found
+  changing
 }
 
 // The places that have the typed words, and lack a mark that was typed.
@@ -98,7 +97,10 @@ fn Search.places_to_mark(self) -> List<Place> {
   var found = List<Place>()
   for first in 0..@page.size {
     fit = @after_equal_words(Fit { first, end: first })
-    if fit.used == @typed.size and not @added_marks(fit).is_empty() { found.push(@place_of(fit)) }
+    if fit.used < @typed.size { continue }
+
+    edits = @added_marks(fit)
+    if not edits.is_empty() { found.push(Place.new(@span_of(fit), edits)) }
   }
 
   found
@@ -284,14 +286,23 @@ fn Search.reads_as_typed(self, fit: Fit) -> Bool {
   false
 }
 
-fn Search.place_of(self, fit: Fit) -> Place {
-  added = @added_marks(fit)
-  changes = if fit.edits.is_empty() { added } else { fit.edits }
-  Place {
-    span: Span { start: @page[fit.first].span.start, end: @page[fit.end - 1].span.end },
-    change: changes[0].span.joined(changes[changes.size - 1].span),
-    edits: fit.edits + added,
+fn Place.new(span: Span, edits: [Edit]) -> Place {
+  Place { span, change: edits[0].span.joined(edits[edits.size - 1].span), edits }
+}
+
+fn Search.span_of(self, fit: Fit) -> Span {
+  Span { start: @page[fit.first].span.start, end: @page[fit.end - 1].span.end }
+}
+
+// The place, with the marks that the fits inside it add. On a repetitive page, thousands of fits
+// may add the same ones.
+fn Search.with_marks(self, place: Place, fits: [Fit]) -> Place {
+  var added = Set<Edit>()
+  for fit in fits {
+    if place.span.covers(@span_of(fit)) { added.extend(@added_marks(fit)) }
   }
+
+  Place { ..place, edits: place.edits + added.keys() }
 }
 
 // An edit for each typed mark that the page lacks, on the words that the fit leaves as they are.

@@ -60,7 +60,14 @@ fn main() {
   play(sentence, [("", "Get cat."), ("get a cat\r\x04r", "· ✗ ✓ ✓")])
 
   // One neighbor is enough, even if the typed words are on the page already.
-  play("Get a cat. A cat is fun.", [("", "Get cat."), ("a cat\r", "Caught")])
+  play("Get a cat! A cat is fun.", [("", "Get cat!"), ("a cat\r", "Caught")])
+
+  // The only error here is a missing capital, which has to be typed.
+  play("We go.", [
+    ("", "we go."),
+    ("we go\r", "already reads"),
+    ("\x15We\r", "Caught: missing capital"),
+  ])
 
   // Each "a" could be missing or misspelled, anywhere on the page. Trying every way would never
   // end.
@@ -68,6 +75,10 @@ fn main() {
     ("", "page 1 of"),
     ("a an an an an ".repeat(40) + "\r", "Nothing on the page"),
   ])
+
+  // Here there are thousands of ways, and each adds three marks to every word.
+  marked = `"An." "A." "A." "A." "A." `.repeat(6) + `"A." `.repeat(220)
+  play("a ".repeat(495), [("", "page 1 of"), ("\x1b[200~{marked}\x1b[201~\r", "Stet.")])
 
   // This is three times as long as War and Peace, and a whole chapter is pasted as a correction.
   line = "It was the best of times to be a goblin in the proofs of a long book. "
