@@ -3,7 +3,7 @@ import ./kind { Kind }
 import ./locate { Edit, Place }
 import ./page { Goblin, Page }
 import ./span { Span }
-import ./words { Word }
+import ./words { Mark, Word }
 
 // Typed words have to be right this far to each side of an error. Planted errors are farther apart
 // than that, so copying out a second one unnoticed doesn't spoil the correction of the first.
@@ -37,9 +37,15 @@ spec fn undoes(change: Edit, kind: Kind, error: Span) -> Bool {
     :insert(offset) => kind is :missing_word and error.start < offset < error.end
     :remove => kind is :doubled_word
     :replace => kind is :lookalike_word | :lookalike_letter | :transposed_letters | :respelled_name
-    :add(:full_stop) => kind is :missing_full_stop
-    :add(:capital) => kind is :missing_capital
-    :add(:opening_quote | :closing_quote) => kind is :missing_quote
+    :add(mark) => kind == kind_without(mark)
+  }
+}
+
+spec fn kind_without(mark: Mark) -> Kind {
+  match mark {
+    :full_stop => :missing_full_stop
+    :capital => :missing_capital
+    :opening_quote | :closing_quote => :missing_quote
   }
 }
 
@@ -109,6 +115,30 @@ pub proof fn credit_needs_the_authors_word(page: Page, typed: Str, place: Place,
   }
 
   prove every change in place.edits { change.action is :remove or change.typed_before < keys.size }
+  prove is_right_for(
+    page.goblins[index],
+    page.shown_spans()[index],
+    clean,
+    place,
+    words.split(typed),
+  )
+}
+
+// Nor does she get credit for a missing mark without typing one of its kind on its word. Any that
+// she types there is the author's.
+pub proof fn credit_needs_the_authors_mark(page: Page, typed: Str, place: Place, index: Size) {
+  require locate.places(page.text(), typed).has(place), mended(page, place, typed).has(index)
+  require page.goblins[index].kind is :missing_full_stop | :missing_capital | :missing_quote
+
+  spec clean = words.split(page.clean)
+  spec kind = page.goblins[index].kind
+  claim any word in words.split(typed) {
+    clean.get(middle_word(clean, page.goblins[index].span)) is some(right)
+      and right.key == word.key
+      and (every mark in word.marks { right.marks.has(mark) })
+      and any mark in word.marks { kind_without(mark) == kind }
+  }
+
   prove is_right_for(
     page.goblins[index],
     page.shown_spans()[index],

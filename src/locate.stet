@@ -45,13 +45,30 @@ pub fn places(text: Str, typed: Str) -> List<Place> {
   // A word that's put on the page is one that was typed.
   claim every place in result { are_typed(place.edits, keys.size) }
 
+  // Wherever the page has the typed words and lacks one of their marks, a place is offered that
+  // adds it. No place adds a mark that wasn't typed.
+  spec marks = words.split(typed).map(word => word.marks)
+  claim every lack: Lack {
+    if lack.is_between(page, keys, marks) { lack.is_offered(page, result) }
+  }
+
+  claim every place in result { add_only_typed_marks(place.edits, marks) }
+
   typed_marks = words.split(typed).map(word => word.marks)
   search = Search { page: words.split(text), typed: words.keys(typed), typed_marks }
   if search.typed.is_empty() { return [] }
 
   rewordings = search.rewordings(is_on_page(text, typed))
   to_reword = rewordings.map(fit => Place.new(search.span_of(fit), fit.edits))
-  merged(to_reword, search.places_to_mark()).map(place => search.with_marks(place, rewordings))
+  to_mark = search.places_to_mark()
+  found = merged(to_reword, to_mark)
+  prove every slip: Slip {
+    if slip.is_between(page, keys) { is_offered(slip, page, found) }
+  } by {
+    prove is_offered(slip, page, to_reword)
+  }
+
+  search.with_marks(found, rewordings)
 }
 
 // The fits that need the least change of words, and those that could undo planted errors.
@@ -94,8 +111,21 @@ fn Search.rewordings(self, is_already_on_page: Bool) -> List<Fit> {
 
 // The places that have the typed words, and lack a mark that was typed.
 fn Search.places_to_mark(self) -> List<Place> {
+  claim every lack: Lack {
+    if lack.is_between(@page, @typed, @typed_marks) { lack.is_offered(@page, result) }
+  }
+
+  claim every place in result { @adds_typed_marks(place.edits) }
+
   var found = List<Place>()
   for first in 0..@page.size {
+    invariant every place in found { @adds_typed_marks(place.edits) }
+    invariant every lack: Lack {
+      if lack.first < first and lack.is_between(@page, @typed, @typed_marks) {
+        lack.is_offered(@page, found)
+      }
+    }
+
     fit = @after_equal_words(Fit { first, end: first })
     if fit.used < @typed.size { continue }
 
@@ -145,12 +175,16 @@ table most_cost(typed_words: Size) -> Int {
 
 // The typed words are held as their keys, and their marks.
 type Search { page: List<Word>, typed: List<Text>, typed_marks: List<List<Mark>> }
+  claim @typed_marks.size == @typed.size
 
 // A way to turn the page's words from `first` up to `end` into the first `used` typed words.
 type Fit { first: Size, end: Size, used: Size = 0, cost: Size = 0, edits: List<Edit> = [] }
   claim are_typed(@edits, @used)
+  claim every change in @edits { change.action is not :add(_) }
 
 fn Fit.after_edit(self, action: Action, span: Span, cost: Size = small_edit) -> Fit {
+  require action is not :add(_)
+
   Fit {
     first: @first,
     end: if action is :insert(_) { @end } else { @end + 1 },
@@ -294,29 +328,64 @@ fn Search.span_of(self, fit: Fit) -> Span {
   Span { start: @page[fit.first].span.start, end: @page[fit.end - 1].span.end }
 }
 
-// The place, with the marks that the fits inside it add. On a repetitive page, thousands of fits
+// Gives each place the marks that the fits inside it add. On a repetitive page, thousands of fits
 // may add the same ones.
-fn Search.with_marks(self, place: Place, fits: [Fit]) -> Place {
-  var added = Set<Edit>()
-  for fit in fits {
-    if place.span.covers(@span_of(fit)) { added.extend(@added_marks(fit)) }
+fn Search.with_marks(self, found: [Place], fits: [Fit]) -> List<Place> {
+  claim result.size == found.size
+  claim every index, place in result { @is_with_marks(found[index], place) }
+
+  var marked = List<Place>()
+  for done, place in found {
+    invariant marked.size == done
+    invariant every index, each in marked { @is_with_marks(found[index], each) }
+
+    marked.push(Place { ..place, edits: place.edits + @marks_added_in(place.span, fits) })
   }
 
-  Place { ..place, edits: place.edits + added.keys() }
+  marked
+}
+
+fn Search.marks_added_in(self, span: Span, fits: [Fit]) -> List<Edit> {
+  claim @adds_typed_marks(result)
+
+  var added = Set<Edit>()
+  for fit in fits {
+    invariant @adds_typed_marks(added.keys())
+
+    if span.covers(@span_of(fit)) { added.extend(@added_marks(fit)) }
+  }
+
+  added.keys()
 }
 
 // An edit for each typed mark that the page lacks, on the words that the fit leaves as they are.
 fn Search.added_marks(self, fit: Fit) -> List<Edit> {
+  claim @adds_typed_marks(result)
+  claim every lack: Lack {
+    if fit.edits.is_empty()
+        and lack.first == fit.first
+        and lack.is_between(@page, @typed, @typed_marks) {
+      lack.is_mended_in(@page, result)
+    }
+  }
+
   var added = List<Edit>()
   for index, marks in @typed_marks {
+    invariant @adds_typed_marks(added)
+    invariant every lack: Lack {
+      if fit.edits.is_empty()
+          and lack.first == fit.first
+          and lack.at < index
+          and lack.is_between(@page, @typed, @typed_marks) {
+        lack.is_mended_in(@page, added)
+      }
+    }
+
     if marks.is_empty() { continue }
 
     word = @page[fit.word_kept_for(index) else continue]
-    for mark in marks {
-      if not word.marks.has(mark) {
-        added.push(Edit { action: :add(mark), span: word.span, typed_before: index })
-      }
-    }
+    lacking = marks.filter(mark => not word.marks.has(mark))
+    added += lacking.map(mark => Edit { action: :add(mark), span: word.span, typed_before: index })
   }
 
   added
@@ -324,6 +393,8 @@ fn Search.added_marks(self, fit: Fit) -> List<Edit> {
 
 // The index of the page's word that already reads as this typed one, or none if an edit makes it.
 fn Fit.word_kept_for(self, typed: Size) -> Int? {
+  claim if @edits.is_empty() { result == @first + typed }
+
   earlier = @edits.filter(change => change.typed_before <= typed)
   if earlier.any(change => change.typed_before == typed and change.action is not :remove) {
     return none

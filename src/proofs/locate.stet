@@ -53,3 +53,17 @@ spec fn has_edits_of(these: [Place], those: [Place]) -> Bool {
     }
   }
 }
+
+// Whether each of these edits adds a mark that was typed.
+spec fn Search.adds_typed_marks(self, edits: [Edit]) -> Bool {
+  every change in edits {
+    change.action is :add(mark) and is_typed_on(@typed_marks, change.typed_before, mark)
+  }
+}
+
+// Whether the second place is the first, with some typed marks added after its edits.
+spec fn Search.is_with_marks(self, before: Place, after: Place) -> Bool {
+  after.span == before.span
+    and before.edits.is_prefix_of(after.edits)
+    and @adds_typed_marks(after.edits[before.edits.size..])
+}
