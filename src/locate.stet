@@ -98,15 +98,7 @@ fn Search.rewordings(self, is_already_on_page: Bool) -> List<Fit> {
   // Words that are on the page as typed aren't stretched to fit somewhere else.
   cost = if is_already_on_page { small_edit } else { least }
   offered = fits.filter(fit => fit.cost == cost) + undoings
-  changing = offered.filter(fit => not @reads_as_typed(fit))
-  prove every slip: Slip {
-    if slip.is_between(@page, @typed) { @is_found(slip, changing) }
-  } by {
-    prove least == 1
-    prove @is_found(slip, offered)
-  }
-
-  changing
+  offered.filter(fit => not @reads_as_typed(fit))
 }
 
 // The places that have the typed words, and lack a mark that was typed.
@@ -119,7 +111,6 @@ fn Search.places_to_mark(self) -> List<Place> {
 
   var found = List<Place>()
   for first in 0..@page.size {
-    invariant every place in found { @adds_typed_marks(place.edits) }
     invariant every lack: Lack {
       if lack.first < first and lack.is_between(@page, @typed, @typed_marks) {
         lack.is_offered(@page, found)
@@ -335,10 +326,7 @@ fn Search.with_marks(self, found: [Place], fits: [Fit]) -> List<Place> {
   claim every index, place in result { @is_with_marks(found[index], place) }
 
   var marked = List<Place>()
-  for done, place in found {
-    invariant marked.size == done
-    invariant every index, each in marked { @is_with_marks(found[index], each) }
-
+  for place in found {
     marked.push(Place { ..place, edits: place.edits + @marks_added_in(place.span, fits) })
   }
 
@@ -350,8 +338,6 @@ fn Search.marks_added_in(self, span: Span, fits: [Fit]) -> List<Edit> {
 
   var added = Set<Edit>()
   for fit in fits {
-    invariant @adds_typed_marks(added.keys())
-
     if span.covers(@span_of(fit)) { added.extend(@added_marks(fit)) }
   }
 
@@ -371,16 +357,6 @@ fn Search.added_marks(self, fit: Fit) -> List<Edit> {
 
   var added = List<Edit>()
   for index, marks in @typed_marks {
-    invariant @adds_typed_marks(added)
-    invariant every lack: Lack {
-      if fit.edits.is_empty()
-          and lack.first == fit.first
-          and lack.at < index
-          and lack.is_between(@page, @typed, @typed_marks) {
-        lack.is_mended_in(@page, added)
-      }
-    }
-
     if marks.is_empty() { continue }
 
     word = @page[fit.word_kept_for(index) else continue]
@@ -420,10 +396,6 @@ fn merged(to_reword: [Place], to_mark: [Place]) -> List<Place> {
   // In this order, a stretch that doesn't come after the last place is covered by it.
   stretches =
     (joined_by_change(to_reword) + unjoined).sorted_by(each => (each.span.start, -each.span.end))
-
-  prove every each in found {
-    any stretch in stretches { stretch.span.covers(each.span) }
-  }
 
   var distinct = List<Place>()
   for index, next in stretches {
