@@ -215,5 +215,5 @@ fn without_capital(word: Str) -> Text? {
 // Names, numbers and abbreviations aren't plain. A reader couldn't know that one was wrong.
 fn is_plain(word: Str) -> Bool {
   word.char_list()
-    .all(char => (unicode.is_letter(char) or words.is_mark(char)) and not unicode.is_upper(char))
+    .all(char => (unicode.is_letter(char) or words.is_accent(char)) and not unicode.is_upper(char))
 }

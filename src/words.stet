@@ -80,12 +80,12 @@ fn is_letter_or_digit(char: Char) -> Bool { unicode.is_letter(char) or unicode.i
 fn is_apostrophe(char: Char) -> Bool { char is '\'' | '’' }
 
 // An accent or a vowel sign, which belongs to the letter before it.
-pub fn is_mark(char: Char) -> Bool { unicode.category(char) is :nonspacing_mark | :spacing_mark }
+pub fn is_accent(char: Char) -> Bool { unicode.category(char) is :nonspacing_mark | :spacing_mark }
 
 fn continues_word(char: Char) -> Bool {
   is_letter_or_digit(char)
     or is_apostrophe(char)
-    or is_mark(char)
+    or is_accent(char)
     or unicode.category(char) is :format
 }
 
