@@ -8,12 +8,13 @@ learns which kinds slip past you.
     tmp/main book.txt                               # any plain text in UTF-8
     tmp/main book.txt --page 3 --record mine.json   # and remember your weak spots for next time
 
-When you see a mistake, type a few words as they should read, and press Enter. Capitals and
-accents don't matter, and nor do apostrophes, except in *it's* and *we're*. Other punctuation counts
-as a space, so *to-day* is two words. A missing word needs just one of its neighbors. If the words
-could go in several places, choose one with the arrows and Enter. Press Ctrl-D when you're done with
-the page. If you've typed words and not sent them, it warns you, and a second Ctrl-D straight after
-ends the page without them. Then what you missed lights up:
+When you see a mistake, type a few words as they should read, and press Enter. You can type in lower
+case with no punctuation, unless it's a mark that's missing (see below). Accents don't matter, and
+nor do apostrophes, except in *it's* and *we're*. Other punctuation counts as a space, so *to-day*
+is two words. A missing word needs just one of its neighbors. If the words could go in several
+places, choose one with the arrows and Enter. Press Ctrl-D when you're done with the page. If you've
+typed words and not sent them, it warns you, and a second Ctrl-D straight after ends the page
+without them. Then what you missed lights up:
 
       4 uncle in the other. The letter said that the lighthouse was quite
       5 quite dry, that the stairs were safer than they looked, and
@@ -25,8 +26,21 @@ ends the page without them. Then what you missed lights up:
 Then `o` shows the original, `r` your record, and Enter the next page. Page Up and Page Down scroll,
 and Ctrl-Q quits. It looks best at 80 columns by 24 rows or more.
 
-There are six kinds of error: a word doubled across a line break, a missing word, a lookalike word
-(*form* for *from*), a lookalike letter (*rnorning*), transposed letters, and a name spelled two ways.
+There are nine kinds of error: a word doubled across a line break, a missing word, a lookalike word
+(*form* for *from*), a lookalike letter (*rnorning*), transposed letters, a name spelled two ways, a
+missing full stop, a missing capital, and a missing quotation mark.
+
+A word's first capital, a full stop and a double quotation mark are **marks**, and a missing one has
+to be typed to count. One word is enough, as in `harbour.`, `The` or `late,"`. A full stop belongs
+to the word before it, and a quotation mark to the word that it touches. Straight and curly ones are
+the same. Leaving a mark out asks for nothing, but typing one that the page lacks asks for it to be
+added, so `quarter Past six` is a false alarm. To catch a missing mark, your words have to be the
+author's for up to two on each side, and so do any marks that you add to them. Marks make no
+difference to catching the other six kinds, and one correction can catch both.
+
+Single quotation marks are left alone: they never go missing, and typing one does nothing. A double
+one goes only if both of its pair are on the page, in one paragraph. A word that might be a name
+keeps its capital the first time that a page has it.
 
 The program knows no grammar, so a planted error can now and then still be good English, such as
 *bought the milk* for *brought the milk*. If you missed one like that, you can **strike** it. Press
@@ -48,17 +62,21 @@ The proofs cover calls that return. They don't rule out a panic.
   undone, it's the clean page exactly.
 - No two planted errors overlap.
 
-**A correction.** These take as given how a text is split into words, which spellings count as the
-same word, and which words look alike.
+**A correction.** These take as given how a text is split into words, which marks each word has,
+which spellings count as the same word, and which words look alike.
 - A place is found wherever the page differs from your words by one misspelled word, one doubled
-  word, or one missing *a*, *an*, *of* or *to* that has a typed neighbor and no twin beside it. The
-  search's other places, and that it finds no more, are only tested.
+  word, or one missing *a*, *an*, *of* or *to* that has a typed neighbor and no twin beside it. One
+  is also found wherever the page has your words and lacks a mark that you typed. The search's other
+  places, and that it finds no more, are only tested.
 - When the search finds several places, you're asked about all of them, and the page and your score
   stay as they were. Two pages that read the same offer the same places, wherever their errors are.
 - The places that you're asked about are in reading order, and none is a part of another.
 - Only the place that you choose, or the one place found, is judged. An error is caught just if the
   search found the change that undoes it there, and your words are the author's for up to two on
-  each side. A wrong or missing word is never caught unless you typed the author's own.
+  each side. For a missing mark, every mark that you typed on those words has to be the author's too.
+- A wrong or missing word is never caught unless you typed the author's own. A missing mark is never
+  caught unless you typed its word with a mark of that kind, and with none that the author's lacks.
+  On a word with two quotation marks, that it takes the missing one is only tested.
 - If a judged correction catches nothing, it's one false alarm, and the page stands. One that has no
   place costs nothing, and nor does going back from a question.
 - Asking to end the page keeps any words that you haven't sent, and leaves it open, unless a warning
@@ -84,14 +102,19 @@ tested.
 
 ## What's only tested
 - Setting the file in pages changes nothing but white space.
-- Splitting text into words, and ignoring capitals, accents and apostrophes.
+- Splitting text into words, finding their marks, and ignoring accents and apostrophes.
 - Which words look alike is compared with a plain model.
 - The search offers just the places that a plain model of its rules does (src/locate_model.tests),
-  on every tiny page of three different words, and on larger ones that are drawn at random.
+  on every tiny page of three different words, and on larger ones that are drawn at random, with
+  marks and without. Typing marks loses none of the places that the bare words find.
 - The right words catch a planted error, or all the errors in a longer stretch, and a missing word
   needs only one neighbor. The proofs don't show that a planted error changes just the one word that
   the judge looks at. Corrections of up to three words are compared with writing them into the page
   by hand.
+- A stretch that's typed as the author wrote it catches every missing mark in it, and marks make no
+  difference to catching the other kinds.
+- Which marks can go missing, and that each such error takes one mark from one word. A quotation
+  never loses both of its marks, and a name's first spelling keeps its capital.
 - A full page gets at least four errors. They're five words apart, and make no line stick out.
 - Through drawn readings, with catches, false alarms and questions, every screen is the same as if
   the missed errors were the author's own words. At the end, just those light up, each with a note.
@@ -99,7 +122,8 @@ tested.
 - The next page has the two kinds that you miss most, if it has room, and the rest are drawn by
   their weights. No kind stops coming up, even on a short page.
 - The miss that's selected for a strike is in view, and it's the one that's struck.
-- The keys, the exit codes, and loading and saving the record, with its strikes.
+- The keys, the exit codes, and loading and saving the record, with its strikes. A record from
+  before there were missing marks still opens.
 
 ## What's checked as it runs
 - Each error covers whole characters of its page.
@@ -109,9 +133,9 @@ tested.
 ## The code
 | In src/ | What it does |
 |-|-|
-| typeset, words, span | Sets prose in pages, and finds its words |
+| typeset, words, span | Sets prose in pages, and finds its words and their marks |
 | page, kind | A clean page and its errors |
-| sites, lookalikes, names, planting | Lists the errors that a page has room for, and chooses some |
+| sites, lookalikes, names, quotes, planting | Lists the errors that a page has room for, and chooses some |
 | locate, judge, round | Finds a correction's place from the visible text alone, and then judges it |
 | slip, proofs/ | Terms and lemmas that only the proofs use |
 | record, record_file | What has slipped past the reader |

@@ -261,3 +261,9 @@ test "one on the wrong word or the wrong side is a false alarm, and none costs n
   expect round.correct(each("late said", "late,' said")) == :already_reads_so
   expect round.false_alarms == 1 and round.page == late_round().page
 }
+
+test "a word with both quotation marks needs the one that's missing" {
+  error = (Kind.missing_quote, `Go"`, "Go")
+  expect reply_to(`"Go`, `He said "Go" twice.`, error) == :already_reads_so
+  expect reply_to(each(`go"`, `"Go"`), `He said "Go" twice.`, error) == :caught([:missing_quote])
+}
