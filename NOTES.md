@@ -1,10 +1,7 @@
 # Notes
 
 ## Open questions about the spec
-- Should every sentence's first word be able to lose its capital? A name's first spelling is never
-  touched, but nothing on page 4 of the story shows that its one "Marian", which begins a sentence,
-  is a name. So for now, a word that might be a name keeps its capital the first time, and so does
-  the first word of "Rain fell." The rule is under "Other rules".
+None.
 
 ## Rules that must always hold
 1. When every planted error is undone, I have the original page back, exactly, with the author's own
@@ -26,6 +23,10 @@
    removes a catch.
 8. Each error can be struck only once, and only after the page has ended, so striking never tells me
    where an error is while I'm reading.
+9. There's exactly one note for each false alarm that the score counts, and none for a correction
+   that caught something or cost nothing.
+10. Showing false alarms changes nothing about where a correction goes, what it catches, or my
+    record.
 
 ## Other rules
 - The original is the clean page as the program sets it, in lines of its own, which changes white
@@ -91,11 +92,23 @@
   kind. A correction that catches anything is no false alarm.
 - Any other correction is a false alarm, which is counted, leaves the page alone, and doesn't say
   whether an error is near. False alarms don't affect what's planted.
+- A false alarm's words are those of the place where it was judged, as a question would show them.
+  They're blue and italic from then on, except in a question and in the original. Blue goes over a
+  catch's green, but a missed error's own words light up over the blue, by rule 5.
+- The blue keeps to its words as I catch errors. A word that's respelled stays blue, and a doubled
+  word stays blue if either copy was. A word or a mark that comes back is blue only if it's between
+  two of the false alarm's words.
+- At the end, each false alarm has its own row of dots and a note with all that I typed, trimmed of
+  white space at each end. That's so even on a page with no errors, whose score gives no counts.
+  False alarms can't be struck and aren't saved, and the next page starts with none.
 - Any other key or a paste cancels Ctrl-D's warning about unsent words, and the mouse doesn't. Words
   that found no place, or that I took back from a question, count as unsent.
 - A note's carets are under its error's own words, or a doubled word's second copy. The note goes
   beside them, or else on a row of its own, so I may have to scroll. A line that's too wide for the
   window wraps, and its notes follow it with one caret at the margin.
+- A false alarm's dots and note are laid out in the same way, under the last line's part of its
+  words, without a paragraph's indent. A line's misses come first, and then its false alarms, each in
+  reading order.
 - The last six errors of each kind are remembered, and its weight is 1 plus the misses among them.
   Of the kinds that a page has room for, the one that's missed most is planted twice and the next
   once, if they fit. A tie is settled by chance. The rest are drawn by weight, and so is the last
