@@ -54,7 +54,7 @@ test "every error can be caught by its right words, in any order" (choice: u8, s
     expect app.round.page.goblins[index].is_caught
   }
 
-  expect app.round.page.text() == app.round.page.clean and app.round.false_alarms == 0
+  expect app.round.page.text() == app.round.page.clean and app.round.false_alarms.size == 0
 }
 
 // These include "to bed", "to wind the", "had drawn a", "to mind" and "pace of".
@@ -187,7 +187,7 @@ test "false alarms don't affect what's planted next" (choice: u8, seed: Int) {
     hasty.correct_at(excerpt(page.text(), span, 1, 0) + "q", span)
   }
 
-  expect hasty.round.false_alarms > 0
+  expect hasty.round.false_alarms.size > 0
 
   careful.finish_page()
   careful.turn_page()

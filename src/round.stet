@@ -1,4 +1,5 @@
 // The reading of one page, from its first correction to the end.
+import ./false_alarm { FalseAlarm }
 import ./judge
 import ./kind { Kind }
 import ./locate { Place }
@@ -21,7 +22,8 @@ pub type Reply =
 pub type Round {
   pub readonly page: Page,
   pub readonly stage: Stage = :reading,
-  pub readonly false_alarms: Size = 0,
+  // In the order that she raised them.
+  pub readonly false_alarms: List<FalseAlarm> = [],
   // The indexes of the errors that she says were still good English, in the order that she said so.
   pub readonly struck: List<Size> = [],
 }
@@ -35,8 +37,16 @@ pub type Round {
 
 pub fn Round.new(take page: Page) -> Round { Round { page } }
 
-// Just the mended errors were undone, and the reply names them. With none, it's one false alarm.
-pub spec fn is_verdict(before: Round, after: Round, mended: [Size], reply: Reply) -> Bool {
+// Just the mended errors were undone, and the reply names them. With none, it's one false alarm, on
+// the words of the place that was judged.
+pub spec fn is_verdict(
+  before: Round,
+  after: Round,
+  place: Place,
+  typed: Str,
+  mended: [Size],
+  reply: Reply,
+) -> Bool {
   goblins = before.page.goblins
   is_undone = after.page.goblins.size == goblins.size and every index, goblin in goblins {
     after.page.goblins[index]
@@ -44,7 +54,8 @@ pub spec fn is_verdict(before: Round, after: Round, mended: [Size], reply: Reply
   }
 
   is_told = if mended.is_empty() {
-    reply is :false_alarm and after.false_alarms == before.false_alarms + 1
+    reply is :false_alarm
+      and after.false_alarms == before.false_alarms + [FalseAlarm { span: place.span, typed }]
   } else {
     after.false_alarms == before.false_alarms
       and reply is :caught(kinds)
@@ -73,7 +84,14 @@ pub fn Round.correct(edit self, typed: Str) -> Reply {
 
   // With one place, it's judged there. With none, it costs nothing.
   claim if possible.size == 1 {
-    is_verdict(old self, self, judge.mended(old @page, possible[0], typed), result)
+    is_verdict(
+      old self,
+      self,
+      possible[0],
+      typed,
+      judge.mended(old @page, possible[0], typed),
+      result,
+    )
   }
 
   claim if possible.is_empty() {
@@ -111,6 +129,8 @@ pub fn Round.answer(edit self, index: Size) -> Reply {
     and is_verdict(
       old self,
       self,
+      asked.places[index],
+      asked.typed,
       judge.mended(old @page, asked.places[index], asked.typed),
       result,
     )
@@ -130,12 +150,12 @@ pub fn Round.withdraw_question(edit self) {
 // The page only ever changes back to the original, so a wrong correction leaves it as it is.
 fn Round.apply(edit self, place: Place, typed: Str) -> Reply {
   require @stage is :reading
-  claim is_verdict(old self, self, judge.mended(old @page, place, typed), result)
+  claim is_verdict(old self, self, place, typed, judge.mended(old @page, place, typed), result)
   claim @stage == old @stage
 
   mended = judge.mended(@page, place, typed)
   if mended.is_empty() {
-    @false_alarms += 1
+    @false_alarms.push(FalseAlarm { span: place.span, typed })
     return :false_alarm
   }
 

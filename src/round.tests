@@ -19,14 +19,14 @@ test "correcting every error gives the original back" {
   expect round.correct("dark") == :caught([:transposed_letters])
   expect round.correct("to the old") == :caught([:doubled_word])
   expect round.correct("a bag of") == :caught([:missing_word])
-  expect round.page.text() == round.page.clean and round.false_alarms == 0
+  expect round.page.text() == round.page.clean and round.false_alarms.size == 0
 }
 
 test "a wrong correction changes nothing, and doesn't say whether it was near an error" {
   var round = mill_round()
   typed = each("lost three way", "bag with flour", "old mile", "lost their day", "with bag")
   expect round.correct(typed) == :false_alarm
-  expect round.page.text() == mill_round().page.text() and round.false_alarms == 1
+  expect round.page.text() == mill_round().page.text() and round.false_alarms.size == 1
 }
 
 test "one correction can catch two errors" {
@@ -59,7 +59,7 @@ test "an error can't be caught twice, and words with no place cost nothing" {
   var round = mill_round()
   _ = round.correct("in the dark")
   expect round.correct("in the dark") == :already_reads_so
-  expect round.correct("purple monkeys") == :no_such_place and round.false_alarms == 0
+  expect round.correct("purple monkeys") == :no_such_place and round.false_alarms.size == 0
 }
 
 // It reads "Over there, they lost there way."
@@ -169,7 +169,7 @@ test "only a missed error can be struck, once, and after the page has ended" {
 test "a mark that's added where none is missing is a false alarm" {
   var round = Round.new(Page.new("It left at a quarter past six, and Marian caught it."))
   expect round.correct(each("quarter Past six", "six.", `"Marian`)) == :false_alarm
-  expect round.correct("quarter past six") == :already_reads_so and round.false_alarms == 1
+  expect round.correct("quarter past six") == :already_reads_so and round.false_alarms.size == 1
 }
 
 test "marks make no difference to catching a wrong word" {
@@ -190,7 +190,7 @@ test "a missing full stop is caught by typing it after its word" {
   var round = harbour_round()
   expect round.correct(each("harbour.", "harbour. it", "the harbour. It did not Say"))
     == :caught([:missing_full_stop])
-  expect round.page.text() == story_pages[0] and round.false_alarms == 0
+  expect round.page.text() == story_pages[0] and round.false_alarms.size == 0
 }
 
 test "its words without it cost nothing, like any others that are on the page" {
@@ -223,7 +223,7 @@ test "a missing capital is caught by typing it" {
 test "scattering marks about is one false alarm, and the page stands" {
   var round = letter_round([])
   expect round.correct(each("other. The Letter", `"OTHER. THE LETTER."`)) == :false_alarm
-  expect round.false_alarms == 1 and round.page == letter_round([]).page
+  expect round.false_alarms.size == 1 and round.page == letter_round([]).page
 }
 
 test "one correction can catch a missing mark and a wrong word" {
@@ -236,7 +236,7 @@ test "in lower case it catches just the wrong word, and the mark can be caught a
   var round = letter_round([(:transposed_letters, "lighthouse", "lihgthouse")])
   expect round.correct("other. the letter said that the lighthouse was")
     == :caught([:transposed_letters])
-  expect round.correct("The letter") == :caught([:missing_capital]) and round.false_alarms == 0
+  expect round.correct("The letter") == :caught([:missing_capital]) and round.false_alarms.size == 0
 }
 
 // It reads `"You're late, said the boy.`
@@ -259,11 +259,32 @@ test "one on the wrong word or the wrong side is a false alarm, and none costs n
   var round = late_round()
   expect round.correct(each(`late, "said`, `"late said`, `"late" said`)) == :false_alarm
   expect round.correct(each("late said", "late,' said")) == :already_reads_so
-  expect round.false_alarms == 1 and round.page == late_round().page
+  expect round.false_alarms.size == 1 and round.page == late_round().page
 }
 
 test "a word with both quotation marks needs the one that's missing" {
   error = (Kind.missing_quote, `Go"`, "Go")
   expect reply_to(`"Go`, `He said "Go" twice.`, error) == :already_reads_so
   expect reply_to(each(`go"`, `"Go"`), `He said "Go" twice.`, error) == :caught([:missing_quote])
+}
+
+fn false_alarm_words(round: Round) -> List<Text> {
+  text = round.page.text()
+  round.false_alarms.map(alarm => copy alarm.span.in_text(text))
+}
+
+test "each false alarm is kept, with the words that it was tried on and what was typed" {
+  var round = Round.new(Page.new(story_pages[0]))
+  for typed in ["bag of hooks", "quarter past six", "ferry", "zzzz qqqq xxxx", "bag of hooks"] {
+    _ = round.correct(typed)
+  }
+
+  expect false_alarm_words(round) == ["bag of books", "Skerry", "bag of books"]
+  expect round.false_alarms.map(alarm => alarm.typed) == ["bag of hooks", "ferry", "bag of hooks"]
+}
+
+test "after a question, a false alarm is on the place that was chosen" {
+  var round = two_theres()
+  _ = round.correct("their")
+  expect round.answer(1) == :false_alarm and false_alarm_words(round) == ["they"]
 }

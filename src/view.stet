@@ -272,7 +272,7 @@ fn score(round: Round) -> Text {
   if goblins.is_empty() { return "This page had nowhere for a goblin to hide." }
 
   caught = goblins.count(goblin => goblin.is_caught)
-  alarms = round.false_alarms.with_noun("false alarm", "false alarms")
+  alarms = round.false_alarms.size.with_noun("false alarm", "false alarms")
   counted = (goblins.size - round.struck.size).with_noun("goblin", "goblins")
   struck = if round.struck.is_empty() { "" } else { " and {round.struck.size} struck" }
   "You caught {caught} of {counted}, with {alarms}{struck}."

@@ -192,7 +192,8 @@ test "the question is the same where no word is missing" {
 
   var app = app_with(clean), session = ui.Session.new((80, 24))
   session.send_keys("{keys}\r")
-  expect render(edit session, edit app).text().contains("Stet.") and app.round.false_alarms == 1
+  expect render(edit session, edit app).text().contains("Stet.")
+    and app.round.false_alarms.size == 1
 }
 
 test "two ways to fit a correction to the same words are one place" {
