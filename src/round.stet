@@ -57,7 +57,7 @@ pub spec fn is_verdict(
     reply is :false_alarm
       and after.false_alarms == before.false_alarms + [FalseAlarm { span: place.span, typed }]
   } else {
-    after.false_alarms == before.false_alarms
+    false_alarm.are_same_corrections(before.false_alarms, after.false_alarms)
       and reply is :caught(kinds)
       and kinds.size == mended.size
       and every i, index in mended {
@@ -164,7 +164,9 @@ fn Round.apply(edit self, place: Place, typed: Str) -> Reply {
       @page.goblins[i] == Goblin { ..goblin, is_caught: goblin.is_caught or mended[..done].has(i) }
     }
 
+    (error, old_text) = (@page.shown_spans()[index], @page.text())
     @page.undo(index)
+    @false_alarms = false_alarm.after_catch(@false_alarms, error, old_text, @page.text())
   }
 
   :caught(mended.map(index => @page.goblins[index].kind))

@@ -288,3 +288,14 @@ test "after a question, a false alarm is on the place that was chosen" {
   _ = round.correct("their")
   expect round.answer(1) == :false_alarm and false_alarm_words(round) == ["they"]
 }
+
+test "false alarms keep to their words when one correction catches several errors" {
+  var round = mill_round()
+  for typed in ["They want", "old mile", "flour end lost"] {
+    expect round.correct(typed) == :false_alarm
+  }
+
+  expect round.correct("to the old mill with a bag of flour")
+    == :caught([:doubled_word, :missing_word])
+  expect false_alarm_words(round) == ["They went", "old mill", "flour, and lost"]
+}
