@@ -2,6 +2,7 @@
 import extra/term_ui as ui
 import extra/tui { Style }
 import ./app { App, ReviewTab }
+import ./false_alarm { FalseAlarm }
 import ./page { Goblin, Page }
 import ./record_view
 import ./round { Question, Reply, Round }
@@ -9,6 +10,7 @@ import ./sheet { Mark }
 import ./span { Span }
 
 const caught_style = Style { color: :green, underline: true }
+const false_alarm_style = Style { color: :blue, italic: true }
 const offered_style = Style { color: :yellow, bold: true, underline: true }
 const selected_style = Style { color: :yellow, bold: true, reverse: true }
 const missed_style = Style { color: :red, bold: true, reverse: true }
@@ -22,11 +24,14 @@ const how_marks_count = "A capital, full stop or quotation mark has to be typed 
 pub fn show(edit app: App) {
   spec page = old app.round.page
   spec stage = old app.round.stage
+  spec alarms = old app.round.false_alarms
 
-  // Until the end, all that's marked is what she has caught, or the places that she's asked about.
+  // Until the end, all that's marked is what she has caught and her false alarms, or else the
+  // places that she's asked about.
   claim before sheet.show(text, marks, _) {
     match stage {
-      :reading => text == page.text() and marks_only_caught(marks, page.goblins, page.shown_spans())
+      :reading =>
+        text == page.text() and marks_only_judged(marks, page.goblins, page.shown_spans(), alarms)
       :asking(question) => text == page.text() and marks_only_places(marks, question)
       :finished => true
     }
@@ -57,11 +62,24 @@ pub fn show(edit app: App) {
   ui.key_help()
 }
 
-spec fn marks_only_caught(marks: [Mark], goblins: [Goblin], spans: [Span]) -> Bool {
+spec fn marks_only_judged(
+  marks: [Mark],
+  goblins: [Goblin],
+  spans: [Span],
+  alarms: [FalseAlarm],
+) -> Bool {
   every mark in marks {
-    mark.style == caught_style
-      and any index, goblin in goblins { goblin.is_caught and spans.get(index) == mark.span }
+    is_on_catch(mark, goblins, spans) or any alarm in alarms { is_on_false_alarm(mark, alarm) }
   }
+}
+
+spec fn is_on_catch(mark: Mark, goblins: [Goblin], spans: [Span]) -> Bool {
+  mark.style == caught_style
+    and any index, goblin in goblins { goblin.is_caught and spans.get(index) == mark.span }
+}
+
+spec fn is_on_false_alarm(mark: Mark, alarm: FalseAlarm) -> Bool {
+  mark.style == false_alarm_style and mark.span == alarm.span
 }
 
 spec fn marks_only_places(marks: [Mark], question: Question) -> Bool {
@@ -79,7 +97,8 @@ spec fn lights_up_missed(marks: [Mark], goblins: [Goblin], spans: [Span]) -> Boo
 
 fn reading(edit app: App) {
   heading(app)
-  sheet.show(app.round.page.text(), caught_marks(app.round.page), takes_focus: false)
+  marks = caught_marks(app.round.page) + false_alarm_marks(app.round.false_alarms)
+  sheet.show(app.round.page.text(), marks, takes_focus: false)
   ui.separator()
   if app.is_warned_of_draft {
     ui.text("Enter sends your words. Another Ctrl-D ends the page without them.", style: Style {
@@ -161,9 +180,9 @@ fn line_at(text: Str, offset: Size) -> Size { text[..offset].count("\n") }
 fn review(edit app: App) {
   heading(app)
   match app.review_tab {
-    :errors => marked_sheet(app.round.page, app.round.struck)
+    :errors => sheet.show(app.round.page.text(), review_marks(app.round), takes_focus: true)
     :striking => return striking(edit app)
-    :original => marked_sheet(app.round.page.with_all_undone(), struck: [])
+    :original => original_sheet(app.round.page)
     :record => record_view.show(app.record)
   }
 
@@ -190,8 +209,7 @@ fn striking(edit app: App) {
   text = page.text()
   chosen = app.chosen_miss()
   selected = Mark { span: page.shown_spans()[chosen], style: chosen_miss_style }
-  marks = caught_marks(page) + missed_marks(page, app.round.struck) + [selected]
-  sheet.show(text, marks, takes_focus: false)
+  sheet.show(text, review_marks(app.round) + [selected], takes_focus: false)
   ui.separator()
   ui.text("Which was still good English? A strike can't be taken back.", style: Style {
     color: :yellow,
@@ -228,8 +246,9 @@ fn toggle_tab(edit app: App, key: Char, tab: ReviewTab, title: Str) {
   }
 }
 
-fn marked_sheet(page: Page, struck: [Size]) {
-  sheet.show(page.text(), caught_marks(page) + missed_marks(page, struck), takes_focus: true)
+fn original_sheet(page: Page) {
+  original = page.with_all_undone()
+  sheet.show(original.text(), caught_marks(original), takes_focus: true)
 }
 
 // This takes one row, so that a full page and six rows of notes fit on a screen of 24.
@@ -241,8 +260,19 @@ fn heading(app: App) {
   })
 }
 
+// Later marks are drawn over earlier ones, so a false alarm never hides a missed error.
+fn review_marks(round: Round) -> List<Mark> {
+  caught_marks(round.page)
+    + false_alarm_marks(round.false_alarms)
+    + missed_marks(round.page, round.struck)
+}
+
+fn false_alarm_marks(alarms: [FalseAlarm]) -> List<Mark> {
+  alarms.map(alarm => Mark { span: alarm.span, style: false_alarm_style })
+}
+
 fn caught_marks(page: Page) -> List<Mark> {
-  claim marks_only_caught(result, page.goblins, page.shown_spans())
+  claim every mark in result { is_on_catch(mark, page.goblins, page.shown_spans()) }
 
   var marks = List<Mark>()
   for index, span in page.shown_spans() {

@@ -674,3 +674,64 @@ test "the record's screen has all nine kinds at 80 by 24, even with a warning be
   expect screen.contains("missing full stops        · · · · · ✗  1 missed")
   expect screen.contains("Expect more missing full stops.") and screen.contains("wasn't saved")
 }
+
+// The first page of the story, with its one error far from the words that these tests name.
+fn story_page() -> Page {
+  page_with(story_pages[0], [(:transposed_letters, "crossing", "corssing")])
+}
+
+fn blue_words(frame: Frame) -> List<Text> {
+  with_style(frame, Style { color: :blue, italic: true })
+}
+
+test "a false alarm's words turn blue and italic at once, and still are at the end" {
+  (typed, blue): (Text, List<Text>) = each(
+    ("bag of hooks", ["bag of books"]),
+    ("ferry", ["Skerry"]),
+    ("from her Uncle in", ["from her", "uncle in"]),
+  )
+  frame = frame_after(story_page(), "{typed}\r" + each("", done, "{done}s"))
+  expect blue_words(frame) == blue
+}
+
+// Line 3 begins "She had bag of books".
+fn bagless_page() -> Page {
+  page_with(story_pages[0], [(:missing_word, "had a bag", "had bag")])
+}
+
+test "the blue keeps to its words when a catch moves them" {
+  frame = frame_after(bagless_page(), "letter form her\rhad a bag\r" + each("", done))
+  expect frame.text().contains("3 She had a bag") and blue_words(frame) == ["letter from her"]
+}
+
+fn two_dogs() -> Page { Page.new("It rained on the dog and on the dog next door.") }
+
+test "only the place that's chosen turns blue, and a question shows only its own places" {
+  expect blue_words(frame_after(two_dogs(), "The dog\r\x1b")).is_empty()
+
+  keys = "The dog\r{right_arrow}\r"
+  line = frame_after(two_dogs(), keys).runs()[1]
+  blue = line.find_where(run => run.style == false_alarm_style) else panic("nothing is blue")
+  expect line[blue].text == "the dog" and line[blue + 1].text.starts_with(" next door.")
+  expect line.count(run => run.style == false_alarm_style) == 1
+
+  expect frame_after(two_dogs(), "It ruined\r{keys}The dog\r").runs()
+    == frame_after(two_dogs(), "The dog\r").runs()
+}
+
+test "the original and the next page show no false alarms" {
+  keys = done + each("o", "\r", "\r{done}")
+  expect frame_after(story_page(), "bag of hooks\r{keys}").runs()[..14]
+    == frame_after(story_page(), keys).runs()[..14]
+  expect frame_after(story_page(), "bag of hooks\r{done}oo").runs()
+    == frame_after(story_page(), "bag of hooks\r{done}").runs()
+}
+
+test "a missed error lights up over the blue, and a caught one stays blue" {
+  keys = "lost three way\r"
+  missed = frame_after(mill_page(), keys + done)
+  expect with_style(missed, missed_style) == ["the", "the", "there"]
+  expect blue_words(missed) == ["lost ", " way"]
+  expect blue_words(frame_after(mill_page(), "{keys}lost their\r" + each("", done)))
+    == ["lost their way"]
+}
