@@ -4,7 +4,13 @@ import extra/tui { Run, Style, StyledRange }
 import ./span { Span }
 
 // A stretch of the text that's lit up. Its note goes below the line where it ends.
-pub data Mark { span: Span, style: Style, note: Text? = none }
+pub data Mark { span: Span, style: Style, note: Text? = none, pointer: Pointer = :carets }
+
+// What stands under a note's words. A line's notes come in this order, and then in reading order.
+pub table Pointer | symbol: Str {
+  carets          | "^"
+  dots            | "."
+}
 
 const name = "sheet"
 const gutter = 4
@@ -15,6 +21,7 @@ pub fn show(text: Str, marks: [Mark], takes_focus: Bool) {
   lit = marks.map(mark => Mark { ..mark, span: without_outer_space(text, mark.span) })
   ranges =
     lit.map(mark => StyledRange { start: mark.span.start, end: mark.span.end, style: mark.style })
+  in_note_order = lit.sorted_by(mark => (Int(mark.pointer), mark.span.start))
 
   ui.with_size((columns, _) => ui.scroll_list(name, lines.size, takes_focus: takes_focus, index => {
     line = lines[index]
@@ -27,10 +34,10 @@ pub fn show(text: Str, marks: [Mark], takes_focus: Bool) {
       ui.styled_text(tui.styled_runs(line.in_text(text), ranges, line.start), width: :fill)
     })
 
-    for mark in lit {
+    for mark in in_note_order {
       if mark.note is some(note) and line.start < mark.span.end <= line.end {
         // The last column is left for the scrollbar.
-        ui.text(note_rows(text, line, mark.span, note, columns - 1), style: Style {
+        ui.text(note_rows(text, line, mark, note, columns - 1), style: Style {
           color: mark.style.color,
         })
       }
@@ -63,21 +70,22 @@ fn without_outer_space(text: Str, span: Span) -> Span {
   Span { start, end: start + from_first.trim_end().size }
 }
 
-// Carets point up at the marked words. The note goes on whichever side of them has room, or below.
-fn note_rows(text: Str, line: Span, marked: Span, note: Str, columns: Int) -> Text {
+// Carets or dots stand under the marked words. The note goes on whichever side has room, or below.
+fn note_rows(text: Str, line: Span, mark: Mark, note: Str, columns: Int) -> Text {
   is_line_wrapped = gutter + tui.display_width(line.in_text(text)) > columns
-  if is_line_wrapped { return " ".repeat(gutter) + "^ {note}" }
+  if is_line_wrapped { return " ".repeat(gutter) + "{mark.pointer.symbol} {note}" }
 
-  start = max(marked.start, line.start)
-  margin = gutter + tui.display_width(text[line.start..start])
-  carets = "^".repeat(tui.display_width(text[start..marked.end]))
-  pointer = " ".repeat(margin) + carets
+  // If the words run on into a new paragraph, its indent isn't one of them.
+  marked = without_outer_space(text, Span { ..mark.span, start: max(mark.span.start, line.start) })
+  margin = gutter + tui.display_width(text[line.start..marked.start])
+  symbols = mark.pointer.symbol.repeat(tui.display_width(marked.in_text(text)))
+  pointer = " ".repeat(margin) + symbols
   note_width = tui.display_width(note)
   if pointer.size + 1 + note_width <= columns { return "{pointer} {note}" }
   if note_width < margin {
-    return " ".repeat(margin - note_width - 1) + "{note} {carets}"
+    return " ".repeat(margin - note_width - 1) + "{note} {symbols}"
   }
 
-  // It starts as near to the carets as it can, and wraps if it's wider than the window.
+  // It starts as near to the words as it can, and wraps if it's wider than the window.
   "{pointer}\n" + " ".repeat((columns - note_width).clamp(0, margin)) + note
 }

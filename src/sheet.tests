@@ -1,5 +1,11 @@
-fn drawn(text: Str, start: Size, end: Size, columns: Int) -> List<Text> {
-  marks = [Mark { span: Span { start, end }, style: Style {}, note: "look here" }]
+fn drawn(
+  text: Str,
+  start: Size,
+  end: Size,
+  columns: Int,
+  pointer: Pointer = :carets,
+) -> List<Text> {
+  marks = [Mark { span: Span { start, end }, style: Style {}, note: "look here", pointer }]
   var session = ui.Session.new((columns, 8))
   frame =
     session.render((edit provider) => with ui.View = edit provider { show(text, marks, true) })
@@ -28,4 +34,16 @@ test "a note with no room on either side goes below its carets" {
 test "a narrow screen wraps the line and loses nothing" {
   expect drawn("one two three four", 14, 18, 18)
     == ["  1 one two three", "    four", "    ^ look here"]
+}
+
+test "dots are laid out as carets are" {
+  (start, end) = each((0, 3), (4, 13), (14, 18))
+  columns = each(18, 24, 40)
+  expect drawn("one two three four", start, end, columns, :dots)
+    == drawn("one two three four", start, end, columns).map(row => row.replace("^", "."))
+}
+
+test "nothing stands under a paragraph's indent" {
+  expect drawn("to him.\n   So be it", 3, 13, 40, :dots)
+    == ["  1 to him.", "  2    So be it", "       .. look here"]
 }

@@ -1,4 +1,5 @@
 // What the screen shows, and what each key does.
+import unicode
 import extra/term_ui as ui
 import extra/tui { Style }
 import ./app { App, ReviewTab }
@@ -97,7 +98,7 @@ spec fn lights_up_missed(marks: [Mark], goblins: [Goblin], spans: [Span]) -> Boo
 
 fn reading(edit app: App) {
   heading(app)
-  marks = caught_marks(app.round.page) + false_alarm_marks(app.round.false_alarms)
+  marks = caught_marks(app.round.page) + false_alarm_marks(app.round.false_alarms, has_notes: false)
   sheet.show(app.round.page.text(), marks, takes_focus: false)
   ui.separator()
   if app.is_warned_of_draft {
@@ -263,13 +264,20 @@ fn heading(app: App) {
 // Later marks are drawn over earlier ones, so a false alarm never hides a missed error.
 fn review_marks(round: Round) -> List<Mark> {
   caught_marks(round.page)
-    + false_alarm_marks(round.false_alarms)
+    + false_alarm_marks(round.false_alarms, has_notes: true)
     + missed_marks(round.page, round.struck)
 }
 
-fn false_alarm_marks(alarms: [FalseAlarm]) -> List<Mark> {
-  alarms.map(alarm => Mark { span: alarm.span, style: false_alarm_style })
+fn false_alarm_marks(alarms: [FalseAlarm], has_notes: Bool) -> List<Mark> {
+  alarms.map(alarm => Mark {
+    span: alarm.span,
+    style: false_alarm_style,
+    note: if has_notes { false_alarm_note(alarm) } else { none },
+    pointer: :dots,
+  })
 }
+
+fn false_alarm_note(alarm: FalseAlarm) -> Text { "stet: you typed “{unicode.trim(alarm.typed)}”" }
 
 fn caught_marks(page: Page) -> List<Mark> {
   claim every mark in result { is_on_catch(mark, page.goblins, page.shown_spans()) }

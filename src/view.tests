@@ -735,3 +735,90 @@ test "a missed error lights up over the blue, and a caught one stays blue" {
   expect blue_words(frame_after(mill_page(), "{keys}lost their\r" + each("", done)))
     == ["lost their way"]
 }
+
+// The rows between a numbered line and the next.
+fn rows_under(frame: Frame, number: Int) -> List<Text> {
+  rows = frame.text().lines().map(row => copy row)
+  (first, end) = (row_of_line(rows, number) + 1, row_of_line(rows, number + 1))
+  rows[first..end]
+}
+
+fn row_of_line(rows: [Text], number: Int) -> Size {
+  rows.find_where(row => row.starts_with("{number} ".pad_start(4))) else panic("it isn't in view")
+}
+
+test "a false alarm gets its dots and note at the end, and not before" {
+  keys = each("bag of hooks\r", "  bag of hooks \r", "\u{a0}bag of hooks\u{3000}\r")
+  expect rows_under(frame_after(story_page(), keys), 3).is_empty()
+
+  frame = frame_after(story_page(), keys + each(done, "{done}oo"))
+  expect frame.text().contains("\n  3 She had a bag of books in")
+  expect rows_under(frame, 3) == ["              ............ stet: you typed “bag of hooks”"]
+  expect frame.text().contains("with 1 false alarm.")
+}
+
+test "the dots are under the words that it was judged at, or their last line's part" {
+  ferry = frame_after(story_page(), "ferry\r{done}")
+  expect ferry.text().contains("\n  1    The last ferry to Skerry Point")
+  expect rows_under(ferry, 1) == ["                         ...... stet: you typed “ferry”"]
+
+  uncle = frame_after(story_page(), "from her Uncle in\r{done}")
+  expect rows_under(uncle, 3).is_empty()
+  expect rows_under(uncle, 4) == ["    ........ stet: you typed “from her Uncle in”"]
+}
+
+test "the dots keep to their words when a catch moves them" {
+  frame = frame_after(bagless_page(), "letter form her\rhad a bag\r{done}")
+  expect frame.text().contains("\n  3 She had a bag of books in one hand and a letter from her\n")
+  expect rows_under(frame, 3) == ["           stet: you typed “letter form her” ..............."]
+}
+
+test "each false alarm has its own note, and words that cost nothing have none" {
+  var app = app_with(story_page()), session = ui.Session.new((80, 24))
+  keys = "bag of hooks\rbag of hooks\rquarter past six\r\x1bzzzz qqqq xxxx\r\x1b{done}"
+  session.send_keys(keys, uses_alt: false)
+  frame = render(edit session, edit app)
+  expect frame.text().contains("with 2 false alarms.") and frame.text().count("stet:") == 2
+  expect rows_under(frame, 3)
+    == List.filled(2, "              ............ stet: you typed “bag of hooks”")
+}
+
+test "a line's misses come first, and then its false alarms in reading order" {
+  expect rows_under(frame_after(bagless_page(), "one band\rShe hid\r{done}"), 3) == [
+    "        ^^^^^^^ missing word: read “had a bag”",
+    "    ....... stet: you typed “She hid”",
+    "                            ........ stet: you typed “one band”",
+  ]
+}
+
+test "a false alarm can't be struck" {
+  keys = "bag of hooks\r{done}s"
+  expect shows(
+    story_page(),
+    keys + each("", left_arrow, right_arrow),
+    "1 of 1, on line 12: “corssing”",
+  )
+  expect shows(story_page(), "{keys}\r", "0 of 0 goblins, with 1 false alarm and 1 struck.")
+  expect shows(story_page(), "{keys}\r", "“bag of hooks”\n")
+  expect not shows(story_page(), "{keys}\r", "s strike")
+}
+
+test "a page with no errors still shows its false alarms" {
+  expect shows(two_dogs(), "It ruined\r{done}", "......... stet: you typed “It ruined”")
+}
+
+test "all of a long correction can be read, by scrolling if need be" {
+  typed = "bag of" + " - ".repeat(300) + "hooks"
+  var app = app_with(story_page()), session = ui.Session.new((80, 12))
+  session.send_keys("\x1b[200~{typed}\x1b[201~\r{done}")
+  var seen = render(edit session, edit app).text()
+  expect seen.contains("stet: you typed “bag of") and not seen.contains("hooks”")
+  for _ in 0..3 {
+    session.send_keys(page_down)
+    seen.add(render(edit session, edit app).text())
+  }
+
+  expect seen.contains("hooks”")
+  expect without_spaces(frame_after(story_page(), "{typed}\r{done}", (80, 40)).text())
+    .contains(without_spaces("stet: you typed “{typed}”"))
+}
