@@ -316,3 +316,13 @@ test "a missing mark is saved under its own kind, and a strike takes out just it
 
   expect Fs.files["record.json"] == saved_as(kind, `"missed","caught"`)
 }
+
+test "the record file holds just what it would without a false alarm" {
+  run_as_written()
+  use_one_error_text()
+  (keys, score) = each(("", "0 false alarms"), ("get cot\r", "1 false alarm"))
+  Stdin.after(1s, keys + done)
+  Stdin.after(2s, quit)
+  expect main() == 0 and has_shown(score)
+  expect Fs.files["record.json"] == `{"recent":[["missing_word",["missed"]]]}`
+}

@@ -345,6 +345,17 @@ test "a note that fits on neither side of its word still points at it" {
 
 fn without_spaces(text: Str) -> Text { text.words().list().join("") }
 
+// The part of a line that's in these columns.
+fn text_above(line: Str, start: Int, width: Int) -> Text {
+  var text = "", column = 0
+  for grapheme in unicode.graphemes(line) {
+    if start <= column < start + width { text.add(grapheme) }
+    column += tui.display_width(grapheme)
+  }
+
+  text
+}
+
 // Reads the carets off the screen. Each gives the number of the line above it, and the words that
 // it stands under there.
 fn pointed_at(frame: Frame) -> List<(Int, Text)> {
@@ -353,14 +364,7 @@ fn pointed_at(frame: Frame) -> List<(Int, Text)> {
     if row.first_bytes(3).trim().to_int() is some(numbered) {
       (number, line) = (numbered, row)
     } else if row.cut('^') is (left, some(_)) {
-      start = tui.display_width(left)
-      var under = "", column = 0
-      for grapheme in unicode.graphemes(line) {
-        if start <= column < start + row.count("^") { under.add(grapheme) }
-        column += tui.display_width(grapheme)
-      }
-
-      found.push((number, under))
+      found.push((number, text_above(line, tui.display_width(left), row.count("^"))))
     }
   }
 
@@ -821,4 +825,65 @@ test "all of a long correction can be read, by scrolling if need be" {
   expect seen.contains("hooks”")
   expect without_spaces(frame_after(story_page(), "{typed}\r{done}", (80, 40)).text())
     .contains(without_spaces("stet: you typed “{typed}”"))
+}
+
+// Reads the false alarms off a screen that's so wide that each note is to the right of its dots.
+// Each gives the number of the line above it, the words that the dots stand under, and the note.
+fn dotted(frame: Frame) -> List<(Int, Text, Text)> {
+  var found = List<(Int, Text, Text)>(), number = 0, line = ""
+  for row in frame.text().lines() {
+    if row.first_bytes(3).trim().to_int() is some(numbered) {
+      (number, line) = (numbered, row)
+    } else if row.cut_text(" stet: you typed ") is (dots, some(note)) {
+      found.push((number, text_above(line, dots.size - dots.trim().size, dots.count(".")), note))
+    }
+  }
+
+  found
+}
+
+test "whatever the reader does, each false alarm has one note, and nothing else changes" (
+  seed: Int,
+) {
+  var rng = random.new(seed)
+  pages = test_pages() + [repetitive_page(edit rng), helpers.punctuated_page(edit rng)]
+  page = App.new(pages, rng.below(pages.size), seed).round.page
+  var app = app_with(page), session = ui.Session.new((200, 50))
+
+  // `catches` has the keys of just the corrections that caught something.
+  var raised = List<Text>(), catches = "", attempt = "", typed = ""
+  for _ in 0..14 {
+    keys = next_keys(app.round, edit rng)
+    if app.round.stage is :reading { (attempt, typed) = ("", keys.trim_prefix("\x1b").trim()) }
+
+    attempt.add(keys)
+    session.send_keys(keys, uses_alt: false)
+    screen = render(edit session, edit app).text()
+    expect not screen.contains("stet:")
+    if screen.contains("Stet. That isn't") { raised.push("“{typed}”") }
+    if screen.contains("Caught: ") { catches.add(attempt) }
+  }
+
+  session.send_keys("\x1b\x1b{done}", uses_alt: false)
+  frame = render(edit session, edit app)
+  expect page.goblins.is_empty() or frame.text().contains("with {raised.size} false alarm")
+  expect app.round.false_alarms.size == raised.size
+
+  text = app.round.page.text()
+  var expected = List<(Int, Text, Text)>()
+  for index, alarm in app.round.false_alarms {
+    last_part = alarm.span.in_text(text).split('\n').last() else panic("it has words")
+    expected.push((text[..alarm.span.end].lines().size, last_part.trim(), raised[index]))
+  }
+
+  expect dotted(frame).sorted() == expected.sorted()
+
+  // A reader who raised none has the same page, the same record and the same misses lit up.
+  var careful = app_with(page), careful_session = ui.Session.new((200, 50))
+  careful_session.send_keys(catches + done, uses_alt: false)
+  careful_frame = render(edit careful_session, edit careful)
+  expect careful.round.false_alarms.is_empty()
+  expect careful.round.page == app.round.page and careful.record == app.record
+  expect with_style(frame, missed_style) == with_style(careful_frame, missed_style)
+  expect pointed_at(frame) == pointed_at(careful_frame)
 }

@@ -78,7 +78,19 @@ fn main() {
 
   // Here there are thousands of ways, and each adds three marks to every word.
   marked = `"An." "A." "A." "A." "A." `.repeat(6) + `"A." `.repeat(220)
-  play("a ".repeat(495), [("", "page 1 of"), ("\x1b[200~{marked}\x1b[201~\r", "Stet.")])
+  play("a ".repeat(495), [
+    ("", "page 1 of"),
+    ("\x1b[200~{marked}\x1b[201~\r", "Stet."),
+    ("\x04", `stet: you typed “"An." "A."`),
+  ])
+
+  // A catch moves hundreds of false alarms, and then each has a note under the same line.
+  play("Get a cat! It is fun.", [
+    ("", "Get cat!"),
+    ("is fan\r".repeat(300) + "get a cat\r", "Caught"),
+    ("\x04", "with 300 false alarms"),
+    ("", "\n                     ...... stet: you typed “is fan”"),
+  ])
 
   // This is three times as long as War and Peace, and a whole chapter is pasted as a correction.
   line = "It was the best of times to be a goblin in the proofs of a long book. "
