@@ -50,6 +50,22 @@ pub fn show(edit app: App) {
     }
   }
 
+  // Each false alarm is blue while she reads, and has just one note at the end. The original has
+  // none.
+  claim before sheet.show(_, marks, _) {
+    match stage {
+      :reading => every alarm in alarms {
+        any mark in marks { is_on_false_alarm(mark, alarm) }
+      }
+      :asking(_) => true
+      :finished => notes_just(marks, if old app.review_tab is :original { [] } else { alarms })
+    }
+  }
+
+  claim before sheet.show(_, marks, _) {
+    stage is :finished or every mark in marks { mark.note is none }
+  }
+
   claim if stage is not :finished or old app.review_tab is not :record { sheet.show called }
 
   match app.round.stage {
@@ -93,6 +109,16 @@ spec fn lights_up_missed(marks: [Mark], goblins: [Goblin], spans: [Span]) -> Boo
   every index, goblin in goblins {
     goblin.is_caught
       or any mark in marks { mark.style == missed_style and spans.get(index) == mark.span }
+  }
+}
+
+// The blue marks are these false alarms, one for one, each with dots and its own note.
+spec fn notes_just(marks: [Mark], alarms: [FalseAlarm]) -> Bool {
+  blue = marks.filter(mark => mark.style == false_alarm_style)
+  blue.size == alarms.size and every index, alarm in alarms {
+    blue[index].span == alarm.span
+      and blue[index].pointer is :dots
+      and blue[index].note == false_alarm_note(alarm)
   }
 }
 
@@ -263,6 +289,9 @@ fn heading(app: App) {
 
 // Later marks are drawn over earlier ones, so a false alarm never hides a missed error.
 fn review_marks(round: Round) -> List<Mark> {
+  claim lights_up_missed(result, round.page.goblins, round.page.shown_spans())
+  claim notes_just(result, round.false_alarms)
+
   caught_marks(round.page)
     + false_alarm_marks(round.false_alarms, has_notes: true)
     + missed_marks(round.page, round.struck)
@@ -292,6 +321,7 @@ fn caught_marks(page: Page) -> List<Mark> {
 
 fn missed_marks(page: Page, struck: [Size]) -> List<Mark> {
   claim lights_up_missed(result, page.goblins, page.shown_spans())
+  claim every mark in result { mark.style == missed_style }
 
   var marks = List<Mark>()
   for index, span in page.shown_spans() {
