@@ -107,8 +107,8 @@ None.
   beside them, or else on a row of its own, so I may have to scroll. A line that's too wide for the
   window wraps, and its notes follow it with one caret at the margin.
 - A false alarm's dots and note are laid out in the same way, under the last line's part of its
-  words, without a paragraph's indent. A line's misses come first, and then its false alarms, each in
-  reading order.
+  words, without a paragraph's indent. A line's misses come first, and then its false alarms, each
+  in reading order.
 - The last six errors of each kind are remembered, and its weight is 1 plus the misses among them.
   Of the kinds that a page has room for, the one that's missed most is planted twice and the next
   once, if they fit. A tie is settled by chance. The rest are drawn by weight, and so is the last

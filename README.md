@@ -23,8 +23,17 @@ without them. Then what you missed lights up:
       7 who Geoffry was, or how she would know him.
             ^^^^^^^ name spelled two ways: read “Geoffrey”
 
-Then `o` shows the original, `r` your record, and Enter the next page. Page Up and Page Down scroll,
-and Ctrl-Q quits. It looks best at 80 columns by 24 rows or more.
+A correction that's tried on the page and catches nothing is a **false alarm**. The words that it
+was tried on turn blue and italic at once, and at the end they get dots and a note of their own:
+
+      3 She had a bag of books in one hand and a letter from her
+                  ............ stet: you typed “bag of hooks”
+
+Where they include an error that you missed, that lights up over the blue. False alarms are counted
+in the score, but can't be struck and aren't saved.
+
+At the end, `o` shows the original, `r` your record, and Enter the next page. Page Up and Page
+Down scroll, and Ctrl-Q quits. It looks best at 80 columns by 24 rows or more.
 
 There are nine kinds of error: a word doubled across a line break, a missing word, a lookalike word
 (*form* for *from*), a lookalike letter (*rnorning*), transposed letters, a name spelled two ways, a
@@ -77,15 +86,22 @@ which spellings count as the same word, and which words look alike.
 - A wrong or missing word is never caught unless you typed the author's own. A missing mark is never
   caught unless you typed its word with a mark of that kind, and with none that the author's lacks.
   On a word with two quotation marks, that it takes the missing one is only tested.
-- If a judged correction catches nothing, it's one false alarm, and the page stands. One that has no
-  place costs nothing, and nor does going back from a question.
+- If a judged correction catches nothing, it's one false alarm, which holds that place and what you
+  typed, and the page stands. One that has no place costs nothing, and nor does going back from a
+  question. A catch never adds or removes a false alarm, or changes what it says you typed.
+- Where a correction goes and what it catches depend on the page, your words and your choice of
+  place, and not on your false alarms.
 - Asking to end the page keeps any words that you haven't sent, and leaves it open, unless a warning
   about them already stands. Showing that warning, and which keys cancel it, is only tested.
 
 **The screen.** These stop at the text and marks that the page is drawn from.
-- Until the end, all that's marked is the errors that you've caught, or the places in a question.
+- Until the end, all that's marked is the errors that you've caught and your false alarms, or else
+  the places in a question, and there are no notes. Outside a question, every false alarm is marked.
 - Then every missed error is marked on just its own words, struck or not, and the original is the
   clean page.
+- Along with the errors, each false alarm has exactly one blue mark, with dots and a note. There are
+  no other blue marks, and the original has none. The note's wording, the score's count, and that a
+  mark keeps to its words after a catch are only tested.
 
 **Learning.** These stop at the weights. Drawing by them is only tested.
 - Finishing a page adds each of its errors to your record once, under its own kind, as caught or
@@ -118,7 +134,11 @@ tested.
 - A full page gets at least four errors. They're five words apart, and make no line stick out.
 - Through drawn readings, with catches, false alarms and questions, every screen is the same as if
   the missed errors were the author's own words. At the end, just those light up, each with a note.
-- In any window that the lines fit, each note is whole, and its carets are under its error's words.
+- A false alarm keeps to its words when an error of any kind is caught. Through drawn readings, the
+  score counts just those that have a note, their dots are under their words, and the page, the
+  record and the misses that light up are the same as without them.
+- In any window that the lines fit, each miss's note is whole, and its carets are under its words.
+  Dots are laid out in the same way.
 - The next page has the two kinds that you miss most, if it has room, and the rest are drawn by
   their weights. No kind stops coming up, even on a short page.
 - The miss that's selected for a strike is in view, and it's the one that's struck.
@@ -137,6 +157,7 @@ tested.
 | page, kind | A clean page and its errors |
 | sites, lookalikes, names, quotes, planting | Lists the errors that a page has room for, and chooses some |
 | locate, judge, round | Finds a correction's place from the visible text alone, and then judges it |
+| false_alarm | Keeps a false alarm to its words as the text changes |
 | slip, proofs/ | Terms and lemmas that only the proofs use |
 | record, record_file | What has slipped past the reader |
 | app, view, sheet, record_view, main | The sitting, the screen and the command line |
