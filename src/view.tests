@@ -842,6 +842,16 @@ fn dotted(frame: Frame) -> List<(Int, Text, Text)> {
   found
 }
 
+// Sends the Escape before a correction by itself, or Escape and "Of" would read as a function key.
+fn press(edit session: ui.Session, keys: Str) {
+  if keys.ends_with("\r") and keys.strip_prefix("\x1b") is some(correction) {
+    session.send_keys("\x1b")
+    session.send_keys(correction)
+  } else {
+    session.send_keys(keys)
+  }
+}
+
 test "whatever the reader does, each false alarm has one note, and nothing else changes" (
   seed: Int,
 ) {
@@ -851,17 +861,20 @@ test "whatever the reader does, each false alarm has one note, and nothing else 
   var app = app_with(page), session = ui.Session.new((200, 50))
 
   // `catches` has the keys of just the corrections that caught something.
-  var raised = List<Text>(), catches = "", attempt = "", typed = ""
+  var raised = List<Text>(), catches = List<Text>(), attempt = List<Text>(), typed = ""
   for _ in 0..14 {
     keys = next_keys(app.round, edit rng)
-    if app.round.stage is :reading { (attempt, typed) = ("", keys.trim_prefix("\x1b").trim()) }
+    if app.round.stage is :reading {
+      attempt.clear()
+      typed = keys.trim_prefix("\x1b").trim()
+    }
 
-    attempt.add(keys)
-    session.send_keys(keys, uses_alt: false)
+    attempt.push(keys)
+    press(edit session, keys)
     screen = render(edit session, edit app).text()
     expect not screen.contains("stet:")
     if screen.contains("Stet. That isn't") { raised.push("“{typed}”") }
-    if screen.contains("Caught: ") { catches.add(attempt) }
+    if screen.contains("Caught: ") { catches.extend(attempt) }
   }
 
   session.send_keys("\x1b\x1b{done}", uses_alt: false)
@@ -880,7 +893,7 @@ test "whatever the reader does, each false alarm has one note, and nothing else 
 
   // A reader who raised none has the same page, the same record and the same misses lit up.
   var careful = app_with(page), careful_session = ui.Session.new((200, 50))
-  careful_session.send_keys(catches + done, uses_alt: false)
+  for keys in catches + [done] { press(edit careful_session, keys) }
   careful_frame = render(edit careful_session, edit careful)
   expect careful.round.false_alarms.is_empty()
   expect careful.round.page == app.round.page and careful.record == app.record
