@@ -62,30 +62,33 @@ The program is for prose in languages that put spaces between words. Other text 
 correction may find no place in it. Verse is set as prose, so its lines are run together.
 
 ## What's proved
-The proofs cover calls that return. They don't rule out a panic.
+The proofs don't rule out a panic. They also leave out the keys: that each one passes on the words
+that you typed, or the place or miss that you chose, is only tested.
 
 **The page.** These start from the pages as they're set. Setting them is only tested.
 - Planting keeps the clean page that it's given, and nothing that you do changes it. A page starts
   with at most six errors, none of them caught.
 - The page's text is the clean page with just the errors that haven't been caught. With every error
   undone, it's the clean page exactly.
-- No two planted errors overlap.
+- No two planted errors overlap. That's checked as each is planted, and an overlap would be a panic.
+  That one never comes up is only tested.
 
 **A correction.** These take as given how a text is split into words, which marks each word has,
 which spellings count as the same word, and which words look alike.
 - A place is found wherever the page differs from your words by one misspelled word, one doubled
   word, or one missing *a*, *an*, *of* or *to* that has a typed neighbor and no twin beside it. One
-  is also found wherever the page has your words and lacks a mark that you typed. The search's other
-  places, and that it finds no more, are only tested.
+  is also found wherever the page has your words and lacks a mark that you typed. That the search
+  finds the other places that it should, and no more, is only tested.
 - When the search finds several places, you're asked about all of them, and the page and your score
   stay as they were. Two pages that read the same offer the same places, wherever their errors are.
 - The places that you're asked about are in reading order, and none is a part of another.
-- Only the place that you choose, or the one place found, is judged. An error is caught just if the
-  search found the change that undoes it there, and your words are the author's for up to two on
-  each side. For a missing mark, every mark that you typed on those words has to be the author's too.
+- Only the changes that the search lists for one place are judged: the place that you choose, or the
+  only one found. That those changes lie within the words shown for that place is only tested.
+- An error is caught exactly when one of those changes undoes it, and your words are the author's for
+  up to two on each side. For a missing mark, so must be every mark that you typed on those words.
 - A wrong or missing word is never caught unless you typed the author's own. A missing mark is never
   caught unless you typed its word with a mark of that kind, and with none that the author's lacks.
-  On a word with two quotation marks, that it takes the missing one is only tested.
+  If a word has two quotation marks, it's only tested that you have to type the one that's missing.
 - If a judged correction catches nothing, it's one false alarm, which holds that place and what you
   typed, and the page stands. One that has no place costs nothing, and nor does going back from a
   question. A catch never adds or removes a false alarm, or changes what it says you typed.
@@ -94,23 +97,25 @@ which spellings count as the same word, and which words look alike.
 - Asking to end the page keeps any words that you haven't sent, and leaves it open, unless a warning
   about them already stands. Showing that warning, and which keys cancel it, is only tested.
 
-**The screen.** These stop at the text and marks that the page is drawn from.
-- Until the end, all that's marked is the errors that you've caught and your false alarms, or else
-  the places in a question, and there are no notes. Outside a question, every false alarm is marked.
-- Then every missed error is marked on just its own words, struck or not, and the original is the
-  clean page.
-- Along with the errors, each false alarm has exactly one blue mark, with dots and a note. There are
-  no other blue marks, and the original has none. The note's wording, the score's count, and that a
-  mark keeps to its words after a catch are only tested.
+**The screen.** These cover the text and the list of highlights that the page is drawn from. Drawing
+them, and which shows where two overlap, is only tested.
+- While you read, just your false alarms and errors that you've caught are highlighted, and no false
+  alarm is left out. In a question, nothing but its places is highlighted. Neither has any notes.
+- At the end, every missed error has a highlight on just its own words, struck or not. That it has a
+  note, and that no other words light up as missed, is only tested.
+- At the end, each false alarm has exactly one blue highlight, with dots and a note, and nothing else
+  has one. The note's wording, the score's count, and that the blue keeps to its words after a catch
+  are only tested.
+- The original is the clean page, and shows no false alarms.
 
-**Learning.** These stop at the weights. Drawing by them is only tested.
+**Learning.** These cover the record that's kept while the program runs. Saving it in a file, and
+choosing the next page's errors by its weights, are only tested.
 - Finishing a page adds each of its errors to your record once, under its own kind, as caught or
   missed. The last six of each kind are kept.
 - Each kind of error has a weight from 1 to 7, which is higher for a kind that you've lately missed
   more. A miss never lowers it, and a catch never raises it.
 
-**Striking.** These stop at the sitting's own record. The score and the file's contents are only
-tested.
+**Striking.** These cover that same record. What a strike does to the score is only tested.
 - The errors that can be struck are just those that you missed and haven't struck, and only once the
   page has ended.
 - A strike takes the latest miss of that error's kind out of your record, if there is one, and
