@@ -299,3 +299,29 @@ test "false alarms keep to their words when one correction catches several error
     == :caught([:doubled_word, :missing_word])
   expect false_alarm_words(round) == ["They went", "old mill", "flour, and lost"]
 }
+
+// It reads `“I wonder… He left.`
+fn wonder_round() -> Round {
+  Round.new(page_with("“I wonder…” He left.", [(:missing_quote, "wonder…”", "wonder…")]))
+}
+
+test "a quotation mark after an ellipsis is caught with three dots, the ellipsis or neither" {
+  var round = wonder_round()
+  expect round.correct(each(`wonder..."`, `wonder…"`, `wonder"`)) == :caught([:missing_quote])
+  expect round.page.text() == "“I wonder…” He left." and round.false_alarms.size == 0
+}
+
+test "the three dots alone don't catch it" {
+  var round = wonder_round()
+  expect round.correct("wonder...") == :already_reads_so and round == wonder_round()
+}
+
+test "an ellipsis that's typed the other way doesn't spoil a catch, and costs nothing" {
+  (written, typed) = each(("…", "..."), ("...", "…"))
+  var page = Page.new("We waited{written} and waited. We left.")
+  expect page.plant(Goblin { kind: :missing_capital, span: Span { start: 0, end: 2 }, wrong: "we" })
+
+  var round = Round.new(page)
+  expect round.correct("We waited{typed} and") == :caught([:missing_capital])
+  expect round.correct("waited{typed} and") == :already_reads_so and round.false_alarms.size == 0
+}
