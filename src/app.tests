@@ -287,6 +287,31 @@ test "a stretch as the author wrote it catches every missing mark in it, however
     for reach in [0, 3, 40] {
       typed = passage(page.clean, goblin.span, rng.between(0, reach), rng.between(0, reach))
       expect catches(page, index, typed)
+      expect catches(page, index, typed.replace("…", "..."))
+      expect catches(page, index, typed.replace("...", "…"))
+    }
+  }
+}
+
+fn reply_on(clean: Str, typed: Str) -> Reply {
+  var round = Round.new(Page.new(clean))
+  round.correct(typed)
+}
+
+test "how an ellipsis is written changes no reply, and no mark that can go missing" (seed: Int) {
+  var rng = random.new(seed)
+  dotted = punctuated_page(edit rng).replace("…", "...")
+  joined = dotted.replace("...", "…")
+  for kind in Kind.all.filter(each => each.is_missing_mark()) {
+    expect sites.find(kind, joined).map(site => site.word)
+      == sites.find(kind, dotted).map(site => site.word)
+  }
+
+  // She types an ellipsis after a word, whether or not the page has one there.
+  for word in rng.sample(words.split(dotted), 5) {
+    typed = excerpt(dotted, word.span, 2, 0)
+    for (clean, ellipsis) in [(dotted, "…"), (joined, "…"), (joined, "...")] {
+      expect reply_on(clean, typed + ellipsis) == reply_on(dotted, typed + "...")
     }
   }
 }

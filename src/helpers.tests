@@ -58,7 +58,7 @@ pub fn repetitive_page(edit rng: Rng) -> Text {
 // A page of a few words, with capitals and punctuation thrown in anywhere.
 pub fn punctuated_page(edit rng: Rng) -> Text {
   vocabulary: List<Text> = ["to", "To", "the", "The", "a", "A", "mill", "Anna", "it’s", "It’s"]
-  punctuation: List<Text> = [".", ".", "\"", "“", "”", "'", ",", "—", " ", "\n\n"]
+  punctuation: List<Text> = [".", ".", "\"", "“", "”", "'", ",", "—", " ", "\n\n", "…", "..."]
   var prose = ""
   for _ in 0..80 {
     if rng.chance(0.3) { prose.add(punctuation[rng.below(punctuation.size)]) }
