@@ -12,9 +12,10 @@ None.
    capital, a full stop or a double quotation mark.
 4. If I type the right words for an error, I can catch it. If I don't, I get no credit for it. If I
    type a missing word with one or more of its right neighbors, on either side or both, I catch it,
-   or its place is among those that I'm asked about. Typing a stretch just as the author wrote it
-   catches every missing mark in it, and I never get credit for a mark that I didn't type. The rules
-   about corrections are for languages that put spaces between words.
+   or its place is among those that I'm asked about. Typing a stretch just as the author wrote it,
+   or with three dots for an ellipsis, catches every missing mark in it, and I never get credit for a
+   mark that I didn't type. The rules about corrections are for languages that put spaces between
+   words.
 5. Every error that I missed lights up at the end, on its own words, struck or not, and none does
    before.
 6. The kinds that I overlook come up more often, and no kind ever stops coming up. Only my two worst
@@ -66,6 +67,8 @@ None.
 - A full stop is a mark of the word before it, even in an ellipsis or a number. A quotation mark opens
   or closes the word that it touches, perhaps across other punctuation. If it touches two, it closes
   the first, unless only the second is right beside it. One that touches no word counts for nothing.
+- "…" is the same as three full stops, on the page and in what I type, so either catches a missing
+  full stop. The original keeps the author's own.
 - A correction goes to the places that need the fewest changes of words, and if it's already on the
   page, to those that need just one. One that has no place costs nothing.
 - Respelling, adding or removing a word is one change, and replacing it with an unlike one is two.

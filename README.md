@@ -47,6 +47,8 @@ added, so `quarter Past six` is a false alarm. To catch a missing mark, your wor
 author's for up to two on each side, and so do any marks that you add to them. Marks make no
 difference to catching the other six kinds, and one correction can catch both.
 
+An ellipsis never goes missing, and `…` and `...` are the same, whichever the page has.
+
 Single quotation marks are left alone: they never go missing, and typing one does nothing. A double
 one goes only if both of its pair are on the page, in one paragraph. A word that might be a name
 keeps its capital the first time that a page has it.
@@ -132,8 +134,8 @@ choosing the next page's errors by its weights, are only tested.
   needs only one neighbor. The proofs don't show that a planted error changes just the one word that
   the judge looks at. Corrections of up to three words are compared with writing them into the page
   by hand.
-- A stretch that's typed as the author wrote it catches every missing mark in it, and marks make no
-  difference to catching the other kinds.
+- A stretch that's typed as the author wrote it catches every missing mark in it, however an ellipsis
+  is written, and marks make no difference to catching the other kinds.
 - Which marks can go missing, and that each such error takes one mark from one word. A quotation
   never loses both of its marks, and a name's first spelling keeps its capital.
 - A full page gets at least four errors. They're five words apart, and make no line stick out.

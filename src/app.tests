@@ -300,7 +300,8 @@ fn reply_on(clean: Str, typed: Str) -> Reply {
 
 test "how an ellipsis is written changes no reply, and no mark that can go missing" (seed: Int) {
   var rng = random.new(seed)
-  dotted = punctuated_page(edit rng).replace("…", "...")
+  prose = punctuated_page(edit rng).replace("\n{typeset.indent}", "\n\n")
+  dotted = typeset.pages(prose.replace("…", "..."))[0]
   joined = dotted.replace("...", "…")
   for kind in Kind.all.filter(each => each.is_missing_mark()) {
     expect sites.find(kind, joined).map(site => site.word)

@@ -198,7 +198,8 @@ fn begins_sentence(clean: [Word], index: Size) -> Bool {
 
   // A sentence may run on after an ellipsis, whether or not its dots are spaced.
   (punctuation, space) = unicode.split_suffix_where(gap, char => char.is_space())
-  earlier = punctuation.strip_suffix(".") else return false
+  dotted = words.with_ellipses_as_dots(punctuation)
+  earlier = dotted.strip_suffix(".") else return false
   not space.is_empty() and not unicode.trim(earlier).ends_with(".")
 }
 

@@ -86,6 +86,7 @@ test "any other full stop stays" {
     "item b. The",
     "in 1984. The",
     "waited... The",
+    "waited… The",
     "(left). The",
     "left . The",
     "left.The",
@@ -127,6 +128,8 @@ test "any other capital stays" {
     `so, "The end`,
     "so. (The end",
     "so... The end",
+    "so… The end",
+    "so…. The end",
     "so . . . The end",
     "so. THE end",
     "ask McAdam, and McAdam",

@@ -23,7 +23,7 @@ pub fn split(text: Str) -> List<Word> {
     (gap, from_word) = unicode.split_prefix_where(rest, char => not is_letter_or_digit(char))
     (closing, opening) = share_gap(gap, not words.is_empty(), not from_word.is_empty())
     if edit words.last() is some(before) {
-      if gap.has('.') { before.marks.push(:full_stop) }
+      if with_ellipses_as_dots(gap).has('.') { before.marks.push(:full_stop) }
       if has_quote(closing) { before.marks.push(:closing_quote) }
     }
 
@@ -59,6 +59,9 @@ fn share_gap(gap: Str, has_word_before: Bool, has_word_after: Bool) -> (Str, Str
   (others, quotes) = unicode.split_suffix_where(gap, is_quote)
   if others.is_empty() { (quotes, others) } else { (others, quotes) }
 }
+
+// An ellipsis is three full stops, however it's written.
+pub fn with_ellipses_as_dots(text: Str) -> Text { text.replace("…", "...") }
 
 pub fn is_quote(char: Char) -> Bool { char is '"' | '“' | '”' | '„' }
 

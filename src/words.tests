@@ -44,8 +44,9 @@ test "only a word's first capital is a mark" {
 }
 
 test "a full stop belongs to the word before it" {
-  expect marked(each("go. on", "go.on", "go . on", "(go). on", "go... on", "go.", ". go."))
-    == ["go: full_stop"]
+  expect marked(
+    each("go. on", "go.on", "go . on", "(go). on", "go... on", "go… on", "go.", ". go.")
+  ) == ["go: full_stop"]
   expect marked(each("go, on!", ".", "")).is_empty()
 }
 
