@@ -200,3 +200,10 @@ test "a text can have stops and quotation marks, and room to lose none of them" 
   expect find(each(Kind.missing_full_stop, Kind.missing_quote), clean).is_empty()
   expect find(:missing_capital, clean).map(site => site.goblin.wrong) == ["i", "it"]
 }
+
+test "the word on either side of a hyphen that ends a line gets no error" {
+  clean = "   It was a well-\nknown boat, and the pas-\nsengers knew it."
+  sites = Kind.all.flat_map(kind => find(kind, clean))
+  expect Set.of(sites.map(site => copy site.goblin.span.in_text(clean))).keys().sorted()
+    == ["It", "boat", "knew"]
+}

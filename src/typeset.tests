@@ -46,3 +46,14 @@ test "only white space changes, and no line is too wide" (parts: List<Text>, cop
 test "a chain of joined emoji that's wider than a line is broken too" {
   expect set_lines("😀\u{200d}".repeat(37)).all(line => unicode.display_width(line) <= 66)
 }
+
+test "a line that ends in a letter and a hyphen ends there on the page too" {
+  end = each("\n", "\r\n", " \n")
+  expect pages("It was a well-{end}known boat, and the pas-{end}sengers knew it.{end}")
+    == ["   It was a well-\nknown boat, and the pas-\nsengers knew it."]
+}
+
+test "one that ends in a dash doesn't" {
+  expect pages("It was late -\nvery late, and dark--\nvery dark.")
+    == ["   It was late - very late, and dark-- very dark."]
+}
