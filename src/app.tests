@@ -382,3 +382,50 @@ test "marks make no difference to catching the other kinds" (choice: u8, seed: I
     expect catches(page, index, typed.join(" "))
   }
 }
+
+// A file of several pages, and the index of each word in it that ends a line with a hyphen.
+fn hyphenated_file(edit rng: Rng) -> (Text, List<Int>) {
+  vocabulary: List<Text> = ["of", "their", "sengers", "Anna", "The", "cafe\u{301}", "книги"]
+  hyphens: List<Text> = ["-", "-", "\u{2010}", "\u{2011}", "\u{ad}"]
+  line_ends: List<Text> = ["\n", "\n", "\r\n", " \n\t", " \u{a0}\n", "\n\n"]
+  gaps: List<Text> = [" ", " ", " ", "\n", ". ", " “", "” "]
+  var prose = "", broken_off = List<Int>()
+  for index in 0..160 {
+    prose.add(vocabulary[rng.below(vocabulary.size)])
+    if rng.chance(0.3) {
+      broken_off.push(index)
+      prose.add(hyphens[rng.below(hyphens.size)] + line_ends[rng.below(line_ends.size)])
+    } else {
+      prose.add(gaps[rng.below(gaps.size)])
+    }
+  }
+
+  (prose, broken_off)
+}
+
+test "a file's hyphen still ends its line, and has no error beside it, even across pages" (
+  seed: Int,
+) {
+  var rng = random.new(seed)
+  (prose, broken_off) = hyphenated_file(edit rng)
+  pages = typeset.pages(prose)
+  var app = App.new(pages, 0, seed), index = 0, planted = 0
+  for page_index, clean in pages {
+    // She may have turned to this page, or have started at it.
+    goblins = app.round.page.goblins + App.new(pages, page_index, seed).round.page.goblins
+    for word in words.split(clean) {
+      (rest_of_line, _) = clean[word.span.end..].cut('\n')
+      if broken_off.has(index) { expect rest_of_line.char_count() <= 1 }
+      if broken_off.has(index) or broken_off.has(index - 1) {
+        expect goblins.filter(goblin => goblin.span.overlaps(word.span)) == []
+      }
+
+      index += 1
+    }
+
+    planted += goblins.size
+    app.turn_page()
+  }
+
+  expect index == 160 and planted > 0
+}
