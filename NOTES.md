@@ -41,6 +41,9 @@ None.
   but not the author's is a false alarm.
 - The author's hyphens and numbers stand, so "tomorrow" for "to-morrow" and "1000" for "1,000" are
   wrong words.
+- A hyphen that ends a line after a letter may be the keyboard's, a printer's, a no-break one or a
+  soft one. The words beside it are spared across a paragraph's or a page's end too, and also where
+  it's the program that ended the line there. No word goes missing next to them, since they'd light up.
 - Only a blank line ends a paragraph. A page has 13 lines, and the last may have up to 16. The first
   page follows the last.
 - A page gets 4 to 6 errors, at least five words apart, and fewer if it's short or has little room.

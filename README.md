@@ -63,6 +63,11 @@ saved at once.
 The program is for prose in languages that put spaces between words. Other text isn't refused, but a
 correction may find no place in it. Verse is set as prose, so its lines are run together.
 
+Where a line of your file ends in a letter and a hyphen, the page's line ends there too, since
+nothing can tell whose hyphen it is. The hyphen stays, and no error is planted in the word on either
+side. They're still two words when you type them: for *pas-* and *sengers*, type `pas sengers` or
+`pas-sengers`, and not `passengers`.
+
 ## What's proved
 The proofs don't rule out a panic. They also leave out the keys: that each one passes on the words
 that you typed, or the place or miss that you chose, is only tested.
@@ -125,6 +130,8 @@ choosing the next page's errors by its weights, are only tested.
 
 ## What's only tested
 - Setting the file in pages changes nothing but white space.
+- A line that ends in a letter and a hyphen ends there on the page, and the word on either side gets
+  no error, even if they're on two pages.
 - Splitting text into words, finding their marks, and ignoring accents and apostrophes.
 - Which words look alike is compared with a plain model.
 - The search offers just the places that a plain model of its rules does (src/locate_model.tests),

@@ -41,8 +41,13 @@ pub fn App.new(
   claim result.round.page.clean == pages[page_index]
 
   var rng = random.new(seed)
-  round = Round.new(planting.plant(pages[page_index], record, edit rng))
+  round = Round.new(planted_page(pages, page_index, record, edit rng))
   App { pages: Frozen.of(pages), rng, page_index, record, round }
+}
+
+fn planted_page(pages: [Text], index: Size, record: Record, edit rng: Rng) -> Page {
+  page_before: Str = if index == 0 { "" } else { pages[index - 1] }
+  planting.plant(pages[index], record, edit rng, page_before)
 }
 
 pub fn App.page_count(self) -> Size { @pages.size }
@@ -137,7 +142,7 @@ pub fn App.strike_chosen(edit self) {
 pub fn App.turn_page(edit self) {
   @save_warning = none
   next = (@page_index + 1) % @pages.size
-  @start_reading(next, planting.plant(@pages.value[next], @record, edit @rng))
+  @start_reading(next, planted_page(@pages.value, next, @record, edit @rng))
 }
 
 pub fn App.start_reading(edit self, index: Size, take planted: Page) {

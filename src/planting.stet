@@ -16,14 +16,14 @@ const words_per_error = 15
 // An error is at least this many words from the next, so each is read among words that are right.
 pub const spacing = 5
 
-pub fn plant(clean: Str, record: Record, edit rng: Rng) -> Page {
+pub fn plant(clean: Str, record: Record, edit rng: Rng, page_before: Str = "") -> Page {
   // The original is the page that was given, and every error is still there to be found.
   claim result.clean == clean
   claim every goblin in result.goblins { not goblin.is_caught }
   claim result.goblins.size <= 6
 
   var page = Page.new(clean)
-  var free = Kind.all.flat_map(kind => sites.find(kind, clean))
+  var free = Kind.all.flat_map(kind => sites.find(kind, clean, page_before))
 
   room = max(words.split(clean).size / words_per_error, 1)
   count = min(fewest_errors + rng.below(most_errors - fewest_errors + 1), room)

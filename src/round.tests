@@ -325,3 +325,10 @@ test "an ellipsis that's typed the other way doesn't spoil a catch, and costs no
   expect round.correct("We waited{typed} and") == :caught([:missing_capital])
   expect round.correct("waited{typed} and") == :already_reads_so and round.false_alarms.size == 0
 }
+
+test "a hyphen at the end of a line still parts two words" {
+  clean = "the pas-\nsengers knew it."
+  error = (Kind.lookalike_word, "knew", "new")
+  expect reply_to(each("pas sengers knew", "pas-sengers knew"), clean, error) is :caught(_)
+  expect reply_to("passengers knew", clean, error) is not :caught(_)
+}

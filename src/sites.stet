@@ -13,13 +13,15 @@ import ./words { Word }
 // For a missing quotation mark, `partner` is the word that has the other of the pair.
 pub data Site { word: Size, widened_line: Size?, partner: Size?, goblin: Goblin }
 
-pub fn find(kind: Kind, text: Str) -> List<Site> {
+// The page before this one may have ended in the middle of a word.
+pub fn find(kind: Kind, text: Str, page_before: Str = "") -> List<Site> {
   claim every site in result { site.goblin.kind == kind and not site.goblin.is_caught }
 
   // An accent may be saved as a character of its own, which mustn't be misread or respelled apart.
   clean = words.split(text).map(word => Word { ..word, text: unicode.nfc(word.text) })
   apostrophe = if text.contains("’") { "’" } else { "'" }
   partners = quotes.partners(clean)
+  spared = beside_line_end_hyphens(text, clean, page_before)
   var sites = List<Site>()
   for index, word in clean {
     partner: Size? = if kind is :missing_quote { partners.get(index) } else { none }
@@ -36,7 +38,7 @@ pub fn find(kind: Kind, text: Str) -> List<Site> {
     }
 
     for (span, wrong) in errors {
-      if not sticks_out(text, span, wrong) {
+      if not sticks_out(text, span, wrong) and not spared.any(each => each.overlaps(span)) {
         widened_line = line_widened_by(text, span, wrong)
         sites.push(Site {
           word: index,
@@ -49,6 +51,22 @@ pub fn find(kind: Kind, text: Str) -> List<Site> {
   }
 
   sites
+}
+
+// The word on either side of each hyphen that ends a line. It may be just a part of the author's
+// word, and then a reader who typed all of that couldn't catch an error in it.
+fn beside_line_end_hyphens(text: Str, clean: [Word], page_before: Str) -> List<Span> {
+  var spared = List<Word>(), end = 0
+  if typeset.ends_in_hyphen(page_before) { spared.extend(clean.first_items(1)) }
+  for line in text.split('\n') {
+    end += line.size + 1
+    if not typeset.ends_in_hyphen(line) { continue }
+
+    next = clean.count(word => word.span.start < end)
+    spared.extend(clean[next - 1..].first_items(2))
+  }
+
+  spared.map(word => word.span)
 }
 
 // Whether this error would make a line wider than a clean one can be.

@@ -207,3 +207,8 @@ test "the word on either side of a hyphen that ends a line gets no error" {
   expect Set.of(sites.map(site => copy site.goblin.span.in_text(clean))).keys().sorted()
     == ["It", "boat", "knew"]
 }
+
+test "nor does a page's first word, if the page before ended in one" {
+  expect find(:transposed_letters, "sengers knew", "the pas-").map(site => site.word) == [1]
+  expect find(:transposed_letters, "sengers knew", "the pas").any(site => site.word == 0)
+}

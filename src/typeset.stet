@@ -1,5 +1,6 @@
 // Sets prose in lines and pages, as a printer would. Only its white space changes.
 import unicode
+import ./words
 
 // The most columns that a line of clean text takes.
 pub const measure = 66
@@ -30,19 +31,39 @@ pub fn pages(prose: Str) -> List<Text> {
 
 // A blank line in the prose ends a paragraph, and the next one begins with an indent.
 fn set_lines(prose: Str) -> List<Text> {
-  var setter = Setter {}, starts_paragraph = true
+  // There's a margin whenever the next word has to begin a line.
+  var setter = Setter {}, next_margin: Str? = indent
   for line in with_plain_line_ends(prose.trim_prefix("\u{feff}")).lines() {
-    if line.is_blank() { starts_paragraph = true }
-    if unicode.trim(line).is_empty() { continue }  // `words` would keep a no-break space.
-    for word in line.words() {
-      if starts_paragraph { setter.start_line(indent) }
-      setter.add_word(word, space: if starts_paragraph { "" } else { " " })
-      starts_paragraph = false
+    if line.is_blank() { next_margin = indent }
+    trimmed = unicode.trim(line)  // `words` would keep a no-break space.
+    if trimmed.is_empty() { continue }
+
+    keeps_end = ends_in_hyphen(trimmed)
+    for word in (if keeps_end { trimmed } else { line }).words() {
+      if next_margin is some(margin) { setter.start_line(margin) }
+      setter.add_word(word, space: if next_margin is none { " " } else { "" })
+      next_margin = none
     }
+
+    if keeps_end { next_margin = "" }
   }
 
   setter.lines
 }
+
+// Whether it ends in a letter and a hyphen, apart from white space. Nothing can tell whether such a
+// hyphen is the author's or a printer's, so it has to stay at the end of a line.
+pub fn ends_in_hyphen(text: Str) -> Bool {
+  (before, hyphens) = unicode.split_suffix_where(unicode.trim(text), is_hyphen)
+  if hyphens.char_count() != 1 { return false }
+
+  (unaccented, _) = unicode.split_suffix_where(before, words.is_accent)
+  (_, letters) = unicode.split_suffix_where(unaccented, unicode.is_letter)
+  not letters.is_empty()
+}
+
+// These are the keyboard's, a printer's, a no-break one and a soft one.
+fn is_hyphen(char: Char) -> Bool { char is '-' | '\u{2010}' | '\u{2011}' | '\u{ad}' }
 
 // Word processors and old systems have line ends of their own, which would break a set line in two.
 const line_ends: List<(Text, Text)> = [

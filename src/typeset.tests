@@ -57,3 +57,11 @@ test "one that ends in a dash doesn't" {
   expect pages("It was late -\nvery late, and dark--\nvery dark.")
     == ["   It was late - very late, and dark-- very dark."]
 }
+
+test "nor does one that ends in a digit and a hyphen" {
+  expect pages("From 1914-\n18") == ["   From 1914- 18"]
+}
+
+test "a paragraph that follows a hyphen is still indented" {
+  expect pages("It was a well-\n\nKnown") == ["   It was a well-\n   Known"]
+}
