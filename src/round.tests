@@ -332,3 +332,8 @@ test "a hyphen at the end of a line still parts two words" {
   expect reply_to(each("pas sengers knew", "pas-sengers knew"), clean, error) is :caught(_)
   expect reply_to("passengers knew", clean, error) is not :caught(_)
 }
+
+test "a common word's capital is caught after a name that keeps its own" {
+  expect reply_to("The sun", "Rose sat. The sun rose.", (:missing_capital, "The", "the"))
+    == :caught([:missing_capital])
+}

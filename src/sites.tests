@@ -212,3 +212,15 @@ test "nor does a page's first word, if the page before ended in one" {
   expect find(:transposed_letters, "sengers knew", "the pas-").map(site => site.word) == [1]
   expect find(:transposed_letters, "sengers knew", "the pas").any(site => site.word == 0)
 }
+
+fn lost_capitals_in(prose: Str) -> List<Text> {
+  variants(:missing_capital, typeset.pages(prose)[0]).map(text => copy text.trim())
+}
+
+test "a name keeps its first capital, though the page has the word in lower case too" {
+  expect lost_capitals_in("Capt. Cook told the cook so.") == []
+  expect lost_capitals_in("Ask J. Green if it is green.") == []
+  expect lost_capitals_in("Ask Prof. Young if she is young.") == []
+  expect lost_capitals_in("Rose sat; Rose saw a rose.") == []
+  expect lost_capitals_in("Rose sat. The sun rose.") == ["Rose sat. the sun rose."]
+}
