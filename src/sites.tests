@@ -1,3 +1,4 @@
+import random
 import ./helpers { story_pages }
 import ./page { Page }
 
@@ -223,4 +224,25 @@ test "a name keeps its first capital, though the page has the word in lower case
   expect lost_capitals_in("Ask Prof. Young if she is young.") == []
   expect lost_capitals_in("Rose sat; Rose saw a rose.") == []
   expect lost_capitals_in("Rose sat. The sun rose.") == ["Rose sat. the sun rose."]
+}
+
+// None of these is a common English word, though some differ from one only by accents or an ending.
+const drawn_names: List<Text> = ["Cook", "Rose", "Young", "Jo", "J", "Élan", "Đỗ", "Mỹ", "A’isha"]
+
+test "no error changes a name's first spelling, whatever stands around it" (seed: Int) {
+  var rng = random.new(seed), prose = ""
+  vocabulary = drawn_names + drawn_names.map(name => unicode.lower(name)) + ["The", "of", "Capt"]
+  gaps: List<Text> = [" ", ". ", ". ", "; ", ", ", ". “", ".” ", "? ", "\n\n", "’s "]
+  for _ in 0..30 {
+    prose.add(vocabulary[rng.below(vocabulary.size)] + gaps[rng.below(gaps.size)])
+  }
+
+  clean = typeset.pages(prose)[0]
+  goblins = Kind.all.flat_map(kind => find(kind, clean)).map(site => site.goblin)
+  for name in drawn_names {
+    all = words.split(clean)
+    first = all.first_where(word => word.text == name or word.text == "{name}’s") else continue
+    changes = goblins.filter(goblin => goblin.span.overlaps(first.span))
+    expect changes.map(goblin => goblin.wrong).filter(wrong => not wrong.contains(first.text)) == []
+  }
 }
