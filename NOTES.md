@@ -32,7 +32,8 @@ None.
 ## Other rules
 - The original is the clean page as the program sets it, in lines of its own, which changes white
   space and nothing else. The text's file is never written.
-- A name's first spelling on the page is the right one, and is never touched.
+- A name's first spelling on the page is the right one, and is never touched, unless it's taken for a
+  common word.
 - A place that already has my words isn't offered, unless it lacks a mark that I typed.
 - It learns from one sitting to the next only with `--record FILE`. Otherwise it writes nothing, and
   learns within the sitting.
@@ -60,9 +61,10 @@ None.
 - A capital goes missing only from a word that has no other. The word begins a paragraph, follows a
   full stop and white space, or is a name that the page has already given. A single or double opening
   quotation mark may come before it. An ellipsis isn't enough, since a sentence may run on after one.
-- The first time that a page has a word with a capital, it's taken for a name, unless it's a common
-  English word or the page has it in lower case too. Even then it's a name if it's an initial, or if
-  the page gives it a capital in the middle of a sentence.
+- The first time that a page has a word with a capital, it's taken for a name, unless it's one of the
+  common English words that the program knows, or a contraction of one. With an accent it's another
+  word. Even a common word is a name if it's an initial, or if the page gives it a capital in the
+  middle of a sentence.
 - A double quotation mark goes missing only if its partner is on the page and in its paragraph, and
   then the partner stays. Each has to touch a word. It stays if two words would run together without
   it, or if its word has another on that side.

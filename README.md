@@ -50,8 +50,10 @@ difference to catching the other six kinds, and one correction can catch both.
 An ellipsis never goes missing, and `…` and `...` are the same, whichever the page has.
 
 Single quotation marks are left alone: they never go missing, and typing one does nothing. A double
-one goes only if both of its pair are on the page, in one paragraph. A word that might be a name
-keeps its capital the first time that a page has it.
+one goes only if both of its pair are on the page, in one paragraph. The first time that a page has
+a word with a capital, it keeps it, unless it's one of the common English words that the program
+knows (in src/names.stet). So a name that's also a common word, such as *Can* or *More*, can lose
+its capital, if the page has it only at the start of a sentence.
 
 The program knows no grammar, so a planted error can now and then still be good English, such as
 *bought the milk* for *brought the milk*. If you missed one like that, you can **strike** it. Press
@@ -144,7 +146,8 @@ choosing the next page's errors by its weights, are only tested.
 - A stretch that's typed as the author wrote it catches every missing mark in it, however an ellipsis
   is written, and marks make no difference to catching the other kinds.
 - Which marks can go missing, and that each such error takes one mark from one word. A quotation
-  never loses both of its marks, and a name's first spelling keeps its capital.
+  never loses both of its marks, and a name's first spelling keeps its capital unless it's a common
+  word.
 - A full page gets at least four errors. They're five words apart, and make no line stick out.
 - Through drawn readings, with catches, false alarms and questions, every screen is the same as if
   the missed errors were the author's own words. At the end, just those light up, each with a note.

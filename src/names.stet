@@ -28,8 +28,8 @@ fn is_repeated(page: [Word], index: Size) -> Bool {
   page[..index].any(earlier => without_possessive(earlier.text) == name)
 }
 
-// Words that often begin a sentence and aren't names, whether or not the page shows that.
-const common_words: List<Text> = words.keys("""
+// Words that often begin a sentence, and are seldom names.
+const common_words: List<Text> = unicode.words("""
   a about above after again all also although always an and another any as at because before
   behind below besides between both but by can come could did do does don't down during each even
   every everybody everyone everything far few first for from go had has have he her here his how
@@ -40,9 +40,12 @@ const common_words: List<Text> = words.keys("""
   through to today tomorrow two under until up was we well were what when where which while who
   why with without would yes yesterday yet you your
   """)
+  .map(word => copy word)
+
+const contraction_endings: List<Text> = ["d", "ll", "m", "re", "s", "t", "ve"]
 
 // Whether this capitalized word could be a name's first spelling. One that only begins sentences
-// looks like any other word, so it could be unless it's known in lower case.
+// looks like any other word, so it could be unless it's a common one.
 pub fn may_be_new_name(page: [Word], index: Size) -> Bool {
   if is_repeated(page, index) { return false }
 
@@ -50,15 +53,21 @@ pub fn may_be_new_name(page: [Word], index: Size) -> Bool {
   is_initial = word.text.char_count() == 1 and word.marks.has(:full_stop)
   if is_initial { return true }
 
-  // This is the "You" of "You're".
-  (stem, _) = word.text.replace("’", "'").cut('\'')
-  if stem == "I" { return false }
+  // Accents count here, since "Đỗ" isn't "do".
+  spelling = unicode.lower(word.text).replace("’", "'")
+  stem = without_contraction(spelling)
+  if stem == "i" { return false }
 
-  lower_case = unicode.lower(word.text)
-  is_known = common_words.has(word.key)
-    or common_words.has(unicode.lower(stem))
-    or page.any(other => other.text == lower_case)
-  not is_known or is_ever_mid_sentence(page, without_possessive(word.text))
+  is_common = common_words.has(spelling) or common_words.has(stem)
+  not is_common or is_ever_mid_sentence(page, without_possessive(word.text))
+}
+
+// This is the "you" of "you're".
+fn without_contraction(word: Str) -> Str {
+  from word
+
+  (stem, some(ending)) = word.cut('\'') else return word
+  if contraction_endings.has(ending) { stem } else { word }
 }
 
 fn without_possessive(word: Str) -> Str {

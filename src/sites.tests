@@ -106,7 +106,7 @@ test "a capital goes from the first word of a paragraph, or from one after a ful
     "   The end.\nIt came\n   then I left. I did",
     "   The end.\nIt came\n   Then I left. i did",
   ]
-  expect variants(:missing_capital, "un été. Été") == ["un été. été"]
+  expect variants(:missing_capital, "un été. Été. Été") == ["un été. Été. été"]
 }
 
 test "an opening quotation mark may come before it" {
@@ -245,4 +245,9 @@ test "no error changes a name's first spelling, whatever stands around it" (seed
     changes = goblins.filter(goblin => goblin.span.overlaps(first.span))
     expect changes.map(goblin => goblin.wrong).filter(wrong => not wrong.contains(first.text)) == []
   }
+}
+
+test "a common word keeps its first capital only as an initial, or if it has one in mid-sentence" {
+  expect lost_capitals_in("Can sat. Don’t go.") == ["can sat. Don’t go.", "Can sat. don’t go."]
+  expect lost_capitals_in(each("A. Smith sat.", "More sat with More and more.")) == []
 }
