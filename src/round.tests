@@ -1,5 +1,6 @@
 import ./helpers { page_with, story_pages }
 import ./span { Span }
+import ./typeset
 
 // It reads "They went to the / the old mill with a bag flour, and lost there way in the drak."
 fn mill_round() -> Round {
@@ -336,4 +337,12 @@ test "a hyphen at the end of a line still parts two words" {
 test "a common word's capital is caught after a name that keeps its own" {
   expect reply_to("The sun", "Rose sat. The sun rose.", (:missing_capital, "The", "the"))
     == :caught([:missing_capital])
+}
+
+test "an error in the last word of a run that's wider than a line is caught" {
+  prose = "The last ferry to Skerry Point left from the old stone lighthouse."
+  clean = typeset.pages(prose.replace(" ", "\u{a0}"))[0]
+  error = (Kind.transposed_letters, "light", "lgiht")
+  expect reply_to(each("lighthouse", "stone lighthouse"), clean, error)
+    == :caught([:transposed_letters])
 }

@@ -65,3 +65,18 @@ test "nor does one that ends in a digit and a hyphen" {
 test "a paragraph that follows a hyphen is still indented" {
   expect pages("It was a well-\n\nKnown") == ["   It was a well-\n   Known"]
 }
+
+test "a run that's joined by no-break spaces is broken at one" {
+  prose = "The last ferry to Skerry Point left from the old stone lighthouse."
+  expect set_lines(prose.replace(" ", "\u{a0}")).map(line => line.replace("\u{a0}", " "))
+    == ["   The last ferry to Skerry Point left from the old stone", "lighthouse."]
+}
+
+test "a long compound is broken after a hyphen" {
+  expect set_lines("It was a long-ago-and-never-to-be-forgotten-as-long-as-we-remembered day.")
+    == ["   It was a long-ago-and-never-to-be-forgotten-as-long-as-we-", "remembered day."]
+}
+
+test "a word that's too wide for any line is cut, and loses no letter" {
+  expect set_lines("x".repeat(100)) == ["   " + "x".repeat(60), "x".repeat(40)]
+}
