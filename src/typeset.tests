@@ -1,3 +1,5 @@
+import random { Rng }
+
 fn without_white_space(text: Str) -> Text { unicode.words(text).join("") }
 
 test "a paragraph is filled and indented, whatever its lines were" {
@@ -79,4 +81,62 @@ test "a long compound is broken after a hyphen" {
 
 test "a word that's too wide for any line is cut, and loses no letter" {
   expect set_lines("x".repeat(100)) == ["   " + "x".repeat(60), "x".repeat(40)]
+}
+
+// Words of up to `widest` columns, with few plain spaces between them.
+fn run_on_prose(widest: Int, edit rng: Rng) -> Text {
+  letters: List<Text> = ["a", "A", "e\u{301}", "字"]
+  gaps: List<Text> = [
+    " ",
+    "\n\n",
+    "-\n",
+    "\u{a0}",
+    ".\u{a0}“",
+    "\u{202f}",
+    "\u{3000}",
+    "-",
+    "\u{2011}",
+    "--",
+    "—",
+    "—“",
+    "”—",
+    "—(",
+    "/",
+    "…",
+    "，",
+    "\"",
+  ]
+  var prose = ""
+  for _ in 0..40 {
+    width = if rng.chance(0.2) { rng.between(widest - 12, widest) } else { rng.between(3, 12) }
+    letter = letters[rng.below(letters.size)]
+    prose.add(letter.repeat(width / unicode.display_width(letter)) + gaps[rng.below(gaps.size)])
+  }
+
+  prose
+}
+
+test "no word that would fit on a line is cut, whatever joins it to the next" (seed: Int) {
+  var rng = random.new(seed)
+  prose = run_on_prose(each(66, 72), edit rng)
+  set = pages(prose).join("\n")
+  expect without_white_space(set) == without_white_space(prose)
+  expect set.lines().filter(line => line.is_empty() or unicode.display_width(line) > 66) == []
+
+  var shown = words.split(set).map(word => word.text)
+  for word in words.split(prose) {
+    var whole = shown.remove(0)
+    while unicode.display_width(word.text) > 66 and whole.size < word.text.size {
+      whole.add(shown.remove(0))
+    }
+
+    expect whole == word.text
+  }
+}
+
+test "breaking a run leaves each word with the marks that the author gave it" (seed: Int) {
+  var rng = random.new(seed)
+  prose = run_on_prose(60, edit rng)
+  expect words.split(pages(prose).join("\n")).map(word => (word.text, word.marks))
+    == words.split(prose).map(word => (word.text, word.marks))
 }
