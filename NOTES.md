@@ -28,10 +28,16 @@ None.
    that caught something or cost nothing.
 10. Showing false alarms changes nothing about where a correction goes, what it catches, or my
     record.
+11. Setting my text changes only its white space, and never cuts a word that would fit on a line.
 
 ## Other rules
-- The original is the clean page as the program sets it, in lines of its own, which changes white
-  space and nothing else. The text's file is never written.
+- The original is the clean page as the program sets it, in lines of its own. The text's file is
+  never written.
+- A run without plain spaces may be broken if it's wider than the narrowest line's 56 columns. The
+  break is at other white space, which is dropped, or else after a hyphen or a dash, or else at other
+  punctuation between two words. Opening punctuation goes with its word.
+- A word of up to 66 columns is whole, even if its punctuation or its paragraph's indent then has to
+  be on another line.
 - A name's first spelling on the page is the right one, and is never touched, unless it's taken for a
   common word.
 - A place that already has my words isn't offered, unless it lacks a mark that I typed.

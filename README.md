@@ -70,6 +70,9 @@ nothing can tell whose hyphen it is. The hyphen stays, and no error is planted i
 side. They're still two words when you type them: for *pas-* and *sengers*, type `pas sengers` or
 `pas-sengers`, and not `passengers`.
 
+A run of words that's too wide for a line is broken between them, such as at a no-break space or
+after a hyphen or a dash. A word is cut only if it's wider than the widest line, of 66 columns.
+
 ## What's proved
 The proofs don't rule out a panic. They also leave out the keys: that each one passes on the words
 that you typed, or the place or miss that you chose, is only tested.
@@ -131,7 +134,8 @@ choosing the next page's errors by its weights, are only tested.
   changes nothing else there. It never adds or removes a catch, or a false alarm.
 
 ## What's only tested
-- Setting the file in pages changes nothing but white space.
+- Setting the file in pages changes nothing but white space, and cuts no word that would fit on a
+  line.
 - A line that ends in a letter and a hyphen ends there on the page, and the word on either side gets
   no error, even if they're on two pages.
 - Splitting text into words, finding their marks, and ignoring accents and apostrophes.

@@ -56,11 +56,12 @@ pub fn find(kind: Kind, text: Str, page_before: Str = "") -> List<Site> {
 // The word on either side of each hyphen that ends a line. It may be just a part of the author's
 // word, and then a reader who typed all of that couldn't catch an error in it.
 fn beside_line_end_hyphens(text: Str, clean: [Word], page_before: Str) -> List<Span> {
-  var spared = List<Word>(), end = 0
+  var spared = List<Word>(), start = 0
   if typeset.ends_in_hyphen(page_before) { spared.extend(clean.first_items(1)) }
   for line in text.split('\n') {
-    end += line.size + 1
-    if not typeset.ends_in_hyphen(line) { continue }
+    end = start + line.size
+    start = end + 1
+    if not typeset.ends_in_hyphen(text[..end]) { continue }
 
     next = clean.count(word => word.span.start < end)
     spared.extend(clean[next - 1..].first_items(2))

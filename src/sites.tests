@@ -251,3 +251,8 @@ test "a common word keeps its first capital only as an initial, or if it has one
   expect lost_capitals_in("Can sat. Don’t go.") == ["can sat. Don’t go.", "Can sat. don’t go."]
   expect lost_capitals_in(each("A. Smith sat.", "More sat with More and more.")) == []
 }
+
+test "a hyphen that didn't fit on its word's line still spares the words beside it" {
+  clean = typeset.pages("ab".repeat(33) + "-\nsengers knew")[0]
+  expect find(:transposed_letters, clean).map(site => site.word) == [2]
+}

@@ -10,6 +10,7 @@ pub const measure = 66
 const narrowest = 59
 const line_widths = [63, measure, narrowest, 64, 61]
 pub const indent = "   "
+const narrowest_room = narrowest - indent.size
 const lines_per_page = 13
 
 // Fewer lines than this are too few to hide errors in, so they join the page before them.
@@ -39,9 +40,9 @@ fn set_lines(prose: Str) -> List<Text> {
     if trimmed.is_empty() { continue }
 
     keeps_end = ends_in_hyphen(trimmed)
-    for word in (if keeps_end { trimmed } else { line }).words() {
+    for run in (if keeps_end { trimmed } else { line }).words() {
       if next_margin is some(margin) { setter.start_line(margin) }
-      setter.add_word(word, space: if next_margin is none { " " } else { "" })
+      setter.add_run(run, space: if next_margin is none { " " } else { "" })
       next_margin = none
     }
 
@@ -57,7 +58,8 @@ pub fn ends_in_hyphen(text: Str) -> Bool {
   (before, hyphens) = unicode.split_suffix_where(unicode.trim(text), is_hyphen)
   if hyphens.char_count() != 1 { return false }
 
-  (unaccented, _) = unicode.split_suffix_where(before, words.is_accent)
+  // A word that fills its line leaves its hyphen for the next.
+  (unaccented, _) = unicode.split_suffix_where(before.trim_suffix("\n"), words.is_accent)
   (_, letters) = unicode.split_suffix_where(unaccented, unicode.is_letter)
   not letters.is_empty()
 }
@@ -89,31 +91,110 @@ fn Setter.start_line(edit self, margin: Str) {
   @width = margin.size
 }
 
-fn Setter.add_word(edit self, word: Str, space: Str) {
-  if fits_any_line(word) { return @add_unbroken(word, space) }
+// A run is all that's between two plain spaces.
+fn Setter.add_run(edit self, run: Str, space: Str) {
+  if unicode.display_width(run) <= narrowest_room { return @add_unbroken(run, space) }
 
-  // This is wider than a line, as a clause is in a script that has no spaces. Even one grapheme may
-  // be, if it's a chain of emoji.
-  pieces = unicode.graphemes(word).list().flat_map(grapheme => if fits_any_line(grapheme) {
-    [copy grapheme]
-  } else {
-    grapheme.char_list().map(char => "{char}")
-  })
+  // The best place to break it is at any other white space, such as a no-break space.
+  var rest = run, gap: Text = copy space
+  loop {
+    (more_space, from_part) = unicode.split_prefix_where(rest, char => char.is_space())
+    (part, after) = unicode.split_prefix_where(from_part, char => not char.is_space())
+    if part.is_empty() { return }
 
-  for index, piece in pieces {
-    @add_unbroken(piece, if index == 0 { space } else { "" })
+    gap.add(more_space)
+    for piece in pieces(part, Break.all) {
+      @add_unbroken(piece, gap)
+      gap.clear()
+    }
+
+    rest = after
   }
 }
 
-fn fits_any_line(text: Str) -> Bool { unicode.display_width(text) <= narrowest - indent.size }
-
+// If this begins a line, it goes without its space.
 fn Setter.add_unbroken(edit self, text: Str, space: Str) {
+  last = @lines.size - 1
+  room = if @lines[last].is_blank() { measure } else { line_widths[last % line_widths.size] }
   width = unicode.display_width(text)
-  if @width + space.size + width > line_widths[(@lines.size - 1) % line_widths.size] {
+  new_width = @width + unicode.display_width(space) + width
+  if new_width > room {
     @lines.push(text)
     @width = width
   } else {
-    @lines[@lines.size - 1].add("{space}{text}")
-    @width += space.size + width
+    @lines[last].add("{space}{text}")
+    @width = new_width
   }
+}
+
+// The places where a line may end in text that has no white space, from best to worst. Each is used
+// only in a piece that's still wider than its limit, so a word is cut only if no line could hold
+// it. Even one grapheme may be that wide, if it's a chain of emoji.
+table Break         | limit: Int {
+  after_dashes      | narrowest_room
+  between_words     | narrowest_room
+  around_words      | measure
+  between_graphemes | measure
+  between_chars     | measure
+}
+
+fn pieces(text: Str, breaks: [Break]) -> List<Str> {
+  from text
+
+  best = breaks.first() else return [text]
+  if unicode.display_width(text) <= best.limit { return [text] }
+
+  var found = List<Str>(), start: Size = 0
+  for end in best.offsets_in(text) + [text.size] {
+    if start < end { found.append(pieces(text[start..end], breaks[1..])) }
+    start = end
+  }
+
+  found
+}
+
+fn Break.offsets_in(self, text: Str) -> List<Size> {
+  match self {
+    :after_dashes => word_breaks(text).filter(offset => ends_in_dash(text[..offset]))
+    :between_words => word_breaks(text)
+    :around_words => words.split(text).flat_map(word => [word.span.start, word.span.end])
+    :between_graphemes => grapheme_ends(text)
+    :between_chars => unicode.char_indices(text).map(((offset, _)) => offset)
+  }
+}
+
+// The offset in front of each word but the first, and of any punctuation that opens it.
+fn word_breaks(text: Str) -> List<Size> {
+  var offsets = List<Size>()
+  for index, word in words.split(text) {
+    if index == 0 { continue }
+
+    is_quoted = word.marks.has(:opening_quote)
+    (_, opening) = unicode.split_suffix_where(word.gap, char => if is_quoted {
+      words.is_quote(char)
+    } else {
+      char is '\'' | '‘' | '(' | '['
+    })
+
+    offsets.push(word.span.start - opening.size)
+  }
+
+  offsets
+}
+
+// A hyphen counts as a dash.
+fn ends_in_dash(text: Str) -> Bool {
+  (_, dashes) =
+    unicode.split_suffix_where(text, char => unicode.category(char) is :dash_punctuation)
+  not dashes.is_empty()
+}
+
+fn grapheme_ends(text: Str) -> List<Size> {
+  var ends = List<Size>(), end: Size = 0
+  for grapheme in unicode.graphemes(text) {
+    end += grapheme.size
+    ends.push(end)
+  }
+
+  ends
 }

@@ -140,3 +140,18 @@ test "breaking a run leaves each word with the marks that the author gave it" (s
   expect words.split(pages(prose).join("\n")).map(word => (word.text, word.marks))
     == words.split(prose).map(word => (word.text, word.marks))
 }
+
+test "a word as wide as the widest line gets a line to itself" {
+  word = "x".repeat(66)
+  expect set_lines("A {word}, b") == ["   A", word, ", b"]
+  expect set_lines("{word} b") == ["   ", word, "b"]
+  expect set_lines("A\n\nb\n\nc-\n{word}") == ["   A", "   b", "   c-", word]
+}
+
+test "a wide run is broken at a space before a dash, and at a dash before other punctuation" {
+  (a, b) = ("a".repeat(30), "b".repeat(35))
+  expect set_lines("{a}\u{a0}x-{b}") == ["   {a}", "x-{b}"]
+  expect set_lines("{a}--x/{b}") == ["   {a}--", "x/{b}"]
+  expect set_lines("{a}—‘{b}") == ["   {a}—", "‘{b}"]
+  expect set_lines("{a}/{b}") == ["   {a}/", b]
+}
