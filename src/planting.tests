@@ -107,8 +107,7 @@ test "a page with no names drills the kind that's missed next most" (seed: Int) 
 
 test "the more a kind is missed the more it comes up, and the others still do" {
   record = after_missing(List.filled(6, Kind.doubled_word) + List.filled(3, Kind.lookalike_word))
-  pages = List.filled_by(100, seed => planted(page_of_every_kind, seed, record))
-  totals = Map.of(Kind.all, kind => (kind, pages.sum(page => page.count_of(kind))))
+  totals = totals_of(page_of_every_kind, record, 100)
   expect totals[:doubled_word] > totals[:lookalike_word]
   for kind, total in totals {
     if record.misses(kind) == 0 { expect 0 < 2 * total < totals[:lookalike_word] }
@@ -166,4 +165,29 @@ test "each kind that the reader is told to expect is on the next page, if it has
 test "a quotation never loses both of its marks" (seed: Int) {
   clean = typeset.pages(`"` + "1 ".repeat(90) + `1"`)[0]
   expect sites.find(:missing_quote, clean).size == 2 and planted(clean, seed).goblins.size == 1
+}
+
+// A page of the story's words from this one on.
+fn short_page(first: Size, size: Size) -> Text {
+  typeset.pages(story_pages.join(" ").words().list()[first..first + size].join(" "))[0]
+}
+
+// How many errors of each kind are planted in this many sittings.
+fn totals_of(clean: Str, record: Record, sittings: Size) -> Map<Kind, Int> {
+  pages = List.filled_by(sittings, seed => planted(clean, seed, record))
+  Map.of(Kind.all, kind => (kind, pages.sum(page => page.count_of(kind))))
+}
+
+fn kinds_with_room(clean: Str) -> List<Kind> {
+  Kind.all.filter(kind => not sites.find(kind, clean).is_empty())
+}
+
+test "a short page gets more of both of the kinds that are missed, and still gets the others" {
+  set_time_limit(120s)
+  clean = short_page(0, each(42, 55))
+  record = after_missing([:transposed_letters, :transposed_letters, :missing_word])
+  (before, after) = (totals_of(clean, Record.new(), 1000), totals_of(clean, record, 1000))
+  expect after[:missing_word] > before[:missing_word]
+  expect after[:transposed_letters] > before[:transposed_letters]
+  expect kinds_with_room(clean).filter(kind => after[kind] == 0) == []
 }
