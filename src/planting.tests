@@ -131,15 +131,19 @@ test "no kind stops coming up, whatever was missed and however short the page is
 ) {
   var rng = random.new(seed)
   clean = roomy_page(rng.between(1, 10))
-  record = after_missing(missed)
-  var unseen = Kind.all.filter(kind => not sites.find(kind, clean).is_empty())
+  expect never_planted(clean, after_missing(missed), edit rng) == []
+}
+
+// The kinds that the page has room for, and doesn't get in thousands of sittings.
+fn never_planted(clean: Str, record: Record, edit rng: Rng) -> List<Kind> {
+  var unseen = kinds_with_room(clean)
   for _ in 0..3000 {
     if unseen.is_empty() { break }
     page = plant(clean, record, edit rng)
     unseen.retain(kind => page.count_of(kind) == 0)
   }
 
-  expect unseen == []
+  unseen
 }
 
 test "the kind that's missed next most comes up more than before too" {
@@ -190,4 +194,35 @@ test "a short page gets more of both of the kinds that are missed, and still get
   expect after[:missing_word] > before[:missing_word]
   expect after[:transposed_letters] > before[:transposed_letters]
   expect kinds_with_room(clean).filter(kind => after[kind] == 0) == []
+}
+
+// A near thing is counted again, in many more sittings.
+fn comes_up_more(kind: Kind, clean: Str, record: Record) -> Bool {
+  [100, 3000].any(sittings => {
+    totals_of(clean, record, sittings)[kind] > totals_of(clean, Record.new(), sittings)[kind]
+  })
+}
+
+test "any short page with room for three kinds gets more of the two worst, and loses no kind" (
+  seed: Int,
+) {
+  set_time_limit(120s)
+  var rng = random.new(seed)
+  clean = short_page(rng.below(750), rng.between(5, 59))
+  kinds = kinds_with_room(clean)
+  if kinds.size < 3 { return }
+
+  worst = rng.sample(kinds, 2)
+  record = after_missing(worst.flat_map(kind => List.filled(rng.between(1, 6), kind)))
+  expect worst.filter(kind => not comes_up_more(kind, clean, record)) == []
+  expect never_planted(clean, record, edit rng) == []
+}
+
+test "a drill on a short page doesn't shut out a kind whose places are all next to its own" (
+  seed: Int,
+) {
+  var rng = random.new(seed)
+  clean = typeset.pages(`So Anna had a quiet "den" so.` + " 1".repeat(rng.below(52)))[0]
+  missed = rng.sample(kinds_with_room(clean), rng.between(1, 2))
+  expect never_planted(clean, after_missing(missed), edit rng) == []
 }
