@@ -1,7 +1,9 @@
 # Notes
 
 ## Open questions about the spec
-None.
+- The ticket keeps full pages as they were, and also says that no kind ever stops coming up. On a full
+  page, a kind whose only places are within five words of a drilled kind's only place stays away for
+  as long as that one is drilled. I left that. Should a full page now and then go without its drills?
 
 ## Rules that must always hold
 1. When every planted error is undone, I have the original page back, exactly, with the author's own
@@ -19,7 +21,7 @@ None.
 5. Every error that I missed lights up at the end, on its own words, struck or not, and none does
    before.
 6. The kinds that I overlook come up more often, and no kind ever stops coming up. Only my two worst
-   are sure to come up more than at the start.
+   are sure to come up more than at the start. README.md gives the limits for a page with little room.
 7. A strike removes at most one miss from my record, of that error's own kind, and never adds or
    removes a catch.
 8. Each error can be struck only once, and only after the page has ended, so striking never tells me
@@ -124,9 +126,11 @@ None.
   words, without a paragraph's indent. A line's misses come first, and then its false alarms, each
   in reading order.
 - The last six errors of each kind are remembered, and its weight is 1 plus the misses among them.
-  Of the kinds that a page has room for, the one that's missed most is planted twice and the next
-  once, if they fit. A tie is settled by chance. The rest are drawn by weight, and so is the last
-  error, however few a short page gets.
+  Of the kinds that a page has room for, the two that are missed most are drilled. A tie is settled
+  by chance. A full page, of 60 words or more, gets the worst twice and the next once, if they fit,
+  and the rest are drawn by weight.
+- On a shorter page, each error has an equal chance to be the worst kind, to be the next if there is
+  one, or to be drawn by weight. So no one such page is sure to have either.
 - A page counts once it's finished, and is saved then. One that's left unfinished doesn't count.
 - I can strike a missed error while the errors are shown, and not from the original or my record.
   The choice starts at the first that's left, and wraps around. A caught error can't be struck.

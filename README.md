@@ -62,6 +62,13 @@ stays marked, but leaves your score, and the latest miss of its kind leaves your
 doesn't steer your next pages. A strike isn't a catch, and can't be taken back. With `--record`, it's
 saved at once.
 
+The two kinds that you miss most come up more often, and the others still come up. A page of 60
+words or more gets both, if they fit. A shorter one has only one to three errors, so it gets more of
+both over many sittings, and may have neither in any one. That takes room on the page: places for
+both kinds and for at least one other. Errors are also five words apart, so where a kind's few
+places are all next to another's, it may not come up more. On a page of 60 words or more, it may not
+come up at all while that other kind is one of your two worst.
+
 The program is for prose in languages that put spaces between words. Other text isn't refused, but a
 correction may find no place in it. Verse is set as prose, so its lines are run together.
 
@@ -160,8 +167,8 @@ choosing the next page's errors by its weights, are only tested.
   record and the misses that light up are the same as without them.
 - In any window that the lines fit, each miss's note is whole, and its carets are under its words.
   Dots are laid out in the same way.
-- The next page has the two kinds that you miss most, if it has room, and the rest are drawn by
-  their weights. No kind stops coming up, even on a short page.
+- A full page has the two kinds that you miss most, if it has room, and the rest are drawn by their
+  weights. A short page gets more of both than with an empty record, and no kind stops coming up.
 - The miss that's selected for a strike is in view, and it's the one that's struck.
 - The keys, the exit codes, and loading and saving the record, with its strikes. A record from
   before there were missing marks still opens.

@@ -28,9 +28,7 @@ pub fn plant(clean: Str, record: Record, edit rng: Rng, page_before: Str = "") -
   room = max(words.split(clean).size / words_per_error, 1)
   count = min(fewest_errors + rng.below(most_errors - fewest_errors + 1), room)
 
-  // The last error is never a drill, or a short page would have no other kind.
-  var drilled = drills(kinds_in(free), record, edit rng)
-  drilled.truncate(count - 1)
+  drilled = drills(count, kinds_in(free), record, edit rng)
 
   for planted in 0..count {
     // No error starts out caught, whether it's planted yet or not.
@@ -41,7 +39,7 @@ pub fn plant(clean: Str, record: Record, edit rng: Rng, page_before: Str = "") -
     if possible.is_empty() { break }
 
     // The kind is chosen before the site, since some kinds have far more sites than others.
-    kind = if drilled.get(planted) is some(weak) and possible.has(weak) {
+    kind = if drilled[planted] is some(weak) and possible.has(weak) {
       weak
     } else {
       draw(possible, record, edit rng)
@@ -67,12 +65,20 @@ fn kinds_in(free: [Site]) -> List<Kind> {
   Kind.all.filter(kind => free.any(site => site.goblin.kind == kind))
 }
 
-// Chance alone might leave out the two kinds that the reader misses most, so they're drilled.
-fn drills(kinds: [Kind], record: Record, edit rng: Rng) -> List<Kind> {
-  weakest = most_missed(kinds, record, edit rng) else return []
-  others = kinds.filter(kind => kind != weakest)
-  next = most_missed(others, record, edit rng) else return [weakest, weakest]
-  [weakest, weakest, next]
+// Chance alone might leave out the two kinds that the reader misses most, so they're drilled. This
+// gives the kind for each of the page's errors, or none for one that's to be drawn by weight.
+fn drills(count: Size, kinds: [Kind], record: Record, edit rng: Rng) -> List<Kind?> {
+  weakest = most_missed(kinds, record, edit rng) else return List.filled(count, none)
+  next = most_missed(kinds.filter(kind => kind != weakest), record, edit rng)
+  if count >= fewest_errors {
+    var drilled: List<Kind?> = [weakest, weakest, next]
+    drilled.grow_to(count, none)
+    return drilled
+  }
+
+  // On a short page, a drill that always came would crowd some other kind out.
+  choices: List<Kind?> = if next is none { [weakest, none] } else { [weakest, next, none] }
+  List.filled_by(count, _ => choices[rng.below(choices.size)])
 }
 
 // It's none if she has missed none of these kinds. A tie is settled by chance.
