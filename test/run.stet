@@ -69,6 +69,16 @@ fn main() {
     ("\x15We\r", "Caught: missing capital"),
   ])
 
+  // It's the only one here too, and three dots do for the ellipsis.
+  play("We go… on.", [("", "we go… on."), ("We go... on\r", "Caught: missing capital")])
+
+  // The hyphen keeps its line's end, and the words beside it have no error.
+  play("Get a cat, pas-\r\nsengers.", [
+    ("", "Get cat, pas-"),
+    ("", "2 sengers."),
+    ("get a cat\r\x04", "1 of 1 goblin"),
+  ])
+
   // Each "a" could be missing or misspelled, anywhere on the page. Trying every way would never
   // end.
   play("An ".repeat(300), [
@@ -102,4 +112,10 @@ fn main() {
     ("\x04s\r", "1 struck"),
     ("\r", "page 2 of"),
   ])
+
+  // This is just as long without one plain space, so it's all one run to be broken between its
+  // words.
+  for joiner in ["\u{a0}", "-"] {
+    play(line.replace(" ", joiner).repeat(150_000), [("", "page 1 of"), ("\x04\r", "page 2 of")])
+  }
 }
