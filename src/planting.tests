@@ -197,9 +197,10 @@ test "a short page gets more of both of the kinds that are missed, and still get
 }
 
 // A near thing is counted again, in many more sittings.
-fn comes_up_more(kind: Kind, clean: Str, record: Record) -> Bool {
+fn come_up_more(kinds: [Kind], clean: Str, record: Record) -> Bool {
   [100, 3000].any(sittings => {
-    totals_of(clean, record, sittings)[kind] > totals_of(clean, Record.new(), sittings)[kind]
+    (before, after) = (totals_of(clean, Record.new(), sittings), totals_of(clean, record, sittings))
+    kinds.all(kind => after[kind] > before[kind])
   })
 }
 
@@ -214,7 +215,7 @@ test "any short page with room for three kinds gets more of the two worst, and l
 
   worst = rng.sample(kinds, 2)
   record = after_missing(worst.flat_map(kind => List.filled(rng.between(1, 6), kind)))
-  expect worst.filter(kind => not comes_up_more(kind, clean, record)) == []
+  expect come_up_more(worst, clean, record)
   expect never_planted(clean, record, edit rng) == []
 }
 
