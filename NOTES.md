@@ -35,9 +35,9 @@
 ## Other rules
 - The original is the clean page as the program sets it, in lines of its own. The text's file is
   never written.
-- A run without plain spaces may be broken if it's wider than the narrowest line's 56 columns. The
-  break is at other white space, which is dropped, or else after a hyphen or a dash, or else at other
-  punctuation between two words. Opening punctuation goes with its word.
+- A run without plain spaces may be broken if it's wider than 56 columns, which is the least room that
+  a line has. The break is at other white space, which is dropped, or else after a hyphen or a dash,
+  or else at other punctuation between two words. Opening punctuation goes with its word.
 - A word of up to 66 columns is whole, even if its punctuation or its paragraph's indent then has to
   be on another line.
 - A name's first spelling on the page is the right one, and is never touched, unless it's taken for a
@@ -51,8 +51,9 @@
 - The author's hyphens and numbers stand, so "tomorrow" for "to-morrow" and "1000" for "1,000" are
   wrong words.
 - A hyphen that ends a line after a letter may be the keyboard's, a printer's, a no-break one or a
-  soft one. The words beside it are spared across a paragraph's or a page's end too, and also where
-  it's the program that ended the line there. No word goes missing next to them, since they'd light up.
+  soft one. The word on either side gets no error, even across the end of a paragraph or a page, or
+  where it's the program that ended the line there. No word goes missing next to one of those two,
+  since it would light up with it.
 - Only a blank line ends a paragraph. A page has 13 lines, and the last may have up to 16. The first
   page follows the last.
 - A page gets 4 to 6 errors, at least five words apart, and fewer if it's short or has little room.

@@ -53,7 +53,7 @@ Single quotation marks are left alone: they never go missing, and typing one doe
 one goes only if both of its pair are on the page, in one paragraph. The first time that a page has
 a word with a capital, it keeps it, unless it's one of the common English words that the program
 knows (in src/names.stet). So a name that's also a common word, such as *Can* or *More*, can lose
-its capital, if the page has it only at the start of a sentence.
+its capital.
 
 The program knows no grammar, so a planted error can now and then still be good English, such as
 *bought the milk* for *brought the milk*. If you missed one like that, you can **strike** it. Press
@@ -168,7 +168,8 @@ choosing the next page's errors by its weights, are only tested.
 - In any window that the lines fit, each miss's note is whole, and its carets are under its words.
   Dots are laid out in the same way.
 - A full page has the two kinds that you miss most, if it has room, and the rest are drawn by their
-  weights. A short page gets more of both than with an empty record, and no kind stops coming up.
+  weights. A short page with room for three kinds gets more of both than with an empty record, and
+  no kind stops coming up on it. That's counted over many sittings, on stretches of the story.
 - The miss that's selected for a strike is in view, and it's the one that's struck.
 - The keys, the exit codes, and loading and saving the record, with its strikes. A record from
   before there were missing marks still opens.
