@@ -1,10 +1,5 @@
 # Notes
 
-## Open questions about the spec
-- The ticket keeps full pages as they were, and also says that no kind ever stops coming up. On a full
-  page, a kind whose only places are within five words of a drilled kind's only place stays away for
-  as long as that one is drilled. I left that. Should a full page now and then go without its drills?
-
 ## Rules that must always hold
 1. When every planted error is undone, I have the original page back, exactly, with the author's own
    straight or curly quotation marks.
@@ -15,13 +10,14 @@
 4. If I type the right words for an error, I can catch it. If I don't, I get no credit for it. If I
    type a missing word with one or more of its right neighbors, on either side or both, I catch it,
    or its place is among those that I'm asked about. Typing a stretch just as the author wrote it,
-   or with three dots for an ellipsis, catches every missing mark in it, and I never get credit for a
-   mark that I didn't type. The rules about corrections are for languages that put spaces between
-   words.
+   or with "..." for "…" or the other way around, catches every missing mark in it, and I never get
+   credit for a mark that I didn't type. The rules about corrections are for languages that put
+   spaces between words.
 5. Every error that I missed lights up at the end, on its own words, struck or not, and none does
    before.
 6. The kinds that I overlook come up more often, and no kind ever stops coming up. Only my two worst
-   are sure to come up more than at the start. README.md gives the limits for a page with little room.
+   are sure to come up more than at the start. A full page always keeps its drills. README.md gives the
+   limits for a page with little room.
 7. A strike removes at most one miss from my record, of that error's own kind, and never adds or
    removes a catch.
 8. Each error can be struck only once, and only after the page has ended, so striking never tells me
