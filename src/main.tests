@@ -19,16 +19,18 @@ const end_of_frame = "\x1b[?2026l"
 
 fn has_logged(message: Str) -> Bool { Log.lines.any(line => line.contains(message)) }
 
-// Plays the output on a terminal emulator, a frame at a time.
-fn has_shown(text: Str) -> Bool {
-  var screen = tui.Pane.new(80, 24, 0)
+// Plays the output on a terminal emulator, and returns what that shows after each frame.
+fn screens() -> List<Text> {
+  var screen = tui.Pane.new(80, 24, 0), shown = List<Text>()
   for frame in Stdout.out.utf8_lossy().split_text(end_of_frame) {
     _ = screen.push(frame + end_of_frame)
-    if screen.frame(0).text().contains(text) { return true }
+    shown.push(screen.frame(0).text())
   }
 
-  false
+  shown
 }
+
+fn has_shown(text: Str) -> Bool { screens().any(screen => screen.contains(text)) }
 
 test "with no file it shows the story, and the terminal is put back at the end" {
   run_as_written()  // If the key were lost, the program would rightly keep running.
@@ -230,6 +232,25 @@ test "a strike that can't be saved is reported, and the file is left alone" {
   expect has_shown("A strike wasn't saved") and has_shown("1 struck")
   expect has_logged("strikes that weren't saved in your record: 1")
   expect Fs.files["record.json"] == "hello"
+}
+
+test "a warning lasts until the page is turned, and both kinds of loss are counted at the end" {
+  run_as_written()
+  use_one_error_text()
+  Stdin.after(1s, done)
+  Stdin.after(3s, strike)
+  Stdin.after(4s, "\r")
+  Stdin.after(5s, done)
+  Stdin.after(6s, quit)
+  expect main_while(() => io.save("record.json", "hello")) == 1
+  expect has_logged("goblins: pages that weren't saved in your record: 1, and strikes: 1")
+  expect Fs.files["record.json"] == "hello"
+
+  shown = screens()
+  struck = shown.find_last_where(screen => screen.contains("A strike wasn't saved in your record"))
+    else panic("the strike has a warning")
+  expect shown[struck + 1].contains("Read:") and not shown[struck + 1].contains("wasn't saved")
+  expect shown[struck + 2].contains("This page wasn't saved in your record")
 }
 
 test "a strike that failed doesn't stop the next one from being saved" {

@@ -327,6 +327,26 @@ test "an ellipsis that's typed the other way doesn't spoil a catch, and costs no
   expect round.correct("waited{typed} and") == :already_reads_so and round.false_alarms.size == 0
 }
 
+test "an ellipsis catches a missing full stop" {
+  var round =
+    Round.new(page_with("So it went. It rained.", [(:missing_full_stop, "went.", "went")]))
+  expect round.correct("went…") == :caught([:missing_full_stop])
+  expect round.page.text() == "So it went. It rained."
+}
+
+test "guillemets, spaced dots, hyphens and numbers have to be typed as the page parts them" {
+  (clean, capitalized, wrong, right) = each(
+    ("So «no» it is.", "So", `So "no"`, "So «no»"),
+    ("“I wonder . . .” He left.", "I", `"I wonder..."`, `"I wonder . . ."`),
+    ("We go to-morrow.", "We", "We go tomorrow", "We go to morrow"),
+    ("We owe 1,000.", "We", "We owe 1000", "We owe 1,000"),
+  )
+  error = (Kind.missing_capital, capitalized, capitalized.lower_ascii()[..])
+  var round = Round.new(page_with(typeset.pages(clean)[0], [error]))
+  expect round.correct(wrong) == :false_alarm
+  expect round.correct(right) == :caught([:missing_capital])
+}
+
 test "a hyphen at the end of a line still parts two words" {
   clean = "the pas-\nsengers knew it."
   error = (Kind.lookalike_word, "knew", "new")

@@ -7,6 +7,11 @@ test "a paragraph is filled and indented, whatever its lines were" {
     == ["   One two three.\n   Four."]
 }
 
+test "paragraphs that are shown only by indents run together" {
+  expect pages("    \"Go,\" said Ann.\n    \"No,\" said Tom.\n")
+    == [`   "Go," said Ann. "No," said Tom.`]
+}
+
 test "other kinds of line end are read as line ends" {
   expect pages("One\u{2028}two\x0bthree\x0cfour\r\rFive\u{2029}Six")
     == ["   One two three four\n   Five\n   Six"]
@@ -29,6 +34,11 @@ test "a line takes as many words as fit its width" {
 
 test "a script without spaces is broken where the line is full" {
   expect set_lines("字".repeat(40)) == ["   " + "字".repeat(30), "字".repeat(10)]
+}
+
+test "it's broken after its punctuation, if it has any" {
+  sentence = "今天天气很好，我们去公园。"
+  expect pages(sentence.repeat(4)) == ["   {sentence}{sentence}\n{sentence}{sentence}"]
 }
 
 test "blank prose has no pages" { expect pages(each("", " \n\n\t")).is_empty() }

@@ -167,6 +167,12 @@ test "after going back, the draft can be added to" {
   expect render(edit session, edit app).text().contains("Lost their way")
 }
 
+test "going back from a question asks for more words, and keeps the draft" {
+  screen = frame_after(two_dogs(), "The dog\r\x1b").text()
+  expect screen.contains("That could go in several places. Add a word or two.")
+  expect screen.contains("Read: The dog")
+}
+
 // It reads "Get cat.", and then the rest.
 fn get_cat(rest: Str) -> Page {
   page_with("Get a cat.{rest}", [(:missing_word, "Get a cat", "Get cat")])
