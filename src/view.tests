@@ -9,7 +9,61 @@ import ./typeset
 import ./words
 
 const done = "\x04"
+const left_arrow = "\x1b[D"
+const right_arrow = "\x1b[C"
 const page_down = "\x1b[6~"
+
+// This stands for the Escape key. Its own byte would join up with what's typed next, so that Escape
+// and "Of" would read as a function key.
+const escape = "⎋"
+
+const usual_size = (80, 24)
+
+// This shows all of a page, even if each of its notes takes a row of its own.
+const tall = (80, 30)
+
+// A reader at the keyboard of one sitting.
+type Player { app: App, session: ui.Session }
+
+fn Player.new(take app: App, size: (Int, Int) = usual_size) -> Player {
+  Player { app, session: ui.Session.new(size) }
+}
+
+// She starts on this page, which has a second one after it.
+fn Player.on(page: Page, size: (Int, Int) = usual_size, learned: Record = Record.new()) -> Player {
+  var app = App.new([page.clean, "The second page."], 0, 1, learned)
+  app.start_reading(0, page)
+  Player.new(app, size)
+}
+
+// Returns what the screen shows after these keys.
+fn Player.press(edit self, keys: Str) -> Frame {
+  for index, run in keys.split_text(escape).list() {
+    if index > 0 { @session.send_keys("\x1b") }
+    @session.send_keys(run)
+  }
+
+  @session.render((edit provider) => with ui.View = edit provider { show(edit @app) })
+}
+
+// Presses one of the keys that do something on this screen.
+fn Player.press_active_key(edit self, choice: Size) {
+  events = @session.active_events()
+  @session.send_event(events[choice % events.size])
+  _ = @press("")
+}
+
+fn frame_after(page: Page, keys: Str, size: (Int, Int) = usual_size) -> Frame {
+  var player = Player.on(page, size)
+  player.press(keys)
+}
+
+fn shows(page: Page, keys: Str, text: Str) -> Bool { frame_after(page, keys).text().contains(text) }
+
+test "Escape is a key by itself, whatever is typed after it" {
+  typed = each("Of", "[D", "of")
+  expect shows(mill_page(), "purple{escape}{typed}", "Read: {typed}")
+}
 
 // It reads "They went to the / the mill, and lost there way."
 fn mill_page() -> Page {
@@ -17,25 +71,6 @@ fn mill_page() -> Page {
     (:doubled_word, "the\n", "the\nthe "),
     (:lookalike_word, "their", "there"),
   ])
-}
-
-fn app_with(page: Page, learned: Record = Record.new()) -> App {
-  var app = App.new([page.clean, "The second page."], 0, 1, learned)
-  app.start_reading(0, page)
-  app
-}
-
-fn render(edit session: ui.Session, edit app: App) -> Frame {
-  session.render((edit provider) => with ui.View = edit provider { show(edit app) })
-}
-
-// This shows all of a page, even if each of its notes takes a row of its own.
-const tall = (80, 30)
-
-fn frame_after(page: Page, keys: Str, size: (Int, Int) = (80, 24)) -> Frame {
-  var app = app_with(page), session = ui.Session.new(size)
-  session.send_keys(keys)
-  render(edit session, edit app)
 }
 
 fn screen_after(keys: Str) -> Text { frame_after(mill_page(), keys).text() }
@@ -66,19 +101,17 @@ test "missed errors light up at the end, with the right words" {
 }
 
 test "every error in the story is lit up and explained" (seed: Int, choice: u8) {
-  var app = App.new(story_pages, choice % story_pages.size, seed)
-  var session = ui.Session.new(tall)
-  session.send_keys(done)
-  frame = render(edit session, edit app)
-  goblins = app.round.page.goblins
+  var player = Player.new(App.new(story_pages, choice % story_pages.size, seed), tall)
+  frame = player.press(done)
+  goblins = player.app.round.page.goblins
   expect with_style(frame, missed_style)
     == goblins.flat_map(goblin => goblin.wrong.trim().lines().map(line => copy line))
   expect frame.text().count(": read “") == goblins.size
 
   // On a screen of 24, a note that's pushed off the end is a Page Down away.
-  screens = [done, done + page_down].map(keys => frame_after(app.round.page, keys).text())
+  screens = [done, done + page_down].map(keys => frame_after(player.app.round.page, keys).text())
   for goblin in goblins {
-    note = "{goblin.kind.label}: read “{goblin.span.in_text(app.round.page.clean).trim()}”"
+    note = "{goblin.kind.label}: read “{goblin.span.in_text(player.app.round.page.clean).trim()}”"
     expect screens.any(screen => screen.contains(note))
   }
 }
@@ -97,7 +130,7 @@ test "a correction mends the page, and only the errors that are left light up" {
 test "a draft that found no place stays until it's cleared" {
   expect screen_after("purple\r").contains("Nothing on the page")
   expect screen_after("purple\r").contains("Read: purple")
-  expect not screen_after("purple\r\x1b").contains("purple")
+  expect not screen_after("purple\r{escape}").contains("purple")
 }
 
 test "a new page starts with no draft and no reply" {
@@ -132,9 +165,6 @@ test "a page with no room for errors says so" {
   expect frame_after(Page.new("* * *"), done).text().contains("nowhere for a goblin to hide")
 }
 
-const left_arrow = "\x1b[D"
-const right_arrow = "\x1b[C"
-
 // These both read "Look there.\nLost there way." Only one "there" is wrong in each.
 fn error_first() -> Page {
   page_with("Look their.\nLost there way.", [(:lookalike_word, "their", "there")])
@@ -145,7 +175,7 @@ fn error_second() -> Page {
 }
 
 test "the question looks the same, wherever the error is" {
-  keys = "their\r" + each("", left_arrow, right_arrow, "\x1b")
+  keys = "their\r" + each("", left_arrow, right_arrow, escape)
   frame = frame_after(error_first(), keys)
   expect frame.runs() == frame_after(error_second(), keys).runs()
   expect frame.runs() == frame_after(Page.new(error_first().text()), keys).runs()
@@ -162,13 +192,11 @@ test "the arrows choose a place, and Enter corrects it" {
 }
 
 test "after going back, the draft can be added to" {
-  var app = app_with(error_second()), session = ui.Session.new((80, 24))
-  session.send_keys("their\r\x1b way\r", uses_alt: false)
-  expect render(edit session, edit app).text().contains("Lost their way")
+  expect shows(error_second(), "their\r{escape} way\r", "Lost their way")
 }
 
 test "going back from a question asks for more words, and keeps the draft" {
-  screen = frame_after(two_dogs(), "The dog\r\x1b").text()
+  screen = frame_after(two_dogs(), "The dog\r{escape}").text()
   expect screen.contains("That could go in several places. Add a word or two.")
   expect screen.contains("Read: The dog")
 }
@@ -177,8 +205,6 @@ test "going back from a question asks for more words, and keeps the draft" {
 fn get_cat(rest: Str) -> Page {
   page_with("Get a cat.{rest}", [(:missing_word, "Get a cat", "Get cat")])
 }
-
-fn shows(page: Page, keys: Str, text: Str) -> Bool { frame_after(page, keys).text().contains(text) }
 
 test "a place for a missing first word is offered along with others that are as close" {
   page = get_cat(" A cap is on it.")
@@ -196,10 +222,9 @@ test "the question is the same where no word is missing" {
   keys = "a cat\r" + each("", right_arrow)
   expect frame_after(clean, keys).runs() == frame_after(page, keys).runs()
 
-  var app = app_with(clean), session = ui.Session.new((80, 24))
-  session.send_keys("{keys}\r")
-  expect render(edit session, edit app).text().contains("Stet.")
-    and app.round.false_alarms.size == 1
+  var player = Player.on(clean)
+  expect player.press("{keys}\r").text().contains("Stet.")
+    and player.app.round.false_alarms.size == 1
 }
 
 test "two ways to fit a correction to the same words are one place" {
@@ -235,26 +260,19 @@ test "a word that can't go missing isn't put in at the end of a correction" {
 
 test "the selected place is scrolled into view" {
   page = Page.new("* * *\n".repeat(12) + "Look there.\n" + "* * *\n".repeat(12) + "Sit there.")
-  var app = app_with(page), session = ui.Session.new((60, 10))
+  var player = Player.on(page, (60, 10))
   for (keys, line) in [("their\r", "13 Look"), (right_arrow, "26 Sit"), (right_arrow, "13 Look")] {
-    session.send_keys(keys)
-    expect render(edit session, edit app).text().contains(line)
+    expect player.press(keys).text().contains(line)
   }
 }
 
 test "no keys break the screen, whatever its size" (choices: List<u8>, columns: u8, rows: u8) {
-  var app = app_with(error_second()), session = ui.Session.new((columns % 100, rows % 30))
-  _ = render(edit session, edit app)
+  var player = Player.on(error_second(), (columns % 100, rows % 30))
+  _ = player.press("")
   for choice in choices.first_items(30) {
-    events = session.active_events()
-    if choice % 3 == 0 {
-      session.send_keys("their\r")
-    } else {
-      session.send_event(events[choice / 3 % events.size])
-    }
-
-    _ = render(edit session, edit app)
-    expect app.round.page.clean == [error_second().clean, "The second page."][app.page_index]
+    if choice % 3 == 0 { _ = player.press("their\r") } else { player.press_active_key(choice / 3) }
+    expect player.app.round.page.clean
+      == [error_second().clean, "The second page."][player.app.page_index]
   }
 }
 
@@ -262,11 +280,11 @@ test "no keys break the screen, whatever its size" (choices: List<u8>, columns: 
 // one, or deal with the question that she's asked.
 fn next_keys(round: Round, edit rng: Rng) -> Text {
   if round.stage is :asking(_) {
-    return rng.choice([right_arrow, left_arrow, "\r", "\r", "\x1b"]) else panic("there are keys")
+    return rng.choice([right_arrow, left_arrow, "\r", "\r", escape]) else panic("there are keys")
   }
 
   page = round.page
-  if page.goblins.is_empty() { return "\x1bto at\r" }
+  if page.goblins.is_empty() { return "{escape}to at\r" }
 
   (text, index) = (page.text(), rng.below(page.goblins.size))
   word = rng.choice(words.split(text)) else panic("the page has words")
@@ -281,7 +299,7 @@ fn next_keys(round: Round, edit rng: Rng) -> Text {
     else => "to {word.text}"
   }
 
-  "\x1b{typed}\r"
+  "{escape}{typed}\r"
 }
 
 // A page that reads the same, in which the errors that weren't caught are the author's own words.
@@ -303,22 +321,18 @@ test "whatever the reader does, the errors that she misses leave no trace until 
   var rng = random.new(seed)
   pages = test_pages() + [repetitive_page(edit rng)]
   size = if rng.chance(0.5) { (80, 24) } else { (50, 12) }
-  var app = app_with(App.new(pages, rng.below(pages.size), seed).round.page)
-  var session = ui.Session.new(size), steps = List<(Text, Frame)>(), keys = ""
+  var player = Player.on(App.new(pages, rng.below(pages.size), seed).round.page, size)
+  var steps = List<(Text, Frame)>(), keys = ""
   for _ in 0..12 {
-    session.send_keys(keys, uses_alt: false)
-    steps.push((keys, render(edit session, edit app)))
-    keys = next_keys(app.round, edit rng)
+    steps.push((keys, player.press(keys)))
+    keys = next_keys(player.app.round, edit rng)
   }
 
-  var twin = app_with(without_missed_errors(app.round.page)), twin_session = ui.Session.new(size)
-  for (pressed, frame) in steps {
-    twin_session.send_keys(pressed, uses_alt: false)
-    expect render(edit twin_session, edit twin).runs() == frame.runs()
-  }
+  var twin = Player.on(without_missed_errors(player.app.round.page), size)
+  for (pressed, frame) in steps { expect twin.press(pressed).runs() == frame.runs() }
 
-  missed = app.round.page.goblins.filter(goblin => not goblin.is_caught)
-  end = frame_after(app.round.page, done, tall)
+  missed = player.app.round.page.goblins.filter(goblin => not goblin.is_caught)
+  end = frame_after(player.app.round.page, done, tall)
   expect with_style(end, missed_style)
     == missed.flat_map(goblin => goblin.wrong.trim().lines().map(line => copy line))
   expect end.text().count(": read “") == missed.size
@@ -362,19 +376,35 @@ fn text_above(line: Str, start: Int, width: Int) -> Text {
   text
 }
 
-// Reads the carets off the screen. Each gives the number of the line above it, and the words that
-// it stands under there.
-fn pointed_at(frame: Frame) -> List<(Int, Text)> {
-  var found = List<(Int, Text)>(), number = 0, line = ""
+// Each row that isn't a line of the page, with the number of the last line above it, and that line.
+fn note_rows(frame: Frame) -> List<(Int, Text, Text)> {
+  var found = List<(Int, Text, Text)>(), number = 0, line = ""
   for row in frame.text().lines() {
     if row.first_bytes(3).trim().to_int() is some(numbered) {
       (number, line) = (numbered, row)
-    } else if row.cut('^') is (left, some(_)) {
-      found.push((number, text_above(line, tui.display_width(left), row.count("^"))))
+    } else {
+      found.push((number, line, row))
     }
   }
 
   found
+}
+
+// Reads the carets off the screen. Each gives the number of the line above it, and the words that
+// it stands under there.
+fn pointed_at(frame: Frame) -> List<(Int, Text)> {
+  note_rows(frame).filter_map(((number, line, row)) => {
+    (left, some(_)) = row.cut('^') else return none
+    (number, text_above(line, tui.display_width(left), row.count("^")))
+  })
+}
+
+// The same for dots, with each one's note. The screen has to be so wide that it's on their right.
+fn dotted(frame: Frame) -> List<(Int, Text, Text)> {
+  note_rows(frame).filter_map(((number, line, row)) => {
+    (dots, some(note)) = row.cut_text(" stet: you typed ") else return none
+    (number, text_above(line, dots.size - dots.trim().size, dots.count(".")), copy note)
+  })
 }
 
 // The same for the errors that were missed. A doubled word is pointed at on its second line.
@@ -401,14 +431,11 @@ test "in any window that the lines fit, each note is whole and points at its own
 ) {
   var rng = random.new(seed)
   pages = test_pages() + hard_prose.flat_map(prose => typeset.pages(prose.repeat(8)))
-  var app = App.new(pages, rng.below(pages.size), seed)
-  page = app.round.page
+  page = App.new(pages, rng.below(pages.size), seed).round.page
 
   // A line's number takes four columns, and the scrollbar one.
   widest = page.text().lines().map(line => tui.display_width(line)).max() else panic("it has lines")
-  var session = ui.Session.new((widest + 5 + rng.below(30), 80))
-  session.send_keys(done)
-  frame = render(edit session, edit app)
+  frame = frame_after(page, done, (widest + 5 + rng.below(30), 80))
   expect pointed_at(frame) == missed_words(page)
 
   for goblin in page.goblins {
@@ -450,7 +477,7 @@ const other_keys: List<Text> = [
   " ",
   "\u{a0}",
   "\r",
-  "\x1b",
+  escape,
   "\x7f",
   "\x15",
   "\t",
@@ -463,23 +490,21 @@ const other_keys: List<Text> = [
 ]
 
 test "a page ends over unsent words only at a second Ctrl-D in a row, after a warning" (seed: Int) {
-  var rng = random.new(seed), app = app_with(error_second()), session = ui.Session.new((80, 24))
-  var was_warned = false
+  var rng = random.new(seed), player = Player.on(error_second()), was_warned = false
   for _ in 0..30 {
     keys = if rng.chance(0.3) { done } else { rng.choice(other_keys) else panic("there are keys") }
-    before = copy app
-    session.send_keys(keys)
-    screen = render(edit session, edit app).text()
+    before = copy player.app
+    screen = player.press(keys).text()
 
     wants_to_end = keys == done and before.round.stage is :reading
     needs_warning = wants_to_end and not before.draft.is_blank() and not was_warned
-    expect (app.round.stage is :finished) == (wants_to_end and not needs_warning)
+    expect (player.app.round.stage is :finished) == (wants_to_end and not needs_warning)
     expect screen.contains(unsent_warning) == needs_warning
     if needs_warning {
-      expect app.draft == before.draft and app.round == before.round
+      expect player.app.draft == before.draft and player.app.round == before.round
     }
 
-    if app.round.stage is :finished { return }
+    if player.app.round.stage is :finished { return }
     was_warned = needs_warning
   }
 }
@@ -504,7 +529,7 @@ test "a strike leaves the score and the record, and isn't offered again" {
     learned.note(:lookalike_word, if tick == '✓' { :caught } else { :missed })
   }
 
-  var app = app_with(milk_page(), learned), session = ui.Session.new((80, 24))
+  var player = Player.on(milk_page(), learned: learned)
   for (keys, text) in [
     ("woke before\rclimbed\rcan of oil\rthe mile\r{done}", "3 of 5 goblins, with 1 false alarm."),
     ("r", "lookalike words           ✓ ✗ ✓ ✓ ✓ ✗"),
@@ -515,14 +540,12 @@ test "a strike leaves the score and the record, and isn't offered again" {
     ("rs", "1 of 1, on line 2: “them them”"),
     (right_arrow, "1 of 1, on line 2: “them them”"),
   ] {
-    session.send_keys(keys)
-    expect render(edit session, edit app).text().contains(text)
+    expect player.press(keys).text().contains(text)
   }
 
-  before = copy app
-  session.send_keys("\x1b")
-  expect render(edit session, edit app).text().contains("3 of 4 goblins")
-  expect app.round == before.round and app.record == before.record
+  before = copy player.app
+  expect player.press(escape).text().contains("3 of 4 goblins")
+  expect player.app.round == before.round and player.app.record == before.record
 }
 
 test "the arrows move through the misses in reading order, and wrap around" {
@@ -560,13 +583,13 @@ test "the next page starts with nothing struck" {
 }
 
 test "the miss that's selected is in view, however she has scrolled" (seed: Int) {
-  var rng = random.new(seed), app = App.new(story_pages, rng.below(story_pages.size), seed)
+  var rng = random.new(seed)
+  app = App.new(story_pages, rng.below(story_pages.size), seed)
   columns = rng.between(40, 90)
-  var session = ui.Session.new((columns, rng.between(12, 24))), keys = "{done}s"
+  var player = Player.new(app, (columns, rng.between(12, 24))), keys = "{done}s"
   for _ in 0..8 {
-    session.send_keys(keys, uses_alt: false)
-    chosen = with_style(render(edit session, edit app), chosen_miss_style).join("")
-    wrong = app.round.page.goblins[app.chosen_miss()].wrong
+    chosen = with_style(player.press(keys), chosen_miss_style).join("")
+    wrong = player.app.round.page.goblins[player.app.chosen_miss()].wrong
 
     // A wrapped line and its notes can fill the window, and leave no row for a word's second copy.
     if columns < typeset.measure + 5 and wrong.cut('\n') is (first_copy, some(_)) {
@@ -576,31 +599,26 @@ test "the miss that's selected is in view, however she has scrolled" (seed: Int)
     }
 
     scroll = rng.choice(["", page_down, "\x1b[5~"]) else panic("there are keys")
-    move = rng.choice([left_arrow, right_arrow, "\x1bs"]) else panic("there are keys")
+    move = rng.choice([left_arrow, right_arrow, "{escape}s"]) else panic("there are keys")
     keys = scroll + move
   }
 }
 
 test "whatever she presses at the end, each miss is marked, and struck at most once" (seed: Int) {
-  var rng = random.new(seed), app = App.new(story_pages, rng.below(story_pages.size), seed)
-  var session = ui.Session.new(tall)
-  for _ in 0..4 {
-    session.send_keys(next_keys(app.round, edit rng), uses_alt: false)
-    _ = render(edit session, edit app)
-  }
-
-  session.send_keys("\x1b\x1b{done}", uses_alt: false)
-  _ = render(edit session, edit app)
-  page = copy app.round.page
+  var rng = random.new(seed)
+  var player = Player.new(App.new(story_pages, rng.below(story_pages.size), seed), tall)
+  for _ in 0..4 { _ = player.press(next_keys(player.app.round, edit rng)) }
+  _ = player.press("{escape}{escape}{done}")
+  page = copy player.app.round.page
 
   // The model is the list of errors that still count.
   var counted = copy page.goblins, selected: Int? = none
   for _ in 0..16 {
-    key = rng.choice(["s", "s", "\r", "\x1b", left_arrow, right_arrow]) else panic("there are keys")
+    key = rng.choice(["s", "s", "\r", escape, left_arrow, right_arrow]) else panic("there are keys")
     misses = counted.filter(goblin => not goblin.is_caught)
     if selected is some(at) {
       if key == "\r" { counted.retain(goblin => goblin != misses[at]) }
-      if key == "\r" or key == "\x1b" { selected = none }
+      if key == "\r" or key == escape { selected = none }
       if key == left_arrow { selected = (at - 1).floor_mod(misses.size) }
       if key == right_arrow { selected = (at + 1) % misses.size }
     } else if key == "\r" {
@@ -609,13 +627,13 @@ test "whatever she presses at the end, each miss is marked, and struck at most o
       selected = 0
     }
 
-    session.send_keys(key)
-    frame = render(edit session, edit app)
+    frame = player.press(key)
     expect pointed_at(frame) == missed_words(page)
     expect frame.text().count("(struck)") == page.goblins.size - counted.size
     expect frame.text().contains("of {counted.size} goblin") == (selected is none)
     for kind in Kind.all {
-      (left, outcomes) = (counted.filter(goblin => goblin.kind == kind), app.record.outcomes(kind))
+      (left, outcomes) =
+        (counted.filter(goblin => goblin.kind == kind), player.app.record.outcomes(kind))
       expect outcomes.size == left.size
       expect outcomes.count(outcome => outcome is :caught) == left.count(goblin => goblin.is_caught)
     }
@@ -676,10 +694,9 @@ test "a missing capital or quotation mark lights up on its word too" {
 }
 
 test "the record's screen has all nine kinds at 80 by 24, even with a warning below them" {
-  var app = app_with(harbour_page()), session = ui.Session.new((80, 24))
-  app.save_warning = "This page wasn't saved in your record."
-  session.send_keys("{done}r")
-  screen = render(edit session, edit app).text()
+  var player = Player.on(harbour_page())
+  player.app.save_warning = "This page wasn't saved in your record."
+  screen = player.press("{done}r").text()
   expect Kind.all.size == 9 and Kind.all.all(kind => screen.contains("  {kind.plural}  "))
   expect screen.contains("missing full stops        · · · · · ✗  1 missed")
   expect screen.contains("Expect more missing full stops.") and screen.contains("wasn't saved")
@@ -717,7 +734,7 @@ test "the blue keeps to its words when a catch moves them" {
 fn two_dogs() -> Page { Page.new("It rained on the dog and on the dog next door.") }
 
 test "only the place that's chosen turns blue, and a question shows only its own places" {
-  expect blue_words(frame_after(two_dogs(), "The dog\r\x1b")).is_empty()
+  expect blue_words(frame_after(two_dogs(), "The dog\r{escape}")).is_empty()
 
   keys = "The dog\r{right_arrow}\r"
   line = frame_after(two_dogs(), keys).runs()[1]
@@ -784,10 +801,8 @@ test "the dots keep to their words when a catch moves them" {
 }
 
 test "each false alarm has its own note, and words that cost nothing have none" {
-  var app = app_with(story_page()), session = ui.Session.new((80, 24))
-  keys = "bag of hooks\rbag of hooks\rquarter past six\r\x1bzzzz qqqq xxxx\r\x1b{done}"
-  session.send_keys(keys, uses_alt: false)
-  frame = render(edit session, edit app)
+  keys = "bag of hooks\rbag of hooks\rquarter past six\r{escape}zzzz qqqq xxxx\r{escape}{done}"
+  frame = frame_after(story_page(), keys)
   expect frame.text().contains("with 2 false alarms.") and frame.text().count("stet:") == 2
   expect rows_under(frame, 3)
     == List.filled(2, "              ............ stet: you typed “bag of hooks”")
@@ -819,43 +834,14 @@ test "a page with no errors still shows its false alarms" {
 
 test "all of a long correction can be read, by scrolling if need be" {
   typed = "bag of" + " - ".repeat(300) + "hooks"
-  var app = app_with(story_page()), session = ui.Session.new((80, 12))
-  session.send_keys("\x1b[200~{typed}\x1b[201~\r{done}")
-  var seen = render(edit session, edit app).text()
+  var player = Player.on(story_page(), (80, 12))
+  var seen = player.press("\x1b[200~{typed}\x1b[201~\r{done}").text()
   expect seen.contains("stet: you typed “bag of") and not seen.contains("hooks”")
-  for _ in 0..3 {
-    session.send_keys(page_down)
-    seen.add(render(edit session, edit app).text())
-  }
+  for _ in 0..3 { seen.add(player.press(page_down).text()) }
 
   expect seen.contains("hooks”")
   expect without_spaces(frame_after(story_page(), "{typed}\r{done}", (80, 40)).text())
     .contains(without_spaces("stet: you typed “{typed}”"))
-}
-
-// Reads the false alarms off a screen that's so wide that each note is to the right of its dots.
-// Each gives the number of the line above it, the words that the dots stand under, and the note.
-fn dotted(frame: Frame) -> List<(Int, Text, Text)> {
-  var found = List<(Int, Text, Text)>(), number = 0, line = ""
-  for row in frame.text().lines() {
-    if row.first_bytes(3).trim().to_int() is some(numbered) {
-      (number, line) = (numbered, row)
-    } else if row.cut_text(" stet: you typed ") is (dots, some(note)) {
-      found.push((number, text_above(line, dots.size - dots.trim().size, dots.count(".")), note))
-    }
-  }
-
-  found
-}
-
-// Sends the Escape before a correction by itself, or Escape and "Of" would read as a function key.
-fn press(edit session: ui.Session, keys: Str) {
-  if keys.ends_with("\r") and keys.strip_prefix("\x1b") is some(correction) {
-    session.send_keys("\x1b")
-    session.send_keys(correction)
-  } else {
-    session.send_keys(keys)
-  }
 }
 
 test "whatever the reader does, each false alarm has one note, and nothing else changes" (
@@ -864,33 +850,31 @@ test "whatever the reader does, each false alarm has one note, and nothing else 
   var rng = random.new(seed)
   pages = test_pages() + [repetitive_page(edit rng), helpers.punctuated_page(edit rng)]
   page = App.new(pages, rng.below(pages.size), seed).round.page
-  var app = app_with(page), session = ui.Session.new((200, 50))
+  var player = Player.on(page, (200, 50))
 
   // `catches` has the keys of just the corrections that caught something.
   var raised = List<Text>(), catches = List<Text>(), attempt = List<Text>(), typed = ""
   for _ in 0..14 {
-    keys = next_keys(app.round, edit rng)
-    if app.round.stage is :reading {
+    keys = next_keys(player.app.round, edit rng)
+    if player.app.round.stage is :reading {
       attempt.clear()
-      typed = keys.trim_prefix("\x1b").trim()
+      typed = keys.trim_prefix(escape).trim()
     }
 
     attempt.push(keys)
-    press(edit session, keys)
-    screen = render(edit session, edit app).text()
+    screen = player.press(keys).text()
     expect not screen.contains("stet:")
     if screen.contains("Stet. That isn't") { raised.push("“{typed}”") }
     if screen.contains("Caught: ") { catches.extend(attempt) }
   }
 
-  session.send_keys("\x1b\x1b{done}", uses_alt: false)
-  frame = render(edit session, edit app)
+  frame = player.press("{escape}{escape}{done}")
   expect page.goblins.is_empty() or frame.text().contains("with {raised.size} false alarm")
-  expect app.round.false_alarms.size == raised.size
+  expect player.app.round.false_alarms.size == raised.size
 
-  text = app.round.page.text()
+  text = player.app.round.page.text()
   var expected = List<(Int, Text, Text)>()
-  for index, alarm in app.round.false_alarms {
+  for index, alarm in player.app.round.false_alarms {
     last_part = alarm.span.in_text(text).split('\n').last() else panic("it has words")
     expected.push((text[..alarm.span.end].lines().size, last_part.trim(), raised[index]))
   }
@@ -898,11 +882,10 @@ test "whatever the reader does, each false alarm has one note, and nothing else 
   expect dotted(frame).sorted() == expected.sorted()
 
   // A reader who raised none has the same page, the same record and the same misses lit up.
-  var careful = app_with(page), careful_session = ui.Session.new((200, 50))
-  for keys in catches + [done] { press(edit careful_session, keys) }
-  careful_frame = render(edit careful_session, edit careful)
-  expect careful.round.false_alarms.is_empty()
-  expect careful.round.page == app.round.page and careful.record == app.record
+  var careful = Player.on(page, (200, 50))
+  careful_frame = careful.press(catches.join("") + done)
+  expect careful.app.round.false_alarms.is_empty()
+  expect careful.app.round.page == player.app.round.page and careful.app.record == player.app.record
   expect with_style(frame, missed_style) == with_style(careful_frame, missed_style)
   expect pointed_at(frame) == pointed_at(careful_frame)
 }
