@@ -1,43 +1,48 @@
-// A Session runs the view with no terminal.
+// Plays a sitting with no terminal, and reads its screen. The tests are in screens/, by subject.
 import random { Rng }
 import unicode
 import extra/tui { Frame }
 import ./helpers { excerpt, page_with, repetitive_page, right_words, story_pages, test_pages }
 import ./kind { Kind }
 import ./record { Outcome, Record }
+import ./screens/pages { error_first, error_second, mill_page, screen_after, two_dogs }
 import ./typeset
 import ./words
 
-const done = "\x04"
-const left_arrow = "\x1b[D"
-const right_arrow = "\x1b[C"
-const page_down = "\x1b[6~"
+pub const done = "\x04"
+pub const left_arrow = "\x1b[D"
+pub const right_arrow = "\x1b[C"
+pub const page_down = "\x1b[6~"
 
 // This stands for the Escape key. Its own byte would join up with what's typed next, so that Escape
 // and "Of" would read as a function key.
-const escape = "⎋"
+pub const escape = "⎋"
 
 const usual_size = (80, 24)
 
 // This shows all of a page, even if each of its notes takes a row of its own.
-const tall = (80, 30)
+pub const tall = (80, 30)
 
 // A reader at the keyboard of one sitting.
-type Player { app: App, session: ui.Session }
+pub type Player { pub app: App, session: ui.Session }
 
-fn Player.new(take app: App, size: (Int, Int) = usual_size) -> Player {
+pub fn Player.new(take app: App, size: (Int, Int) = usual_size) -> Player {
   Player { app, session: ui.Session.new(size) }
 }
 
 // She starts on this page, which has a second one after it.
-fn Player.on(page: Page, size: (Int, Int) = usual_size, learned: Record = Record.new()) -> Player {
+pub fn Player.on(
+  page: Page,
+  size: (Int, Int) = usual_size,
+  learned: Record = Record.new(),
+) -> Player {
   var app = App.new([page.clean, "The second page."], 0, 1, learned)
   app.start_reading(0, page)
   Player.new(app, size)
 }
 
 // Returns what the screen shows after these keys.
-fn Player.press(edit self, keys: Str) -> Frame {
+pub fn Player.press(edit self, keys: Str) -> Frame {
   for index, run in keys.split_text(escape).list() {
     if index > 0 { @session.send_keys("\x1b") }
     @session.send_keys(run)
@@ -47,37 +52,136 @@ fn Player.press(edit self, keys: Str) -> Frame {
 }
 
 // Presses one of the keys that do something on this screen.
-fn Player.press_active_key(edit self, choice: Size) {
+pub fn Player.press_active_key(edit self, choice: Size) {
   events = @session.active_events()
   @session.send_event(events[choice % events.size])
   _ = @press("")
 }
 
-fn frame_after(page: Page, keys: Str, size: (Int, Int) = usual_size) -> Frame {
+pub fn frame_after(page: Page, keys: Str, size: (Int, Int) = usual_size) -> Frame {
   var player = Player.on(page, size)
   player.press(keys)
 }
 
-fn shows(page: Page, keys: Str, text: Str) -> Bool { frame_after(page, keys).text().contains(text) }
+pub fn shows(page: Page, keys: Str, text: Str) -> Bool {
+  frame_after(page, keys).text().contains(text)
+}
+
+// Something that a reader might do next: type right words or wrong ones, at an error or away from
+// one, or deal with the question that she's asked.
+pub fn next_keys(round: Round, edit rng: Rng) -> Text {
+  if round.stage is :asking(_) {
+    return rng.choice([right_arrow, left_arrow, "\r", "\r", escape]) else panic("there are keys")
+  }
+
+  page = round.page
+  if page.goblins.is_empty() { return "{escape}to at\r" }
+
+  (text, index) = (page.text(), rng.below(page.goblins.size))
+  word = rng.choice(words.split(text)) else panic("the page has words")
+  (before, after) = (rng.below(2), rng.below(2))
+  typed = match rng.below(8) {
+    0 | 1 => right_words(page.clean, page.goblins[index], before, after)
+    2 => excerpt(text, page.shown_spans()[index], before, after) + "q"
+    3 => excerpt(text, page.shown_spans()[index], before, after)
+    4 => excerpt(text, word.span, before, after) + "q"
+    5 => excerpt(text, page.shown_spans()[index], before, after).upper_ascii()
+    6 => helpers.with_marks(word.text, rng.sample(words.Mark.all, 1))
+    else => "to {word.text}"
+  }
+
+  "{escape}{typed}\r"
+}
 
 test "Escape is a key by itself, whatever is typed after it" {
   typed = each("Of", "[D", "of")
-  expect shows(mill_page(), "purple{escape}{typed}", "Read: {typed}")
+  expect shows(Page.new("* * *"), "purple{escape}{typed}", "Read: {typed}")
 }
 
-// It reads "They went to the / the mill, and lost there way."
-fn mill_page() -> Page {
-  page_with("They went to the\nmill, and lost their way.", [
-    (:doubled_word, "the\n", "the\nthe "),
-    (:lookalike_word, "their", "there"),
-  ])
+// What a stretch of the page is lit up as.
+pub type Look = caught | false_alarm | offered | selected | missed | chosen_miss
+
+pub fn style_of(look: Look) -> Style {
+  match look {
+    :caught => caught_style
+    :false_alarm => Style { color: :blue, italic: true }
+    :offered => offered_style
+    :selected => selected_style
+    :missed => missed_style
+    :chosen_miss => chosen_miss_style
+  }
 }
 
-fn screen_after(keys: Str) -> Text { frame_after(mill_page(), keys).text() }
-
-fn with_style(frame: Frame, style: Style) -> List<Text> {
-  frame.runs().flat_map(row => row.filter(run => run.style == style).map(run => run.text))
+pub fn lit(frame: Frame, look: Look) -> List<Text> {
+  frame.runs().flat_map(row => row.filter(run => run.style == style_of(look)).map(run => run.text))
 }
+
+// The part of a line that's in these columns.
+fn text_above(line: Str, start: Int, width: Int) -> Text {
+  var text = "", column = 0
+  for grapheme in unicode.graphemes(line) {
+    if start <= column < start + width { text.add(grapheme) }
+    column += tui.display_width(grapheme)
+  }
+
+  text
+}
+
+// Each row that isn't a line of the page, with the number of the last line above it, and that line.
+fn note_rows(frame: Frame) -> List<(Int, Text, Text)> {
+  var found = List<(Int, Text, Text)>(), number = 0, line = ""
+  for row in frame.text().lines() {
+    if row.first_bytes(3).trim().to_int() is some(numbered) {
+      (number, line) = (numbered, row)
+    } else {
+      found.push((number, line, row))
+    }
+  }
+
+  found
+}
+
+// Reads the carets off the screen. Each gives the number of the line above it, and the words that
+// it stands under there.
+pub fn pointed_at(frame: Frame) -> List<(Int, Text)> {
+  note_rows(frame).filter_map(((number, line, row)) => {
+    (left, some(_)) = row.cut('^') else return none
+    (number, text_above(line, tui.display_width(left), row.count("^")))
+  })
+}
+
+// The same for dots, with each one's note. The screen has to be so wide that it's on their right.
+pub fn dotted(frame: Frame) -> List<(Int, Text, Text)> {
+  note_rows(frame).filter_map(((number, line, row)) => {
+    (dots, some(note)) = row.cut_text(" stet: you typed ") else return none
+    (number, text_above(line, dots.size - dots.trim().size, dots.count(".")), copy note)
+  })
+}
+
+// The same for the errors that were missed. A doubled word is pointed at on its second line.
+pub fn missed_words(page: Page) -> List<(Int, Text)> {
+  var found = List<(Int, Text)>()
+  for index, goblin in page.goblins {
+    if goblin.is_caught { continue }
+    number = page.text()[..page.shown_spans()[index].end].lines().size
+    found.push((number, goblin.wrong.trim().split('\n').last() else panic("it has words")))
+  }
+
+  found
+}
+
+// The rows between a numbered line and the next.
+pub fn rows_under(frame: Frame, number: Int) -> List<Text> {
+  rows = frame.text().lines().map(row => copy row)
+  (first, end) = (row_of_line(rows, number) + 1, row_of_line(rows, number + 1))
+  rows[first..end]
+}
+
+fn row_of_line(rows: [Text], number: Int) -> Size {
+  rows.find_where(row => row.starts_with("{number} ".pad_start(4))) else panic("it isn't in view")
+}
+
+pub fn without_spaces(text: Str) -> Text { text.words().list().join("") }
 
 test "a page is shown with its lines numbered" {
   screen = screen_after("")
@@ -94,7 +198,7 @@ test "until the end, a page with errors looks just like a clean one with those w
 
 test "missed errors light up at the end, with the right words" {
   frame = frame_after(mill_page(), done)
-  expect with_style(frame, missed_style) == ["the", "the", "there"]
+  expect lit(frame, :missed) == ["the", "the", "there"]
   expect frame.text().contains("^^^ doubled word: read “the”")
   expect frame.text().contains("^^^^^ lookalike word: read “their”")
   expect frame.text().contains("You caught 0 of 2 goblins, with 0 false alarms.")
@@ -104,7 +208,7 @@ test "every error in the story is lit up and explained" (seed: Int, choice: u8) 
   var player = Player.new(App.new(story_pages, choice % story_pages.size, seed), tall)
   frame = player.press(done)
   goblins = player.app.round.page.goblins
-  expect with_style(frame, missed_style)
+  expect lit(frame, :missed)
     == goblins.flat_map(goblin => goblin.wrong.trim().lines().map(line => copy line))
   expect frame.text().count(": read “") == goblins.size
 
@@ -120,10 +224,10 @@ test "a correction mends the page, and only the errors that are left light up" {
   frame = frame_after(mill_page(), "lost their\r")
   expect frame.text().contains("lost their way")
     and frame.text().contains("Caught: lookalike word.")
-  expect with_style(frame, caught_style) == ["their"] and not frame.text().contains("Read: lost")
+  expect lit(frame, :caught) == ["their"] and not frame.text().contains("Read: lost")
 
   finished = frame_after(mill_page(), "lost their\rthe mile\r{done}")
-  expect with_style(finished, missed_style) == ["the", "the"]
+  expect lit(finished, :missed) == ["the", "the"]
   expect finished.text().contains("You caught 1 of 2 goblins, with 1 false alarm.")
 }
 
@@ -140,8 +244,7 @@ test "a new page starts with no draft and no reply" {
 
 test "o shows the original, and goes back" {
   frame = frame_after(mill_page(), "{done}o")
-  expect frame.text().contains("2 mill, and lost their way.")
-    and with_style(frame, missed_style).is_empty()
+  expect frame.text().contains("2 mill, and lost their way.") and lit(frame, :missed).is_empty()
   expect screen_after("{done}oo") == screen_after(done)
 }
 
@@ -165,15 +268,6 @@ test "a page with no room for errors says so" {
   expect frame_after(Page.new("* * *"), done).text().contains("nowhere for a goblin to hide")
 }
 
-// These both read "Look there.\nLost there way." Only one "there" is wrong in each.
-fn error_first() -> Page {
-  page_with("Look their.\nLost there way.", [(:lookalike_word, "their", "there")])
-}
-
-fn error_second() -> Page {
-  page_with("Look there.\nLost their way.", [(:lookalike_word, "their", "there")])
-}
-
 test "the question looks the same, wherever the error is" {
   keys = "their\r" + each("", left_arrow, right_arrow, escape)
   frame = frame_after(error_first(), keys)
@@ -183,8 +277,7 @@ test "the question looks the same, wherever the error is" {
 
 test "the arrows choose a place, and Enter corrects it" {
   frame = frame_after(error_second(), "their\r{right_arrow}")
-  expect with_style(frame, offered_style) == ["there"]
-    and with_style(frame, selected_style) == ["there"]
+  expect lit(frame, :offered) == ["there"] and lit(frame, :selected) == ["there"]
   expect frame.text().contains("2 of 2, on line 2: for “there” read “their”")
 
   expect frame_after(error_second(), "their\r\r").text().contains("Stet.")
@@ -276,32 +369,6 @@ test "no keys break the screen, whatever its size" (choices: List<u8>, columns: 
   }
 }
 
-// Something that a reader might do next: type right words or wrong ones, at an error or away from
-// one, or deal with the question that she's asked.
-fn next_keys(round: Round, edit rng: Rng) -> Text {
-  if round.stage is :asking(_) {
-    return rng.choice([right_arrow, left_arrow, "\r", "\r", escape]) else panic("there are keys")
-  }
-
-  page = round.page
-  if page.goblins.is_empty() { return "{escape}to at\r" }
-
-  (text, index) = (page.text(), rng.below(page.goblins.size))
-  word = rng.choice(words.split(text)) else panic("the page has words")
-  (before, after) = (rng.below(2), rng.below(2))
-  typed = match rng.below(8) {
-    0 | 1 => right_words(page.clean, page.goblins[index], before, after)
-    2 => excerpt(text, page.shown_spans()[index], before, after) + "q"
-    3 => excerpt(text, page.shown_spans()[index], before, after)
-    4 => excerpt(text, word.span, before, after) + "q"
-    5 => excerpt(text, page.shown_spans()[index], before, after).upper_ascii()
-    6 => helpers.with_marks(word.text, rng.sample(words.Mark.all, 1))
-    else => "to {word.text}"
-  }
-
-  "{escape}{typed}\r"
-}
-
 // A page that reads the same, in which the errors that weren't caught are the author's own words.
 fn without_missed_errors(finished: Page) -> Page {
   var twin = Page.new(finished.text())
@@ -333,7 +400,7 @@ test "whatever the reader does, the errors that she misses leave no trace until 
 
   missed = player.app.round.page.goblins.filter(goblin => not goblin.is_caught)
   end = frame_after(player.app.round.page, done, tall)
-  expect with_style(end, missed_style)
+  expect lit(end, :missed)
     == missed.flat_map(goblin => goblin.wrong.trim().lines().map(line => copy line))
   expect end.text().count(": read “") == missed.size
 }
@@ -361,62 +428,6 @@ test "a note that fits on neither side of its word still points at it" {
   expect rows[8] == "  8    There were only three other passengcrs. Two of them sat"
   expect rows[9] == "                                   ^^^^^^^^^^"
   expect screen.contains("lookalike letter: read “passengers”")
-}
-
-fn without_spaces(text: Str) -> Text { text.words().list().join("") }
-
-// The part of a line that's in these columns.
-fn text_above(line: Str, start: Int, width: Int) -> Text {
-  var text = "", column = 0
-  for grapheme in unicode.graphemes(line) {
-    if start <= column < start + width { text.add(grapheme) }
-    column += tui.display_width(grapheme)
-  }
-
-  text
-}
-
-// Each row that isn't a line of the page, with the number of the last line above it, and that line.
-fn note_rows(frame: Frame) -> List<(Int, Text, Text)> {
-  var found = List<(Int, Text, Text)>(), number = 0, line = ""
-  for row in frame.text().lines() {
-    if row.first_bytes(3).trim().to_int() is some(numbered) {
-      (number, line) = (numbered, row)
-    } else {
-      found.push((number, line, row))
-    }
-  }
-
-  found
-}
-
-// Reads the carets off the screen. Each gives the number of the line above it, and the words that
-// it stands under there.
-fn pointed_at(frame: Frame) -> List<(Int, Text)> {
-  note_rows(frame).filter_map(((number, line, row)) => {
-    (left, some(_)) = row.cut('^') else return none
-    (number, text_above(line, tui.display_width(left), row.count("^")))
-  })
-}
-
-// The same for dots, with each one's note. The screen has to be so wide that it's on their right.
-fn dotted(frame: Frame) -> List<(Int, Text, Text)> {
-  note_rows(frame).filter_map(((number, line, row)) => {
-    (dots, some(note)) = row.cut_text(" stet: you typed ") else return none
-    (number, text_above(line, dots.size - dots.trim().size, dots.count(".")), copy note)
-  })
-}
-
-// The same for the errors that were missed. A doubled word is pointed at on its second line.
-fn missed_words(page: Page) -> List<(Int, Text)> {
-  var found = List<(Int, Text)>()
-  for index, goblin in page.goblins {
-    if goblin.is_caught { continue }
-    number = page.text()[..page.shown_spans()[index].end].lines().size
-    found.push((number, goblin.wrong.trim().split('\n').last() else panic("it has words")))
-  }
-
-  found
 }
 
 // Some of these words are too long for their notes to fit on one row.
@@ -451,7 +462,7 @@ fn band_page() -> Page {
 
 test "Ctrl-D keeps a correction that wasn't sent" {
   frame = frame_after(band_page(), "one hand{done}")
-  expect frame.text().contains("Read: one hand") and with_style(frame, missed_style).is_empty()
+  expect frame.text().contains("Read: one hand") and lit(frame, :missed).is_empty()
   expect shows(band_page(), "one hand{done}\r", "Caught: lookalike word.")
   expect shows(band_page(), "one hand{done}\r{done}", "1 of 1 goblin, with 0 false alarms")
 }
@@ -556,13 +567,13 @@ test "the arrows move through the misses in reading order, and wrap around" {
     ("{left_arrow}\x1b[A", "bought"),
     ("{right_arrow}\rs{right_arrow}", "can oil"),
   )
-  expect with_style(frame_after(milk_page(), "{done}s{arrows}"), chosen_miss_style) == [chosen]
+  expect lit(frame_after(milk_page(), "{done}s{arrows}"), :chosen_miss) == [chosen]
 }
 
 test "with every miss struck, they're all still marked, and nothing is forecast" {
   keys = done + "s\r".repeat(5)
   frame = frame_after(milk_page(), keys)
-  expect with_style(frame, missed_style) == with_style(frame_after(milk_page(), done), missed_style)
+  expect lit(frame, :missed) == lit(frame_after(milk_page(), done), :missed)
   expect frame.text().count("(struck)") == 5 and not frame.text().contains("s strike")
   expect frame.text().contains("0 of 0 goblins, with 0 false alarms and 5 struck.")
   expect frame.text().contains("Nothing has slipped past you lately.")
@@ -588,7 +599,7 @@ test "the miss that's selected is in view, however she has scrolled" (seed: Int)
   columns = rng.between(40, 90)
   var player = Player.new(app, (columns, rng.between(12, 24))), keys = "{done}s"
   for _ in 0..8 {
-    chosen = with_style(player.press(keys), chosen_miss_style).join("")
+    chosen = lit(player.press(keys), :chosen_miss).join("")
     wrong = player.app.round.page.goblins[player.app.chosen_miss()].wrong
 
     // A wrapped line and its notes can fill the window, and leave no row for a word's second copy.
@@ -647,7 +658,7 @@ fn harbour_page() -> Page {
 
 test "a missing full stop lights up on its word, and the note puts it back" {
   frame = frame_after(harbour_page(), done)
-  expect with_style(frame, missed_style) == ["harbour"] and pointed_at(frame) == [(6, "harbour")]
+  expect lit(frame, :missed) == ["harbour"] and pointed_at(frame) == [(6, "harbour")]
   expect frame.text().contains("missing full stop: read “harbour.” ^^^^^^^\n")
 }
 
@@ -707,10 +718,6 @@ fn story_page() -> Page {
   page_with(story_pages[0], [(:transposed_letters, "crossing", "corssing")])
 }
 
-fn blue_words(frame: Frame) -> List<Text> {
-  with_style(frame, Style { color: :blue, italic: true })
-}
-
 test "a false alarm's words turn blue and italic at once, and still are at the end" {
   (typed, blue): (Text, List<Text>) = each(
     ("bag of hooks", ["bag of books"]),
@@ -718,7 +725,7 @@ test "a false alarm's words turn blue and italic at once, and still are at the e
     ("from her Uncle in", ["from her", "uncle in"]),
   )
   frame = frame_after(story_page(), "{typed}\r" + each("", done, "{done}s"))
-  expect blue_words(frame) == blue
+  expect lit(frame, :false_alarm) == blue
 }
 
 // Line 3 begins "She had bag of books".
@@ -728,19 +735,18 @@ fn bagless_page() -> Page {
 
 test "the blue keeps to its words when a catch moves them" {
   frame = frame_after(bagless_page(), "letter form her\rhad a bag\r" + each("", done))
-  expect frame.text().contains("3 She had a bag") and blue_words(frame) == ["letter from her"]
+  expect frame.text().contains("3 She had a bag")
+    and lit(frame, :false_alarm) == ["letter from her"]
 }
 
-fn two_dogs() -> Page { Page.new("It rained on the dog and on the dog next door.") }
-
 test "only the place that's chosen turns blue, and a question shows only its own places" {
-  expect blue_words(frame_after(two_dogs(), "The dog\r{escape}")).is_empty()
+  expect lit(frame_after(two_dogs(), "The dog\r{escape}"), :false_alarm).is_empty()
 
   keys = "The dog\r{right_arrow}\r"
   line = frame_after(two_dogs(), keys).runs()[1]
-  blue = line.find_where(run => run.style == false_alarm_style) else panic("nothing is blue")
+  blue = line.find_where(run => run.style == style_of(:false_alarm)) else panic("nothing is blue")
   expect line[blue].text == "the dog" and line[blue + 1].text.starts_with(" next door.")
-  expect line.count(run => run.style == false_alarm_style) == 1
+  expect line.count(run => run.style == style_of(:false_alarm)) == 1
 
   expect frame_after(two_dogs(), "It ruined\r{keys}The dog\r").runs()
     == frame_after(two_dogs(), "The dog\r").runs()
@@ -757,21 +763,10 @@ test "the original and the next page show no false alarms" {
 test "a missed error lights up over the blue, and a caught one stays blue" {
   keys = "lost three way\r"
   missed = frame_after(mill_page(), keys + done)
-  expect with_style(missed, missed_style) == ["the", "the", "there"]
-  expect blue_words(missed) == ["lost ", " way"]
-  expect blue_words(frame_after(mill_page(), "{keys}lost their\r" + each("", done)))
+  expect lit(missed, :missed) == ["the", "the", "there"]
+  expect lit(missed, :false_alarm) == ["lost ", " way"]
+  expect lit(frame_after(mill_page(), "{keys}lost their\r" + each("", done)), :false_alarm)
     == ["lost their way"]
-}
-
-// The rows between a numbered line and the next.
-fn rows_under(frame: Frame, number: Int) -> List<Text> {
-  rows = frame.text().lines().map(row => copy row)
-  (first, end) = (row_of_line(rows, number) + 1, row_of_line(rows, number + 1))
-  rows[first..end]
-}
-
-fn row_of_line(rows: [Text], number: Int) -> Size {
-  rows.find_where(row => row.starts_with("{number} ".pad_start(4))) else panic("it isn't in view")
 }
 
 test "a false alarm gets its dots and note at the end, and not before" {
@@ -886,6 +881,6 @@ test "whatever the reader does, each false alarm has one note, and nothing else 
   careful_frame = careful.press(catches.join("") + done)
   expect careful.app.round.false_alarms.is_empty()
   expect careful.app.round.page == player.app.round.page and careful.app.record == player.app.record
-  expect with_style(frame, missed_style) == with_style(careful_frame, missed_style)
+  expect lit(frame, :missed) == lit(careful_frame, :missed)
   expect pointed_at(frame) == pointed_at(careful_frame)
 }
