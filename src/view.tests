@@ -5,7 +5,9 @@ import extra/tui { Frame }
 import ./helpers { excerpt, page_with, repetitive_page, right_words, story_pages, test_pages }
 import ./kind { Kind }
 import ./record { Outcome, Record }
-import ./screens/pages { error_first, error_second, mill_page, screen_after, two_dogs }
+import ./screens/pages {
+  dog_page, error_first, error_second, harbour_page, mill_page, screen_after, two_dogs,
+}
 import ./typeset
 import ./words
 
@@ -183,19 +185,6 @@ fn row_of_line(rows: [Text], number: Int) -> Size {
 
 pub fn without_spaces(text: Str) -> Text { text.words().list().join("") }
 
-test "a page is shown with its lines numbered" {
-  screen = screen_after("")
-  expect screen.contains("page 1 of 2") and screen.contains("2 the mill, and lost there way.")
-}
-
-test "the heading is one solid bar" {
-  expect frame_after(mill_page(), "").runs()[0].all(run => run.style.reverse)
-}
-
-test "until the end, a page with errors looks just like a clean one with those words" {
-  expect frame_after(mill_page(), "").runs() == frame_after(Page.new(mill_page().text()), "").runs()
-}
-
 test "missed errors light up at the end, with the right words" {
   frame = frame_after(mill_page(), done)
   expect lit(frame, :missed) == ["the", "the", "there"]
@@ -218,28 +207,6 @@ test "every error in the story is lit up and explained" (seed: Int, choice: u8) 
     note = "{goblin.kind.label}: read “{goblin.span.in_text(player.app.round.page.clean).trim()}”"
     expect screens.any(screen => screen.contains(note))
   }
-}
-
-test "a correction mends the page, and only the errors that are left light up" {
-  frame = frame_after(mill_page(), "lost their\r")
-  expect frame.text().contains("lost their way")
-    and frame.text().contains("Caught: lookalike word.")
-  expect lit(frame, :caught) == ["their"] and not frame.text().contains("Read: lost")
-
-  finished = frame_after(mill_page(), "lost their\rthe mile\r{done}")
-  expect lit(finished, :missed) == ["the", "the"]
-  expect finished.text().contains("You caught 1 of 2 goblins, with 1 false alarm.")
-}
-
-test "a draft that found no place stays until it's cleared" {
-  expect screen_after("purple\r").contains("Nothing on the page")
-  expect screen_after("purple\r").contains("Read: purple")
-  expect not screen_after("purple\r{escape}").contains("purple")
-}
-
-test "a new page starts with no draft and no reply" {
-  screen = screen_after("purple\r{done}{done}\r")
-  expect screen.contains("Type a few words") and not screen.contains("purple")
 }
 
 test "o shows the original, and goes back" {
@@ -266,159 +233,6 @@ test "Enter turns a finished page, and the first follows the last" {
 
 test "a page with no room for errors says so" {
   expect frame_after(Page.new("* * *"), done).text().contains("nowhere for a goblin to hide")
-}
-
-test "the question looks the same, wherever the error is" {
-  keys = "their\r" + each("", left_arrow, right_arrow, escape)
-  frame = frame_after(error_first(), keys)
-  expect frame.runs() == frame_after(error_second(), keys).runs()
-  expect frame.runs() == frame_after(Page.new(error_first().text()), keys).runs()
-}
-
-test "the arrows choose a place, and Enter corrects it" {
-  frame = frame_after(error_second(), "their\r{right_arrow}")
-  expect lit(frame, :offered) == ["there"] and lit(frame, :selected) == ["there"]
-  expect frame.text().contains("2 of 2, on line 2: for “there” read “their”")
-
-  expect frame_after(error_second(), "their\r\r").text().contains("Stet.")
-  expect frame_after(error_second(), "their\r{left_arrow}\r").text().contains("Lost their way")
-}
-
-test "after going back, the draft can be added to" {
-  expect shows(error_second(), "their\r{escape} way\r", "Lost their way")
-}
-
-test "going back from a question asks for more words, and keeps the draft" {
-  screen = frame_after(two_dogs(), "The dog\r{escape}").text()
-  expect screen.contains("That could go in several places. Add a word or two.")
-  expect screen.contains("Read: The dog")
-}
-
-// It reads "Get cat.", and then the rest.
-fn get_cat(rest: Str) -> Page {
-  page_with("Get a cat.{rest}", [(:missing_word, "Get a cat", "Get cat")])
-}
-
-test "a place for a missing first word is offered along with others that are as close" {
-  page = get_cat(" A cap is on it.")
-  expect shows(page, "a cat\r", "1 of 2, on line 1: for “cat” read “a cat”")
-  expect shows(page, "a cat\r{right_arrow}", "2 of 2, on line 1: for “A cap” read “a cat”")
-  expect shows(page, "a cat\r\r{done}", "1 of 1 goblin, with 0 false alarms")
-  expect shows(page, "a cat\r{right_arrow}\r", "Get cat. A cap is on it.")
-  expect shows(page, "a cat\r{right_arrow}\r{done}", "0 of 1 goblin, with 1 false alarm")
-  expect shows(page, "get a cat\r", "Caught: missing word.")
-}
-
-test "the question is the same where no word is missing" {
-  page = get_cat(" A cap is on it.")
-  clean = Page.new(page.text())
-  keys = "a cat\r" + each("", right_arrow)
-  expect frame_after(clean, keys).runs() == frame_after(page, keys).runs()
-
-  var player = Player.on(clean)
-  expect player.press("{keys}\r").text().contains("Stet.")
-    and player.app.round.false_alarms.size == 1
-}
-
-test "two ways to fit a correction to the same words are one place" {
-  page = get_cat(" Get at it.")
-  expect shows(page, "get a\r", "1 of 2, on line 1: for “Get” read “get a”")
-  expect shows(page, "get a\r{right_arrow}", "2 of 2, on line 1: for “Get at” read “get a”")
-  expect shows(page, "get a\r\r", "Caught: missing word.")
-}
-
-test "a missing word is caught though the typed words stand elsewhere" {
-  page = get_cat(" A cat is fun.")
-  expect shows(page, "a cat\r", "Caught: missing word.")
-  expect shows(page, "a cat\ra cat\r", "The page already reads that way.")
-  expect shows(page, "a cat\ra cat\r{done}{done}", "1 of 1 goblin, with 0 false alarms")
-}
-
-test "a missing word that's typed over its neighbor is a false alarm" {
-  page = page_with("We go to bed. So do I.", [(:missing_word, "go to bed", "go bed")])
-  expect shows(page, "to\r", "1 of 3, on line 1: for “go” read “to”")
-  expect shows(page, "to\r\r", "We go bed.")
-  expect shows(page, "to\r\r{done}", "0 of 1 goblin, with 1 false alarm")
-}
-
-test "the wrong small word is a false alarm" {
-  expect shows(get_cat(""), "of cat\rget to\r{done}", "0 of 1 goblin, with 2 false alarms")
-}
-
-test "a word that can't go missing isn't put in at the end of a correction" {
-  page =
-    page_with("The cat saw the harbour. The end.", [(:transposed_letters, "harbour", "habrour")])
-  expect shows(page, "the harbour\r", "Caught: transposed letters.")
-}
-
-test "the selected place is scrolled into view" {
-  page = Page.new("* * *\n".repeat(12) + "Look there.\n" + "* * *\n".repeat(12) + "Sit there.")
-  var player = Player.on(page, (60, 10))
-  for (keys, line) in [("their\r", "13 Look"), (right_arrow, "26 Sit"), (right_arrow, "13 Look")] {
-    expect player.press(keys).text().contains(line)
-  }
-}
-
-test "no keys break the screen, whatever its size" (choices: List<u8>, columns: u8, rows: u8) {
-  var player = Player.on(error_second(), (columns % 100, rows % 30))
-  _ = player.press("")
-  for choice in choices.first_items(30) {
-    if choice % 3 == 0 { _ = player.press("their\r") } else { player.press_active_key(choice / 3) }
-    expect player.app.round.page.clean
-      == [error_second().clean, "The second page."][player.app.page_index]
-  }
-}
-
-// A page that reads the same, in which the errors that weren't caught are the author's own words.
-fn without_missed_errors(finished: Page) -> Page {
-  var twin = Page.new(finished.text())
-  for index, span in finished.shown_spans() {
-    goblin = finished.goblins[index]
-    if goblin.is_caught {
-      expect twin.plant(Goblin { ..goblin, span, is_caught: false })
-    }
-  }
-
-  twin
-}
-
-test "whatever the reader does, the errors that she misses leave no trace until the end" (
-  seed: Int,
-) {
-  var rng = random.new(seed)
-  pages = test_pages() + [repetitive_page(edit rng)]
-  size = if rng.chance(0.5) { (80, 24) } else { (50, 12) }
-  var player = Player.on(App.new(pages, rng.below(pages.size), seed).round.page, size)
-  var steps = List<(Text, Frame)>(), keys = ""
-  for _ in 0..12 {
-    steps.push((keys, player.press(keys)))
-    keys = next_keys(player.app.round, edit rng)
-  }
-
-  var twin = Player.on(without_missed_errors(player.app.round.page), size)
-  for (pressed, frame) in steps { expect twin.press(pressed).runs() == frame.runs() }
-
-  missed = player.app.round.page.goblins.filter(goblin => not goblin.is_caught)
-  end = frame_after(player.app.round.page, done, tall)
-  expect lit(end, :missed)
-    == missed.flat_map(goblin => goblin.wrong.trim().lines().map(line => copy line))
-  expect end.text().count(": read “") == missed.size
-}
-
-test "a false alarm looks the same at an error, beside one and on a clean page" {
-  keys = each("lost three way\r", "last there\r", "they want\r")
-  frame = frame_after(mill_page(), keys)
-  expect frame.text().contains("Stet.")
-  expect frame.runs() == frame_after(Page.new(mill_page().text()), keys).runs()
-}
-
-test "a catch doesn't show whether any error is left" {
-  last_error = page_with("They went to the\nthe mill, and lost their way.", [
-    (:lookalike_word, "their", "there"),
-  ])
-  frame = frame_after(mill_page(), "lost their\r")
-  expect frame.text().contains("Caught")
-  expect frame.runs() == frame_after(last_error, "lost their\r").runs()
 }
 
 test "a note that fits on neither side of its word still points at it" {
@@ -452,71 +266,6 @@ test "in any window that the lines fit, each note is whole and points at its own
   for goblin in page.goblins {
     note = "{goblin.kind.label}: read “{goblin.span.in_text(page.clean)}”"
     expect without_spaces(frame.text()).contains(without_spaces(note))
-  }
-}
-
-// It reads "in one band".
-fn band_page() -> Page {
-  page_with("She had a bag of books in one hand.", [(:lookalike_word, "hand", "band")])
-}
-
-test "Ctrl-D keeps a correction that wasn't sent" {
-  frame = frame_after(band_page(), "one hand{done}")
-  expect frame.text().contains("Read: one hand") and lit(frame, :missed).is_empty()
-  expect shows(band_page(), "one hand{done}\r", "Caught: lookalike word.")
-  expect shows(band_page(), "one hand{done}\r{done}", "1 of 1 goblin, with 0 false alarms")
-}
-
-test "a second Ctrl-D ends the page without it, unless another key came between" {
-  expect shows(band_page(), "one hand{done}{done}", "0 of 1 goblin, with 0 false alarms")
-  expect shows(band_page(), "one hand{done}s{done}", "Read: one hands")
-  expect shows(band_page(), "  {done}", "0 of 1 goblin")
-}
-
-test "the warning is the same whether or not the words are right" {
-  keys = "one hand{done}"
-  expect frame_after(band_page(), keys).runs()
-    == frame_after(Page.new(band_page().text()), keys).runs()
-}
-
-const unsent_warning = "Enter sends your words. Another Ctrl-D ends the page without them."
-
-// These type, edit, send, move the cursor, scroll, paste, redraw, or do nothing.
-const other_keys: List<Text> = [
-  "their",
-  "q",
-  " ",
-  "\u{a0}",
-  "\r",
-  escape,
-  "\x7f",
-  "\x15",
-  "\t",
-  left_arrow,
-  "\x1b[A",
-  page_down,
-  "\x1b[200~way\x1b[201~",
-  "\x0c",
-  "\x1bOP",
-]
-
-test "a page ends over unsent words only at a second Ctrl-D in a row, after a warning" (seed: Int) {
-  var rng = random.new(seed), player = Player.on(error_second()), was_warned = false
-  for _ in 0..30 {
-    keys = if rng.chance(0.3) { done } else { rng.choice(other_keys) else panic("there are keys") }
-    before = copy player.app
-    screen = player.press(keys).text()
-
-    wants_to_end = keys == done and before.round.stage is :reading
-    needs_warning = wants_to_end and not before.draft.is_blank() and not was_warned
-    expect (player.app.round.stage is :finished) == (wants_to_end and not needs_warning)
-    expect screen.contains(unsent_warning) == needs_warning
-    if needs_warning {
-      expect player.app.draft == before.draft and player.app.round == before.round
-    }
-
-    if player.app.round.stage is :finished { return }
-    was_warned = needs_warning
   }
 }
 
@@ -651,48 +400,10 @@ test "whatever she presses at the end, each miss is marked, and struck at most o
   }
 }
 
-// It reads "at the harbour It did not say".
-fn harbour_page() -> Page {
-  page_with(story_pages[0], [(:missing_full_stop, "harbour.", "harbour")])
-}
-
 test "a missing full stop lights up on its word, and the note puts it back" {
   frame = frame_after(harbour_page(), done)
   expect lit(frame, :missed) == ["harbour"] and pointed_at(frame) == [(6, "harbour")]
   expect frame.text().contains("missing full stop: read “harbour.” ^^^^^^^\n")
-}
-
-test "the hint says that a mark has to be typed, and all of it fits below the longest page" {
-  longest = typeset.pages("Yes.\n\n".repeat(16))[0]
-  screen = frame_after(Page.new(longest), "").text()
-  expect screen.contains("A capital, full stop or quotation mark has to be typed to count.")
-  expect screen.contains("don't add a wrong one.") and screen.contains(" 16    Yes.")
-}
-
-test "so does the reply to words that are on the page, whether or not a mark is missing there" {
-  keys = each("harbour it\r", "harbour, It\r", "quarter past six\r")
-  frame = frame_after(harbour_page(), keys)
-  expect frame.text().contains("The page already reads that way.")
-  expect frame.text().contains("A capital, full stop or quotation mark has to be typed to count.")
-  expect frame.runs() == frame_after(Page.new(harbour_page().text()), keys).runs()
-}
-
-// It reads "It rained. the dog barked at the dog next door."
-fn dog_page() -> Page {
-  page_with("It rained. The dog barked at the dog next door.", [(:missing_capital, "The", "the")])
-}
-
-test "a capital that could go in two places is asked about, unless more words settle it" {
-  expect shows(dog_page(), "The dog\r", "That could go in 2 places.")
-  expect shows(dog_page(), "The dog\r\r", "Caught: missing capital.")
-  expect shows(dog_page(), "The dog\r{right_arrow}\r{done}", "0 of 1 goblin, with 1 false alarm")
-  expect shows(dog_page(), "rained. The dog\r", "Caught: missing capital.")
-}
-
-test "the question is the same where the author left the capital out" {
-  keys = "The dog\r" + each("", right_arrow)
-  expect frame_after(dog_page(), keys).runs()
-    == frame_after(Page.new(dog_page().text()), keys).runs()
 }
 
 test "a missing capital or quotation mark lights up on its word too" {
