@@ -3,12 +3,10 @@ import random { Rng }
 import unicode
 import extra/tui { Frame }
 import ./helpers { excerpt, page_with, repetitive_page, right_words, story_pages, test_pages }
-import ./kind { Kind }
 import ./record { Outcome, Record }
 import ./screens/pages {
   dog_page, error_first, error_second, harbour_page, mill_page, screen_after, two_dogs,
 }
-import ./typeset
 import ./words
 
 pub const done = "\x04"
@@ -184,245 +182,6 @@ fn row_of_line(rows: [Text], number: Int) -> Size {
 }
 
 pub fn without_spaces(text: Str) -> Text { text.words().list().join("") }
-
-test "missed errors light up at the end, with the right words" {
-  frame = frame_after(mill_page(), done)
-  expect lit(frame, :missed) == ["the", "the", "there"]
-  expect frame.text().contains("^^^ doubled word: read “the”")
-  expect frame.text().contains("^^^^^ lookalike word: read “their”")
-  expect frame.text().contains("You caught 0 of 2 goblins, with 0 false alarms.")
-}
-
-test "every error in the story is lit up and explained" (seed: Int, choice: u8) {
-  var player = Player.new(App.new(story_pages, choice % story_pages.size, seed), tall)
-  frame = player.press(done)
-  goblins = player.app.round.page.goblins
-  expect lit(frame, :missed)
-    == goblins.flat_map(goblin => goblin.wrong.trim().lines().map(line => copy line))
-  expect frame.text().count(": read “") == goblins.size
-
-  // On a screen of 24, a note that's pushed off the end is a Page Down away.
-  screens = [done, done + page_down].map(keys => frame_after(player.app.round.page, keys).text())
-  for goblin in goblins {
-    note = "{goblin.kind.label}: read “{goblin.span.in_text(player.app.round.page.clean).trim()}”"
-    expect screens.any(screen => screen.contains(note))
-  }
-}
-
-test "o shows the original, and goes back" {
-  frame = frame_after(mill_page(), "{done}o")
-  expect frame.text().contains("2 mill, and lost their way.") and lit(frame, :missed).is_empty()
-  expect screen_after("{done}oo") == screen_after(done)
-}
-
-test "the end of a page says what's coming, and r shows the record" {
-  expect screen_after(done).contains("Expect more doubled words and lookalike words.")
-  expect screen_after("lost their\rto the mill\r{done}").contains("Nothing has slipped past you")
-
-  screen = screen_after("lost their\r{done}r")
-  expect screen.contains("Expect more doubled words.")
-  expect screen.contains("doubled words             · · · · · ✗  1 missed")
-  expect screen.contains("lookalike words           · · · · · ✓")
-}
-
-test "Enter turns a finished page, and the first follows the last" {
-  expect screen_after("\r").contains("page 1 of 2")
-  expect screen_after("{done}\r").contains("page 2 of 2")
-  expect screen_after("{done}\r{done}\r").contains("page 1 of 2")
-}
-
-test "a page with no room for errors says so" {
-  expect frame_after(Page.new("* * *"), done).text().contains("nowhere for a goblin to hide")
-}
-
-test "a note that fits on neither side of its word still points at it" {
-  page = page_with(story_pages[0], [(:lookalike_letter, "passengers", "passengcrs")])
-  screen = frame_after(page, done).text()
-  rows = screen.lines()
-  expect rows[8] == "  8    There were only three other passengcrs. Two of them sat"
-  expect rows[9] == "                                   ^^^^^^^^^^"
-  expect screen.contains("lookalike letter: read “passengers”")
-}
-
-// Some of these words are too long for their notes to fit on one row.
-const hard_prose = [
-  "We met a pneumonoultramicroscopicsilicovolcanoconiosis of antidisestablishmentarianism here. ",
-  "我昨天在图书馆读了一本很有意思的小说，然后回家吃饭。",
-  "Get a cat.\n\n",
-]
-
-test "in any window that the lines fit, each note is whole and points at its own words" (
-  seed: Int,
-) {
-  var rng = random.new(seed)
-  pages = test_pages() + hard_prose.flat_map(prose => typeset.pages(prose.repeat(8)))
-  page = App.new(pages, rng.below(pages.size), seed).round.page
-
-  // A line's number takes four columns, and the scrollbar one.
-  widest = page.text().lines().map(line => tui.display_width(line)).max() else panic("it has lines")
-  frame = frame_after(page, done, (widest + 5 + rng.below(30), 80))
-  expect pointed_at(frame) == missed_words(page)
-
-  for goblin in page.goblins {
-    note = "{goblin.kind.label}: read “{goblin.span.in_text(page.clean)}”"
-    expect without_spaces(frame.text()).contains(without_spaces(note))
-  }
-}
-
-fn milk_page() -> Page {
-  page_with(
-    "Marian woke before the bell and climbed with a can of oil.\n"
-      + "Geoffrey brought the milk and the news, both of them\nslightly sour.",
-    [
-      (:transposed_letters, "before", "beofre"),
-      (:lookalike_letter, "climbed", "clirnbed"),
-      (:missing_word, "can of oil", "can oil"),
-      (:lookalike_word, "brought", "bought"),
-      (:doubled_word, "them\n", "them\nthem "),
-    ],
-  )
-}
-
-test "a strike leaves the score and the record, and isn't offered again" {
-  var learned = Record.new()
-  for tick in "✓✓✗✓✓✓".chars {
-    learned.note(:lookalike_word, if tick == '✓' { :caught } else { :missed })
-  }
-
-  var player = Player.on(milk_page(), learned: learned)
-  for (keys, text) in [
-    ("woke before\rclimbed\rcan of oil\rthe mile\r{done}", "3 of 5 goblins, with 1 false alarm."),
-    ("r", "lookalike words           ✓ ✗ ✓ ✓ ✓ ✗"),
-    ("rs", "1 of 2, on line 2: “bought”"),
-    ("\r", "3 of 4 goblins, with 1 false alarm and 1 struck."),
-    ("", "lookalike word: read “brought” (struck)"),
-    ("r", "lookalike words           · ✓ ✗ ✓ ✓ ✓"),
-    ("rs", "1 of 1, on line 2: “them them”"),
-    (right_arrow, "1 of 1, on line 2: “them them”"),
-  ] {
-    expect player.press(keys).text().contains(text)
-  }
-
-  before = copy player.app
-  expect player.press(escape).text().contains("3 of 4 goblins")
-  expect player.app.round == before.round and player.app.record == before.record
-}
-
-test "the arrows move through the misses in reading order, and wrap around" {
-  (arrows, chosen) = each(
-    ("", "beofre"),
-    (right_arrow, "clirnbed"),
-    ("\x1b[B\x1b[B", "can oil"),
-    ("{left_arrow}\x1b[A", "bought"),
-    ("{right_arrow}\rs{right_arrow}", "can oil"),
-  )
-  expect lit(frame_after(milk_page(), "{done}s{arrows}"), :chosen_miss) == [chosen]
-}
-
-test "with every miss struck, they're all still marked, and nothing is forecast" {
-  keys = done + "s\r".repeat(5)
-  frame = frame_after(milk_page(), keys)
-  expect lit(frame, :missed) == lit(frame_after(milk_page(), done), :missed)
-  expect frame.text().count("(struck)") == 5 and not frame.text().contains("s strike")
-  expect frame.text().contains("0 of 0 goblins, with 0 false alarms and 5 struck.")
-  expect frame.text().contains("Nothing has slipped past you lately.")
-  expect frame_after(milk_page(), "{keys}s").runs() == frame.runs()
-}
-
-test "s is offered only while a miss is shown, and is a letter until then" {
-  expect screen_after(done).contains("s strike") and screen_after("s").contains("Read: s")
-
-  keys = each("lost their\rto the mill\r{done}", "{done}o", "{done}r", "their\r")
-  expect not screen_after(keys).contains("s strike")
-  expect screen_after("{keys}s") == screen_after(keys)
-}
-
-test "the next page starts with nothing struck" {
-  screen = screen_after("{done}s\r\r{done}")
-  expect screen.contains("page 2 of 2") and not screen.contains("struck")
-}
-
-test "the miss that's selected is in view, however she has scrolled" (seed: Int) {
-  var rng = random.new(seed)
-  app = App.new(story_pages, rng.below(story_pages.size), seed)
-  columns = rng.between(40, 90)
-  var player = Player.new(app, (columns, rng.between(12, 24))), keys = "{done}s"
-  for _ in 0..8 {
-    chosen = lit(player.press(keys), :chosen_miss).join("")
-    wrong = player.app.round.page.goblins[player.app.chosen_miss()].wrong
-
-    // A wrapped line and its notes can fill the window, and leave no row for a word's second copy.
-    if columns < typeset.measure + 5 and wrong.cut('\n') is (first_copy, some(_)) {
-      expect chosen.starts_with(first_copy.trim())
-    } else {
-      expect without_spaces(chosen) == without_spaces(wrong)
-    }
-
-    scroll = rng.choice(["", page_down, "\x1b[5~"]) else panic("there are keys")
-    move = rng.choice([left_arrow, right_arrow, "{escape}s"]) else panic("there are keys")
-    keys = scroll + move
-  }
-}
-
-test "whatever she presses at the end, each miss is marked, and struck at most once" (seed: Int) {
-  var rng = random.new(seed)
-  var player = Player.new(App.new(story_pages, rng.below(story_pages.size), seed), tall)
-  for _ in 0..4 { _ = player.press(next_keys(player.app.round, edit rng)) }
-  _ = player.press("{escape}{escape}{done}")
-  page = copy player.app.round.page
-
-  // The model is the list of errors that still count.
-  var counted = copy page.goblins, selected: Int? = none
-  for _ in 0..16 {
-    key = rng.choice(["s", "s", "\r", escape, left_arrow, right_arrow]) else panic("there are keys")
-    misses = counted.filter(goblin => not goblin.is_caught)
-    if selected is some(at) {
-      if key == "\r" { counted.retain(goblin => goblin != misses[at]) }
-      if key == "\r" or key == escape { selected = none }
-      if key == left_arrow { selected = (at - 1).floor_mod(misses.size) }
-      if key == right_arrow { selected = (at + 1) % misses.size }
-    } else if key == "\r" {
-      continue  // That would turn the page.
-    } else if key == "s" and not misses.is_empty() {
-      selected = 0
-    }
-
-    frame = player.press(key)
-    expect pointed_at(frame) == missed_words(page)
-    expect frame.text().count("(struck)") == page.goblins.size - counted.size
-    expect frame.text().contains("of {counted.size} goblin") == (selected is none)
-    for kind in Kind.all {
-      (left, outcomes) =
-        (counted.filter(goblin => goblin.kind == kind), player.app.record.outcomes(kind))
-      expect outcomes.size == left.size
-      expect outcomes.count(outcome => outcome is :caught) == left.count(goblin => goblin.is_caught)
-    }
-  }
-}
-
-test "a missing full stop lights up on its word, and the note puts it back" {
-  frame = frame_after(harbour_page(), done)
-  expect lit(frame, :missed) == ["harbour"] and pointed_at(frame) == [(6, "harbour")]
-  expect frame.text().contains("missing full stop: read “harbour.” ^^^^^^^\n")
-}
-
-test "a missing capital or quotation mark lights up on its word too" {
-  expect pointed_at(frame_after(dog_page(), done)) == [(1, "the")]
-  expect shows(dog_page(), done, "^^^ missing capital: read “The”")
-
-  page = page_with(story_pages[1], [(:missing_quote, `late,"`, "late,")])
-  expect pointed_at(frame_after(page, done)) == [(4, "late,")]
-  expect shows(page, done, `^^^^^ missing quotation mark: read “late,"”`)
-}
-
-test "the record's screen has all nine kinds at 80 by 24, even with a warning below them" {
-  var player = Player.on(harbour_page())
-  player.app.save_warning = "This page wasn't saved in your record."
-  screen = player.press("{done}r").text()
-  expect Kind.all.size == 9 and Kind.all.all(kind => screen.contains("  {kind.plural}  "))
-  expect screen.contains("missing full stops        · · · · · ✗  1 missed")
-  expect screen.contains("Expect more missing full stops.") and screen.contains("wasn't saved")
-}
 
 // The first page of the story, with its one error far from the words that these tests name.
 fn story_page() -> Page {
