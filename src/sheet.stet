@@ -1,10 +1,10 @@
-// Draws a page with numbered lines, and with marks on it.
+// Draws a page with numbered lines, and with highlights on it.
 import extra/term_ui as ui
 import extra/tui { Run, Style, StyledRange }
 import ./span { Span }
 
 // A stretch of the text that's lit up. Its note goes below the line where it ends.
-pub data Mark { span: Span, style: Style, note: Text? = none, pointer: Pointer = :carets }
+pub data Highlight { span: Span, style: Style, note: Text? = none, pointer: Pointer = :carets }
 
 // What stands under a note's words. A line's notes come in this order, and then in reading order.
 pub table Pointer | symbol: Str {
@@ -16,12 +16,20 @@ const name = "sheet"
 const gutter = 4
 
 // If it takes the focus, the arrows scroll it. Page Up, Page Down and the wheel always do.
-pub fn show(text: Str, marks: [Mark], takes_focus: Bool) {
+pub fn show(text: Str, highlights: [Highlight], takes_focus: Bool) {
   lines = line_spans(text)
-  lit = marks.map(mark => Mark { ..mark, span: without_outer_space(text, mark.span) })
-  ranges =
-    lit.map(mark => StyledRange { start: mark.span.start, end: mark.span.end, style: mark.style })
-  in_note_order = lit.sorted_by(mark => (Int(mark.pointer), mark.span.start))
+  lit = highlights.map(highlight => Highlight {
+    ..highlight,
+    span: without_outer_space(text, highlight.span),
+  })
+
+  ranges = lit.map(highlight => StyledRange {
+    start: highlight.span.start,
+    end: highlight.span.end,
+    style: highlight.style,
+  })
+
+  in_note_order = lit.sorted_by(highlight => (Int(highlight.pointer), highlight.span.start))
 
   ui.with_size((columns, _) => ui.scroll_list(name, lines.size, takes_focus: takes_focus, index => {
     line = lines[index]
@@ -34,11 +42,11 @@ pub fn show(text: Str, marks: [Mark], takes_focus: Bool) {
       ui.styled_text(tui.styled_runs(line.in_text(text), ranges, line.start), width: :fill)
     })
 
-    for mark in in_note_order {
-      if mark.note is some(note) and line.start < mark.span.end <= line.end {
+    for highlight in in_note_order {
+      if highlight.note is some(note) and line.start < highlight.span.end <= line.end {
         // The last column is left for the scrollbar.
-        ui.text(note_rows(text, line, mark, note, columns - 1), style: Style {
-          color: mark.style.color,
+        ui.text(note_rows(text, line, highlight, note, columns - 1), style: Style {
+          color: highlight.style.color,
         })
       }
     }
@@ -70,15 +78,22 @@ fn without_outer_space(text: Str, span: Span) -> Span {
   Span { start, end: start + from_first.trim_end().size }
 }
 
-// Carets or dots stand under the marked words. The note goes on whichever side has room, or below.
-fn note_rows(text: Str, line: Span, mark: Mark, note: Str, columns: Int) -> Text {
+// Carets or dots stand under the highlighted words. The note goes on whichever side has room, or
+// below.
+fn note_rows(text: Str, line: Span, highlight: Highlight, note: Str, columns: Int) -> Text {
   is_line_wrapped = gutter + tui.display_width(line.in_text(text)) > columns
-  if is_line_wrapped { return " ".repeat(gutter) + "{mark.pointer.symbol} {note}" }
+  if is_line_wrapped {
+    return " ".repeat(gutter) + "{highlight.pointer.symbol} {note}"
+  }
 
   // If the words run on into a new paragraph, its indent isn't one of them.
-  marked = without_outer_space(text, Span { ..mark.span, start: max(mark.span.start, line.start) })
-  margin = gutter + tui.display_width(text[line.start..marked.start])
-  symbols = mark.pointer.symbol.repeat(tui.display_width(marked.in_text(text)))
+  pointed_at = without_outer_space(text, Span {
+    ..highlight.span,
+    start: max(highlight.span.start, line.start),
+  })
+
+  margin = gutter + tui.display_width(text[line.start..pointed_at.start])
+  symbols = highlight.pointer.symbol.repeat(tui.display_width(pointed_at.in_text(text)))
   pointer = " ".repeat(margin) + symbols
   note_width = tui.display_width(note)
   if pointer.size + 1 + note_width <= columns { return "{pointer} {note}" }

@@ -5,10 +5,12 @@ fn drawn(
   columns: Int,
   pointer: Pointer = :carets,
 ) -> List<Text> {
-  marks = [Mark { span: Span { start, end }, style: Style {}, note: "look here", pointer }]
+  highlights = [
+    Highlight { span: Span { start, end }, style: Style {}, note: "look here", pointer },
+  ]
   var session = ui.Session.new((columns, 8))
   frame =
-    session.render((edit provider) => with ui.View = edit provider { show(text, marks, true) })
+    session.render((edit provider) => with ui.View = edit provider { show(text, highlights, true) })
   frame.text().trim_end().lines().map(line => copy line.trim_end())
 }
 
@@ -16,7 +18,7 @@ test "a note points at its words" {
   expect drawn("é two\nthree", 3, 6, 40) == ["  1 é two", "      ^^^ look here", "  2 three"]
 }
 
-test "a note for a mark that crosses a line break goes below its end" {
+test "a note for a highlight that crosses a line break goes below its end" {
   expect drawn("to the\nthe mill", 3, 11, 40) == ["  1 to the", "  2 the mill", "    ^^^ look here"]
 }
 

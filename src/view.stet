@@ -7,7 +7,7 @@ import ./false_alarm { FalseAlarm }
 import ./page { Goblin, Page }
 import ./record_view
 import ./round { Question, Reply, Round }
-import ./sheet { Mark }
+import ./sheet { Highlight }
 import ./span { Span }
 
 const caught_style = Style { color: :green, underline: true }
@@ -27,43 +27,43 @@ pub fn show(edit app: App) {
   spec stage = old app.round.stage
   spec alarms = old app.round.false_alarms
 
-  // Until the end, all that's marked is what she has caught and her false alarms, or else the
+  // Until the end, all that's highlighted is what she has caught and her false alarms, or else the
   // places that she's asked about.
-  claim before sheet.show(text, marks, _) {
+  claim before sheet.show(text, highlights, _) {
     match stage {
-      :reading =>
-        text == page.text() and marks_only_judged(marks, page.goblins, page.shown_spans(), alarms)
-      :asking(question) => text == page.text() and marks_only_places(marks, question)
+      :reading => text == page.text()
+        and highlights_only_judged(highlights, page.goblins, page.shown_spans(), alarms)
+      :asking(question) => text == page.text() and highlights_only_places(highlights, question)
       :finished => true
     }
   }
 
   // Then every missed error lights up, struck or not, unless she asks for the original, which is
   // exact.
-  claim before sheet.show(text, marks, _) {
+  claim before sheet.show(text, highlights, _) {
     if stage is :finished {
       if old app.review_tab is :original {
         text == page.clean
       } else {
-        text == page.text() and lights_up_missed(marks, page.goblins, page.shown_spans())
+        text == page.text() and lights_up_missed(highlights, page.goblins, page.shown_spans())
       }
     }
   }
 
   // Each false alarm is blue while she reads, and has just one note at the end. The original has
   // none.
-  claim before sheet.show(_, marks, _) {
+  claim before sheet.show(_, highlights, _) {
     match stage {
       :reading => every alarm in alarms {
-        any mark in marks { is_on_false_alarm(mark, alarm) }
+        any highlight in highlights { is_on_false_alarm(highlight, alarm) }
       }
       :asking(_) => true
-      :finished => notes_just(marks, if old app.review_tab is :original { [] } else { alarms })
+      :finished => notes_just(highlights, if old app.review_tab is :original { [] } else { alarms })
     }
   }
 
-  claim before sheet.show(_, marks, _) {
-    stage is :finished or every mark in marks { mark.note is none }
+  claim before sheet.show(_, highlights, _) {
+    stage is :finished or every highlight in highlights { highlight.note is none }
   }
 
   claim if stage is not :finished or old app.review_tab is not :record { sheet.show called }
@@ -79,42 +79,44 @@ pub fn show(edit app: App) {
   ui.key_help()
 }
 
-spec fn marks_only_judged(
-  marks: [Mark],
+spec fn highlights_only_judged(
+  highlights: [Highlight],
   goblins: [Goblin],
   spans: [Span],
   alarms: [FalseAlarm],
 ) -> Bool {
-  every mark in marks {
-    is_on_catch(mark, goblins, spans) or any alarm in alarms { is_on_false_alarm(mark, alarm) }
+  every highlight in highlights {
+    is_on_catch(highlight, goblins, spans)
+      or any alarm in alarms { is_on_false_alarm(highlight, alarm) }
   }
 }
 
-spec fn is_on_catch(mark: Mark, goblins: [Goblin], spans: [Span]) -> Bool {
-  mark.style == caught_style
-    and any index, goblin in goblins { goblin.is_caught and spans.get(index) == mark.span }
+spec fn is_on_catch(highlight: Highlight, goblins: [Goblin], spans: [Span]) -> Bool {
+  highlight.style == caught_style
+    and any index, goblin in goblins { goblin.is_caught and spans.get(index) == highlight.span }
 }
 
-spec fn is_on_false_alarm(mark: Mark, alarm: FalseAlarm) -> Bool {
-  mark.style == false_alarm_style and mark.span == alarm.span
+spec fn is_on_false_alarm(highlight: Highlight, alarm: FalseAlarm) -> Bool {
+  highlight.style == false_alarm_style and highlight.span == alarm.span
 }
 
-spec fn marks_only_places(marks: [Mark], question: Question) -> Bool {
-  every mark in marks {
-    any place in question.places { place.span == mark.span }
+spec fn highlights_only_places(highlights: [Highlight], question: Question) -> Bool {
+  every highlight in highlights {
+    any place in question.places { place.span == highlight.span }
   }
 }
 
-spec fn lights_up_missed(marks: [Mark], goblins: [Goblin], spans: [Span]) -> Bool {
+spec fn lights_up_missed(highlights: [Highlight], goblins: [Goblin], spans: [Span]) -> Bool {
   every index, goblin in goblins {
-    goblin.is_caught
-      or any mark in marks { mark.style == missed_style and spans.get(index) == mark.span }
+    goblin.is_caught or any highlight in highlights {
+      highlight.style == missed_style and spans.get(index) == highlight.span
+    }
   }
 }
 
-// The blue marks are these false alarms, one for one, each with dots and its own note.
-spec fn notes_just(marks: [Mark], alarms: [FalseAlarm]) -> Bool {
-  blue = marks.filter(mark => mark.style == false_alarm_style)
+// The blue highlights are these false alarms, one for one, each with dots and its own note.
+spec fn notes_just(highlights: [Highlight], alarms: [FalseAlarm]) -> Bool {
+  blue = highlights.filter(highlight => highlight.style == false_alarm_style)
   blue.size == alarms.size and every index, alarm in alarms {
     blue[index].span == alarm.span
       and blue[index].pointer is :dots
@@ -124,8 +126,9 @@ spec fn notes_just(marks: [Mark], alarms: [FalseAlarm]) -> Bool {
 
 fn reading(edit app: App) {
   heading(app)
-  marks = caught_marks(app.round.page) + false_alarm_marks(app.round.false_alarms, has_notes: false)
-  sheet.show(app.round.page.text(), marks, takes_focus: false)
+  highlights = caught_highlights(app.round.page)
+    + false_alarm_highlights(app.round.false_alarms, has_notes: false)
+  sheet.show(app.round.page.text(), highlights, takes_focus: false)
   ui.separator()
   if app.is_warned_of_draft {
     ui.text("Enter sends your words. Another Ctrl-D ends the page without them.", style: Style {
@@ -171,8 +174,12 @@ fn asking(edit app: App, question: Question) {
   heading(app)
   text = app.round.page.text()
   selected = question.places[app.choice].span
-  offered = question.places.map(place => Mark { span: place.span, style: offered_style })
-  sheet.show(text, offered + [Mark { span: selected, style: selected_style }], takes_focus: false)
+  offered = question.places.map(place => Highlight { span: place.span, style: offered_style })
+  sheet.show(
+    text,
+    offered + [Highlight { span: selected, style: selected_style }],
+    takes_focus: false,
+  )
   ui.separator()
   count = question.places.size
   ui.text("That could go in {count} places. Which do you mean?", style: Style { color: :yellow })
@@ -207,7 +214,7 @@ fn line_at(text: Str, offset: Size) -> Size { text[..offset].count("\n") }
 fn review(edit app: App) {
   heading(app)
   match app.review_tab {
-    :errors => sheet.show(app.round.page.text(), review_marks(app.round), takes_focus: true)
+    :errors => sheet.show(app.round.page.text(), review_highlights(app.round), takes_focus: true)
     :striking => return striking(edit app)
     :original => original_sheet(app.round.page)
     :record => record_view.show(app.record)
@@ -235,8 +242,8 @@ fn striking(edit app: App) {
   page = app.round.page
   text = page.text()
   chosen = app.chosen_miss()
-  selected = Mark { span: page.shown_spans()[chosen], style: chosen_miss_style }
-  sheet.show(text, review_marks(app.round) + [selected], takes_focus: false)
+  selected = Highlight { span: page.shown_spans()[chosen], style: chosen_miss_style }
+  sheet.show(text, review_highlights(app.round) + [selected], takes_focus: false)
   ui.separator()
   ui.text("Which was still good English? A strike can't be taken back.", style: Style {
     color: :yellow,
@@ -275,7 +282,7 @@ fn toggle_tab(edit app: App, key: Char, tab: ReviewTab, title: Str) {
 
 fn original_sheet(page: Page) {
   original = page.with_all_undone()
-  sheet.show(original.text(), caught_marks(original), takes_focus: true)
+  sheet.show(original.text(), caught_highlights(original), takes_focus: true)
 }
 
 // This takes one row, so that a full page and six rows of notes fit on a screen of 24.
@@ -287,18 +294,18 @@ fn heading(app: App) {
   })
 }
 
-// Later marks are drawn over earlier ones, so a false alarm never hides a missed error.
-fn review_marks(round: Round) -> List<Mark> {
+// Later highlights are drawn over earlier ones, so a false alarm never hides a missed error.
+fn review_highlights(round: Round) -> List<Highlight> {
   claim lights_up_missed(result, round.page.goblins, round.page.shown_spans())
   claim notes_just(result, round.false_alarms)
 
-  caught_marks(round.page)
-    + false_alarm_marks(round.false_alarms, has_notes: true)
-    + missed_marks(round.page, round.struck)
+  caught_highlights(round.page)
+    + false_alarm_highlights(round.false_alarms, has_notes: true)
+    + missed_highlights(round.page, round.struck)
 }
 
-fn false_alarm_marks(alarms: [FalseAlarm], has_notes: Bool) -> List<Mark> {
-  alarms.map(alarm => Mark {
+fn false_alarm_highlights(alarms: [FalseAlarm], has_notes: Bool) -> List<Highlight> {
+  alarms.map(alarm => Highlight {
     span: alarm.span,
     style: false_alarm_style,
     note: if has_notes { false_alarm_note(alarm) } else { none },
@@ -308,31 +315,31 @@ fn false_alarm_marks(alarms: [FalseAlarm], has_notes: Bool) -> List<Mark> {
 
 fn false_alarm_note(alarm: FalseAlarm) -> Text { "stet: you typed “{unicode.trim(alarm.typed)}”" }
 
-fn caught_marks(page: Page) -> List<Mark> {
-  claim every mark in result { is_on_catch(mark, page.goblins, page.shown_spans()) }
+fn caught_highlights(page: Page) -> List<Highlight> {
+  claim every highlight in result { is_on_catch(highlight, page.goblins, page.shown_spans()) }
 
-  var marks = List<Mark>()
+  var highlights = List<Highlight>()
   for index, span in page.shown_spans() {
-    if page.goblins[index].is_caught { marks.push(Mark { span, style: caught_style }) }
+    if page.goblins[index].is_caught { highlights.push(Highlight { span, style: caught_style }) }
   }
 
-  marks
+  highlights
 }
 
-fn missed_marks(page: Page, struck: [Size]) -> List<Mark> {
+fn missed_highlights(page: Page, struck: [Size]) -> List<Highlight> {
   claim lights_up_missed(result, page.goblins, page.shown_spans())
-  claim every mark in result { mark.style == missed_style }
+  claim every highlight in result { highlight.style == missed_style }
 
-  var marks = List<Mark>()
+  var highlights = List<Highlight>()
   for index, span in page.shown_spans() {
     goblin = page.goblins[index]
     if goblin.is_caught { continue }
     right = goblin.span.in_text(page.clean).trim()
     note = "{goblin.kind.label}: read “{right}”" + if struck.has(index) { " (struck)" } else { "" }
-    marks.push(Mark { span, style: missed_style, note })
+    highlights.push(Highlight { span, style: missed_style, note })
   }
 
-  marks
+  highlights
 }
 
 fn score(round: Round) -> Text {

@@ -62,7 +62,7 @@ test "the arrows move through the misses in reading order, and wrap around" {
   expect lit(frame_after(milk_page(), "{done}s{arrows}"), :chosen_miss) == [chosen]
 }
 
-test "with every miss struck, they're all still marked, and nothing is forecast" {
+test "with every miss struck, they're all still lit up, and nothing is forecast" {
   keys = done + "s\r".repeat(5)
   frame = frame_after(milk_page(), keys)
   expect lit(frame, :missed) == lit(frame_after(milk_page(), done), :missed)
@@ -107,7 +107,9 @@ test "the miss that's selected is in view, however she has scrolled" (seed: Int)
   }
 }
 
-test "whatever she presses at the end, each miss is marked, and struck at most once" (seed: Int) {
+test "whatever she presses at the end, each miss is pointed at, and struck at most once" (
+  seed: Int,
+) {
   var rng = random.new(seed)
   var player = Player.new(App.new(story_pages, rng.below(story_pages.size), seed), tall)
   for _ in 0..4 { _ = player.press(next_keys(player.app.round, edit rng)) }
