@@ -6,9 +6,13 @@ import ./planting
 import ./record { Record }
 import ./round { Reply, Round }
 
-// What can be looked at once a page is finished. While she's `striking`, that's the errors, and
-// she's asked which of them to strike.
-pub type ReviewTab = errors | striking | original | record
+// What can be looked at once a page is finished.
+pub type Tab = errors | original | record
+
+pub type Review =
+  | looking_at(Tab)
+  // She's asked which miss to strike, and this is her position among those that can be.
+  | striking(position: Size)
 
 pub type App {
   // These are frozen because the whole App is copied for each key.
@@ -22,9 +26,9 @@ pub type App {
   pub readonly reply: Reply? = none,
   // Whether her last key asked to finish the page, and she was told that the draft wasn't sent.
   pub readonly is_warned_of_draft: Bool = false,
-  // The place that's selected while a question is being asked, or the miss while she's striking.
-  pub readonly choice: Size = 0,
-  pub review_tab: ReviewTab = :errors,
+  // The index of the place that's selected while a question is being asked.
+  pub readonly chosen_place: Size = 0,
+  pub readonly review: Review = :looking_at(:errors),
   // Why the results of this page, or a strike on it, couldn't be saved.
   pub save_warning: Text? = none,
 } where page_index < pages.size
@@ -54,22 +58,17 @@ pub fn App.page_count(self) -> Size { @pages.size }
 
 pub fn App.submit_draft(edit self) {
   if @draft.is_blank() { return }
-  @choice = 0
+  @chosen_place = 0
   @note_reply(@round.correct(@draft))
 }
 
 // The selection wraps around at each end.
-pub fn App.move_choice(edit self, step: Int) {
-  count = if @round.stage is :asking(question) {
-    question.places.size
-  } else {
-    @round.strikable().size
-  }
-
-  if count > 0 { @choice = (@choice + step).floor_mod(count) }
+pub fn App.move_chosen_place(edit self, step: Int) {
+  :asking(question) = @round.stage else panic("there's a question")
+  @chosen_place = (@chosen_place + step).floor_mod(question.places.size)
 }
 
-pub fn App.confirm_choice(edit self) { @note_reply(@round.answer(@choice)) }
+pub fn App.answer_question(edit self) { @note_reply(@round.answer(@chosen_place)) }
 
 pub fn App.withdraw_question(edit self) { @round.withdraw_question() }
 
@@ -108,23 +107,35 @@ fn App.finish_page(edit self) {
   @record.note_all(@round.outcomes())
   @draft.clear()
   @reply = none
-  @review_tab = :errors
+  @look_at(:errors)
 }
 
-pub fn App.can_strike(self) -> Bool { @review_tab is :errors and not @round.strikable().is_empty() }
+pub fn App.look_at(edit self, tab: Tab) { @review = :looking_at(tab) }
+
+pub fn App.can_strike(self) -> Bool {
+  @review is :looking_at(:errors) and not @round.strikable().is_empty()
+}
 
 pub fn App.start_striking(edit self) {
   require @can_strike()
 
-  @choice = 0
-  @review_tab = :striking
+  @review = :striking(0)
+}
+
+// This selection wraps around too.
+pub fn App.move_chosen_miss(edit self, step: Int) {
+  :striking(position) = @review else panic("she's striking")
+  @review = :striking((position + step).floor_mod(@round.strikable().size))
 }
 
 // The index of the error that's selected while she's striking.
-pub fn App.chosen_miss(self) -> Size { @round.strikable()[@choice] }
+pub fn App.chosen_miss(self) -> Size {
+  :striking(position) = @review else panic("she's striking")
+  @round.strikable()[position]
+}
 
 pub fn App.strike_chosen(edit self) {
-  require @review_tab is :striking
+  require @review is :striking(_)
 
   // Just that error is struck, and the record loses a miss of its own kind.
   spec chosen = (old self).chosen_miss()
@@ -135,7 +146,7 @@ pub fn App.strike_chosen(edit self) {
   index = @chosen_miss()
   @round.strike(index)
   @record.strike(@round.page.goblins[index].kind)
-  @review_tab = :errors
+  @look_at(:errors)
 }
 
 // The first page follows the last, with new errors in it.

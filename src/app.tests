@@ -24,8 +24,8 @@ fn App.correct_at(edit self, typed: Str, meant: Span) {
   index = question.places.find_where(place => place.change.overlaps(meant))
     else return @round.withdraw_question()
 
-  @move_choice(index)
-  @confirm_choice()
+  @move_chosen_place(index)
+  @answer_question()
 }
 
 // Whether these words catch the error with this index, at once or at a place that's offered.
@@ -230,7 +230,7 @@ test "once every miss is struck, the next page is the one that an empty record g
   app.finish_page()
   for _ in untouched.round.page.goblins {
     app.start_striking()
-    app.move_choice(rng.below(6))
+    app.move_chosen_miss(rng.below(6))
     app.strike_chosen()
   }
 

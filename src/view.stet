@@ -2,7 +2,7 @@
 import unicode
 import extra/term_ui as ui
 import extra/tui { Style }
-import ./app { App, ReviewTab }
+import ./app { App, Tab }
 import ./false_alarm { FalseAlarm }
 import ./page { Goblin, Page }
 import ./record_view
@@ -42,7 +42,7 @@ pub fn show(edit app: App) {
   // exact.
   claim before sheet.show(text, highlights, _) {
     if stage is :finished {
-      if old app.review_tab is :original {
+      if old app.review is :looking_at(:original) {
         text == page.clean
       } else {
         text == page.text() and lights_up_missed(highlights, page.goblins, page.shown_spans())
@@ -58,7 +58,8 @@ pub fn show(edit app: App) {
         any highlight in highlights { is_on_false_alarm(highlight, alarm) }
       }
       :asking(_) => true
-      :finished => notes_just(highlights, if old app.review_tab is :original { [] } else { alarms })
+      :finished =>
+        notes_just(highlights, if old app.review is :looking_at(:original) { [] } else { alarms })
     }
   }
 
@@ -66,12 +67,17 @@ pub fn show(edit app: App) {
     stage is :finished or every highlight in highlights { highlight.note is none }
   }
 
-  claim if stage is not :finished or old app.review_tab is not :record { sheet.show called }
+  claim if stage is not :finished or old app.review is not :looking_at(:record) {
+    sheet.show called
+  }
 
   match app.round.stage {
     :reading => reading(edit app)
     :asking(question) => asking(edit app, question)
-    :finished => review(edit app)
+    :finished => match app.review {
+      :looking_at(tab) => review(edit app, tab)
+      :striking(position) => striking(edit app, position)
+    }
   }
 
   follow_selection(app)
@@ -173,7 +179,7 @@ fn reply_text(reply: Reply) -> Text {
 fn asking(edit app: App, question: Question) {
   heading(app)
   text = app.round.page.text()
-  selected = question.places[app.choice].span
+  selected = question.places[app.chosen_place].span
   offered = question.places.map(place => Highlight { span: place.span, style: offered_style })
   sheet.show(
     text,
@@ -184,11 +190,11 @@ fn asking(edit app: App, question: Question) {
   count = question.places.size
   ui.text("That could go in {count} places. Which do you mean?", style: Style { color: :yellow })
   shown = selected.in_text(text).words().list().join(" ")
-  position = "{app.choice + 1} of {count}, on line {line_at(text, selected.start) + 1}"
+  position = "{app.chosen_place + 1} of {count}, on line {line_at(text, selected.start) + 1}"
   ui.text("{position}: for “{shown}” read “{question.typed.trim()}”")
 
-  if arrow_step() is some(step) { app.move_choice(step) }
-  if ui.is_pressed(:enter, help: "this one") { app.confirm_choice() }
+  if arrow_step() is some(step) { app.move_chosen_place(step) }
+  if ui.is_pressed(:enter, help: "this one") { app.answer_question() }
   if ui.is_pressed(:escape, help: "go back") { app.withdraw_question() }
 }
 
@@ -200,7 +206,7 @@ fn arrow_step() -> Int? {
 
 fn follow_selection(app: App) {
   line: Size? = if app.round.stage is :asking(question) {
-    line_at(app.round.page.text(), question.places[app.choice].span.start)
+    line_at(app.round.page.text(), question.places[app.chosen_place].span.start)
   } else {
     none
   }
@@ -211,11 +217,10 @@ fn follow_selection(app: App) {
 
 fn line_at(text: Str, offset: Size) -> Size { text[..offset].count("\n") }
 
-fn review(edit app: App) {
+fn review(edit app: App, tab: Tab) {
   heading(app)
-  match app.review_tab {
+  match tab {
     :errors => sheet.show(app.round.page.text(), review_highlights(app.round), takes_focus: true)
-    :striking => return striking(edit app)
     :original => original_sheet(app.round.page)
     :record => record_view.show(app.record)
   }
@@ -238,7 +243,8 @@ fn review(edit app: App) {
   }
 }
 
-fn striking(edit app: App) {
+fn striking(edit app: App, position: Size) {
+  heading(app)
   page = app.round.page
   text = page.text()
   chosen = app.chosen_miss()
@@ -251,16 +257,16 @@ fn striking(edit app: App) {
 
   shown = page.goblins[chosen].wrong.words().list().join(" ")
   line = line_at(text, selected.span.start) + 1
-  ui.text("{app.choice + 1} of {app.round.strikable().size}, on line {line}: “{shown}”")
+  ui.text("{position + 1} of {app.round.strikable().size}, on line {line}: “{shown}”")
   save_warning(app)
 
   if arrow_step() is some(step) {
-    app.move_choice(step)
+    app.move_chosen_miss(step)
     scroll_to_chosen_miss(app)
   }
 
   if ui.is_pressed(:enter, help: "strike it") { app.strike_chosen() }
-  if ui.is_pressed(:escape, help: "go back") { app.review_tab = :errors }
+  if ui.is_pressed(:escape, help: "go back") { app.look_at(:errors) }
 }
 
 // Its line goes to the top, since the error may run on to the next line, and has a note below that.
@@ -273,10 +279,10 @@ fn save_warning(app: App) {
   if app.save_warning is some(warning) { ui.text(warning, style: Style { color: :red }) }
 }
 
-fn toggle_tab(edit app: App, key: Char, tab: ReviewTab, title: Str) {
-  is_open = app.review_tab == tab
+fn toggle_tab(edit app: App, key: Char, tab: Tab, title: Str) {
+  is_open = app.review == :looking_at(tab)
   if ui.is_pressed(:char(key), help: if is_open { "back" } else { title }) {
-    app.review_tab = if is_open { :errors } else { tab }
+    app.look_at(if is_open { :errors } else { tab })
   }
 }
 
