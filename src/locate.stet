@@ -89,8 +89,8 @@ fn Search.rewordings(self, is_already_on_page: Bool) -> List<Fit> {
       }
     }
 
-    @extend(Fit { first, end: first }, edit fits)
-    @undo_errors(Fit { first, end: first }, edit undoings)
+    @add_close_fits(Fit { first, end: first }, edit fits)
+    @add_fits_for_errors(Fit { first, end: first }, edit undoings)
   }
 
   least = (fits + undoings).map(fit => fit.cost).min() else return []
@@ -200,8 +200,8 @@ fn Search.after_equal_words(self, start: Fit) -> Fit {
   fit
 }
 
-// Adds each way of finishing this fit to `fits`.
-fn Search.extend(self, start: Fit, edit fits: List<Fit>) {
+// Adds each way of finishing this fit that changes few enough words.
+fn Search.add_close_fits(self, start: Fit, edit fits: List<Fit>) {
   claim (old fits).is_prefix_of(fits)
   claim if are_complete(old fits, @typed.size) { are_complete(fits, @typed.size) }
   claim if start.cost == 1 and reads(@page, start.end, @typed, start.used, @typed.size) {
@@ -227,21 +227,21 @@ fn Search.extend(self, start: Fit, edit fits: List<Fit>) {
   }
 
   cost = if words.resemble(word.key, @typed[fit.used]) { small_edit } else { large_edit }
-  @extend(fit.after_edit(:replace, word.span, cost), edit fits)
+  @add_close_fits(fit.after_edit(:replace, word.span, cost), edit fits)
 
   // Otherwise, a word is only removed or added between two that were typed.
   if fit.used == 0 { return }
-  @extend(fit.after_edit(:remove, word.span), edit fits)
+  @add_close_fits(fit.after_edit(:remove, word.span), edit fits)
   if fit.used + 1 < @typed.size {
     gap = Span { start: @page[fit.end - 1].span.end, end: word.span.start }
-    @extend(fit.after_edit(:insert(gap.start), gap), edit fits)
+    @add_close_fits(fit.after_edit(:insert(gap.start), gap), edit fits)
   }
 }
 
 // Adds each way of finishing this fit that undoes errors which could have been planted together. A
 // missing word may be put back even as the first or last one typed.
 // `next_error` is the first typed word that's far enough from the error before.
-fn Search.undo_errors(self, start: Fit, edit fits: List<Fit>, next_error: Size = 0) {
+fn Search.add_fits_for_errors(self, start: Fit, edit fits: List<Fit>, next_error: Size = 0) {
   claim (old fits).is_prefix_of(fits)
   claim if are_complete(old fits, @typed.size) { are_complete(fits, @typed.size) }
   claim if start.cost >= 1 and reads(@page, start.end, @typed, start.used, @typed.size) {
@@ -265,18 +265,18 @@ fn Search.undo_errors(self, start: Fit, edit fits: List<Fit>, next_error: Size =
 
   later = fit.used + planting.spacing
   if @omission_at(fit) is some((offset, span)) {
-    @undo_errors(fit.after_edit(:insert(offset), span), edit fits, later)
+    @add_fits_for_errors(fit.after_edit(:insert(offset), span), edit fits, later)
   }
 
   word = @page.get(fit.end) else return
   if words.resemble(word.key, wanted) {
-    @undo_errors(fit.after_edit(:replace, word.span), edit fits, later)
+    @add_fits_for_errors(fit.after_edit(:replace, word.span), edit fits, later)
   }
 
   // The word that's doubled is the one before `wanted`. If it's the first that was typed, the
   // reader may just have begun at the second copy.
   if fit.used > max(next_error, 1) and word.key == @typed[fit.used - 1] {
-    @undo_errors(fit.after_edit(:remove, word.span), edit fits, later - 1)
+    @add_fits_for_errors(fit.after_edit(:remove, word.span), edit fits, later - 1)
   }
 }
 

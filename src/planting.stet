@@ -10,8 +10,9 @@ import ./words
 const fewest_errors = 4
 pub const most_errors = 6
 
-// A short page gets fewer.
+// A full page, of 60 words or more, has room for that many. A short one gets fewer.
 const words_per_error = 15
+const shortest_full_page = fewest_errors * words_per_error
 
 // An error is at least this many words from the next, so each is read among words that are right.
 pub const spacing = 5
@@ -25,10 +26,12 @@ pub fn plant(clean: Str, record: Record, edit rng: Rng, page_before: Str = "") -
   var page = Page.new(clean)
   var free = Kind.all.flat_map(kind => sites.find(kind, clean, page_before))
 
-  room = max(words.split(clean).size / words_per_error, 1)
+  word_count = words.split(clean).size
+  room = max(word_count / words_per_error, 1)
   count = min(fewest_errors + rng.below(most_errors - fewest_errors + 1), room)
 
-  drilled = drills(count, kinds_in(free), record, edit rng)
+  is_full_page = word_count >= shortest_full_page
+  drilled = drills(count, is_full_page, kinds_in(free), record, edit rng)
 
   for planted in 0..count {
     // No error starts out caught, whether it's planted yet or not.
@@ -67,10 +70,16 @@ fn kinds_in(free: [Site]) -> List<Kind> {
 
 // Chance alone might leave out the two kinds that the reader misses most, so they're drilled. This
 // gives the kind for each of the page's errors, or none for one that's to be drawn by weight.
-fn drills(count: Size, kinds: [Kind], record: Record, edit rng: Rng) -> List<Kind?> {
+fn drills(
+  count: Size,
+  is_full_page: Bool,
+  kinds: [Kind],
+  record: Record,
+  edit rng: Rng,
+) -> List<Kind?> {
   weakest = most_missed(kinds, record, edit rng) else return List.filled(count, none)
   next = most_missed(kinds.filter(kind => kind != weakest), record, edit rng)
-  if count >= fewest_errors {
+  if is_full_page {
     var drilled: List<Kind?> = [weakest, weakest, next]
     drilled.grow_to(count, none)
     return drilled

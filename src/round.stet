@@ -1,4 +1,6 @@
 // The reading of one page, from its first correction to the end.
+part proofs/round
+
 import ./false_alarm { FalseAlarm }
 import ./judge
 import ./kind { Kind }
@@ -109,17 +111,6 @@ pub fn Round.correct(edit self, typed: Str) -> Reply {
 
   if places.first() is some(place) { return @apply(place, typed) }
   if locate.is_on_page(text, typed) { :already_reads_so } else { :no_such_place }
-}
-
-// Two pages that read the same ask the same question, or none, wherever their errors are.
-pub fn question_gives_nothing_away(take first: Page, take second: Page, typed: Str) -> Bool {
-  claim result
-
-  if first.text() != second.text() { return true }
-  var one = Round.new(first), other = Round.new(second)
-  _ = one.correct(typed)
-  _ = other.correct(typed)
-  one.stage == other.stage
 }
 
 // Applies the correction that's being asked about to the place with this index.
