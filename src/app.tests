@@ -5,6 +5,7 @@ import ./helpers {
   test_pages,
 }
 import ./kind { Kind }
+import ./layout
 import ./page { Page }
 import ./sites
 import ./span { Span }
@@ -300,7 +301,7 @@ fn reply_on(clean: Str, typed: Str) -> Reply {
 
 test "how an ellipsis is written changes no reply, and no mark that can go missing" (seed: Int) {
   var rng = random.new(seed)
-  prose = punctuated_page(edit rng).replace("\n{typeset.indent}", "\n\n")
+  prose = punctuated_page(edit rng).replace("\n{layout.indent}", "\n\n")
   dotted = typeset.pages(prose.replace("…", "..."))[0]
   joined = dotted.replace("...", "…")
   for kind in Kind.all.filter(each => each.is_missing_mark()) {

@@ -1,7 +1,7 @@
 // Pairs up the double quotation marks on a page, and leaves one out.
 import unicode
+import ./layout
 import ./span { Span }
-import ./typeset
 import ./words { Word }
 
 // For each word that opens or closes a quotation, the index of the word at its other end. Both are
@@ -9,7 +9,7 @@ import ./words { Word }
 pub fn partners(page: [Word]) -> Map<Size, Size> {
   var found = Map<Size, Size>(), unclosed = List<Size>()
   for index, word in page {
-    if word.gap.contains("\n{typeset.indent}") { unclosed.clear() }
+    if layout.paragraph_opening(page, index) is not none { unclosed.clear() }
     if word.marks.has(:opening_quote) { unclosed.push(index) }
     if word.marks.has(:closing_quote) and unclosed.pop() is some(first) {
       found[first] = index

@@ -1,6 +1,7 @@
 // Draws a page with numbered lines, and with highlights on it.
 import extra/term_ui as ui
 import extra/tui { Run, Style, StyledRange }
+import ./layout { Layout }
 import ./span { Span }
 
 // A stretch of the text that's lit up. Its note goes below the line where it ends.
@@ -17,7 +18,7 @@ const gutter = 4
 
 // If it takes the focus, the arrows scroll it. Page Up, Page Down and the wheel always do.
 pub fn show(text: Str, highlights: [Highlight], takes_focus: Bool) {
-  lines = line_spans(text)
+  lines = Layout(text).lines
   lit = highlights.map(highlight => Highlight {
     ..highlight,
     span: without_outer_space(text, highlight.span),
@@ -61,16 +62,6 @@ pub fn bring_into_view(line_index: Size) {
 
 // Puts this line at the top, or as near to it as it can go.
 pub fn scroll_to(line_index: Size) { ui.scroll_to(name, line_index) }
-
-fn line_spans(text: Str) -> List<Span> {
-  var spans = List<Span>(), start: Size = 0
-  for line in text.split('\n') {
-    spans.push(Span { start, end: start + line.size })
-    start += line.size + 1
-  }
-
-  spans
-}
 
 fn without_outer_space(text: Str, span: Span) -> Span {
   from_first = span.in_text(text).trim_start()

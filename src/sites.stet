@@ -1,6 +1,7 @@
 // Lists the errors of each kind that a clean page has room for.
 import unicode
 import ./kind { Kind }
+import ./layout { Layout }
 import ./lookalikes
 import ./names
 import ./page { Goblin }
@@ -21,6 +22,7 @@ pub fn find(kind: Kind, text: Str, page_before: Str = "") -> List<Site> {
   clean = words.split(text).map(word => Word { ..word, text: unicode.nfc(word.text) })
   apostrophe = if text.contains("’") { "’" } else { "'" }
   partners = quotes.partners(clean)
+  page_layout = Layout(text)
   spared = beside_line_end_hyphens(text, clean, page_before)
   var sites = List<Site>()
   for index, word in clean {
@@ -38,8 +40,8 @@ pub fn find(kind: Kind, text: Str, page_before: Str = "") -> List<Site> {
     }
 
     for (span, wrong) in errors {
-      if not sticks_out(text, span, wrong) and not spared.any(each => each.overlaps(span)) {
-        widened_line = line_widened_by(text, span, wrong)
+      if not page_layout.sticks_out(span, wrong) and not spared.any(each => each.overlaps(span)) {
+        widened_line = page_layout.line_widened_by(span, wrong)
         sites.push(Site {
           word: index,
           widened_line,
@@ -56,38 +58,16 @@ pub fn find(kind: Kind, text: Str, page_before: Str = "") -> List<Site> {
 // The word on either side of each hyphen that ends a line. It may be just a part of the author's
 // word, and then a reader who typed all of that couldn't catch an error in it.
 fn beside_line_end_hyphens(text: Str, clean: [Word], page_before: Str) -> List<Span> {
-  var spared = List<Word>(), start = 0
+  var spared = List<Word>()
   if typeset.ends_in_hyphen(page_before) { spared.extend(clean.first_items(1)) }
-  for line in text.split('\n') {
-    end = start + line.size
-    start = end + 1
-    if not typeset.ends_in_hyphen(text[..end]) { continue }
+  for line in Layout(text).lines {
+    if not typeset.ends_in_hyphen(text[..line.end]) { continue }
 
-    next = clean.count(word => word.span.start < end)
+    next = clean.count(word => word.span.start < line.end)
     spared.extend(clean[next - 1..].first_items(2))
   }
 
   spared.map(word => word.span)
-}
-
-// Whether this error would make a line wider than a clean one can be.
-fn sticks_out(text: Str, span: Span, wrong: Str) -> Bool {
-  line_start = if text.bytes[..span.start].find_last('\n') is some(at) { at + 1 } else { 0 }
-  (rest_of_line, _) = text[span.end..].cut('\n')
-  changed = text[line_start..span.start] + wrong + rest_of_line
-  changed.lines().any(line => unicode.display_width(line) > typeset.measure)
-}
-
-// Only a doubled word crosses a line break, and it widens the line on one side.
-fn line_widened_by(text: Str, span: Span, wrong: Str) -> Size? {
-  right = span.in_text(text).split('\n').list()
-  for index, piece in wrong.split('\n').list() {
-    if unicode.display_width(piece) > unicode.display_width(right[index]) {
-      return text[..span.start].count("\n") + index
-    }
-  }
-
-  none
 }
 
 // The eye skips over short words, so only they are doubled.
@@ -210,10 +190,11 @@ fn lost_capitals(clean: [Word], index: Size) -> List<(Span, Text)> {
 // Whether the word begins a paragraph, or follows a full stop and white space. An opening quotation
 // mark may come before it.
 fn begins_sentence(clean: [Word], index: Size) -> Bool {
-  (gap, _) =
-    unicode.split_suffix_where(clean[index].gap, char => words.is_quote(char) or char is '\'' | '‘')
+  if layout.paragraph_opening(clean, index) is some(opening) and opening.char_list().all(may_open) {
+    return true
+  }
 
-  if gap.ends_with("\n{typeset.indent}") or (index == 0 and gap == typeset.indent) { return true }
+  (gap, _) = unicode.split_suffix_where(clean[index].gap, may_open)
 
   // A sentence may run on after an ellipsis, whether or not its dots are spaced.
   (punctuation, space) = unicode.split_suffix_where(gap, char => char.is_space())
@@ -221,6 +202,8 @@ fn begins_sentence(clean: [Word], index: Size) -> Bool {
   earlier = dotted.strip_suffix(".") else return false
   not space.is_empty() and not unicode.trim(earlier).ends_with(".")
 }
+
+fn may_open(char: Char) -> Bool { words.is_quote(char) or char is '\'' | '‘' }
 
 // The word in lower case, if its only capital is its first letter.
 fn without_capital(word: Str) -> Text? {

@@ -1,15 +1,12 @@
 // Sets prose in lines and pages, as a printer would. Only its white space changes.
 import unicode
+import ./layout { indent, measure }
 import ./words
-
-// The most columns that a line of clean text takes.
-pub const measure = 66
 
 // Lines are filled to these widths in turn. The slack lets a word be doubled without making its
 // line stick out, which would give it away.
 const narrowest = 59
 const line_widths = [63, measure, narrowest, 64, 61]
-pub const indent = "   "
 const narrowest_room = narrowest - indent.size
 const lines_per_page = 13
 

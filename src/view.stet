@@ -4,6 +4,7 @@ import extra/term_ui as ui
 import extra/tui { Style }
 import ./app { App, Tab }
 import ./false_alarm { FalseAlarm }
+import ./layout { Layout }
 import ./page { Goblin, Page }
 import ./record_view
 import ./round { Question, Reply, Round }
@@ -190,7 +191,7 @@ fn asking(edit app: App, question: Question) {
   count = question.places.size
   ui.text("That could go in {count} places. Which do you mean?", style: Style { color: :yellow })
   shown = selected.in_text(text).words().list().join(" ")
-  position = "{app.chosen_place + 1} of {count}, on line {line_at(text, selected.start) + 1}"
+  position = "{app.chosen_place + 1} of {count}, on line {Layout(text).line_at(selected.start) + 1}"
   ui.text("{position}: for “{shown}” read “{question.typed.trim()}”")
 
   if arrow_step() is some(step) { app.move_chosen_place(step) }
@@ -206,7 +207,7 @@ fn arrow_step() -> Int? {
 
 fn follow_selection(app: App) {
   line: Size? = if app.round.stage is :asking(question) {
-    line_at(app.round.page.text(), question.places[app.chosen_place].span.start)
+    Layout(app.round.page.text()).line_at(question.places[app.chosen_place].span.start)
   } else {
     none
   }
@@ -214,8 +215,6 @@ fn follow_selection(app: App) {
   has_moved = ui.has_changed("selected line", if line is some(index) { "{index}" } else { "" })
   if has_moved and line is some(index) { sheet.bring_into_view(index) }
 }
-
-fn line_at(text: Str, offset: Size) -> Size { text[..offset].count("\n") }
 
 fn review(edit app: App, tab: Tab) {
   heading(app)
@@ -256,7 +255,7 @@ fn striking(edit app: App, position: Size) {
   })
 
   shown = page.goblins[chosen].wrong.words().list().join(" ")
-  line = line_at(text, selected.span.start) + 1
+  line = Layout(text).line_at(selected.span.start) + 1
   ui.text("{position + 1} of {app.round.strikable().size}, on line {line}: “{shown}”")
   save_warning(app)
 
@@ -272,7 +271,7 @@ fn striking(edit app: App, position: Size) {
 // Its line goes to the top, since the error may run on to the next line, and has a note below that.
 fn scroll_to_chosen_miss(app: App) {
   page = app.round.page
-  sheet.scroll_to(line_at(page.text(), page.shown_spans()[app.chosen_miss()].start))
+  sheet.scroll_to(Layout(page.text()).line_at(page.shown_spans()[app.chosen_miss()].start))
 }
 
 fn save_warning(app: App) {

@@ -3,9 +3,9 @@ import random
 import /src/app { App }
 import /src/helpers { page_with, story_pages }
 import /src/kind { Kind }
+import /src/layout
 import /src/page { Page }
 import /src/record { Record }
-import /src/typeset
 import /src/view {
   Player, done, escape, frame_after, left_arrow, lit, missed_words, next_keys, page_down,
   pointed_at, right_arrow, tall, without_spaces,
@@ -95,7 +95,7 @@ test "the miss that's selected is in view, however she has scrolled" (seed: Int)
     wrong = player.app.round.page.goblins[player.app.chosen_miss()].wrong
 
     // A wrapped line and its notes can fill the window, and leave no row for a word's second copy.
-    if columns < typeset.measure + 5 and wrong.cut('\n') is (first_copy, some(_)) {
+    if columns < layout.measure + 5 and wrong.cut('\n') is (first_copy, some(_)) {
       expect chosen.starts_with(first_copy.trim())
     } else {
       expect without_spaces(chosen) == without_spaces(wrong)
