@@ -1,6 +1,7 @@
 // A sitting with one text. This module knows nothing about the screen.
 import random { Rng }
 import ./kind { Kind }
+import ./layout { Layout }
 import ./page { Page }
 import ./planting
 import ./record { Record }
@@ -50,8 +51,8 @@ pub fn App.new(
 }
 
 fn planted_page(pages: [Text], index: Size, record: Record, edit rng: Rng) -> Page {
-  page_before: Str = if index == 0 { "" } else { pages[index - 1] }
-  planting.plant(pages[index], record, edit rng, page_before)
+  follows_hyphen = index > 0 and Layout(pages[index - 1]).breaks_last_word()
+  planting.plant(pages[index], follows_hyphen, record, edit rng)
 }
 
 pub fn App.page_count(self) -> Size { @pages.size }

@@ -1,8 +1,8 @@
 // These play whole pages with freshly planted errors, as a reader would.
 import unicode
 import ./helpers {
-  excerpt, page_with_site, passage, punctuated_page, repetitive_page, right_words, story_pages,
-  test_pages,
+  excerpt, page_with_site, passage, plant_on, punctuated_page, repetitive_page, right_words,
+  sites_on, story_pages, test_pages,
 }
 import ./kind { Kind }
 import ./layout
@@ -62,7 +62,7 @@ test "every error can be caught by its right words, in any order" (choice: u8, s
 test "each word that can go missing from the story is caught with neighbors on just one side" {
   clean = story_pages[each(0..story_pages.size)]
   (before, after) = each((0, 1), (1, 0), (0, 2), (2, 0))
-  for site in sites.find(:missing_word, clean) {
+  for site in sites_on(:missing_word, clean) {
     typed = excerpt(clean, words.split(clean)[site.word].span, before, after)
     expect catches(page_with_site(clean, site), 0, typed)
   }
@@ -75,7 +75,7 @@ test "a missing word is caught with any of its neighbors, whatever else is on th
   record.note(:missing_word, :missed)
   pages = test_pages()
   clean = if rng.chance(0.5) { repetitive_page(edit rng) } else { pages[rng.below(pages.size)] }
-  page = planting.plant(clean, record, edit rng)
+  page = plant_on(clean, record, edit rng)
   all = words.split(clean)
   for index, goblin in page.goblins {
     if goblin.kind != :missing_word { continue }
@@ -104,7 +104,7 @@ fn words_beyond(kind: Kind, edit rng: Rng) -> Int {
 test "any stretch of the author's words catches every error in it, however many" (seed: Int) {
   var rng = random.new(seed)
   for clean in rng.sample(test_pages(), 1) + [refrain_page(edit rng), repetitive_page(edit rng)] {
-    page = planting.plant(clean, Record.new(), edit rng)
+    page = plant_on(clean, Record.new(), edit rng)
     if page.goblins.is_empty() { continue }
 
     first = rng.below(page.goblins.size)
@@ -126,7 +126,7 @@ test "any error that a repetitive page has room for is caught by its right words
   var rng = random.new(seed)
   clean = repetitive_page(edit rng)
   for kind in Kind.all {
-    site = rng.choice(sites.find(kind, clean)) else continue
+    site = rng.choice(sites_on(kind, clean)) else continue
     typed = right_words(clean, site.goblin, rng.below(3), rng.below(3))
     expect catches(page_with_site(clean, site), 0, typed)
   }
@@ -141,7 +141,7 @@ fn hastily(word: Str) -> Text {
 
 test "without capitals, accents or apostrophes, every error but a missing mark is caught" {
   clean = test_pages()[each(0..test_pages().size)]
-  for site in Kind.all.flat_map(kind => sites.find(kind, clean)) {
+  for site in Kind.all.flat_map(kind => sites_on(kind, clean)) {
     right = excerpt(clean, site.goblin.span, 1, 1)
     typed = right.words().map(word => hastily(word)).join(" ")
     if typed != right {
@@ -171,7 +171,7 @@ test "only the word that's typed in an error's place counts, though the phrase i
   lines = story_pages.join("\n").lines()
   line = lines[rng.below(lines.size)]
   clean = "{line}\n{line}"
-  site = rng.choice(sites.find(kind, clean)) else return
+  site = rng.choice(sites_on(kind, clean)) else return
   page = page_with_site(clean, site)
 
   right = words.split(clean)[site.word]
@@ -275,7 +275,7 @@ test "missed full stops are drilled, and striking one takes out just the latest"
 fn page_missing_marks(clean: Str, edit rng: Rng) -> Page {
   var learned = Record.new()
   for kind in Kind.all.filter(each => each.is_missing_mark()) { learned.note(kind, :missed) }
-  planting.plant(clean, learned, edit rng)
+  plant_on(clean, learned, edit rng)
 }
 
 test "a stretch as the author wrote it catches every missing mark in it, however it's punctuated" (
@@ -305,8 +305,8 @@ test "how an ellipsis is written changes no reply, and no mark that can go missi
   dotted = typeset.pages(prose.replace("…", "..."))[0]
   joined = dotted.replace("...", "…")
   for kind in Kind.all.filter(each => each.is_missing_mark()) {
-    expect sites.find(kind, joined).map(site => site.word)
-      == sites.find(kind, dotted).map(site => site.word)
+    expect sites_on(kind, joined).map(site => site.word)
+      == sites_on(kind, dotted).map(site => site.word)
   }
 
   // She types an ellipsis after a word, whether or not the page has one there.
@@ -336,7 +336,7 @@ test "a missing mark takes one mark from its own word, and changes nothing else"
   var rng = random.new(seed)
   clean = punctuated_page(edit rng)
   for kind in Kind.all.filter(each => each.is_missing_mark()) {
-    for site in sites.find(kind, clean) {
+    for site in sites_on(kind, clean) {
       expect lost_marks(page_with_site(clean, site)) is [(word, _)] and word == site.word
     }
   }

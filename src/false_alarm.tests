@@ -1,7 +1,6 @@
 import random
-import ./helpers { page_with, page_with_site, punctuated_page, test_pages }
+import ./helpers { page_with, page_with_site, punctuated_page, sites_on, test_pages }
 import ./kind { Kind }
-import ./sites
 
 // Catches the error, with a false alarm on the last place that shows these words. Returns the page
 // with brackets around the false alarm.
@@ -53,7 +52,7 @@ test "whatever error is caught, each word's false alarm stays on that word" (see
   pages = test_pages() + [punctuated_page(edit rng)]
   clean = pages[rng.below(pages.size)]
   for kind in Kind.all {
-    site = rng.choice(sites.find(kind, clean)) else continue
+    site = rng.choice(sites_on(kind, clean)) else continue
     page = page_with_site(clean, site)
 
     // The author's words, one for each that the reader sees.

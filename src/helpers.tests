@@ -3,6 +3,8 @@ import random { Rng }
 import unicode
 import ./kind { Kind }
 import ./page { Goblin, Page }
+import ./planting
+import ./record { Record }
 import ./sites
 import ./span { Span }
 import ./typeset
@@ -26,6 +28,15 @@ pub fn page_with(clean: Str, errors: [(Kind, Str, Str)]) -> Page {
   }
 
   page
+}
+
+// These two are for a page that has none before it.
+pub fn sites_on(kind: Kind, clean: Str) -> List<sites.Site> {
+  sites.find(kind, clean, follows_hyphen: false)
+}
+
+pub fn plant_on(clean: Str, record: Record, edit rng: Rng) -> Page {
+  planting.plant(clean, follows_hyphen: false, record: record, rng: edit rng)
 }
 
 const other_prose = [

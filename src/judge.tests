@@ -1,5 +1,5 @@
 import random { Rng }
-import ./helpers { page_with, page_with_site, phrases, repetitive_page, test_pages }
+import ./helpers { page_with, page_with_site, phrases, repetitive_page, sites_on, test_pages }
 import ./kind { Kind }
 import ./sites
 
@@ -105,7 +105,7 @@ test "a short correction is a catch just where writing it in restores the page" 
   for source in [repetitive_page(edit rng), pages[rng.below(pages.size)]] {
     clean = around_a_break(source, edit rng)
     for kind in Kind.all.filter(each => not each.is_missing_mark()) {
-      site = rng.choice(sites.find(kind, clean)) else continue
+      site = rng.choice(sites_on(kind, clean)) else continue
       page = page_with_site(clean, site)
       for typed in corrections_near(words.keys(clean), site.word) {
         expect misjudged(page, typed) == []
@@ -120,7 +120,7 @@ test "so is every short correction on every tiny page of words that look alike" 
   line_break = each(1..=4)
   for phrase in phrases(vocabulary, 4) {
     clean = phrase[..line_break].join(" ") + "\n" + phrase[line_break..].join(" ")
-    for site in Kind.all.flat_map(kind => sites.find(kind, clean)) {
+    for site in Kind.all.flat_map(kind => sites_on(kind, clean)) {
       page = page_with_site(clean, site)
       for typed in corrections { expect misjudged(page, typed) == [] }
     }

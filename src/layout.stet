@@ -55,3 +55,42 @@ pub fn paragraph_opening(page: [Word], index: Size) -> Str? {
   (_, after_indent) = gap.cut_last_text("\n{indent}")
   if after_indent is none and index == 0 { gap.strip_prefix(indent) } else { after_indent }
 }
+
+// Whether the line with this index may end in the middle of a word.
+pub fn Layout.breaks_word(self, index: Size) -> Bool {
+  before = before_final_hyphen(@line(index)) else return false
+
+  // A word that fills its line leaves its hyphen for the next.
+  ends_in_letter(if before.is_empty() and index > 0 { @line(index - 1) } else { before })
+}
+
+// Whether the page may end in the middle of a word.
+pub fn Layout.breaks_last_word(self) -> Bool {
+  last = @lines.find_last_where(line => not unicode.trim(line.in_text(@text)).is_empty())
+  last is some(index) and @breaks_word(index)
+}
+
+fn Layout.line(self, index: Size) -> Str { @lines[index].in_text(@text) }
+
+// Whether one line ends in a letter and a hyphen, apart from white space.
+pub fn ends_in_hyphen(line: Str) -> Bool {
+  before_final_hyphen(line) is some(before) and ends_in_letter(before)
+}
+
+// It's none unless the line ends in just one hyphen, since two are a dash.
+fn before_final_hyphen(line: Str) -> Str? {
+  from line
+
+  (trimmed, _) = unicode.split_suffix_where(line, char => char.is_space())
+  (before, hyphens) = unicode.split_suffix_where(trimmed, is_hyphen)
+  if hyphens.char_count() == 1 { before } else { none }
+}
+
+// These are the keyboard's, a printer's, a no-break one and a soft one.
+fn is_hyphen(char: Char) -> Bool { char is '-' | '\u{2010}' | '\u{2011}' | '\u{ad}' }
+
+fn ends_in_letter(text: Str) -> Bool {
+  (unaccented, _) = unicode.split_suffix_where(text, words.is_accent)
+  (_, letters) = unicode.split_suffix_where(unaccented, unicode.is_letter)
+  not letters.is_empty()
+}

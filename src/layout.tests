@@ -17,3 +17,9 @@ test "only a paragraph's first word has an opening" {
     == ["(", "-", "-", "“", ""]
   expect paragraph_opening(words.split("it went"), 0) is none
 }
+
+test "a page breaks its last word if that has a hyphen, even on the next line or before a blank one" {
+  expect Layout(each("the pas-", "the pas\n-", "the pas- \n   ")).breaks_last_word()
+  expect not Layout(each("", "-", "pas-\nsengers", "pas--", "pas\n   -", "1914-"))
+    .breaks_last_word()
+}

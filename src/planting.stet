@@ -17,14 +17,15 @@ const shortest_full_page = fewest_errors * words_per_error
 // An error is at least this many words from the next, so each is read among words that are right.
 pub const spacing = 5
 
-pub fn plant(clean: Str, record: Record, edit rng: Rng, page_before: Str = "") -> Page {
+// `follows_hyphen` says that the page before this one may have ended in the middle of a word.
+pub fn plant(clean: Str, follows_hyphen: Bool, record: Record, edit rng: Rng) -> Page {
   // The original is the page that was given, and every error is still there to be found.
   claim result.clean == clean
   claim every goblin in result.goblins { not goblin.is_caught }
   claim result.goblins.size <= 6
 
   var page = Page.new(clean)
-  var free = Kind.all.flat_map(kind => sites.find(kind, clean, page_before))
+  var free = Kind.all.flat_map(kind => sites.find(kind, clean, follows_hyphen))
 
   word_count = words.split(clean).size
   room = max(word_count / words_per_error, 1)

@@ -1,11 +1,13 @@
 import unicode
-import ./helpers { page_of_every_kind, repetitive_page, story_pages, test_pages }
+import ./helpers {
+  page_of_every_kind, plant_on, repetitive_page, sites_on, story_pages, test_pages,
+}
 import ./record_view
 import ./typeset
 
 fn planted(clean: Str, seed: Int, record: Record = Record.new()) -> Page {
   var rng = random.new(seed)
-  plant(clean, record, edit rng)
+  plant_on(clean, record, edit rng)
 }
 
 fn after_missing(kinds: [Kind]) -> Record {
@@ -35,7 +37,7 @@ test "a page in any language gets a handful too, and has room for transposed let
 ) {
   clean = test_pages()[choice % test_pages().size]
   expect planted(clean, seed).goblins.size >= min(4, words.split(clean).size / 15)
-  expect not sites.find(:transposed_letters, clean).is_empty()
+  expect not sites_on(:transposed_letters, clean).is_empty()
 }
 
 test "a page has room for the same errors however its accents are encoded" (kind: Kind) {
@@ -44,7 +46,7 @@ test "a page has room for the same errors however its accents are encoded" (kind
 }
 
 fn wrong_words(kind: Kind, clean: Str) -> List<Text> {
-  sites.find(kind, clean).map(site => unicode.nfc(site.goblin.wrong))
+  sites_on(kind, clean).map(site => unicode.nfc(site.goblin.wrong))
 }
 
 // The index of each error's word. A missing one is the second of the three that its error covers.
@@ -62,7 +64,7 @@ test "errors are five words apart, and together they make no line stick out" (
 ) {
   var rng = random.new(seed)
   for clean in rng.sample(test_pages(), 2) + [repetitive_page(edit rng)] {
-    page = plant(clean, after_missing(missed), edit rng)
+    page = plant_on(clean, after_missing(missed), edit rng)
     positions = page.error_positions()
     for index in 1..positions.size { expect positions[index] - positions[index - 1] >= 5 }
     expect page.text().lines().filter(line => unicode.display_width(line) > 66) == []
@@ -71,7 +73,7 @@ test "errors are five words apart, and together they make no line stick out" (
 
 test "a line that has room for either of two doubled words doesn't get both" (seed: Int) {
   clean = "GO the\n" + "X ".repeat(30) + "X\nthe END"
-  expect sites.find(:doubled_word, clean).size == 2 and planted(clean, seed).goblins.size == 1
+  expect sites_on(:doubled_word, clean).size == 2 and planted(clean, seed).goblins.size == 1
 }
 
 test "the same page gets fresh errors each time, of every kind" {
@@ -139,7 +141,7 @@ fn never_planted(clean: Str, record: Record, edit rng: Rng) -> List<Kind> {
   var unseen = kinds_with_room(clean)
   for _ in 0..3000 {
     if unseen.is_empty() { break }
-    page = plant(clean, record, edit rng)
+    page = plant_on(clean, record, edit rng)
     unseen.retain(kind => page.count_of(kind) == 0)
   }
 
@@ -168,7 +170,7 @@ test "each kind that the reader is told to expect is on the next page, if it has
 
 test "a quotation never loses both of its marks" (seed: Int) {
   clean = typeset.pages(`"` + "1 ".repeat(90) + `1"`)[0]
-  expect sites.find(:missing_quote, clean).size == 2 and planted(clean, seed).goblins.size == 1
+  expect sites_on(:missing_quote, clean).size == 2 and planted(clean, seed).goblins.size == 1
 }
 
 // A page of the story's words from this one on.
@@ -183,7 +185,7 @@ fn totals_of(clean: Str, record: Record, sittings: Size) -> Map<Kind, Int> {
 }
 
 fn kinds_with_room(clean: Str) -> List<Kind> {
-  Kind.all.filter(kind => not sites.find(kind, clean).is_empty())
+  Kind.all.filter(kind => not sites_on(kind, clean).is_empty())
 }
 
 test "a short page gets more of both of the kinds that are missed, and still gets the others" {

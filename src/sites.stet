@@ -7,15 +7,14 @@ import ./names
 import ./page { Goblin }
 import ./quotes
 import ./span { Span }
-import ./typeset
 import ./words { Word }
 
 // An error that could be planted, with the indexes of its word and of any line that it makes wider.
 // For a missing quotation mark, `partner` is the word that has the other of the pair.
 pub data Site { word: Size, widened_line: Size?, partner: Size?, goblin: Goblin }
 
-// The page before this one may have ended in the middle of a word.
-pub fn find(kind: Kind, text: Str, page_before: Str = "") -> List<Site> {
+// `follows_hyphen` says that the page before this one may have ended in the middle of a word.
+pub fn find(kind: Kind, text: Str, follows_hyphen: Bool) -> List<Site> {
   claim every site in result { site.goblin.kind == kind and not site.goblin.is_caught }
 
   // An accent may be saved as a character of its own, which mustn't be misread or respelled apart.
@@ -23,7 +22,7 @@ pub fn find(kind: Kind, text: Str, page_before: Str = "") -> List<Site> {
   apostrophe = if text.contains("’") { "’" } else { "'" }
   partners = quotes.partners(clean)
   page_layout = Layout(text)
-  spared = beside_line_end_hyphens(text, clean, page_before)
+  spared = beside_line_end_hyphens(page_layout, clean, follows_hyphen)
   var sites = List<Site>()
   for index, word in clean {
     partner: Size? = if kind is :missing_quote { partners.get(index) } else { none }
@@ -57,11 +56,11 @@ pub fn find(kind: Kind, text: Str, page_before: Str = "") -> List<Site> {
 
 // The word on either side of each hyphen that ends a line. It may be just a part of the author's
 // word, and then a reader who typed all of that couldn't catch an error in it.
-fn beside_line_end_hyphens(text: Str, clean: [Word], page_before: Str) -> List<Span> {
+fn beside_line_end_hyphens(page: Layout, clean: [Word], follows_hyphen: Bool) -> List<Span> {
   var spared = List<Word>()
-  if typeset.ends_in_hyphen(page_before) { spared.extend(clean.first_items(1)) }
-  for line in Layout(text).lines {
-    if not typeset.ends_in_hyphen(text[..line.end]) { continue }
+  if follows_hyphen { spared.extend(clean.first_items(1)) }
+  for index, line in page.lines {
+    if not page.breaks_word(index) { continue }
 
     next = clean.count(word => word.span.start < line.end)
     spared.extend(clean[next - 1..].first_items(2))

@@ -1,10 +1,11 @@
 import random
-import ./helpers { story_pages }
+import ./helpers { sites_on, story_pages }
 import ./page { Page }
+import ./typeset
 
 // The text with each error of this kind that it has room for.
 fn variants(kind: Kind, clean: Str) -> List<Text> {
-  find(kind, clean).map(site => {
+  sites_on(kind, clean).map(site => {
     var planted = Page.new(clean)
     expect planted.plant(site.goblin)
     planted.text()
@@ -153,7 +154,7 @@ test "a word that may be a name's first spelling keeps its capital" {
 
 test "no name in the story loses its capital the first time that a page gives it" {
   clean = story_pages[each(0..story_pages.size)]
-  lost = find(:missing_capital, clean).map(site => site.goblin.span.start)
+  lost = sites_on(:missing_capital, clean).map(site => site.goblin.span.start)
   expect lost.size >= 4
   for name in ["Marian", "Philpott", "Geoffrey", "Connolly", "Skerry"] {
     if clean.find_bytes(name) is some(first) { expect not lost.has(first) }
@@ -198,20 +199,22 @@ test "a text can have stops and quotation marks, and room to lose none of them" 
   prose = `Mrs. Connolly left. Geoffrey stayed with J. Smith and waited... The end came. `
     + `I saw 'the whale'. "It never closes`
   [clean] = typeset.pages(prose) else panic("it's one page")
-  expect find(each(Kind.missing_full_stop, Kind.missing_quote), clean).is_empty()
-  expect find(:missing_capital, clean).map(site => site.goblin.wrong) == ["i", "it"]
+  expect sites_on(each(Kind.missing_full_stop, Kind.missing_quote), clean).is_empty()
+  expect sites_on(:missing_capital, clean).map(site => site.goblin.wrong) == ["i", "it"]
 }
 
 test "the word on either side of a hyphen that ends a line gets no error" {
   clean = "   It was a well-\nknown boat, and the pas-\nsengers knew it."
-  sites = Kind.all.flat_map(kind => find(kind, clean))
+  sites = Kind.all.flat_map(kind => sites_on(kind, clean))
   expect Set.of(sites.map(site => copy site.goblin.span.in_text(clean))).keys().sorted()
     == ["It", "boat", "knew"]
 }
 
 test "nor does a page's first word, if the page before ended in one" {
-  expect find(:transposed_letters, "sengers knew", "the pas-").map(site => site.word) == [1]
-  expect find(:transposed_letters, "sengers knew", "the pas").any(site => site.word == 0)
+  expect find(:transposed_letters, "sengers knew", follows_hyphen: true).map(site => site.word)
+    == [1]
+  expect find(:transposed_letters, "sengers knew", follows_hyphen: false)
+    .any(site => site.word == 0)
 }
 
 fn lost_capitals_in(prose: Str) -> List<Text> {
@@ -238,7 +241,7 @@ test "no error changes a name's first spelling, whatever stands around it" (seed
   }
 
   clean = typeset.pages(prose)[0]
-  goblins = Kind.all.flat_map(kind => find(kind, clean)).map(site => site.goblin)
+  goblins = Kind.all.flat_map(kind => sites_on(kind, clean)).map(site => site.goblin)
   for name in drawn_names {
     all = words.split(clean)
     first = all.first_where(word => word.text == name or word.text == "{name}’s") else continue
@@ -254,5 +257,5 @@ test "a common word keeps its first capital only as an initial, or if it has one
 
 test "a hyphen that didn't fit on its word's line still spares the words beside it" {
   clean = typeset.pages("ab".repeat(33) + "-\nsengers knew")[0]
-  expect find(:transposed_letters, clean).map(site => site.word) == [2]
+  expect sites_on(:transposed_letters, clean).map(site => site.word) == [2]
 }

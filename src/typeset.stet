@@ -36,7 +36,8 @@ fn set_lines(prose: Str) -> List<Text> {
     trimmed = unicode.trim(line)  // `words` would keep a no-break space.
     if trimmed.is_empty() { continue }
 
-    keeps_end = ends_in_hyphen(trimmed)
+    // Nothing can tell whether such a hyphen is the author's or a printer's, so it keeps its place.
+    keeps_end = layout.ends_in_hyphen(trimmed)
     for run in (if keeps_end { trimmed } else { line }).words() {
       if next_margin is some(margin) { setter.start_line(margin) }
       setter.add_run(run, space: if next_margin is none { " " } else { "" })
@@ -48,21 +49,6 @@ fn set_lines(prose: Str) -> List<Text> {
 
   setter.lines
 }
-
-// Whether it ends in a letter and a hyphen, apart from white space. Nothing can tell whether such a
-// hyphen is the author's or a printer's, so it has to stay at the end of a line.
-pub fn ends_in_hyphen(text: Str) -> Bool {
-  (before, hyphens) = unicode.split_suffix_where(unicode.trim(text), is_hyphen)
-  if hyphens.char_count() != 1 { return false }
-
-  // A word that fills its line leaves its hyphen for the next.
-  (unaccented, _) = unicode.split_suffix_where(before.trim_suffix("\n"), words.is_accent)
-  (_, letters) = unicode.split_suffix_where(unaccented, unicode.is_letter)
-  not letters.is_empty()
-}
-
-// These are the keyboard's, a printer's, a no-break one and a soft one.
-fn is_hyphen(char: Char) -> Bool { char is '-' | '\u{2010}' | '\u{2011}' | '\u{ad}' }
 
 // Word processors and old systems have line ends of their own, which would break a set line in two.
 const line_ends: List<(Text, Text)> = [
