@@ -1,5 +1,6 @@
 // Lists the errors of each kind that a clean page has room for.
 import unicode
+import ./candidate { Candidate }
 import ./kind { Kind }
 import ./layout { Layout }
 import ./lookalikes
@@ -9,8 +10,7 @@ import ./quotes
 import ./span { Span }
 import ./words { Word }
 
-// An error that could be planted, with the indexes of its word and of any line that it makes wider.
-// For a missing quotation mark, `partner` is the word that has the other of the pair.
+// A candidate that the page has room for, with the index of any line that it makes wider.
 pub data Site { word: Size, widened_line: Size?, partner: Size?, goblin: Goblin }
 
 // `follows_hyphen` says that the page before this one may have ended in the middle of a word.
@@ -19,39 +19,32 @@ pub fn find(kind: Kind, text: Str, follows_hyphen: Bool) -> List<Site> {
 
   // An accent may be saved as a character of its own, which mustn't be misread or respelled apart.
   clean = words.split(text).map(word => Word { ..word, text: unicode.nfc(word.text) })
-  apostrophe = if text.contains("’") { "’" } else { "'" }
-  partners = quotes.partners(clean)
-  page_layout = Layout(text)
-  spared = beside_line_end_hyphens(page_layout, clean, follows_hyphen)
+  page = Layout(text)
+  spared = beside_line_end_hyphens(page, clean, follows_hyphen)
   var sites = List<Site>()
-  for index, word in clean {
-    partner: Size? = if kind is :missing_quote { partners.get(index) } else { none }
-    errors = match kind {
-      :doubled_word => doublings(clean, index)
-      :missing_word => omissions(clean, index)
-      :lookalike_word => respellings(word, lookalikes.similar_words(word.text, apostrophe))
-      :lookalike_letter => respellings(word, misreadings(word.text))
-      :transposed_letters => respellings(word, transpositions(word.text))
-      :respelled_name => respellings(word, names.other_spellings(clean, index))
-      :missing_full_stop => lost_full_stops(clean, index)
-      :missing_capital => lost_capitals(clean, index)
-      :missing_quote => if partner is none { [] } else { quotes.omissions(text, clean, index) }
-    }
+  for candidate in take candidates(kind, text, clean) {
+    Candidate { word, span, wrong, partner } = take candidate
+    if page.sticks_out(span, wrong) or spared.any(each => each.overlaps(span)) { continue }
 
-    for (span, wrong) in errors {
-      if not page_layout.sticks_out(span, wrong) and not spared.any(each => each.overlaps(span)) {
-        widened_line = page_layout.line_widened_by(span, wrong)
-        sites.push(Site {
-          word: index,
-          widened_line,
-          partner,
-          goblin: Goblin { kind, span, wrong },
-        })
-      }
-    }
+    widened_line = page.line_widened_by(span, wrong)
+    sites.push(Site { word, widened_line, partner, goblin: Goblin { kind, span, wrong } })
   }
 
   sites
+}
+
+fn candidates(kind: Kind, text: Str, clean: [Word]) -> List<Candidate> {
+  match kind {
+    :doubled_word => doubled_words(clean)
+    :missing_word => missing_words(clean)
+    :lookalike_word => lookalike_words(text, clean)
+    :lookalike_letter => lookalike_letters(clean)
+    :transposed_letters => transposed_letters(clean)
+    :respelled_name => respelled_names(clean)
+    :missing_full_stop => missing_full_stops(clean)
+    :missing_capital => missing_capitals(clean)
+    :missing_quote => quotes.missing_quotes(text, clean)
+  }
 }
 
 // The word on either side of each hyphen that ends a line. It may be just a part of the author's
@@ -77,27 +70,30 @@ const rightly_doubled: List<Text> = [
 ]
 
 // Repeats a word on the other side of the line break that's next to it.
-fn doublings(clean: [Word], index: Size) -> List<(Span, Text)> {
-  word = clean[index]
-  next = clean.get(index + 1) else return []
-  if not is_plain(word.text) or unicode.grapheme_count(word.text) > longest_doubled_word {
-    return []
+fn doubled_words(clean: [Word]) -> List<Candidate> {
+  var found = List<Candidate>()
+  for index, word in clean {
+    next = clean.get(index + 1) else continue
+    if not is_plain(word.text) or rightly_doubled.has(word.key) { continue }
+    if unicode.grapheme_count(word.text) > longest_doubled_word { continue }
+
+    // A correction takes out the last of several equal words, so that has to be part of the error.
+    if word.key == next.key { continue }
+
+    // Nobody could say that "ha ha ha ha" has one too many, or which it is.
+    if index >= 2 and clean[index - 2..index].all(earlier => earlier.key == word.key) { continue }
+
+    (start, end) = (word.span.start, word.span.end)
+    (span, wrong) = match (word.gap[..], next.gap[..]) {
+      (" ", "\n") => (Span { start, end: end + 1 }, "{word.text}\n{word.text} ")
+      ("\n", " ") => (Span { start: start - 1, end }, " {word.text}\n{word.text}")
+      else => continue
+    }
+
+    found.push(Candidate { word: index, span, wrong })
   }
 
-  if rightly_doubled.has(word.key) { return [] }
-
-  // A correction takes out the last of several equal words, so that has to be part of the error.
-  if word.key == next.key { return [] }
-
-  // Nobody could say that "ha ha ha ha" has one too many, or which it is.
-  if index >= 2 and clean[index - 2..index].all(earlier => earlier.key == word.key) { return [] }
-
-  (start, end) = (word.span.start, word.span.end)
-  match (word.gap[..], next.gap[..]) {
-    (" ", "\n") => [(Span { start, end: end + 1 }, "{word.text}\n{word.text} ")]
-    ("\n", " ") => [(Span { start: start - 1, end }, " {word.text}\n{word.text}")]
-    else => []
-  }
+  found
 }
 
 // The only words that can go missing.
@@ -114,17 +110,40 @@ const excuses_after: List<Text> = [
 ]
 
 // Leaves out a small word. The error takes in the words on both sides, to have something to show.
-fn omissions(clean: [Word], index: Size) -> List<(Span, Text)> {
-  word = clean[index]
-  before = clean.get(index - 1) else return []
-  after = clean.get(index + 1) else return []
-  if not omissible.has(word.text) or word.gap != " " or after.gap != " " { return [] }
-  if excuses_before.has(before.key) or excuses_after.has(after.key) { return [] }
+fn missing_words(clean: [Word]) -> List<Candidate> {
+  var found = List<Candidate>()
+  for index, word in clean {
+    before = clean.get(index - 1) else continue
+    after = clean.get(index + 1) else continue
+    if not omissible.has(word.text) or word.gap != " " or after.gap != " " { continue }
+    if excuses_before.has(before.key) or excuses_after.has(after.key) { continue }
 
-  // Nobody could say which of two equal words had gone, and "face face" looks like a doubled word.
-  if word.key == before.key or word.key == after.key or before.key == after.key { return [] }
+    // Nobody could say which of two equal words had gone, and "face face" looks like a doubled
+    // word.
+    if word.key == before.key or word.key == after.key or before.key == after.key { continue }
 
-  [(Span { start: before.span.start, end: after.span.end }, "{before.text} {after.text}")]
+    span = before.span.joined(after.span)
+    found.push(Candidate { word: index, span, wrong: "{before.text} {after.text}" })
+  }
+
+  found
+}
+
+fn lookalike_words(text: Str, clean: [Word]) -> List<Candidate> {
+  apostrophe = if text.contains("’") { "’" } else { "'" }
+  respellings(clean, index => lookalikes.similar_words(clean[index].text, apostrophe))
+}
+
+fn lookalike_letters(clean: [Word]) -> List<Candidate> {
+  respellings(clean, index => misreadings(clean[index].text))
+}
+
+fn transposed_letters(clean: [Word]) -> List<Candidate> {
+  respellings(clean, index => transpositions(clean[index].text))
+}
+
+fn respelled_names(clean: [Word]) -> List<Candidate> {
+  respellings(clean, index => names.other_spellings(clean, index))
 }
 
 // In a shorter word, a wrong letter is too plain to see.
@@ -150,40 +169,57 @@ fn transpositions(word: Str) -> List<Text> {
   spellings
 }
 
-// Keeps only the spellings from which a correction would find its way back to the word.
-fn respellings(word: Word, spellings: [Text]) -> List<(Span, Text)> {
-  spellings
-    .filter(spelling => words.resemble(words.key_of(spelling), word.key))
-    .map(spelling => (word.span, spelling))
+// Keeps only the spellings from which a correction would find its way back to their word.
+fn respellings(clean: [Word], spellings_at: fn(Size) -> List<Text>) -> List<Candidate> {
+  var found = List<Candidate>()
+  for index, word in clean {
+    for wrong in take spellings_at(index) {
+      if words.resemble(words.key_of(wrong), word.key) {
+        found.push(Candidate { word: index, span: word.span, wrong })
+      }
+    }
+  }
+
+  found
 }
 
 // A single letter before a full stop is likely to be an abbreviation.
 const shortest_stopped_word = 2
 
 // Leaves out a full stop, but only where the next word's capital shows that one is missing.
-fn lost_full_stops(clean: [Word], index: Size) -> List<(Span, Text)> {
-  word = clean[index]
-  letters = word.text.char_list()
-  if letters.any(unicode.is_upper) or letters.count(unicode.is_lower) < shortest_stopped_word {
-    return []
+fn missing_full_stops(clean: [Word]) -> List<Candidate> {
+  var found = List<Candidate>()
+  for index, word in clean {
+    next = clean.get(index + 1) else continue
+    space = next.gap.strip_prefix(".") else continue
+    if space.is_empty() or not unicode.trim(space).is_empty() { continue }
+
+    letters = word.text.char_list()
+    if letters.any(unicode.is_upper) { continue }
+    if letters.count(unicode.is_lower) < shortest_stopped_word { continue }
+
+    lower_case = without_capital(next.text) else continue
+    if not clean.any(other => other.text == lower_case) { continue }
+
+    span = Span { start: word.span.start, end: word.span.end + 1 }
+    found.push(Candidate { word: index, span, wrong: word.text })
   }
 
-  next = clean.get(index + 1) else return []
-  space = next.gap.strip_prefix(".") else return []
-  if space.is_empty() or not unicode.trim(space).is_empty() { return [] }
-
-  lower_case = without_capital(next.text) else return []
-  if not clean.any(other => other.text == lower_case) { return [] }
-
-  [(Span { start: word.span.start, end: word.span.end + 1 }, copy word.text)]
+  found
 }
 
-fn lost_capitals(clean: [Word], index: Size) -> List<(Span, Text)> {
-  word = clean[index]
-  lower_case = without_capital(word.text) else return []
-  can_go = names.is_repeated_name(clean, index)
-    or (begins_sentence(clean, index) and not names.may_be_new_name(clean, index))
-  if can_go { [(word.span, lower_case)] } else { [] }
+fn missing_capitals(clean: [Word]) -> List<Candidate> {
+  var found = List<Candidate>()
+  for index, word in clean {
+    wrong = without_capital(word.text) else continue
+    can_go = names.is_repeated_name(clean, index)
+      or (begins_sentence(clean, index) and not names.may_be_new_name(clean, index))
+    if can_go {
+      found.push(Candidate { word: index, span: word.span, wrong })
+    }
+  }
+
+  found
 }
 
 // Whether the word begins a paragraph, or follows a full stop and white space. An opening quotation
