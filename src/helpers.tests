@@ -99,6 +99,11 @@ pub fn page_with_site(clean: Str, site: sites.Site) -> Page {
   page
 }
 
+// The text with each error of this kind that it has room for.
+pub fn planted_texts(kind: Kind, clean: Str) -> List<Text> {
+  sites_on(kind, clean).map(site => page_with_site(clean, site).text())
+}
+
 // The words that a span touches, with some more on each side.
 fn words_around(text: Str, span: Span, before: Int, after: Int) -> List<words.Word> {
   all = words.split(text)

@@ -1,4 +1,8 @@
 // Picks out the names on a page, and spells them in other ways.
+//
+// A capital doesn't show that a word is a name, so there are two tests, and each errs on the side
+// of planting nothing. `is_surely_name` allows an error, which would be unfair in any other word,
+// so it asks for evidence. `may_be_name` protects a first spelling, so a doubt is enough.
 import unicode
 import ./words { Word }
 
@@ -8,7 +12,7 @@ const shortest_name = 3
 // Other spellings for the word at this index, if it's a name that the page has already given. So
 // the first spelling on a page is always right, and the reader has it to check against.
 pub fn other_spellings(page: [Word], index: Size) -> List<Text> {
-  if not is_repeated_name(page, index) { return [] }
+  if not is_surely_name(page, index) or not is_repeated(page, index) { return [] }
 
   word = page[index].text
   name = without_possessive(word)
@@ -19,13 +23,22 @@ pub fn other_spellings(page: [Word], index: Size) -> List<Text> {
     .map(variant => variant + word[name.size..])
 }
 
-pub fn is_repeated_name(page: [Word], index: Size) -> Bool {
-  is_name(page, without_possessive(page[index].text)) and is_repeated(page, index)
-}
-
-fn is_repeated(page: [Word], index: Size) -> Bool {
+// Whether the page has already given this word, with or without a possessive ending.
+pub fn is_repeated(page: [Word], index: Size) -> Bool {
   name = without_possessive(page[index].text)
   page[..index].any(earlier => without_possessive(earlier.text) == name)
+}
+
+// A name has a capital even in the middle of a sentence, and is never written without one.
+pub fn is_surely_name(page: [Word], index: Size) -> Bool {
+  word = without_possessive(page[index].text)
+  letters = word.char_list()
+  if letters.size < shortest_name or titles.has(word) { return false }
+  if not unicode.is_upper(letters[0]) or not letters[1..].any(unicode.is_lower) { return false }
+  if not letters.all(unicode.is_letter) { return false }
+
+  lower_case = unicode.lower(word)
+  not page.any(other => other.text == lower_case) and is_ever_mid_sentence(page, word)
 }
 
 // Words that often begin a sentence, and are seldom names.
@@ -44,11 +57,9 @@ const common_words: List<Text> = unicode.words("""
 
 const contraction_endings: List<Text> = ["d", "ll", "m", "re", "s", "t", "ve"]
 
-// Whether this capitalized word could be a name's first spelling. One that only begins sentences
-// looks like any other word, so it could be unless it's a common one.
-pub fn may_be_new_name(page: [Word], index: Size) -> Bool {
-  if is_repeated(page, index) { return false }
-
+// Whether this capitalized word could be a name. One that only begins sentences looks like any
+// other word, so it could be unless it's a common one.
+pub fn may_be_name(page: [Word], index: Size) -> Bool {
   word = page[index]
   is_initial = word.text.char_count() == 1 and word.marks.has(:full_stop)
   if is_initial { return true }
@@ -74,17 +85,6 @@ fn without_possessive(word: Str) -> Str {
   from word
 
   word.trim_suffix("'s").trim_suffix("’s")
-}
-
-// A name has a capital even in the middle of a sentence, and is never written without one.
-fn is_name(page: [Word], word: Str) -> Bool {
-  letters = word.char_list()
-  if letters.size < shortest_name or titles.has(word) { return false }
-  if not unicode.is_upper(letters[0]) or not letters[1..].any(unicode.is_lower) { return false }
-  if not letters.all(unicode.is_letter) { return false }
-
-  lower_case = unicode.lower(word)
-  not page.any(other => other.text == lower_case) and is_ever_mid_sentence(page, word)
 }
 
 fn is_ever_mid_sentence(page: [Word], word: Str) -> Bool {

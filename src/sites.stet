@@ -4,9 +4,9 @@ import ./candidate { Candidate }
 import ./kind { Kind }
 import ./layout { Layout }
 import ./lookalikes
+import ./missing_marks
 import ./names
 import ./page { Goblin }
-import ./quotes
 import ./span { Span }
 import ./words { Word }
 
@@ -41,9 +41,9 @@ fn candidates(kind: Kind, text: Str, clean: [Word]) -> List<Candidate> {
     :lookalike_letter => lookalike_letters(clean)
     :transposed_letters => transposed_letters(clean)
     :respelled_name => respelled_names(clean)
-    :missing_full_stop => missing_full_stops(clean)
-    :missing_capital => missing_capitals(clean)
-    :missing_quote => quotes.missing_quotes(text, clean)
+    :missing_full_stop => missing_marks.full_stops(clean)
+    :missing_capital => missing_marks.capitals(clean)
+    :missing_quote => missing_marks.quotes(text, clean)
   }
 }
 
@@ -181,73 +181,6 @@ fn respellings(clean: [Word], spellings_at: fn(Size) -> List<Text>) -> List<Cand
   }
 
   found
-}
-
-// A single letter before a full stop is likely to be an abbreviation.
-const shortest_stopped_word = 2
-
-// Leaves out a full stop, but only where the next word's capital shows that one is missing.
-fn missing_full_stops(clean: [Word]) -> List<Candidate> {
-  var found = List<Candidate>()
-  for index, word in clean {
-    next = clean.get(index + 1) else continue
-    space = next.gap.strip_prefix(".") else continue
-    if space.is_empty() or not unicode.trim(space).is_empty() { continue }
-
-    letters = word.text.char_list()
-    if letters.any(unicode.is_upper) { continue }
-    if letters.count(unicode.is_lower) < shortest_stopped_word { continue }
-
-    lower_case = without_capital(next.text) else continue
-    if not clean.any(other => other.text == lower_case) { continue }
-
-    span = Span { start: word.span.start, end: word.span.end + 1 }
-    found.push(Candidate { word: index, span, wrong: word.text })
-  }
-
-  found
-}
-
-fn missing_capitals(clean: [Word]) -> List<Candidate> {
-  var found = List<Candidate>()
-  for index, word in clean {
-    wrong = without_capital(word.text) else continue
-    can_go = names.is_repeated_name(clean, index)
-      or (begins_sentence(clean, index) and not names.may_be_new_name(clean, index))
-    if can_go {
-      found.push(Candidate { word: index, span: word.span, wrong })
-    }
-  }
-
-  found
-}
-
-// Whether the word begins a paragraph, or follows a full stop and white space. An opening quotation
-// mark may come before it.
-fn begins_sentence(clean: [Word], index: Size) -> Bool {
-  if layout.paragraph_opening(clean, index) is some(opening) and opening.char_list().all(may_open) {
-    return true
-  }
-
-  (gap, _) = unicode.split_suffix_where(clean[index].gap, may_open)
-
-  // A sentence may run on after an ellipsis, whether or not its dots are spaced.
-  (punctuation, space) = unicode.split_suffix_where(gap, char => char.is_space())
-  dotted = words.with_ellipses_as_dots(punctuation)
-  earlier = dotted.strip_suffix(".") else return false
-  not space.is_empty() and not unicode.trim(earlier).ends_with(".")
-}
-
-fn may_open(char: Char) -> Bool { words.is_quote(char) or char is '\'' | '‘' }
-
-// The word in lower case, if its only capital is its first letter.
-fn without_capital(word: Str) -> Text? {
-  letters = word.char_list()
-  if not unicode.is_upper(letters[0]) or letters[1..].any(unicode.is_upper) { return none }
-
-  // A few capitals, such as ℝ, have no lower case.
-  initial = unicode.lower_char(letters[0])
-  if initial == letters[0] { none } else { "{initial}{word[letters[0].utf8_size()..]}" }
 }
 
 // Names, numbers and abbreviations aren't plain. A reader couldn't know that one was wrong.
