@@ -7,7 +7,7 @@ import ./helpers {
 import ./kind { Kind }
 import ./layout
 import ./page { Page }
-import ./sites
+import ./short_words
 import ./span { Span }
 import ./typeset
 import ./words { Mark }
@@ -175,7 +175,7 @@ test "only the word that's typed in an error's place counts, though the phrase i
   page = page_with_site(clean, site)
 
   right = words.split(clean)[site.word]
-  for word in sites.omissible + [right.text, "{right.text}q"] {
+  for word in short_words.omissible + [right.text, "{right.text}q"] {
     typed = clean[..right.span.start] + word + clean[right.span.end..]
     expect catches(page, 0, typed) == (word == right.text)
   }

@@ -1,7 +1,7 @@
 import random { Rng }
 import ./helpers { page_with, page_with_site, phrases, repetitive_page, sites_on, test_pages }
 import ./kind { Kind }
-import ./sites
+import ./short_words
 
 // The words of each place that's offered, and whether choosing it is a catch.
 fn verdicts(page: Page, typed: Str) -> List<(Text, Bool)> {
@@ -82,7 +82,7 @@ fn corrections_near(keys: [Text], word: Size) -> Set<List<Text>> {
       run = nearby[first..end]
       for at in 0..run.size {
         corrections.add(run[..at] + run[at + 1..])
-        for other in sites.omissible + nearby {
+        for other in short_words.omissible + nearby {
           corrections.add(run[..at] + [other] + run[at + 1..])
         }
       }

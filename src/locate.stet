@@ -3,7 +3,7 @@
 part slip, proofs/locate
 
 import ./planting
-import ./sites
+import ./short_words
 import ./span { Span }
 import ./words { Mark, Word }
 
@@ -284,7 +284,7 @@ fn Search.add_fits_for_errors(self, start: Fit, edit fits: List<Fit>, next_error
 // here.
 fn Search.omission_at(self, fit: Fit) -> (Size, Span)? {
   wanted = @typed[fit.used]
-  if @typed.size == 1 or not sites.omissible.has(wanted) { return none }
+  if @typed.size == 1 or not short_words.omissible.has(wanted) { return none }
 
   if fit.used == 0 {
     is_there = fit.end > 0 and @page[fit.end - 1].key == wanted

@@ -234,7 +234,7 @@ test "the search agrees with the model on two lines of the story" (seed: Int) {
   story = words.keys(helpers.story_pages.join("\n"))
   page = story[rng.below(story.size - 25)..].first_items(25)
   phrase = page[rng.below(page.size)..].first_items(rng.between(1, 8))
-  expect_same_offers(page, garbled(phrase, page + sites.omissible, edit rng))
+  expect_same_offers(page, garbled(phrase, page + short_words.omissible, edit rng))
 }
 
 fn drawn_marks(phrase: [Text], edit rng: Rng) -> List<(Size, Text)> {

@@ -20,7 +20,7 @@ spec fn Slip.is_between(self, page: [Word], typed: [Text]) -> Bool {
       and (@at == typed.size or not has_key(page, here, typed[@at]))
     :missing => reads(page, here, typed, @at + 1, typed.size)
       and typed.size >= 2
-      and sites.omissible.has(typed[@at])
+      and short_words.omissible.has(typed[@at])
       and not has_key(page, here - 1, typed[@at])
       and not has_key(page, here, typed[@at])
   }

@@ -92,6 +92,12 @@ fn continues_word(char: Char) -> Bool {
     or unicode.category(char) is :format
 }
 
+// Names, numbers and abbreviations aren't plain. A reader couldn't know that one was wrong.
+pub fn is_plain(word: Str) -> Bool {
+  word.char_list()
+    .all(char => (unicode.is_letter(char) or is_accent(char)) and not unicode.is_upper(char))
+}
+
 // Whether two keys differ, but by so little that one could be a slip for the other.
 pub fn resemble(first: Str, second: Str) -> Bool {
   (a, b) = (first.char_list(), second.char_list())
