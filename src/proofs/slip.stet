@@ -1,5 +1,5 @@
-// What it means for the page to be one word or a mark away from a correction, as it is at a planted
-// error. The search claims to find every such place.
+// What it means for the page to be one word away from a correction, as it is at a planted error.
+// The search claims to find every such place.
 part of locate
 
 type SlipKind = misspelled | doubled | missing
@@ -51,37 +51,5 @@ spec fn Slip.is_mended_by(self, page: [Word], change: Edit) -> Bool {
 spec fn is_offered(slip: Slip, page: [Word], offered: [Place]) -> Bool {
   any place in offered {
     any change in place.edits { slip.is_mended_by(page, change) }
-  }
-}
-
-// The page's words from `first` on are the typed ones, but the one after `at` of them lacks a mark.
-type Lack { first: Size, at: Size, mark: Mark }
-
-spec fn Lack.is_between(self, page: [Word], typed: [Text], typed_marks: [List<Mark>]) -> Bool {
-  reads(page, @first, typed, 0, typed.size)
-    and @at < typed.size
-    and is_typed_on(typed_marks, @at, @mark)
-    and not page[@first + @at].marks.has(@mark)
-}
-
-spec fn is_typed_on(typed_marks: [List<Mark>], word: Int, mark: Mark) -> Bool {
-  0 <= word < typed_marks.size and typed_marks[word].has(mark)
-}
-
-spec fn Lack.is_mended_in(self, page: [Word], edits: [Edit]) -> Bool {
-  any change in edits {
-    change.action == :add(@mark)
-      and change.typed_before == @at
-      and page.get(@first + @at)?.span == change.span
-  }
-}
-
-spec fn Lack.is_offered(self, page: [Word], offered: [Place]) -> Bool {
-  any place in offered { @is_mended_in(page, place.edits) }
-}
-
-spec fn add_only_typed_marks(edits: [Edit], typed_marks: [List<Mark>]) -> Bool {
-  every change in edits {
-    if change.action is :add(mark) { is_typed_on(typed_marks, change.typed_before, mark) }
   }
 }
