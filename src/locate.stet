@@ -29,9 +29,7 @@ pub data Place {
   edits: List<Edit>,
 }
 
-// The typed words are held as their keys, and their marks.
-type Search { page: List<Word>, typed: List<Text>, typed_marks: List<List<Mark>> }
-  claim @typed_marks.size == @typed.size
+type Search { page: List<Word>, typed: List<Word> }
 
 // Returns the places that need the least change to read as typed, and those where the typed
 // words could undo planted errors, in reading order. A place that already has the typed words is
@@ -41,25 +39,23 @@ pub fn places(text: Str, typed: Str) -> List<Place> {
 
   // Wherever the page is one slip from the typed words, a place is offered that mends that slip.
   spec page = words.split(text)
-  spec keys = words.keys(typed)
+  spec typed_words = words.split(typed)
   claim every slip: Slip {
-    if slip.is_between(page, keys) { is_offered(slip, page, result) }
+    if slip.is_between(page, typed_words) { is_offered(slip, page, result) }
   }
 
   // A word that's put on the page is one that was typed.
-  claim every place in result { are_typed(place.edits, keys.size) }
+  claim every place in result { are_typed(place.edits, typed_words.size) }
 
   // Wherever the page has the typed words and lacks one of their marks, a place is offered that
   // adds it. No place adds a mark that wasn't typed.
-  spec marks = words.split(typed).map(word => word.marks)
   claim every lack: Lack {
-    if lack.is_between(page, keys, marks) { lack.is_offered(page, result) }
+    if lack.is_between(page, typed_words) { lack.is_offered(page, result) }
   }
 
-  claim every place in result { add_only_typed_marks(place.edits, marks) }
+  claim every place in result { add_only_typed_marks(place.edits, typed_words) }
 
-  typed_marks = words.split(typed).map(word => word.marks)
-  search = Search { page: words.split(text), typed: words.keys(typed), typed_marks }
+  search = Search { page: words.split(text), typed: words.split(typed) }
   if search.typed.is_empty() { return [] }
 
   rewordings = search.rewordings(is_on_page(text, typed))
@@ -67,7 +63,7 @@ pub fn places(text: Str, typed: Str) -> List<Place> {
   to_mark = search.places_to_mark()
   found = merged(to_reword, to_mark)
   prove every slip: Slip {
-    if slip.is_between(page, keys) { is_offered(slip, page, found) }
+    if slip.is_between(page, typed_words) { is_offered(slip, page, found) }
   } by {
     prove is_offered(slip, page, to_reword)
   }

@@ -69,10 +69,12 @@ fn Search.after_equal_words(self, start: Fit) -> Fit {
   claim result.first == start.first and result.cost == start.cost and result.edits == start.edits
   claim result.end - start.end == result.used - start.used
   claim result.used == start.used or reads(@page, start.end, @typed, start.used, result.used)
-  claim result.used >= @typed.size or not has_key(@page, result.end, @typed[result.used])
+  claim result.used >= @typed.size or not has_key(@page, result.end, @typed[result.used].key)
 
   var fit = start
-  while fit.used < @typed.size and fit.end < @page.size and @page[fit.end].key == @typed[fit.used] {
+  while fit.used < @typed.size
+      and fit.end < @page.size
+      and @page[fit.end].key == @typed[fit.used].key {
     fit.end += 1
     fit.used += 1
   }
@@ -106,7 +108,7 @@ fn Search.add_close_fits(self, start: Fit, edit fits: List<Fit>) {
     return
   }
 
-  cost = if words.resemble(word.key, @typed[fit.used]) { small_edit } else { large_edit }
+  cost = if words.resemble(word.key, @typed[fit.used].key) { small_edit } else { large_edit }
   @add_close_fits(fit.after_edit(:replace, word.span, cost), edit fits)
 
   // Otherwise, a word is only removed or added between two that were typed.
@@ -140,7 +142,7 @@ fn Search.add_fits_for_errors(self, start: Fit, edit fits: List<Fit>, next_error
   fit = @after_equal_words(start)
   if fit.used == @typed.size and fit.cost > 0 { return fits.push(fit) }
 
-  wanted = @typed.get(fit.used) else return
+  wanted = @typed.get(fit.used)?.key else return
   if fit.used < next_error or fit.cost == planting.most_errors * small_edit { return }
 
   later = fit.used + planting.spacing
@@ -155,7 +157,7 @@ fn Search.add_fits_for_errors(self, start: Fit, edit fits: List<Fit>, next_error
 
   // The word that's doubled is the one before `wanted`. If it's the first that was typed, the
   // reader may just have begun at the second copy.
-  if fit.used > max(next_error, 1) and word.key == @typed[fit.used - 1] {
+  if fit.used > max(next_error, 1) and word.key == @typed[fit.used - 1].key {
     @add_fits_for_errors(fit.after_edit(:remove, word.span), edit fits, later - 1)
   }
 }
@@ -163,7 +165,7 @@ fn Search.add_fits_for_errors(self, start: Fit, edit fits: List<Fit>, next_error
 // Where the next typed word would go in and what that would change, or none if it can't be missing
 // here.
 fn Search.omission_at(self, fit: Fit) -> (Size, Span)? {
-  wanted = @typed[fit.used]
+  wanted = @typed[fit.used].key
   if @typed.size == 1 or not short_words.omissible.has(wanted) { return none }
 
   if fit.used == 0 {

@@ -4,7 +4,7 @@ part of locate
 // The places that have the typed words, and lack a mark that was typed.
 fn Search.places_to_mark(self) -> List<Place> {
   claim every lack: Lack {
-    if lack.is_between(@page, @typed, @typed_marks) { lack.is_offered(@page, result) }
+    if lack.is_between(@page, @typed) { lack.is_offered(@page, result) }
   }
 
   claim every place in result { @adds_typed_marks(place.edits) }
@@ -12,9 +12,7 @@ fn Search.places_to_mark(self) -> List<Place> {
   var found = List<Place>()
   for first in 0..@page.size {
     invariant every lack: Lack {
-      if lack.first < first and lack.is_between(@page, @typed, @typed_marks) {
-        lack.is_offered(@page, found)
-      }
+      if lack.first < first and lack.is_between(@page, @typed) { lack.is_offered(@page, found) }
     }
 
     fit = @after_equal_words(Fit { first, end: first })
@@ -56,19 +54,17 @@ fn Search.marks_added_in(self, span: Span, fits: [Fit]) -> List<Edit> {
 fn Search.added_marks(self, fit: Fit) -> List<Edit> {
   claim @adds_typed_marks(result)
   claim every lack: Lack {
-    if fit.edits.is_empty()
-        and lack.first == fit.first
-        and lack.is_between(@page, @typed, @typed_marks) {
+    if fit.edits.is_empty() and lack.first == fit.first and lack.is_between(@page, @typed) {
       lack.is_mended_in(@page, result)
     }
   }
 
   var added = List<Edit>()
-  for index, marks in @typed_marks {
-    if marks.is_empty() { continue }
+  for index, typed in @typed {
+    if typed.marks.is_empty() { continue }
 
     word = @page[fit.word_kept_for(index) else continue]
-    lacking = marks.filter(mark => not word.marks.has(mark))
+    lacking = typed.marks.filter(mark => not word.marks.has(mark))
     added += lacking.map(mark => Edit { action: :add(mark), span: word.span, typed_before: index })
   }
 

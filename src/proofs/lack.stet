@@ -5,15 +5,15 @@ part of locate
 // The page's words from `first` on are the typed ones, but the one after `at` of them lacks a mark.
 type Lack { first: Size, at: Size, mark: Mark }
 
-spec fn Lack.is_between(self, page: [Word], typed: [Text], typed_marks: [List<Mark>]) -> Bool {
+spec fn Lack.is_between(self, page: [Word], typed: [Word]) -> Bool {
   reads(page, @first, typed, 0, typed.size)
     and @at < typed.size
-    and is_typed_on(typed_marks, @at, @mark)
+    and is_typed_on(typed, @at, @mark)
     and not page[@first + @at].marks.has(@mark)
 }
 
-spec fn is_typed_on(typed_marks: [List<Mark>], word: Int, mark: Mark) -> Bool {
-  0 <= word < typed_marks.size and typed_marks[word].has(mark)
+spec fn is_typed_on(typed: [Word], word: Int, mark: Mark) -> Bool {
+  0 <= word < typed.size and typed[word].marks.has(mark)
 }
 
 spec fn Lack.is_mended_in(self, page: [Word], edits: [Edit]) -> Bool {
@@ -28,8 +28,8 @@ spec fn Lack.is_offered(self, page: [Word], offered: [Place]) -> Bool {
   any place in offered { @is_mended_in(page, place.edits) }
 }
 
-spec fn add_only_typed_marks(edits: [Edit], typed_marks: [List<Mark>]) -> Bool {
+spec fn add_only_typed_marks(edits: [Edit], typed: [Word]) -> Bool {
   every change in edits {
-    if change.action is :add(mark) { is_typed_on(typed_marks, change.typed_before, mark) }
+    if change.action is :add(mark) { is_typed_on(typed, change.typed_before, mark) }
   }
 }

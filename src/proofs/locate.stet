@@ -57,7 +57,7 @@ spec fn has_edits_of(these: [Place], those: [Place]) -> Bool {
 // Whether each of these edits adds a mark that was typed.
 spec fn Search.adds_typed_marks(self, edits: [Edit]) -> Bool {
   every change in edits {
-    change.action is :add(mark) and is_typed_on(@typed_marks, change.typed_before, mark)
+    change.action is :add(mark) and is_typed_on(@typed, change.typed_before, mark)
   }
 }
 

@@ -8,29 +8,29 @@ type SlipKind = misspelled | doubled | missing
 type Slip { kind: SlipKind, first: Size, at: Size }
 
 // Of several equal words, it's the last that counts as doubled, and none counts as missing.
-spec fn Slip.is_between(self, page: [Word], typed: [Text]) -> Bool {
+spec fn Slip.is_between(self, page: [Word], typed: [Word]) -> Bool {
   here = @first + @at
   reads(page, @first, typed, 0, @at) and match @kind {
     :misspelled => reads(page, here + 1, typed, @at + 1, typed.size)
-      and not has_key(page, here, typed[@at])
-      and words.resemble(page[here].key, typed[@at])
+      and not has_key(page, here, typed[@at].key)
+      and words.resemble(page[here].key, typed[@at].key)
     :doubled => reads(page, here + 1, typed, @at, typed.size)
       and @at > 0
-      and has_key(page, here, typed[@at - 1])
-      and (@at == typed.size or not has_key(page, here, typed[@at]))
+      and has_key(page, here, typed[@at - 1].key)
+      and (@at == typed.size or not has_key(page, here, typed[@at].key))
     :missing => reads(page, here, typed, @at + 1, typed.size)
       and typed.size >= 2
-      and short_words.omissible.has(typed[@at])
-      and not has_key(page, here - 1, typed[@at])
-      and not has_key(page, here, typed[@at])
+      and short_words.omissible.has(typed[@at].key)
+      and not has_key(page, here - 1, typed[@at].key)
+      and not has_key(page, here, typed[@at].key)
   }
 }
 
 // Whether the page, from this word on, has the typed words from `start` up to `end`.
-spec fn reads(page: [Word], word: Int, typed: [Text], start: Int, end: Int) -> Bool {
+spec fn reads(page: [Word], word: Int, typed: [Word], start: Int, end: Int) -> Bool {
   0 <= start <= end <= typed.size
     and 0 <= word <= page.size - (end - start)
-    and every index in start..end { page[word + index - start].key == typed[index] }
+    and every index in start..end { page[word + index - start].key == typed[index].key }
 }
 
 spec fn has_key(page: [Word], index: Int, key: Str) -> Bool {
