@@ -1,8 +1,8 @@
 // These play whole pages with freshly planted errors, as a reader would.
 import unicode
 import ./helpers {
-  excerpt, page_with_site, passage, plant_on, punctuated_page, repetitive_page, right_words,
-  sites_on, story_pages, test_pages,
+  change_in, excerpt, page_with_site, passage, plant_on, punctuated_page, repetitive_page,
+  right_words, sites_on, story_pages, test_pages,
 }
 import ./kind { Kind }
 import ./layout
@@ -22,7 +22,7 @@ fn App.correct_at(edit self, typed: Str, meant: Span) {
   @draft = typed
   @submit_draft()
   :asking(question) = @round.stage else return
-  index = question.places.find_where(place => place.change.overlaps(meant))
+  index = question.places.find_where(place => change_in(place).overlaps(meant))
     else return @round.withdraw_question()
 
   @move_chosen_place(index)

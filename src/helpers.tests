@@ -2,6 +2,7 @@
 import random { Rng }
 import unicode
 import ./kind { Kind }
+import ./locate { Place }
 import ./page { Goblin, Page }
 import ./planting
 import ./record { Record }
@@ -130,6 +131,15 @@ pub fn passage(text: Str, span: Span, before: Int, after: Int) -> Text {
 pub fn right_words(clean: Str, goblin: Goblin, before: Int, after: Int) -> Text {
   if goblin.kind.is_missing_mark() { return passage(clean, goblin.span, before, after) }
   excerpt(clean, goblin.span, before, after)
+}
+
+// The part of a place that would change. Marks count only where no word would.
+pub fn change_in(place: Place) -> Span {
+  of_words = place.edits.filter(change => change.action is not :add(_))
+  spans = (if of_words.is_empty() { place.edits } else { of_words }).map(change => change.span)
+  var joined = spans[0]
+  for span in spans { joined = joined.joined(span) }
+  joined
 }
 
 // Every phrase of this many words.

@@ -19,15 +19,16 @@ pub data Edit {
   typed_before: Size,
 }
 
+// What the reader is offered, and what her correction is judged at.
 pub data Place {
   // The words that the typed ones would replace.
   span: Span,
-  // The part of those that would change, from the first edit to the last. Marks count only where
-  // no word would change.
-  change: Span,
   // These come from every way that the typed words fit inside the span.
   edits: List<Edit>,
 }
+
+// One way to make some of the page's words read as typed. Several may end up in one Place.
+type Proposal { span: Span, edits: List<Edit> }
 
 type Search { page: List<Word>, typed: List<Word> }
 
@@ -59,13 +60,14 @@ pub fn places(text: Str, typed: Str) -> List<Place> {
   if search.typed.is_empty() { return [] }
 
   rewordings = search.rewordings(is_on_page(text, typed))
-  to_reword = rewordings.map(fit => Place.new(search.span_of(fit), fit.edits))
-  to_mark = search.places_to_mark()
-  found = merged(to_reword, to_mark)
+  to_reword = rewordings.map(fit => Proposal { span: search.span_of(fit), edits: fit.edits })
+  found = merged(to_reword, search.proposals_to_mark())
   prove every slip: Slip {
     if slip.is_between(page, typed_words) { is_offered(slip, page, found) }
   } by {
-    prove is_offered(slip, page, to_reword)
+    prove any each in to_reword {
+      any change in each.edits { slip.is_mended_by(page, change) }
+    }
   }
 
   search.with_marks(found, rewordings)
@@ -93,8 +95,4 @@ pub fn is_on_page(text: Str, typed: Str) -> Bool {
   }
 
   false
-}
-
-fn Place.new(span: Span, edits: [Edit]) -> Place {
-  Place { span, change: edits[0].span.joined(edits[edits.size - 1].span), edits }
 }

@@ -1,11 +1,11 @@
 import random { Rng }
-import ./helpers { phrases }
+import ./helpers { change_in, phrases }
 import ./locate_model { Model, Offer }
 
 // Each place's words, with brackets around the part that would change.
 fn found(text: Str, typed: Str) -> List<Text> {
   places(text, typed).map(place => {
-    (span, change) = (place.span, place.change)
+    (span, change) = (place.span, change_in(place))
     "{text[span.start..change.start]}[{change.in_text(text)}]{text[change.end..span.end]}"
   })
 }
@@ -119,7 +119,8 @@ test "places are in order and apart, even among repeated words" (
   text = page.first_items(40).map(token => token.name).join(" ")
   offered = places(text, typed.first_items(6).map(token => token.name).join(" "))
   for index, place in offered {
-    expect place.span.start <= place.change.start < place.change.end <= place.span.end <= text.size
+    change = change_in(place)
+    expect place.span.start <= change.start < change.end <= place.span.end <= text.size
     expect index == 0 or offered[index - 1].span.start < place.span.start
     expect index == 0 or offered[index - 1].span.end < place.span.end
   }

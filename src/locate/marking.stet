@@ -1,25 +1,25 @@
 // Finds the marks that were typed and that the page lacks.
 part of locate
 
-// The places that have the typed words, and lack a mark that was typed.
-fn Search.places_to_mark(self) -> List<Place> {
+// The stretches of the page that have the typed words, and lack a mark that was typed.
+fn Search.proposals_to_mark(self) -> List<Proposal> {
   claim every lack: Lack {
-    if lack.is_between(@page, @typed) { lack.is_offered(@page, result) }
+    if lack.is_between(@page, @typed) { lack.is_proposed(@page, result) }
   }
 
-  claim every place in result { @adds_typed_marks(place.edits) }
+  claim every each in result { @adds_typed_marks(each.edits) }
 
-  var found = List<Place>()
+  var found = List<Proposal>()
   for first in 0..@page.size {
     invariant every lack: Lack {
-      if lack.first < first and lack.is_between(@page, @typed) { lack.is_offered(@page, found) }
+      if lack.first < first and lack.is_between(@page, @typed) { lack.is_proposed(@page, found) }
     }
 
     fit = @after_equal_words(Fit { first, end: first })
     if fit.used < @typed.size { continue }
 
     edits = @added_marks(fit)
-    if not edits.is_empty() { found.push(Place.new(@span_of(fit), edits)) }
+    if not edits.is_empty() { found.push(Proposal { span: @span_of(fit), edits }) }
   }
 
   found

@@ -1,76 +1,73 @@
-// Makes the fits into the places that the reader is offered.
+// Merges the proposals into the places that the reader is offered.
 part of locate
 
-// Two fits are one place if they change the same words, or if one covers all of the other's. Marks
-// change no words, so they never make one place out of two.
-fn merged(to_reword: [Place], to_mark: [Place]) -> List<Place> {
+// Two proposals are one place if they change the same words, or if one covers all of the other's.
+// Marks change no words, so they never make one place out of two.
+fn merged(to_reword: [Proposal], to_mark: [Proposal]) -> List<Place> {
   claim is_in_reading_order(result)
 
   // No edit is lost, and none is made up.
-  claim has_edits_of(result, to_reword + to_mark) and has_edits_of(to_reword + to_mark, result)
+  claim offer_every_edit(result, to_reword + to_mark)
+  claim every place in result { place.has_only_edits_of(to_reword + to_mark) }
 
   found = to_reword + to_mark
-  unjoined = to_mark.map(each => Stretch { span: each.span, change: each.change })
 
-  // In this order, a stretch that doesn't come after the last place is covered by it.
-  stretches =
-    (joined_by_change(to_reword) + unjoined).sorted_by(each => (each.span.start, -each.span.end))
+  // In this order, a span that doesn't come after the last place is covered by it.
+  spans = (joined_by_change(to_reword) + to_mark.map(each => each.span)).sorted_by(
+    span => (span.start, -span.end)
+  )
 
   var distinct = List<Place>()
-  for index, next in stretches {
+  for index, next in spans {
     invariant every place in distinct {
-      any stretch in stretches[..index] { stretch.span == place.span }
+      any span in spans[..index] { span == place.span }
     }
 
-    invariant every stretch in stretches[..index] {
-      any place in distinct { place.span.covers(stretch.span) }
+    invariant every span in spans[..index] {
+      any place in distinct { place.span.covers(span) }
     }
 
     invariant every place in distinct { place.has_all_inside(found) }
 
-    if distinct.last() is some(last) and not last.span.is_before(next.span) { continue }
-    distinct.push(next.with_all_inside(found))
+    if distinct.last() is some(last) and not last.span.is_before(next) { continue }
+    distinct.push(place_at(next, found))
   }
 
   distinct
 }
 
-// The extent of some fits that change the same words.
-type Stretch { span: Span, change: Span }
-
-fn joined_by_change(found: [Place]) -> List<Stretch> {
+// The span of each group of proposals that change the same words.
+fn joined_by_change(found: [Proposal]) -> List<Span> {
   claim every each in found {
-    any stretch in result { stretch.span.covers(each.span) }
+    any span in result { span.covers(each.span) }
   }
 
-  var stretches = List<Stretch>()
-  for next in found.sorted_by(each => each.change.start) {
-    if stretches.last() is some(last) and last.change.overlaps(next.change) {
-      stretches[stretches.size - 1] = Stretch {
-        span: last.span.joined(next.span),
-        change: last.change.joined(next.change),
-      }
+  // `changed` is all that the latest group changes.
+  var spans = List<Span>(), changed = Span { start: 0, end: 0 }
+  for next in found.sorted_by(each => each.change().start) {
+    if spans.last() is some(last) and changed.overlaps(next.change()) {
+      spans[spans.size - 1] = last.joined(next.span)
+      changed = changed.joined(next.change())
     } else {
-      stretches.push(Stretch { span: next.span, change: next.change })
+      spans.push(next.span)
+      changed = next.change()
     }
   }
 
-  stretches
+  spans
 }
 
-// Two stretches may share all of a fit's words, and then the reader could mean it by either.
-fn Stretch.with_all_inside(self, found: [Place]) -> Place {
-  claim result.span == @span
-  claim result.has_all_inside(found)
-  claim every change in result.edits {
-    any each in found { each.edits.has(change) }
-  }
+// The part of its words that would change, from the first edit to the last.
+fn Proposal.change(self) -> Span { @edits[0].span.joined(@edits[@edits.size - 1].span) }
 
-  var place = Place { span: @span, change: @change, edits: [] }
+// Two places may share all of a proposal's words, and then the reader could mean it by either.
+fn place_at(span: Span, found: [Proposal]) -> Place {
+  claim result.span == span
+  claim result.has_all_inside(found) and result.has_only_edits_of(found)
+
+  var place = Place { span, edits: [] }
   for each in found {
-    if not @span.covers(each.span) { continue }
-    place.change = place.change.joined(each.change)
-    place.edits += each.edits
+    if span.covers(each.span) { place.edits += each.edits }
   }
 
   place

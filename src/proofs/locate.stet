@@ -38,7 +38,7 @@ spec fn Fit.is_start_of(self, slip: Slip) -> Bool {
   @first == slip.first and @end == @first and @used == 0 and @cost == 0 and @edits.is_empty()
 }
 
-spec fn Place.has_all_inside(self, found: [Place]) -> Bool {
+spec fn Place.has_all_inside(self, found: [Proposal]) -> Bool {
   every each in found {
     if @span.covers(each.span) {
       every change in each.edits { @edits.has(change) }
@@ -46,12 +46,22 @@ spec fn Place.has_all_inside(self, found: [Place]) -> Bool {
   }
 }
 
-spec fn has_edits_of(these: [Place], those: [Place]) -> Bool {
-  every other in those {
-    every change in other.edits {
-      any place in these { place.edits.has(change) }
+spec fn Place.has_only_edits_of(self, found: [Proposal]) -> Bool {
+  every change in @edits {
+    any each in found { each.edits.has(change) }
+  }
+}
+
+spec fn offer_every_edit(offered: [Place], found: [Proposal]) -> Bool {
+  every each in found {
+    every change in each.edits {
+      any place in offered { place.edits.has(change) }
     }
   }
+}
+
+spec fn Lack.is_proposed(self, page: [Word], found: [Proposal]) -> Bool {
+  any each in found { @is_mended_in(page, each.edits) }
 }
 
 // Whether each of these edits adds a mark that was typed.
