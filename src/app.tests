@@ -1,8 +1,8 @@
 // These play whole pages with freshly planted errors, as a reader would.
 import unicode
 import ./helpers {
-  change_in, excerpt, page_with_site, passage, plant_on, punctuated_page, repetitive_page,
-  right_words, sites_on, story_pages, test_pages,
+  change_in, excerpt, page_with_site, passage, plant_on, punctuated_page, record_of_misses,
+  repetitive_page, right_words, sites_on, story_pages, test_pages,
 }
 import ./kind { Kind }
 import ./layout
@@ -11,6 +11,8 @@ import ./short_words
 import ./span { Span }
 import ./typeset
 import ./words { Mark }
+
+const mark_kinds: List<Kind> = Kind.all.filter(kind => kind.is_missing_mark())
 
 fn new_app(choice: u8, seed: Int) -> App {
   pages = test_pages()
@@ -71,11 +73,10 @@ test "each word that can go missing from the story is caught with neighbors on j
 test "a missing word is caught with any of its neighbors, whatever else is on the page" (
   seed: Int,
 ) {
-  var rng = random.new(seed), record = Record.new()
-  record.note(:missing_word, :missed)
+  var rng = random.new(seed)
   pages = test_pages()
   clean = if rng.chance(0.5) { repetitive_page(edit rng) } else { pages[rng.below(pages.size)] }
-  page = plant_on(clean, record, edit rng)
+  page = plant_on(clean, record_of_misses([:missing_word]), edit rng)
   all = words.split(clean)
   for index, goblin in page.goblins {
     if goblin.kind != :missing_word { continue }
@@ -243,8 +244,7 @@ test "once every miss is struck, the next page is the one that an empty record g
 }
 
 test "missed full stops are drilled, and striking one takes out just the latest" (seed: Int) {
-  var learned = Record.new()
-  for _ in 0..6 { learned.note(:missing_full_stop, :missed) }
+  learned = record_of_misses(List.filled(6, Kind.missing_full_stop))
   var app = App.new(story_pages, 0, seed, learned), left = 0
   for index, goblin in copy app.round.page.goblins {
     if goblin.kind is :missing_full_stop and left < 2 {
@@ -271,18 +271,11 @@ test "missed full stops are drilled, and striking one takes out just the latest"
   }
 }
 
-// A page that gets plenty of missing marks, among other errors.
-fn page_missing_marks(clean: Str, edit rng: Rng) -> Page {
-  var learned = Record.new()
-  for kind in Kind.all.filter(each => each.is_missing_mark()) { learned.note(kind, :missed) }
-  plant_on(clean, learned, edit rng)
-}
-
 test "a stretch as the author wrote it catches every missing mark in it, however it's punctuated" (
   seed: Int,
 ) {
   var rng = random.new(seed)
-  page = page_missing_marks(punctuated_page(edit rng), edit rng)
+  page = plant_on(punctuated_page(edit rng), record_of_misses(mark_kinds), edit rng)
   for index, goblin in page.goblins {
     if not goblin.kind.is_missing_mark() { continue }
     for reach in [0, 3, 40] {
@@ -304,7 +297,7 @@ test "how an ellipsis is written changes no reply, and no mark that can go missi
   prose = punctuated_page(edit rng).replace("\n{layout.indent}", "\n\n")
   dotted = typeset.pages(prose.replace("…", "..."))[0]
   joined = dotted.replace("...", "…")
-  for kind in Kind.all.filter(each => each.is_missing_mark()) {
+  for kind in mark_kinds {
     expect sites_on(kind, joined).map(site => site.word)
       == sites_on(kind, dotted).map(site => site.word)
   }
@@ -335,7 +328,7 @@ fn lost_marks(page: Page) -> List<(Size, Mark)> {
 test "a missing mark takes one mark from its own word, and changes nothing else" (seed: Int) {
   var rng = random.new(seed)
   clean = punctuated_page(edit rng)
-  for kind in Kind.all.filter(each => each.is_missing_mark()) {
+  for kind in mark_kinds {
     for site in sites_on(kind, clean) {
       expect lost_marks(page_with_site(clean, site)) is [(word, _)] and word == site.word
     }
@@ -346,7 +339,7 @@ test "a missing mark is caught just if it's typed, with no wrong mark within two
   seed: Int,
 ) {
   var rng = random.new(seed)
-  page = page_missing_marks(story_pages[rng.below(story_pages.size)], edit rng)
+  page = plant_on(story_pages[rng.below(story_pages.size)], record_of_misses(mark_kinds), edit rng)
   clean = words.split(page.clean)
   for index, goblin in page.goblins {
     if not goblin.kind.is_missing_mark() { continue }

@@ -19,16 +19,24 @@ pub const story_pages: List<Text> = typeset.pages(story)
 pub const page_of_every_kind: Text = story_pages[1]
 
 // A page in which each `(kind, right, wrong)` is planted at the last place that has the right
-// words.
+// words. To pick another place, go on after a bar with the words that follow: "The| letter".
 pub fn page_with(clean: Str, errors: [(Kind, Str, Str)]) -> Page {
   var page = Page.new(clean)
-  for (kind, right, wrong) in errors {
-    (before, some(_)) = clean.cut_last_text(right) else panic("the page doesn't have {right}")
+  for (kind, pattern, wrong) in errors {
+    (right, _) = pattern.cut('|')
+    (before, some(_)) =
+      clean.cut_last_text(pattern.replace("|", "")) else panic("the page doesn't have {pattern}")
+
     span = Span { start: before.size, end: before.size + right.size }
     expect page.plant(Goblin { kind, span, wrong })
   }
 
   page
+}
+
+// It reads "at the harbour It did not say".
+pub fn harbour_page() -> Page {
+  page_with(story_pages[0], [(:missing_full_stop, "harbour.", "harbour")])
 }
 
 // These two are for a page that has none before it.
@@ -146,4 +154,23 @@ pub fn change_in(place: Place) -> Span {
 pub fn phrases(vocabulary: [Text], size: Size) -> List<List<Text>> {
   if size == 0 { return [[]] }
   phrases(vocabulary, size - 1).flat_map(start => vocabulary.map(word => start + [word]))
+}
+
+pub fn without_white_space(text: Str) -> Text { unicode.words(text).join("") }
+
+// A record with one miss for each of these.
+pub fn record_of_misses(kinds: [Kind]) -> Record {
+  var record = Record.new()
+  for kind in kinds { record.note(kind, :missed) }
+  record
+}
+
+// A record of lookalike words, written as its screen shows them.
+pub fn record_of_lookalikes(ticks: Str) -> Record {
+  var record = Record.new()
+  for tick in ticks.chars {
+    record.note(:lookalike_word, if tick == '✓' { :caught } else { :missed })
+  }
+
+  record
 }

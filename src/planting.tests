@@ -1,6 +1,7 @@
 import unicode
 import ./helpers {
-  page_of_every_kind, plant_on, repetitive_page, sites_on, story_pages, test_pages,
+  page_of_every_kind, plant_on, record_of_misses, repetitive_page, sites_on, story_pages,
+  test_pages,
 }
 import ./record_view
 import ./typeset
@@ -10,13 +11,17 @@ fn planted(clean: Str, seed: Int, record: Record = Record.new()) -> Page {
   plant_on(clean, record, edit rng)
 }
 
-fn after_missing(kinds: [Kind]) -> Record {
-  var record = Record.new()
-  for kind in kinds { record.note(kind, :missed) }
-  record
+fn Page.count_of(self, kind: Kind) -> Size { @goblins.count(goblin => goblin.kind == kind) }
+
+// How many errors of each kind are planted in this many sittings.
+fn totals_of(clean: Str, record: Record, sittings: Size) -> Map<Kind, Int> {
+  pages = List.filled_by(sittings, seed => planted(clean, seed, record))
+  Map.of(Kind.all, kind => (kind, pages.sum(page => page.count_of(kind))))
 }
 
-fn Page.count_of(self, kind: Kind) -> Size { @goblins.count(goblin => goblin.kind == kind) }
+fn kinds_with_room(clean: Str) -> List<Kind> {
+  Kind.all.filter(kind => not sites_on(kind, clean).is_empty())
+}
 
 test "a full page gets a handful of errors, each of which changes a word or a mark" (
   seed: Int,
@@ -64,7 +69,7 @@ test "errors are five words apart, and together they make no line stick out" (
 ) {
   var rng = random.new(seed)
   for clean in rng.sample(test_pages(), 2) + [repetitive_page(edit rng)] {
-    page = plant_on(clean, after_missing(missed), edit rng)
+    page = plant_on(clean, record_of_misses(missed), edit rng)
     positions = page.error_positions()
     for index in 1..positions.size { expect positions[index] - positions[index - 1] >= 5 }
     expect page.text().lines().filter(line => unicode.display_width(line) > 66) == []
@@ -97,18 +102,18 @@ test "any text can be planted and restored" (parts: List<Text>, seed: Int) {
 }
 
 test "the kind that's missed most comes at least twice" (kind: Kind, seed: Int) {
-  record = after_missing(Kind.all + [kind])
+  record = record_of_misses(Kind.all + [kind])
   expect planted(page_of_every_kind, seed, record).count_of(kind) >= 2
 }
 
 test "a page with no names drills the kind that's missed next most" (seed: Int) {
-  record = after_missing([:respelled_name, :respelled_name, :missing_word])
+  record = record_of_misses([:respelled_name, :respelled_name, :missing_word])
   page = planted(story_pages[0].lower_ascii(), seed, record)
   expect page.count_of(:missing_word) >= 2 and page.goblins.size >= 4
 }
 
 test "the more a kind is missed the more it comes up, and the others still do" {
-  record = after_missing(List.filled(6, Kind.doubled_word) + List.filled(3, Kind.lookalike_word))
+  record = record_of_misses(List.filled(6, Kind.doubled_word) + List.filled(3, Kind.lookalike_word))
   totals = totals_of(page_of_every_kind, record, 100)
   expect totals[:doubled_word] > totals[:lookalike_word]
   for kind, total in totals {
@@ -118,7 +123,7 @@ test "the more a kind is missed the more it comes up, and the others still do" {
 
 test "a short text still gets other kinds after one has been missed" {
   clean = "Marian thought of asking him whether the crossing was rough."
-  pages = List.filled_by(50, seed => planted(clean, seed, after_missing([:missing_word])))
+  pages = List.filled_by(50, seed => planted(clean, seed, record_of_misses([:missing_word])))
   expect pages.any(page => page.count_of(:transposed_letters) > 0)
 }
 
@@ -133,7 +138,7 @@ test "no kind stops coming up, whatever was missed and however short the page is
 ) {
   var rng = random.new(seed)
   clean = roomy_page(rng.between(1, 10))
-  expect never_planted(clean, after_missing(missed), edit rng) == []
+  expect never_planted(clean, record_of_misses(missed), edit rng) == []
 }
 
 // The kinds that the page has room for, and doesn't get in thousands of sittings.
@@ -149,20 +154,17 @@ fn never_planted(clean: Str, record: Record, edit rng: Rng) -> List<Kind> {
 }
 
 test "the kind that's missed next most comes up more than before too" {
-  record = after_missing([:doubled_word, :doubled_word, :lookalike_word])
+  record = record_of_misses([:doubled_word, :doubled_word, :lookalike_word])
   expect record_view.forecast(record) == "Expect more doubled words and lookalike words."
-  expect total_planted(:lookalike_word, record) > total_planted(:lookalike_word, Record.new())
-}
-
-fn total_planted(kind: Kind, record: Record) -> Int {
-  List.filled_by(100, seed => planted(story_pages[0], seed, record).count_of(kind)).sum()
+  expect totals_of(story_pages[0], record, 100)[:lookalike_word]
+    > totals_of(story_pages[0], Record.new(), 100)[:lookalike_word]
 }
 
 test "each kind that the reader is told to expect is on the next page, if it has room" (
   missed: List<Kind>,
   seed: Int,
 ) {
-  record = after_missing(missed)
+  record = record_of_misses(missed)
   page = planted(roomy_page(25), seed, record)
   promised = Kind.all.filter(kind => record_view.forecast(record).contains(kind.plural))
   expect promised.filter(kind => page.count_of(kind) == 0) == []
@@ -178,20 +180,10 @@ fn short_page(first: Size, size: Size) -> Text {
   typeset.pages(story_pages.join(" ").words().list()[first..first + size].join(" "))[0]
 }
 
-// How many errors of each kind are planted in this many sittings.
-fn totals_of(clean: Str, record: Record, sittings: Size) -> Map<Kind, Int> {
-  pages = List.filled_by(sittings, seed => planted(clean, seed, record))
-  Map.of(Kind.all, kind => (kind, pages.sum(page => page.count_of(kind))))
-}
-
-fn kinds_with_room(clean: Str) -> List<Kind> {
-  Kind.all.filter(kind => not sites_on(kind, clean).is_empty())
-}
-
 test "a short page gets more of both of the kinds that are missed, and still gets the others" {
   set_time_limit(120s)
   clean = short_page(0, each(42, 55))
-  record = after_missing([:transposed_letters, :transposed_letters, :missing_word])
+  record = record_of_misses([:transposed_letters, :transposed_letters, :missing_word])
   (before, after) = (totals_of(clean, Record.new(), 1000), totals_of(clean, record, 1000))
   expect after[:missing_word] > before[:missing_word]
   expect after[:transposed_letters] > before[:transposed_letters]
@@ -216,7 +208,7 @@ test "any short page with room for three kinds gets more of the two worst, and l
   if kinds.size < 3 { return }
 
   worst = rng.sample(kinds, 2)
-  record = after_missing(worst.flat_map(kind => List.filled(rng.between(1, 6), kind)))
+  record = record_of_misses(worst.flat_map(kind => List.filled(rng.between(1, 6), kind)))
   expect come_up_more(worst, clean, record)
   expect never_planted(clean, record, edit rng) == []
 }
@@ -227,5 +219,5 @@ test "a drill on a short page doesn't shut out a kind whose places are all next 
   var rng = random.new(seed)
   clean = typeset.pages(`So Anna had a quiet "den" so.` + " 1".repeat(rng.below(52)))[0]
   missed = rng.sample(kinds_with_room(clean), rng.between(1, 2))
-  expect never_planted(clean, after_missing(missed), edit rng) == []
+  expect never_planted(clean, record_of_misses(missed), edit rng) == []
 }

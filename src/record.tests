@@ -1,3 +1,5 @@
+import ./helpers { record_of_lookalikes }
+
 test "the kinds that are missed most come first" {
   var record = Record.new()
   record.note(:doubled_word, :missed)
@@ -16,25 +18,15 @@ test "a miss is forgotten after six catches" {
   expect record.weight(:doubled_word) == 1 and record.overlooked().is_empty()
 }
 
-// A record of lookalike words, written as its screen shows them.
-fn with_lookalikes(ticks: Str) -> Record {
-  var record = Record.new()
-  for tick in ticks.chars {
-    record.note(:lookalike_word, if tick == '✓' { :caught } else { :missed })
-  }
-
-  record
-}
-
 test "a strike takes out the latest miss, and no older outcome comes back" {
   (before, after) = each(("✓✓✗✓✓✓✗", "✓✗✓✓✓"), ("✗✓✗✓", "✗✓✓"), ("✓✓", "✓✓"), ("✗", ""), ("", ""))
-  var record = with_lookalikes(before)
+  var record = record_of_lookalikes(before)
   record.strike(:lookalike_word)
-  expect record == with_lookalikes(after)
+  expect record == record_of_lookalikes(after)
 }
 
 test "a strike leaves the other kinds alone" {
-  var record = with_lookalikes("✗✓")
+  var record = record_of_lookalikes("✗✓")
   record.strike(:doubled_word)
-  expect record == with_lookalikes("✗✓")
+  expect record == record_of_lookalikes("✗✓")
 }

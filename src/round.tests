@@ -1,5 +1,4 @@
-import ./helpers { page_with, story_pages }
-import ./span { Span }
+import ./helpers { harbour_page, page_with, story_pages }
 import ./typeset
 
 // It reads "They went to the / the old mill with a bag flour, and lost there way in the drak."
@@ -182,37 +181,28 @@ test "marks make no difference to catching a wrong word" {
   ) == :caught([:lookalike_word])
 }
 
-// It reads "at the harbour It did not say".
-fn harbour_round() -> Round {
-  Round.new(page_with(story_pages[0], [(:missing_full_stop, "harbour.", "harbour")]))
-}
-
 test "a missing full stop is caught by typing it after its word" {
-  var round = harbour_round()
+  var round = Round.new(harbour_page())
   expect round.correct(each("harbour.", "harbour. it", "the harbour. It did not Say"))
     == :caught([:missing_full_stop])
   expect round.page.text() == story_pages[0] and round.false_alarms.size == 0
 }
 
 test "its words without it cost nothing, like any others that are on the page" {
-  var round = harbour_round()
+  var round = Round.new(harbour_page())
   expect round.correct(each("harbour it", "harbour, It", "quarter past six")) == :already_reads_so
-  expect round == harbour_round()
+  expect round == Round.new(harbour_page())
 }
 
 test "a wrong mark or a wrong word within two of it spoils the catch" {
-  var round = harbour_round()
+  var round = Round.new(harbour_page())
   typed = each(`harbour."`, "Harbour.", "at. the harbour.", "harbour. it Did", "harbour. it does")
-  expect round.correct(typed) == :false_alarm and round.page == harbour_round().page
+  expect round.correct(typed) == :false_alarm and round.page == harbour_page()
 }
 
 // It reads "in the other. the letter said", with any other errors.
 fn letter_round(others: [(Kind, Str, Str)]) -> Round {
-  var page = page_with(story_pages[0], others)
-  (before, _) = page.clean.cut_text("The letter")
-  span = Span { start: before.size, end: before.size + 3 }
-  expect page.plant(Goblin { kind: :missing_capital, span, wrong: "the" })
-  Round.new(page)
+  Round.new(page_with(story_pages[0], others + [(:missing_capital, "The| letter", "the")]))
 }
 
 test "a missing capital is caught by typing it" {
@@ -319,10 +309,8 @@ test "the three dots alone don't catch it" {
 
 test "an ellipsis that's typed the other way doesn't spoil a catch, and costs nothing" {
   (written, typed) = each(("…", "..."), ("...", "…"))
-  var page = Page.new("We waited{written} and waited. We left.")
-  expect page.plant(Goblin { kind: :missing_capital, span: Span { start: 0, end: 2 }, wrong: "we" })
-
-  var round = Round.new(page)
+  clean = "We waited{written} and waited. We left."
+  var round = Round.new(page_with(clean, [(:missing_capital, "We| waited", "we")]))
   expect round.correct("We waited{typed} and") == :caught([:missing_capital])
   expect round.correct("waited{typed} and") == :already_reads_so and round.false_alarms.size == 0
 }

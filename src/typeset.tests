@@ -1,6 +1,5 @@
 import random { Rng }
-
-fn without_white_space(text: Str) -> Text { unicode.words(text).join("") }
+import ./helpers { without_white_space }
 
 test "a paragraph is filled and indented, whatever its lines were" {
   expect pages("\u{feff}One\r\ntwo  three.\r\n \r\n\r\n\tFour.\n")

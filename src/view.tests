@@ -177,5 +177,3 @@ pub fn rows_under(frame: Frame, number: Int) -> List<Text> {
 fn row_of_line(rows: [Text], number: Int) -> Size {
   rows.find_where(row => row.starts_with("{number} ".pad_start(4))) else panic("it isn't in view")
 }
-
-pub fn without_spaces(text: Str) -> Text { text.words().list().join("") }

@@ -1,11 +1,13 @@
 // How false alarms are shown: in blue at once, and with dots and a note at the end.
 import random
 import /src/app { App }
-import /src/helpers { page_with, punctuated_page, repetitive_page, story_pages, test_pages }
+import /src/helpers {
+  page_with, punctuated_page, repetitive_page, story_pages, test_pages, without_white_space,
+}
 import /src/page { Page }
 import /src/view {
   Player, done, dotted, escape, frame_after, left_arrow, lit, next_keys, page_down, pointed_at,
-  right_arrow, rows_under, shows, style_of, without_spaces,
+  right_arrow, rows_under, shows, style_of,
 }
 import ./pages { mill_page, two_dogs }
 
@@ -131,8 +133,8 @@ test "all of a long correction can be read, by scrolling if need be" {
   for _ in 0..3 { seen.add(player.press(page_down).text()) }
 
   expect seen.contains("hooks”")
-  expect without_spaces(frame_after(story_page(), "{typed}\r{done}", (80, 40)).text())
-    .contains(without_spaces("stet: you typed “{typed}”"))
+  expect without_white_space(frame_after(story_page(), "{typed}\r{done}", (80, 40)).text())
+    .contains(without_white_space("stet: you typed “{typed}”"))
 }
 
 test "whatever the reader does, each false alarm has one note, and nothing else changes" (

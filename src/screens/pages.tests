@@ -1,5 +1,5 @@
 // The pages that the tests of several subjects read.
-import /src/helpers { page_with, story_pages }
+import /src/helpers { page_with }
 import /src/page { Page }
 import /src/view { frame_after }
 
@@ -28,9 +28,4 @@ pub fn two_dogs() -> Page { Page.new("It rained on the dog and on the dog next d
 // It reads "It rained. the dog barked at the dog next door."
 pub fn dog_page() -> Page {
   page_with("It rained. The dog barked at the dog next door.", [(:missing_capital, "The", "the")])
-}
-
-// It reads "at the harbour It did not say".
-pub fn harbour_page() -> Page {
-  page_with(story_pages[0], [(:missing_full_stop, "harbour.", "harbour")])
 }

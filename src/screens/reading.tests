@@ -2,11 +2,11 @@
 import random
 import extra/tui { Frame }
 import /src/app { App }
-import /src/helpers { page_with, repetitive_page, test_pages }
+import /src/helpers { harbour_page, page_with, repetitive_page, test_pages }
 import /src/page { Goblin, Page }
 import /src/typeset
 import /src/view { Player, done, escape, frame_after, lit, next_keys, tall }
-import ./pages { error_second, harbour_page, mill_page, screen_after }
+import ./pages { error_second, mill_page, screen_after }
 
 // A page that reads the same, in which the errors that weren't caught are the author's own words.
 fn without_missed_errors(finished: Page) -> Page {

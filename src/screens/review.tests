@@ -2,14 +2,14 @@
 import random
 import extra/tui
 import /src/app { App }
-import /src/helpers { page_with, story_pages, test_pages }
+import /src/helpers { harbour_page, page_with, story_pages, test_pages, without_white_space }
 import /src/kind { Kind }
 import /src/page { Page }
 import /src/typeset
 import /src/view {
-  Player, done, frame_after, lit, missed_words, page_down, pointed_at, shows, tall, without_spaces,
+  Player, done, frame_after, lit, missed_words, page_down, pointed_at, shows, tall,
 }
-import ./pages { dog_page, harbour_page, mill_page, screen_after }
+import ./pages { dog_page, mill_page, screen_after }
 
 // Some of these words are too long for their notes to fit on one row.
 const hard_prose = [
@@ -80,7 +80,7 @@ test "in any window that the lines fit, each note is whole and points at its own
 
   for goblin in page.goblins {
     note = "{goblin.kind.label}: read “{goblin.span.in_text(page.clean)}”"
-    expect without_spaces(frame.text()).contains(without_spaces(note))
+    expect without_white_space(frame.text()).contains(without_white_space(note))
   }
 }
 

@@ -1,14 +1,13 @@
 // Striking a miss that was still good English.
 import random
 import /src/app { App }
-import /src/helpers { page_with, story_pages }
+import /src/helpers { page_with, record_of_lookalikes, story_pages, without_white_space }
 import /src/kind { Kind }
 import /src/layout
 import /src/page { Page }
-import /src/record { Record }
 import /src/view {
   Player, done, escape, frame_after, left_arrow, lit, missed_words, next_keys, page_down,
-  pointed_at, right_arrow, tall, without_spaces,
+  pointed_at, right_arrow, tall,
 }
 import ./pages { screen_after }
 
@@ -27,12 +26,7 @@ fn milk_page() -> Page {
 }
 
 test "a strike leaves the score and the record, and isn't offered again" {
-  var learned = Record.new()
-  for tick in "✓✓✗✓✓✓".chars {
-    learned.note(:lookalike_word, if tick == '✓' { :caught } else { :missed })
-  }
-
-  var player = Player.on(milk_page(), learned: learned)
+  var player = Player.on(milk_page(), learned: record_of_lookalikes("✓✓✗✓✓✓"))
   for (keys, text) in [
     ("woke before\rclimbed\rcan of oil\rthe mile\r{done}", "3 of 5 goblins, with 1 false alarm."),
     ("r", "lookalike words           ✓ ✗ ✓ ✓ ✓ ✗"),
@@ -98,7 +92,7 @@ test "the miss that's selected is in view, however she has scrolled" (seed: Int)
     if columns < layout.measure + 5 and wrong.cut('\n') is (first_copy, some(_)) {
       expect chosen.starts_with(first_copy.trim())
     } else {
-      expect without_spaces(chosen) == without_spaces(wrong)
+      expect without_white_space(chosen) == without_white_space(wrong)
     }
 
     scroll = rng.choice(["", page_down, "\x1b[5~"]) else panic("there are keys")
