@@ -58,7 +58,8 @@ pub fn paragraph_opening(page: [Word], index: Size) -> Str? {
 
 // Whether the line with this index may end in the middle of a word.
 pub fn Layout.breaks_word(self, index: Size) -> Bool {
-  before = before_final_hyphen(@line(index)) else return false
+  (trimmed, _) = unicode.split_suffix_where(@line(index), char => char.is_space())
+  before = before_final_hyphen(trimmed) else return false
 
   // A word that fills its line leaves its hyphen for the next.
   ends_in_letter(if before.is_empty() and index > 0 { @line(index - 1) } else { before })
@@ -72,7 +73,7 @@ pub fn Layout.breaks_last_word(self) -> Bool {
 
 fn Layout.line(self, index: Size) -> Str { @lines[index].in_text(@text) }
 
-// Whether one line ends in a letter and a hyphen, apart from white space.
+// Whether one line, which has been trimmed, ends in a letter and a hyphen.
 pub fn ends_in_hyphen(line: Str) -> Bool {
   before_final_hyphen(line) is some(before) and ends_in_letter(before)
 }
@@ -81,8 +82,7 @@ pub fn ends_in_hyphen(line: Str) -> Bool {
 fn before_final_hyphen(line: Str) -> Str? {
   from line
 
-  (trimmed, _) = unicode.split_suffix_where(line, char => char.is_space())
-  (before, hyphens) = unicode.split_suffix_where(trimmed, is_hyphen)
+  (before, hyphens) = unicode.split_suffix_where(line, is_hyphen)
   if hyphens.char_count() == 1 { before } else { none }
 }
 
