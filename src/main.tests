@@ -117,6 +117,23 @@ test "without a record file it writes nothing, and still learns" {
   expect Fs.files.size == 1 and Fs.files["book.txt"] == "Get a cat."
 }
 
+test "the example in README.md runs as it's shown" {
+  run_as_written()
+  Fs.files["cat.txt"] = copy "Get a cat.\n".bytes
+  Env.arguments = ["cat.txt"]
+  Stdin.after(1s, "get cot\r{done}")
+  Stdin.after(2s, "\rget a cat\r")
+  Stdin.after(3s, quit)
+  expect main() == 0 and has_shown("Caught: missing word.")
+  expect has_shown(
+    [
+      "  1    Get cat.",
+      "       ^^^^^^^ missing word: read “Get a cat”",
+      "       ....... stet: you typed “get cot”",
+    ].join("\n")
+  )
+}
+
 test "a page that's held open for unsent words isn't saved, even if Ctrl-L came between" {
   run_as_written()
   use_one_error_text()
