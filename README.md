@@ -32,10 +32,10 @@ There are nine kinds of error: a word doubled across a line break, a missing wor
 (*form* for *from*), a lookalike letter (*rnorning*), transposed letters, a name spelled two ways, a
 missing full stop, a missing capital, and a missing quotation mark.
 
-**When you see an error,** type a few words as they should read, and press Enter. Capitals and
-accents don't matter, and nor do apostrophes, except in *it's* and *we're*. Other punctuation counts
-as a space. A missing word needs just one of its neighbors. If your words could go in several
-places, choose one with the arrows and Enter, or go back with Escape.
+**When you see an error,** type a few words as they should read, and press Enter. You can type in
+lower case and without accents. Apostrophes don't matter, except in *it's* and *we're*, and other
+punctuation parts words as a space does. A missing word needs just one of its neighbors. If your
+words could go in several places, choose one with the arrows and Enter, or go back with Escape.
 
 **A missing mark has to be typed.** The marks are a word's first capital, a full stop and a double
 quotation mark, straight or curly. One word is enough, as in `harbour.`, `The` or `late,"`. You can
@@ -157,7 +157,8 @@ NOTES.md has the rules that must always hold, and the finer ones that this page 
 |-|-|
 | typeset, layout, words, span | Sets prose in pages, and finds their lines, words and marks |
 | page, kind | Holds a clean page and its errors |
-| short_words, misspellings, missing_marks | Proposes errors, helped by candidate, lookalikes and names |
+| short_words, misspellings, missing_marks | Proposes the errors of each kind |
+| candidate, lookalikes, names | Holds what those three work with |
 | sites, planting | Keeps those that a page has room for, and chooses some |
 | locate, locate/ | Finds a correction's places from the visible text alone |
 | judge, round, false_alarm | Judges a correction, and keeps track of one page's reading |
