@@ -1,6 +1,6 @@
-// A slow, plain model of the search, written from the rules in NOTES.md. It shares no code and no
-// limit with the real one. It lists every way to turn some of the page's words into the typed ones,
-// and then applies each rule as a filter.
+// A slow, plain model of the search, written from the rules in README.md and NOTES.md. It shares no
+// code and no limit with the real one. It lists every way to turn some of the page's words into the
+// typed ones, and then applies each rule as a filter.
 
 type Step = keep | respell | replace | remove | insert
 
