@@ -35,8 +35,10 @@ pub fn plant(clean: Str, follows_hyphen: Bool, record: Record, edit rng: Rng) ->
   drilled = drills(count, is_full_page, kinds_in(free), record, edit rng)
 
   for planted in 0..count {
-    // No error starts out caught, whether it's planted yet or not.
+    // No error starts out caught.
     invariant every site in free { not site.goblin.is_caught }
+
+    // Planting one doesn't change that.
     invariant every goblin in page.goblins { not goblin.is_caught }
 
     possible = kinds_in(free)
